@@ -1,0 +1,82 @@
+// Money, counts and ages, as people and insurers write them.
+
+pub type Usd = Decimal(2)
+pub type Years = Decimal(2)
+pub type Percent = Decimal(2)
+
+// These ranges are far beyond any household's, and keep sums and products from overflowing.
+pub const max_quantity = 1_000_000_000
+pub type Quantity = Int where 0 <= it <= max_quantity
+pub type Amount = Usd where 0 <= it <= 1_000_000_000
+pub type Age = Years where 0 <= it <= 1_000_000
+
+// Returns a number without its thousands separators. A comma anywhere else may be a decimal comma,
+// and dropping that would turn 12,50 into 1250, so it's refused.
+fn plain_number(text: Str) -> Text? {
+  if not text.bytes.all(byte => byte.is_digit() or byte is ',' | '.') { return none }
+  (whole, fraction) = text.cut('.')
+  if fraction is some(digits) and digits.has(',') { return none }
+
+  groups = whole.split(',').list()
+  if groups.size > 1 {
+    if not 1 <= groups[0].size <= 3 or groups[1..].any(group => group.size != 3) { return none }
+  }
+
+  text.replace(",", "")
+}
+
+// Splits "12 EA" into "12" and "ea".
+fn number_and_unit(text: Str) -> (Text, Text)? {
+  end = text.bytes.find_where(byte => not (byte.is_digit() or byte is ',' | '.')) else text.size
+  unit = text[end..].trim().trim_suffix(".").lower_ascii()
+  if not unit.bytes.all(byte => byte.is_letter()) { return none }
+  (try plain_number(text[..end]), unit)
+}
+
+// Reads an amount such as "$1,234.50". A fraction of a cent is refused, and never rounded.
+pub fn read_amount(text: Str) -> Amount? {
+  number = try plain_number(text.trim_prefix("$").trim_prefix("£").trim_prefix("€").trim())
+  Amount.of(try Usd.read(number))
+}
+
+// Insurers print a deduction as 12.50, -12.50, (12.50) or <12.50>, and all mean the same.
+pub fn read_deduction(text: Str) -> Amount? {
+  for (before, after) in [("(", ")"), ("<", ">"), ("-", ""), ("", "-")] {
+    if text.strip_prefix(before) is some(rest) and rest.strip_suffix(after) is some(inner) {
+      return read_amount(inner.trim())
+    }
+  }
+
+  read_amount(text)
+}
+
+// Reads a whole count, such as "12", "12.00 EA" or "3 pairs".
+pub fn read_quantity(text: Str) -> Quantity? {
+  (number, _) = try number_and_unit(text)
+  (whole, fraction) = number.cut('.')
+  if fraction is some(digits) and digits.bytes.any(digit => digit != '0') { return none }
+  Quantity.of(try whole.to_int())
+}
+
+// Reads an age such as "3", "2.5 yrs", "18 months" or "new".
+pub fn read_age(text: Str) -> Age? {
+  if text.equals_no_case_ascii("new") { return Age.of(0) }
+  (number, unit) = try number_and_unit(text)
+  count = try Years.read(number)
+  match unit {
+    "" | "y" | "yr" | "yrs" | "year" | "years" => Age.of(count)
+    "m" | "mo" | "mos" | "month" | "months" => Age.of(count.div(12, :half_up))
+    else => none
+  }
+}
+
+pub fn read_percent(text: Str) -> Percent? {
+  percent = try Percent.read(try plain_number(text.trim_suffix("%").trim()))
+  if percent <= 100 { percent } else { none }
+}
+
+// Writes an amount for a sentence, as in "$1,234.50" or "-$3.00".
+pub fn dollars(amount: Usd) -> Text {
+  sign = if amount < 0 { "-" } else { "" }
+  "{sign}${amount.abs().text().with_commas()}"
+}

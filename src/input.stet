@@ -1,0 +1,110 @@
+// What the readers of the three input files have in common.
+import csv
+import unicode
+import ./figures { Age, Usd }
+
+// Something wrong with a file. `at` is a spreadsheet's row or a text's line, counted from 1.
+// A reader fails with one if it can't go on, and returns it as a warning if it can.
+pub data Problem { at: Int? = none, message: Text }
+
+// Excel on Windows saves CSV in Windows-1252, which has these where Latin-1 has control codes.
+const windows_punctuation: List<(Text, Text)> = [
+  ("\u{80}", "€"),
+  ("\u{85}", "…"),
+  ("\u{91}", "‘"),
+  ("\u{92}", "’"),
+  ("\u{93}", "“"),
+  ("\u{94}", "”"),
+  ("\u{96}", "–"),
+  ("\u{97}", "—"),
+  ("\u{99}", "™"),
+]
+
+pub fn decode(bytes: [u8]) -> Text {
+  if bytes.has(0) or bytes.starts_with("%PDF") {
+    fail Problem { message: "this isn't plain text. Save it as CSV or text, in UTF-8" }
+  }
+
+  if bytes.utf8() is some(text) { return text.trim_prefix("\u{feff}") }
+  var text = Text.from_latin1(bytes)
+  for (code, mark) in windows_punctuation { text = text.replace(code, mark) }
+  text
+}
+
+// Puts text on one line with single spaces, and without codes that a terminal would act on.
+pub fn tidy(text: Str) -> Text {
+  unicode
+    .split_where(text, c => c.is_space() or c == '\u{a0}' or c.is_unsafe_to_print())
+    .filter(word => not word.is_empty())
+    .join(" ")
+}
+
+// Reduces a heading to the form in which it's looked up: "Age (Years)" becomes "age years".
+pub fn heading_key(text: Str) -> Text {
+  spaced = text.lower_ascii().replace("#", " no ").replace("%", " pct ")
+  unicode
+    .split_where(spaced, c => not (unicode.is_letter(c) or c.is_digit()))
+    .filter(word => not word.is_empty())
+    .join(" ")
+}
+
+// Item and line numbers are compared in this form, since a spreadsheet turns "0040." into 40.
+pub fn number_key(number: Str) -> Text {
+  var key = number.trim_prefix("#").trim_suffix(".")
+  while key.size > 1 and key.strip_prefix("0") is some(rest) { key = rest }
+  key.lower_ascii()
+}
+
+pub fn is_unstated(cell: Str) -> Bool {
+  cell.lower_ascii() is "" | "-" | "--" | "?" | "na" | "n/a" | "unknown"
+}
+
+// An age changes neither total, so one that can't be read only gets a warning.
+pub fn age_or_warning(cell: Str, at: Int, edit warnings: List<Problem>) -> Age? {
+  age = figures.read_age(cell)
+  if age is none and not is_unstated(cell) {
+    warnings.push(Problem { at, message: "can't read the age \"{cell}\", so it isn't used" })
+  }
+
+  age
+}
+
+pub data Row { number: Int, cells: List<Text> }
+
+// A column that the file lacks is blank, and so is one that a short row leaves off.
+pub fn Row.cell(self, column: Int?) -> Str {
+  if column is some(at) and 0 <= at < @cells.size { @cells[at] } else { "" }
+}
+
+pub fn Row.problem(self, message: Str) -> Problem { Problem { at: @number, message } }
+
+// Returns the rows of a CSV file that have anything in them.
+pub fn csv_rows(text: Str) -> List<Row> {
+  separator = csv.guess_separator(text)
+  leniency = csv.Leniency { quotes: :allow_bare, trim_around_quotes: true, allow_lone_cr: true }
+  repaired = csv.repair(text, separator, leniency)
+  var reader = csv.reader(repaired, separator), rows = List<Row>()
+  loop {
+    has_row = reader.next() catch e { fail Problem { message: "{e}" } }
+    if not has_row { return rows }
+    cells = reader.row.map(cell => tidy(cell))
+    if cells.any(cell => not cell.is_empty()) {
+      rows.push(Row { number: reader.row_number, cells })
+    }
+  }
+}
+
+// Adds up a file's rows, to check the totals that are printed among them.
+pub type RunningTotal { pub readonly sum: Usd, earlier_sums: Set<Usd> }
+
+pub fn RunningTotal.new() -> RunningTotal { RunningTotal { sum: 0, earlier_sums: Set() } }
+
+pub fn RunningTotal.add(edit self, amount: Usd) {
+  @earlier_sums.add(@sum)
+  @sum += amount
+}
+
+// A total may be for a room, a page or the whole file, so it may start at any earlier row.
+pub fn RunningTotal.explains(self, printed: Usd) -> Bool {
+  printed == 0 or @earlier_sums.has(@sum - printed)
+}
