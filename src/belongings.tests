@@ -1,0 +1,80 @@
+fn items_in(text: Str) -> List<Item> {
+  var warnings = List<Problem>()
+  items = read(text, edit warnings)
+  expect warnings.is_empty()
+  items
+}
+
+fn warnings_in(text: Str) -> List<Text> {
+  var warnings = List<Problem>()
+  _ = read(text, edit warnings)
+  warnings.map(warning => warning.message)
+}
+
+test "columns are found by their headings, below a title" {
+  items = items_in("""
+    Our losses
+    Qty,Item #,Notes,Description,Room,Unit Price,Age (years),Category
+    3,K1,gift,"Pans, steel",Kitchen,$20.50,18 months,Cookware
+    """)
+  expect items == [
+    Item {
+      number: "K1",
+      description: "Pans, steel",
+      quantity: 3,
+      total: 61.50,
+      room: "Kitchen",
+      category: "Cookware",
+      age: Age.of(1.5),
+    },
+  ]
+}
+
+test "an item without a number goes by its row" {
+  expect items_in("Item,Qty,Price\nSofa,,900\n\nRug,1,80").map(item => item.number) == ["2", "4"]
+  expect items_in("Item,Description,Qty,Price\n,Sofa,1,900")[0].number == "row 2"
+}
+
+test "a row's own total is what was claimed" {
+  expect items_in("Item,Qty,Price,Total\nMugs,3,3.33,10.00")[0].total == 10
+}
+
+test "a room carries down" {
+  items = items_in("Room,Item,Qty,Price\nDen,Sofa,1,9\n,Rug,1,8\nHall\n,Coat,1,7")
+  expect items.map(item => item.room) == ["Den", "Den", "Hall"]
+}
+
+test "totals are checked, and aren't items" {
+  sheet = "Room,Item,Qty,Total\nDen,Total Gym,1,300\n,Den total,,300\nHall,Coat,1,50\n"
+  expect items_in(sheet + "GRAND TOTAL,,2,350").map(item => item.description)
+    == ["Total Gym", "Coat"]
+  expect warnings_in(sheet + ",Total,,351")
+    == ["the total $351.00 isn't the sum of the items above it"]
+}
+
+test "what doesn't stop the reading gets a warning" {
+  expect warnings_in("Item,Price,Age\nSofa,9,old\nRug,8,n/a") == [
+    "there's no Quantity column, so each item counts as one",
+    "can't read the age \"old\", so it isn't used",
+  ]
+}
+
+test "a row that can't be read is refused, with its number" {
+  row = each(
+    "2,Rug,1,",
+    "2,Rug,1,lots",
+    "2,Rug,0,5",
+    "2,Rug,1.5,5",
+    "2,,1,5",
+    "01,Rug,1,5",
+    "2,Rug,1,1,200.00",
+    "2,Rug,1000000000,1000000000",
+  )
+  expect items_in("No,Item,Qty,Price\n1,Sofa,1,900\n{row}") fails Problem { at: some(3), .. }
+}
+
+test "a sheet needs a clear header and an item" {
+  expect items_in(
+    each("", "a,b\n1,2", "Item,Qty,Price", "Item,Qty,Price,Cost\nRug,1,2,3")
+  ) fails Problem { .. }
+}
