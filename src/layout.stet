@@ -1,0 +1,180 @@
+// Finds the columns of a fixed-width valuation, from its header and the rows below that.
+import ./input
+
+pub type Field =
+  | number
+  | room
+  | description
+  | category
+  | quantity
+  | unit
+  | price
+  | tax
+  | cost
+  | age
+  | rate
+  | deduction
+  | value
+  | ignored
+
+fn field_named(heading: Str) -> Field? {
+  match input.heading_key(heading) {
+    "line" | "ln" | "no" | "num" | "ref" | "seq" | "item" | "line no" | "item no" => :number
+    "room" | "location" | "loc" | "area" => :room
+    "description" | "desc" | "item description" | "description of item" => :description
+    "category" | "cat" | "class" => :category
+    "qty" | "quantity" | "count" => :quantity
+    "unit" | "uom" | "um" => :unit
+    "price" | "each" | "unit price" | "unit cost" | "price each" => :price
+    "tax" | "sales tax" => :tax
+    "rcv" | "total" | "total rcv" | "replacement" | "replacement cost" | "repl cost" => :cost
+    "age" | "age yrs" | "age years" | "age life" => :age
+    "pct" | "rate" | "dep pct" | "depr pct" | "deprec pct" => :rate
+    "dep" | "depr" | "deprec" | "depreciation" | "dep amt" | "depr amt" | "deduction" => :deduction
+    "acv" | "net" | "value" | "cash value" | "actual cash value" => :value
+    "cond" | "condition" | "life" | "notes" => :ignored
+    else => none
+  }
+}
+
+// Positions count characters, so that an accent doesn't shift the columns after it.
+data Span { start: Int, end: Int }
+
+fn word_spans(chars: [Char]) -> List<Span> {
+  var spans = List<Span>()
+  for at, c in chars {
+    if c == ' ' { continue }
+    if at > 0 and chars[at - 1] != ' ' {
+      spans[spans.size - 1].end = at + 1
+    } else {
+      spans.push(Span { start: at, end: at + 1 })
+    }
+  }
+
+  spans
+}
+
+// A line may stop short of its last columns, which are then blank.
+fn text_between(chars: [Char], start: Int, end: Int) -> Text {
+  var text = ""
+  for at in start..min(end, chars.size) { text.push_char(chars[at]) }
+  input.tidy(text)
+}
+
+// Returns a line's characters where a printer would put them.
+pub fn printed_chars(line: Str) -> List<Char> {
+  var chars = List<Char>()
+  for c in line.chars {
+    match c {
+      '\u{c}' => {}
+      '\t' => chars.grow_by(8 - chars.size % 8, ' ')
+      '\u{a0}' => chars.push(' ')
+      else => chars.push(c)
+    }
+  }
+
+  chars
+}
+
+data Heading { field: Field, span: Span }
+pub type Header { headings: List<Heading> }
+
+// Returns the longest known heading that these words begin with, and how many words it has.
+fn first_heading(chars: [Char], words: [Span]) -> (Heading, Int) {
+  for count in reverse 1..=min(words.size, 3) {
+    is_one_phrase = every at in 1..count { words[at].start == words[at - 1].end + 1 }
+    span = Span { start: words[0].start, end: words[count - 1].end }
+    if is_one_phrase and field_named(text_between(chars, span.start, span.end)) is some(field) {
+      return (Heading { field, span }, count)
+    }
+  }
+
+  (Heading { field: :ignored, span: words[0] }, 1)
+}
+
+// Returns none unless the line has headings for a number, a description and some money.
+pub fn Header.read(chars: [Char]) -> Header? {
+  words = word_spans(chars)
+  var headings = List<Heading>(), at = 0
+  while at < words.size {
+    (heading, count) = first_heading(chars, words[at..])
+    headings.push(heading)
+    at += count
+  }
+
+  header = Header { headings }
+  has_money = header.has(:price) or header.has(:cost) or header.has(:value)
+  if header.has(:number) and header.has(:description) and has_money { header } else { none }
+}
+
+pub fn Header.has(self, field: Field) -> Bool { @headings.any(heading => heading.field == field) }
+
+pub fn Header.repeated_field(self) -> Field? {
+  for field in Field.all {
+    if field != :ignored and @headings.count(heading => heading.field == field) > 1 { return field }
+  }
+
+  none
+}
+
+// Returns the words that stand under a field's heading, even in part. This needs no column edges,
+// so it can tell the rows that those are found from.
+pub fn Header.words_under(self, field: Field, chars: [Char]) -> List<Text> {
+  heading = @headings.first_where(each => each.field == field) else return []
+  word_spans(chars)
+    .filter(word => word.start < heading.span.end and heading.span.start < word.end)
+    .map(word => text_between(chars, word.start, word.end))
+}
+
+// Text runs on past the end of its heading, and numbers begin before theirs. So two columns part
+// at the widest strip between their headings that's blank in every row. Returns where that ends.
+fn gutter_end(left: Span, right: Span, is_inked: [Bool]) -> Int? {
+  var best: Int? = none, best_width = 1, width = 0
+  for at in left.end..right.start {
+    width = if is_inked[at] { 0 } else { width + 1 }
+    if width >= best_width {
+      best = at + 1
+      best_width = width
+    }
+  }
+
+  best
+}
+
+data Column { field: Field, start: Int }
+pub type Layout { columns: List<Column> }
+
+pub fn Header.layout(self, rows: [List<Char>]) -> Layout {
+  var is_inked = List.filled(@headings[@headings.size - 1].span.end, false)
+  for row in rows {
+    for at, c in row.first_items(is_inked.size) {
+      if c != ' ' { is_inked[at] = true }
+    }
+  }
+
+  var columns: List<Column> = [Column { field: @headings[0].field, start: 0 }]
+  for at in 1..@headings.size {
+    heading = @headings[at]
+    gutter = gutter_end(@headings[at - 1].span, heading.span, is_inked)
+
+    // An unknown word with no gutter before it is more of the same heading, as in "ACV PAYABLE".
+    if gutter is none and heading.field == :ignored { continue }
+    columns.push(Column { field: heading.field, start: gutter else heading.span.start })
+  }
+
+  Layout { columns }
+}
+
+// A field that the valuation lacks is blank.
+pub fn Layout.cell(self, chars: [Char], field: Field) -> Text {
+  at = @columns.find_where(column => column.field == field) else return ""
+  text_between(chars, @columns[at].start, @columns.get(at + 1)?.start else chars.size)
+}
+
+// Whether a column's edge falls inside a number, so that neither half can be trusted.
+pub fn Layout.splits_a_number(self, chars: [Char]) -> Bool {
+  @columns.any(column => {
+    1 <= column.start < chars.size
+      and chars[column.start - 1..column.start + 1].all(c => c is '0'..='9' | ',' | '.')
+  })
+}
