@@ -1,0 +1,306 @@
+// The insurer's fixed-width valuation.
+import unicode
+import ./figures { Age, Amount, Percent, Quantity, Usd, dollars }
+import ./input { Problem, RunningTotal }
+import ./layout { Field, Header, Layout }
+
+pub data Line {
+  number: Text,
+  description: Text,
+  quantity: Quantity?,  // A lot has none.
+  cost: Amount,         // What all of its units cost to replace, with tax.
+  value: Amount,        // What's left of that after the deduction for age.
+  tax: Amount = 0,
+  room: Text = "",
+  category: Text = "",
+  age: Age? = none,
+  printed_rate: Percent? = none,
+} where value <= cost and tax <= cost
+
+pub fn Line.deduction(self) -> Usd { @cost - @value }
+
+pub fn Line.is_lot(self) -> Bool { @quantity is none }
+
+// One line of the file, with the layout of its page.
+data Printed { at: Int, chars: [Char], layout: read Layout }
+
+fn Printed.cell(self, field: Field) -> Text { @layout.cell(@chars, field) }
+
+fn Printed.problem(self, message: Str) -> Problem { Problem { at: @at, message } }
+
+fn Printed.figure<T: Owned>(self, field: Field, parse: fn(Str) -> T?) -> T? {
+  cell = @cell(field)
+  if input.is_unstated(cell) { return none }
+  figure = parse(cell) else fail @problem("can't read \"{cell}\" as the {field.name}")
+  figure
+}
+
+fn names_a_lot(text: Str) -> Bool {
+  input.heading_key(text)
+    .words()
+    .any(
+      word => word is "lot" | "misc" | "miscellaneous" | "asst" | "asstd" | "assorted" | "various"
+    )
+}
+
+// Returns none for a lot, and for a measure such as 12.5 SF, since neither counts belongings.
+fn Printed.quantity(self) -> Quantity? {
+  cell = @cell(:quantity)
+  count = cell.trim_chars(letters_and_space)
+  unit = "{cell.trim_prefix(count)} {@cell(:unit)}".trim().lower_ascii()
+  if unit is "lot" | "lots" | "ls" | "grp" { return none }
+
+  quantity = figures.read_quantity(cell) else {
+    if figures.read_amount(count) is not none and count.has('.') { return none }
+    fail @problem("can't read \"{cell}\" as the quantity")
+  }
+
+  if quantity == 1 and names_a_lot(@cell(:description)) { none } else { quantity }
+}
+
+const letters_and_space = ascii_set_where(c => c is 'a'..='z' | 'A'..='Z' | ' ')
+
+// Returns the price times the quantity, plus tax, for a valuation that doesn't print that.
+fn Printed.extended_price(self, tax: Amount) -> Usd? {
+  price = try @figure(:price, figures.read_amount)
+  count = @cell(:quantity).trim_chars(letters_and_space)
+  times: Usd = if count.is_empty() { 1 } else { try figures.read_amount(count) }
+  product = price.mul(times, :half_up) else fail @problem("this line's cost is too large")
+  (Amount.of(product) else fail @problem("this line's cost is too large")) + tax
+}
+
+fn Printed.line(self, room: Str, edit warnings: List<Problem>) -> Line {
+  if @layout.splits_a_number(@chars) { fail @problem("a number here runs across two columns") }
+  quantity = @quantity()
+  tax: Amount = @figure(:tax, figures.read_amount) else 0
+  printed_value = @figure(:value, figures.read_amount)
+
+  // A column that's headed DEPR may hold either money or a percentage.
+  has_deduction = not @cell(:deduction).ends_with("%")
+  deduction = if has_deduction { @figure(:deduction, figures.read_deduction) } else { none }
+  printed_rate = @figure(if has_deduction { :rate } else { :deduction }, figures.read_percent)
+
+  cost: Usd = if @figure(:cost, figures.read_amount) is some(printed) {
+    printed
+  } else if printed_value is some(left) and deduction is some(taken) {
+    left + taken
+  } else if @extended_price(tax) is some(extended) {
+    extended
+  } else {
+    printed_value else fail @problem("this line has no amount")
+  }
+
+  value: Usd = if printed_value is some(left) {
+    left
+  } else if deduction is some(taken) {
+    cost - taken
+  } else if printed_rate is some(rate) {
+    cost - (cost.mul_div(rate.units, 100_00, :half_up) else panic("a rate is at most 100%"))
+  } else {
+    cost
+  }
+
+  if not 0 <= value <= cost or tax > cost {
+    fail @problem("this line's amounts don't fit together")
+  }
+
+  if deduction is some(taken) and taken != cost - value {
+    warnings.push(
+      @problem("the deduction says {dollars(taken)}, but {dollars(cost - value)} was taken off")
+    )
+  }
+
+  Line {
+    number: @cell(:number).trim_suffix("."),
+    description: @cell(:description),
+    quantity,
+    cost: Amount.of(cost) else fail @problem("this line's cost is too large"),
+    value,
+    tax,
+    room,
+    category: @cell(:category),
+    age: input.age_or_warning(age_without_life(@cell(:age)), @at, edit warnings),
+    printed_rate,
+  }
+}
+
+// "3/10 yrs" is 3 years into an expected life of 10.
+fn age_without_life(cell: Str) -> Str {
+  if input.is_unstated(cell) { cell } else { cell.cut('/').0 }
+}
+
+// Accepts 12, 0012., A-12 and 3.12b, but not a date.
+fn is_line_number(word: Str) -> Bool {
+  bytes = word.trim_suffix(".").bytes
+  bytes.any(byte => byte.is_digit())
+    and bytes.count(byte => not (byte.is_digit() or byte.is_letter())) <= 1
+}
+
+fn is_numbered(header: Header, chars: [Char]) -> Bool {
+  header.words_under(:number, chars).first() is some(word) and is_line_number(word)
+}
+
+fn has_figure(header: Header, field: Field, chars: [Char]) -> Bool {
+  header.words_under(field, chars).any(word => word.bytes.any(byte => byte.is_digit()))
+}
+
+fn has_amount(header: Header, chars: [Char]) -> Bool {
+  [Field.price, Field.cost, Field.value].any(field => has_figure(header, field, chars))
+}
+
+fn has_count_and_amount(header: Header, chars: [Char]) -> Bool {
+  has_figure(header, :quantity, chars) and has_amount(header, chars)
+}
+
+fn is_valued_line(header: Header, chars: [Char]) -> Bool {
+  is_numbered(header, chars) and has_amount(header, chars)
+}
+
+// A total may be wider than its column, so it's read as a whole word.
+fn amount_under(header: Header, field: Field, chars: [Char]) -> Amount? {
+  words = header.words_under(field, chars)
+  figures.read_amount(try words.last())
+}
+
+fn has_money(text: Str) -> Bool {
+  text.words()
+    .any(word => word.trim_suffix(".").has('.') and figures.read_deduction(word) is not none)
+}
+
+// Returns the room in "ROOM: Kitchen", whatever is drawn around that.
+fn labeled_room(text: Str) -> Str? {
+  (label, some(name)) = undecorated(text).cut(':') else return none
+  if input.heading_key(label) is "room" | "area" { name.cut('(').0.trim() } else { none }
+}
+
+// Returns the room in a heading such as "*** KITCHEN ***".
+fn bare_room(text: Str) -> Str? {
+  name = undecorated(text.cut('(').0)
+  key = input.heading_key(name)
+  is_footer = key.words().any(word => word is "page" | "continued" | "end")
+  if 1 <= key.words().count() <= 3 and not name.has(':') and not is_footer { name } else { none }
+}
+
+fn undecorated(text: Str) -> Str {
+  unicode.trim_where(text, c => not (unicode.is_letter(c) or c.is_digit()))
+}
+
+type Reader {
+  lines: List<Line> = [],
+  warnings: List<Problem> = [],
+  numbers: Set<Text> = Set(),
+  total: RunningTotal = RunningTotal.new(),
+  room: Text = "",
+  letterhead: Set<Text> = Set(),  // What's above the first header may come back on every page.
+}
+
+fn Reader.add_line(edit self, printed: Printed) {
+  room = printed.cell(:room)
+  if not room.is_empty() { @room = room }
+  line = printed.line(@room, edit @warnings)
+  if not @numbers.add(input.number_key(line.number)) {
+    fail printed.problem("another line is numbered {line.number} too")
+  }
+
+  @total.add(line.value)
+  @lines.push(line)
+}
+
+// Reads what's between the valued lines: totals, room headings, and the tops and feet of pages.
+fn Reader.add_other(edit self, header: Header, printed: Printed, text: Str) {
+  if labeled_room(text) is some(room) {
+    @room = room
+  } else if @letterhead.has(text) {
+    return
+  } else if is_numbered(header, printed.chars) {
+    @warnings.push(printed.problem("this has no amount, so it's left out: {text}"))
+  } else if input.heading_key(text).words().any(word => word is "total" | "totals" | "subtotal") {
+    if amount_under(header, :value, printed.chars) is some(total) and not @total.explains(total) {
+      @warnings.push(
+        printed.problem("the total {dollars(total)} isn't the sum of the lines above it")
+      )
+    }
+  } else if has_money(text) or has_count_and_amount(header, printed.chars) {
+    @warnings.push(printed.problem("this has no line number, so it's left out: {text}"))
+  } else if not header.has(:room) and bare_room(text) is some(room) {
+    @room = room
+  }
+}
+
+// Reads the lines of text from one header to the next. `header_at` is the header's line number.
+fn Reader.add_page(edit self, header: Header, header_at: Int, page: [Str]) {
+  if header.repeated_field() is some(field) {
+    fail Problem { at: header_at, message: "two columns give the {field.name}. Rename one" }
+  }
+
+  if not header.has(:quantity) {
+    fail Problem { at: header_at, message: "there's no QTY column" }
+  }
+
+  rows = page.map(text => layout.printed_chars(text))
+  is_valued = List.filled_by(
+    page.size,
+    at => is_valued_line(header, rows[at]) and not @letterhead.has(input.tidy(page[at])),
+  )
+  var valued_rows = List<List<Char>>()
+  for at, chars in rows {
+    if is_valued[at] { valued_rows.push(chars) }
+  }
+
+  columns = header.layout(valued_rows)
+  var may_continue = false
+  for at, chars in rows {
+    printed = Printed { at: header_at + 1 + at, chars, layout: columns }
+    text = input.tidy(page[at])
+    if is_valued[at] {
+      @add_line(printed)
+      may_continue = true
+    } else if may_continue
+        and not text.is_empty()
+        and printed.cell(:description) == text
+        and labeled_room(text) is none {
+      @lines[@lines.size - 1].description += " {text}"
+    } else {
+      @add_other(header, printed, text)
+      may_continue = false
+    }
+  }
+}
+
+pub fn read(text: Str, edit warnings: List<Problem>) -> List<Line> {
+  texts = text.lines()
+  var headers = List<(Int, Header)>()
+  for at, each in texts {
+    if Header.read(layout.printed_chars(each)) is some(header) and not has_money(each) {
+      headers.push((at, header))
+    }
+  }
+
+  (first_at, first_header) = headers.first() else fail Problem {
+    message: "no line has the headings LINE, DESCRIPTION, and ACV, RCV or PRICE",
+  }
+
+  var reader = Reader {}
+  for at, each in texts[..first_at] {
+    above = input.tidy(each)
+    if labeled_room(above) is some(room) { reader.room = room }
+    if has_money(above) and is_valued_line(first_header, layout.printed_chars(each)) {
+      fail Problem { at: at + 1, message: "this looks like a valued line, but is above the header" }
+    }
+
+    reader.letterhead.add(above)
+  }
+
+  for page, (at, header) in headers {
+    end = headers.get(page + 1)?.0 else texts.size
+    reader.add_page(header, at + 1, texts[at + 1..end])
+  }
+
+  // With no lines, a layout that wasn't understood would pass for a claim that was wholly dropped.
+  if reader.lines.is_empty() {
+    fail Problem { message: "there are no valued lines below the header" }
+  }
+
+  warnings.append(take reader.warnings)
+  reader.lines
+}

@@ -1,0 +1,125 @@
+const header = "LINE DESCRIPTION        QTY      RCV   DEPREC      ACV\n"
+const sofa = "1    SOFA              1 EA   900.00   300.00   600.00\n"
+
+fn lines_in(text: Str) -> List<Line> {
+  var warnings = List<Problem>()
+  lines = read(text, edit warnings)
+  expect warnings == []
+  lines
+}
+
+fn warnings_in(text: Str) -> List<Text> {
+  var warnings = List<Problem>()
+  _ = read(text, edit warnings)
+  warnings.map(warning => warning.message)
+}
+
+test "every column is read" {
+  expect lines_in("""
+    LINE ROOM  DESCRIPTION  CAT  QTY UNIT  PRICE   TAX     RCV  AGE/LIFE  DEP%   DEPREC    ACV
+    007. DEN   LAMP TBL     LIT    2 EA    40.00  4.00   84.00  3/10 yrs   30%  (25.20)  58.80
+    """)
+    == [
+      Line {
+        number: "007",
+        description: "LAMP TBL",
+        quantity: 2,
+        cost: 84,
+        value: 58.80,
+        tax: 4,
+        room: "DEN",
+        category: "LIT",
+        age: Age.of(3),
+        printed_rate: 30,
+      },
+    ]
+}
+
+test "pages, room headings, wrapped descriptions and totals" {
+  lines = lines_in("""
+    ACME MUTUAL
+    100 Main Street               Claim 4471
+    ROOM: Den
+    LINE DESCRIPTION      QTY            ACV
+    ---- ---------------- ---     ----------
+    1    SOFA, THREE SEAT   1         600.00
+         LEATHER
+         TOTAL DEN                    600.00
+
+    *** HALL ***
+    2    TOTAL GYM          1          50.00
+    2027-01-05                        Page 1
+    \u{c}ACME MUTUAL
+    100 Main Street               Claim 4471
+      LINE DESCRIPTION  QTY      ACV
+      3    COAT           2    80.00
+    GRAND TOTAL               730.00
+    """)
+  expect lines.map(line => "{line.room}: {line.description} {line.value}")
+    == ["Den: SOFA, THREE SEAT LEATHER 600.00", "HALL: TOTAL GYM 50.00", "HALL: COAT 80.00"]
+}
+
+test "amounts that aren't printed are worked out" {
+  line = lines_in(
+    each(
+      "NO DESC QTY PRICE  TAX  DEPR\n1  MUG    3  3.00 1.00  2.50",
+      "NO DESC QTY   RCV  DEPR\n1  MUG    3 10.00   25%",
+      "NO DESC QTY  DEPR   ACV\n1  MUG    3  2.50  7.50",
+    )
+  )[0]
+  expect line.cost == 10 and line.value == 7.50
+}
+
+test "a lot or a measure has no count" {
+  lines = lines_in("""
+    NO DESCRIPTION        QTY    ACV
+    1  BOOKS            1 LOT   9.00
+    2  TOYS               LOT   9.00
+    3  MISC UTENSILS     1 EA   9.00
+    4  CARPET         12.5 SF   9.00
+    5  SHIRTS ASST      12 EA   9.00
+    6  PIANO                0   0.00
+    """)
+  expect lines.map(line => line.quantity) == [none, none, none, none, 12, 0]
+}
+
+test "money that's left out or doesn't add up gets a warning" {
+  expect warnings_in(
+    header + sofa + """
+      2    RUG               1 EA    80.00    10.00    60.00
+           VASE              1 EA    20.00     0.00    20.00
+      4    PIANO             1 EA   DENIED
+      TOTAL                                           680.00
+      """
+  )
+    == [
+      "the deduction says $10.00, but $20.00 was taken off",
+      "this has no line number, so it's left out: VASE 1 EA 20.00 0.00 20.00",
+      "this has no amount, so it's left out: 4 PIANO 1 EA DENIED",
+      "the total $680.00 isn't the sum of the lines above it",
+    ]
+}
+
+test "a line that can't be read is refused, with its number" {
+  row = each(
+    "2    RUG               1 EA    80.00     0.00    8O.00",
+    "2    RUG               1 EA    80.00     0.00    90.00",
+    "2    RUG               SOME    80.00     0.00    80.00",
+    "2    RUG                 -1    80.00     0.00    80.00",
+    "01   RUG               1 EA    80.00     0.00    80.00",
+  )
+  expect lines_in(header + sofa + row) fails Problem { at: some(3), .. }
+}
+
+test "a valuation needs a clear header, with its lines below" {
+  expect lines_in(
+    each(
+      "",
+      sofa,
+      header,
+      sofa + header + sofa,
+      "NO DESC ACV\n1  RUG  5.00",
+      "NO DESC QTY  ACV  NET\n1  RUG    1 5.00 4.00",
+    )
+  ) fails Problem { .. }
+}

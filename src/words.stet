@@ -1,0 +1,156 @@
+// How alike the family's description and the insurer's chopped one are.
+import text_search
+import unicode
+
+fn word_set(text: Str) -> Set<Text> { Set.of(text.words().map(word => "{word}")) }
+
+const filler = word_set("""
+  a an and or of the for with w in on to by my our his her ea each pc piece pair pr item lot
+  misc miscellaneous asst asstd assorted various other etc
+  """)
+
+// These describe a thing without naming it, so they can support a match but never make one.
+const modifiers = word_set("""
+  black white red blue green yellow brown gray grey pink purple orange beige navy gold silver
+  large small medium big mini tall long short round square king queen twin full double single
+  oak pine maple walnut cherry wood wooden metal steel stainless brass plastic leather cotton wool
+  silk ceramic electric cordless portable antique vintage new old standard premium deluxe grade
+  men women boy girl kid children set inch ft oz qt lb
+  """)
+
+// Each word in a group is read as the group's first.
+const synonym_groups = """
+  sofa couch settee davenport, television tv telly, refrigerator fridge, bicycle bike,
+  pant trouser slack, phone telephone cellphone smartphone, curtain drape drapery, rug carpet,
+  comforter duvet, pan skillet frypan, bookcase bookshelf, purse handbag, photo photograph,
+  shoe sneaker, shirt tshirt tee, sweater jumper pullover, flatware silverware cutlery,
+  dresser bureau, suitcase luggage, book paperback hardback hardcover novel, knife knive,
+  shelf shelve, scarf scarve
+  """
+
+fn synonym_table() -> Map<Text, Text> {
+  var usual = Map<Text, Text>()
+  for group in synonym_groups.split(',') {
+    members = group.words().list()
+    for word in members { usual[word] = members[0] }
+  }
+
+  usual
+}
+
+const synonyms = synonym_table()
+
+fn singular(word: Str) -> Text {
+  if word.size > 4 and word.strip_suffix("ies") is some(stem) { return "{stem}y" }
+  if ["sses", "shes", "ches", "xes"].any(ending => word.ends_with(ending)) {
+    return word.trim_suffix("es")
+  }
+
+  if word.size > 2 and not word.ends_with("ss") { word.trim_suffix("s") } else { word }
+}
+
+// Returns a description's distinct words, in the singular and without case or accents.
+pub fn split(description: Str) -> List<Text> {
+  folded = text_search.fold(description).replace("'", "").replace("’", "")
+  var spaced = "", was_digit = false
+  for c in folded.chars {
+    if c.is_digit() != was_digit { spaced.push(' ') }
+    spaced.push_char(if unicode.is_letter(c) or c.is_digit() { c } else { ' ' })
+    was_digit = c.is_digit()
+  }
+
+  Set.of(spaced.words().map(word => singular(word)).filter(word => not filler.has(word))).keys()
+}
+
+fn is_modifier(word: Str) -> Bool { word.size < 2 or word[0].is_digit() or modifiers.has(word) }
+
+// Whether `short` is `word` with letters left out, as TBL is "table". It may keep few vowels, or
+// else COAT would pass for "coaster".
+fn abbreviates(short: Str, word: Str) -> Bool {
+  vowels = short.bytes[1..].count(letter => letter is 'a' | 'e' | 'i' | 'o' | 'u')
+  if short.size < 2 or vowels > short.size / 6 { return false }
+  if short.size == 2 and word.size > 5 { return false }
+
+  var found = 0
+  for letter in word.bytes {
+    if short.get(found) == letter { found += 1 }
+  }
+
+  found == short.size
+}
+
+// Whether one letter was added, dropped, changed or swapped with the next.
+fn is_one_slip_apart(a: [u8], b: [u8]) -> Bool {
+  var at = 0
+  while at < a.size and at < b.size and a[at] == b[at] { at += 1 }
+  (x, y) = (a[at..], b[at..])
+  if x.is_empty() or y.is_empty() { return x.size + y.size == 1 }
+  if x[1..] == y[1..] or x[1..] == y or x == y[1..] { return true }
+  x.size >= 2 and y.size >= 2 and x[0] == y[1] and x[1] == y[0] and x[2..] == y[2..]
+}
+
+// A likeness runs from 0, for nothing in common, to this.
+pub const full = 10
+
+fn spelling_likeness(claimed: Str, valued: Str) -> Int {
+  if claimed[0] != valued[0] { return 0 }
+  if claimed == valued { return full }
+  if claimed[0].is_digit() { return 0 }
+  if valued.size >= 3 and claimed.starts_with(valued) { return 9 }
+  if abbreviates(valued, claimed) { return 8 }
+  if min(claimed.size, valued.size) >= 6 and is_one_slip_apart(claimed, valued) { return 7 }
+  if claimed.size >= 4 and valued.starts_with(claimed) { 6 } else { 0 }
+}
+
+// Both have to come from `split`.
+pub fn word_likeness(claimed: Str, valued: Str) -> Int {
+  as_written = spelling_likeness(claimed, valued)
+  usual_claimed: Str = synonyms.get(claimed) else claimed
+  usual_valued: Str = synonyms.get(valued) else valued
+  max(as_written, min(spelling_likeness(usual_claimed, usual_valued), 8))
+}
+
+// How much of each description is found in the other, from 0 to `full`.
+pub data Overlap { of_claimed: Int, of_valued: Int }
+
+// Returns none unless the two share a word that names a thing.
+pub fn overlap(claimed: [Text], valued: [Text]) -> Overlap? {
+  var best_for_valued = List.filled(valued.size, 0)
+  var found = 0, weights = 0, shares_a_name = false
+  for word in claimed {
+    var best = 0
+    for at, other in valued {
+      likeness = word_likeness(word, other)
+      best = max(best, likeness)
+      best_for_valued[at] = max(best_for_valued[at], likeness)
+    }
+
+    is_name = not is_modifier(word)
+    weight = if is_name { 2 } else { 1 }
+    found += best * weight
+    weights += weight
+    if is_name and best > 0 { shares_a_name = true }
+  }
+
+  if not shares_a_name { return none }
+  Overlap { of_claimed: found / weights, of_valued: best_for_valued.sum() / valued.size }
+}
+
+// Returns the word that says what kind of thing this is, as "chair" does in "Oak chair with arms".
+pub fn head_noun(description: Str) -> Text? {
+  var phrase = description.lower_ascii()
+  for stop in [",", "(", " - ", " with ", " for "] { phrase = phrase.cut_text(stop).0 }
+  names = split(phrase).filter(word => not is_modifier(word))
+  noun = try names.last()
+  synonyms.get(noun) else noun
+}
+
+// Whether the insurer's name for a room, such as MSTR BDRM, can be the family's.
+pub fn is_same_room(claimed: Str, valued: Str) -> Bool {
+  ours = split(claimed).filter(word => word is not "room" | "rm")
+  theirs = split(valued).filter(word => word is not "room" | "roo" | "ro" | "r" | "rm")
+  ours.size == theirs.size and every at in 0..ours.size {
+    word_likeness(ours[at], theirs[at]) > 0
+      or (not ours[at][0].is_digit() and ours[at].starts_with(theirs[at]))
+  }
+}

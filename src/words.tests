@@ -1,0 +1,46 @@
+fn compare(claimed: Str, valued: Str) -> Overlap? { overlap(split(claimed), split(valued)) }
+
+expect split("Zoë’s 55in TVs, and a box of BOXES") == ["zoe", "55", "tv", "box"]
+
+test "chopped, abbreviated, misspelled and reworded words are alike" {
+  (claimed, valued) = each(
+    ("blender", "blend"),
+    ("table", "tbl"),
+    ("microwave", "mcrwv"),
+    ("matress", "mattress"),
+    ("couch", "sofa"),
+    ("television", "tv"),
+    ("fridge", "refrig"),
+  )
+  expect 0 < word_likeness(claimed, valued) < full
+}
+
+test "different things aren't alike" {
+  (claimed, valued) =
+    each(("coaster", "coat"), ("shirt", "skirt"), ("550", "55"), ("table", "cable"))
+  expect word_likeness(claimed, valued) == 0
+}
+
+test "the order of the words doesn't matter" {
+  expect compare("Oak dining chairs", "CHAIR, DINING, OAK")
+    == Overlap { of_claimed: full, of_valued: full }
+}
+
+test "a color, a material or a size alone is no match" {
+  expect compare("Large oak table, 6 ft", "LRG OAK BED 6 FT") is none
+  expect compare("", "") is none
+}
+
+test "any two descriptions overlap by no more than the whole" (claimed: Text, valued: Text) {
+  if compare(claimed, "{valued} {claimed}") is some(shared) {
+    expect 0 <= shared.of_claimed <= full and 0 <= shared.of_valued <= full
+  }
+}
+
+expect head_noun("Oak chairs with arms") == "chair" and head_noun("Couch, leather") == "sofa"
+
+test "a room's name may be chopped" {
+  expect is_same_room("Master bedroom", each("MSTR BDRM", "MASTER BE"))
+    and is_same_room("Living room", "LIV RM")
+  expect not is_same_room("Bedroom 1", each("BEDROOM 2", "BATHROOM 1", "KITCHEN"))
+}
