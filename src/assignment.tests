@@ -1,0 +1,77 @@
+import random
+
+// Lists every way to give each candidate a count without using a unit twice.
+fn every_assignment(wanted: [Int], offered: [Int], candidates: [Candidate]) -> List<List<Int>> {
+  first = candidates.first() else return [[]]
+  var all = List<List<Int>>()
+  for units in 0..=min(wanted[first.item], offered[first.line]) {
+    var still_wanted = copy wanted, still_offered = copy offered
+    still_wanted[first.item] -= units
+    still_offered[first.line] -= units
+    for rest in every_assignment(still_wanted, still_offered, candidates[1..]) {
+      var counts: List<Int> = [units]
+      counts.extend(rest)
+      all.push(counts)
+    }
+  }
+
+  all
+}
+
+fn total_gain(candidates: [Candidate], counts: [Int]) -> Int {
+  var total = 0
+  for at, pair in candidates { total += pair.gain * counts[at] }
+  total
+}
+
+fn solve_by_trying_all(wanted: [Int], offered: [Int], candidates: [Candidate]) -> Solution {
+  all = every_assignment(wanted, offered, candidates)
+  most = all.map(counts => total_gain(candidates, counts)).max()
+  best = all.filter(counts => total_gain(candidates, counts) == most)
+
+  var solution = Solution { certain: [], tied: [] }
+  for at, pair in candidates {
+    if best.any(counts => counts[at] != best[0][at]) {
+      solution.tied.push(Pair { item: pair.item, line: pair.line })
+    } else if best[0][at] > 0 {
+      solution.certain.push(Link { item: pair.item, line: pair.line, units: best[0][at] })
+    }
+  }
+
+  solution
+}
+
+test "it agrees with trying every assignment" (seed: u64) {
+  var rng = random.new(seed)
+  for _ in 0..5 {
+    wanted = List.filled_by(rng.below(5), _ => Int(rng.below(4)))
+    offered = List.filled_by(rng.below(4), _ => Int(rng.below(5)))
+
+    // There are few gains, so that ties are common.
+    var candidates = List<Candidate>()
+    for item in 0..wanted.size {
+      for line in 0..offered.size {
+        if Gain.of(rng.below(4)) is some(gain) { candidates.push(Candidate { item, line, gain }) }
+      }
+    }
+
+    expect solve(wanted, offered, candidates) == solve_by_trying_all(wanted, offered, candidates)
+  }
+}
+
+const two_for_one = [
+  Candidate { item: 0, line: 0, gain: 5 },
+  Candidate { item: 1, line: 0, gain: 5 },
+]
+
+test "two items tie for a line that can't hold both" {
+  expect solve([2, 2], [3], two_for_one)
+    == Solution { certain: [], tied: [Pair { item: 0, line: 0 }, Pair { item: 1, line: 0 }] }
+}
+
+test "there's no tie if it can" { expect solve([2, 2], [4], two_for_one).tied == [] }
+
+test "the largest counts take no longer" {
+  expect solve([999_999_999, 1], [1_000_000_000], two_for_one).certain.map(link => link.units)
+    == [999_999_999, 1]
+}
