@@ -62,7 +62,7 @@ pub fn split(description: Str) -> List<Text> {
   Set.of(spaced.words().map(word => singular(word)).filter(word => not filler.has(word))).keys()
 }
 
-fn is_modifier(word: Str) -> Bool { word.size < 2 or word[0].is_digit() or modifiers.has(word) }
+pub fn is_modifier(word: Str) -> Bool { word.size < 2 or word[0].is_digit() or modifiers.has(word) }
 
 // Whether `short` is `word` with letters left out, as TBL is "table". It may keep few vowels, or
 // else COAT would pass for "coaster".
@@ -110,30 +110,28 @@ pub fn word_likeness(claimed: Str, valued: Str) -> Int {
   max(as_written, min(spelling_likeness(usual_claimed, usual_valued), 8))
 }
 
-// How much of each description is found in the other, from 0 to `full`.
-pub data Overlap { of_claimed: Int, of_valued: Int }
+pub data Overlap {
+  of_valued: Int,        // How much of the insurer's wording is in the family's, from 0 to `full`.
+  has_noun: Bool,        // Whether the insurer's has the family's head noun.
+  has_every_word: Bool,  // Whether it has all of the family's words.
+}
 
-// Returns none unless the two share a word that names a thing.
-pub fn overlap(claimed: [Text], valued: [Text]) -> Overlap? {
-  var best_for_valued = List.filled(valued.size, 0)
-  var found = 0, weights = 0, shares_a_name = false
-  for word in claimed {
-    var best = 0
-    for at, other in valued {
-      likeness = word_likeness(word, other)
-      best = max(best, likeness)
-      best_for_valued[at] = max(best_for_valued[at], likeness)
-    }
-
-    is_name = not is_modifier(word)
-    weight = if is_name { 2 } else { 1 }
-    found += best * weight
-    weights += weight
-    if is_name and best > 0 { shares_a_name = true }
+// Returns none unless the two share a word that names a thing. It doesn't count how many of the
+// family's words were chopped off, or the shorter of two descriptions would win every tie.
+pub fn overlap(claimed: [Text], noun: Text?, valued: [Text]) -> Overlap? {
+  if not claimed.any(word => not is_modifier(word) and is_among(word, valued)) { return none }
+  found = valued.sum(
+    other => claimed.map(word => word_likeness(word, other)).max() else panic("a word is shared")
+  )
+  Overlap {
+    of_valued: found / valued.size,
+    has_noun: noun is some(word) and is_among(word, valued),
+    has_every_word: claimed.all(each => is_among(each, valued)),
   }
+}
 
-  if not shares_a_name { return none }
-  Overlap { of_claimed: found / weights, of_valued: best_for_valued.sum() / valued.size }
+fn is_among(claimed: Str, valued: [Text]) -> Bool {
+  valued.any(other => word_likeness(claimed, other) > 0)
 }
 
 // Returns the word that says what kind of thing this is, as "chair" does in "Oak chair with arms".
@@ -141,16 +139,18 @@ pub fn head_noun(description: Str) -> Text? {
   var phrase = description.lower_ascii()
   for stop in [",", "(", " - ", " with ", " for "] { phrase = phrase.cut_text(stop).0 }
   names = split(phrase).filter(word => not is_modifier(word))
-  noun = try names.last()
-  synonyms.get(noun) else noun
+  names.last()
+}
+
+// Returns the words of a room's name, without whatever is left of the word "room".
+pub fn split_room(name: Str) -> List<Text> {
+  split(name).filter(word => word is not "room" | "roo" | "ro" | "r" | "rm")
 }
 
 // Whether the insurer's name for a room, such as MSTR BDRM, can be the family's.
-pub fn is_same_room(claimed: Str, valued: Str) -> Bool {
-  ours = split(claimed).filter(word => word is not "room" | "rm")
-  theirs = split(valued).filter(word => word is not "room" | "roo" | "ro" | "r" | "rm")
-  ours.size == theirs.size and every at in 0..ours.size {
-    word_likeness(ours[at], theirs[at]) > 0
-      or (not ours[at][0].is_digit() and ours[at].starts_with(theirs[at]))
+pub fn is_same_room(claimed: [Text], valued: [Text]) -> Bool {
+  claimed.size == valued.size and every at in 0..claimed.size {
+    word_likeness(claimed[at], valued[at]) > 0
+      or (not claimed[at][0].is_digit() and claimed[at].starts_with(valued[at]))
   }
 }

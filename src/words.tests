@@ -1,4 +1,6 @@
-fn compare(claimed: Str, valued: Str) -> Overlap? { overlap(split(claimed), split(valued)) }
+fn compare(claimed: Str, valued: Str) -> Overlap? {
+  overlap(split(claimed), head_noun(claimed), split(valued))
+}
 
 expect split("Zoë’s 55in TVs, and a box of BOXES") == ["zoe", "55", "tv", "box"]
 
@@ -23,7 +25,12 @@ test "different things aren't alike" {
 
 test "the order of the words doesn't matter" {
   expect compare("Oak dining chairs", "CHAIR, DINING, OAK")
-    == Overlap { of_claimed: full, of_valued: full }
+    == Overlap { of_valued: full, has_noun: true, has_every_word: true }
+}
+
+test "words that were chopped off don't count against a description, but its noun does" {
+  expect compare("Brass lamp", "LAMP") == compare("Stained glass reading lamp", "LAMP")
+  expect compare("Lamp shade", "LAMP")?.has_noun == false
 }
 
 test "a color, a material or a size alone is no match" {
@@ -32,15 +39,17 @@ test "a color, a material or a size alone is no match" {
 }
 
 test "any two descriptions overlap by no more than the whole" (claimed: Text, valued: Text) {
-  if compare(claimed, "{valued} {claimed}") is some(shared) {
-    expect 0 <= shared.of_claimed <= full and 0 <= shared.of_valued <= full
-  }
+  if compare(claimed, "{valued} {claimed}") is some(shared) { expect 0 <= shared.of_valued <= full }
 }
 
-expect head_noun("Oak chairs with arms") == "chair" and head_noun("Couch, leather") == "sofa"
+expect head_noun("Oak chairs with arms") == "chair" and head_noun("Couch, leather") == "couch"
+
+fn is_one_room(claimed: Str, valued: Str) -> Bool {
+  is_same_room(split_room(claimed), split_room(valued))
+}
 
 test "a room's name may be chopped" {
-  expect is_same_room("Master bedroom", each("MSTR BDRM", "MASTER BE"))
-    and is_same_room("Living room", "LIV RM")
-  expect not is_same_room("Bedroom 1", each("BEDROOM 2", "BATHROOM 1", "KITCHEN"))
+  expect is_one_room("Master bedroom", each("MSTR BDRM", "MASTER BE"))
+    and is_one_room("Living room", "LIV RM")
+  expect not is_one_room("Bedroom 1", each("BEDROOM 2", "BATHROOM 1", "KITCHEN"))
 }
