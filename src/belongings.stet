@@ -126,11 +126,7 @@ fn read_items(
 ) -> List<Item> {
   var items = List<Item>(), numbers = Set<Text>(), running = RunningTotal.new(), room = ""
   for row in rows {
-    if row.cells.find_last_where(cell => not cell.is_empty()) is some(last)
-        and last >= header.cells.size {
-      fail row.problem("this row has more cells than the header. Is there a stray comma?")
-    }
-
+    row.check_width(header)
     if is_total_row(row, columns, room) {
       printed = figures.read_amount(row.cell(columns.get(:total)))
         else figures.read_amount(row.cell(columns.get(:price)))

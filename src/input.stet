@@ -78,6 +78,14 @@ pub fn Row.cell(self, column: Int?) -> Str {
 
 pub fn Row.problem(self, message: Str) -> Problem { Problem { at: @number, message } }
 
+// A cell past the last heading is often the only sign that an amount was split at its comma.
+pub fn Row.check_width(self, header: Row) {
+  if @cells.size > header.cells.size
+      and @cells[header.cells.size..].any(cell => not cell.is_empty()) {
+    fail @problem("this row has more cells than the header. Is there a stray comma?")
+  }
+}
+
 // Returns the rows of a CSV file that have anything in them.
 pub fn csv_rows(text: Str) -> List<Row> {
   separator = csv.guess_separator(text)

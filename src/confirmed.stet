@@ -1,0 +1,106 @@
+// What the family has settled by hand, in a CSV file with the columns Item, Line and Quantity.
+import ./allocation { Allocation }
+import ./assignment { Link, Pair }
+import ./belongings { Item }
+import ./figures
+import ./input { Problem, Row }
+import ./valuation { Line }
+
+pub data Confirmed {
+  links: List<Link> = [],
+  decided: Set<Pair> = Set(),      // These have their final counts, which may be 0.
+  closed_items: Set<Int> = Set(),  // These match nothing beyond their links.
+  closed_lines: Set<Int> = Set(),
+}
+
+// Whether the family has left this pair to the matcher.
+pub fn Confirmed.is_open(self, item: Size, line: Size) -> Bool {
+  not (@decided.has(Pair { item, line }) or @closed_items.has(item) or @closed_lines.has(line))
+}
+
+// `units` is none where the family left the count blank.
+data Pairing { row: Int, pair: Pair, units: Int? }
+
+fn positions(numbers: [Text]) -> Map<Text, Size> {
+  var by_number = Map<Text, Size>()
+  for at, number in numbers { by_number[input.number_key(number)] = at }
+  by_number
+}
+
+// Returns none if the cell says "none".
+fn look_up(row: Row, column: Int, by_number: Map<Text, Size>, noun: Str) -> Size? {
+  cell = row.cell(column)
+  if cell.equals_no_case_ascii("none") { return none }
+  at = by_number.get(input.number_key(cell)) else fail row.problem("there's no {noun} \"{cell}\"")
+  at
+}
+
+// Turns pairings into links, or fails if they can't all stand.
+fn links_for(pairings: [Pairing], items: [Item], lines: [Line]) -> List<Link> {
+  var taken = Allocation.new(items, lines)
+
+  // Stated counts go first, since a blank one takes all that's left.
+  for pairing in pairings.sorted_by(each => each.units is none) {
+    if pairing.units == 0 { continue }
+    Pair { item, line } = pairing.pair
+    item_free = taken.free_of_item(items, item)
+    line_free = taken.free_on_line(lines, line) else item_free
+    free = min(item_free, line_free)
+    if taken.add(Link { item, line, units: pairing.units else free }, items, lines) { continue }
+
+    short = if line_free < item_free {
+      "line {lines[line].number}"
+    } else {
+      "item {items[item].number}"
+    }
+
+    fail Problem {
+      at: pairing.row,
+      message: "{short} has {free.with_noun("unit", "units")} left, which is too few for this pairing",
+    }
+  }
+
+  taken.links
+}
+
+// A line that the family calls a lot loses its count, which is why `lines` is edited.
+pub fn read(text: Str, items: [Item], edit lines: List<Line>) -> Confirmed {
+  rows = input.csv_rows(text)
+  header = rows.first() else return Confirmed {}
+  names = header.cells.map(cell => input.heading_key(cell))
+  (some(item_column), some(line_column)) = (names.find("item"), names.find("line"))
+    else fail header.problem("the first row has to be the headings Item, Line and Quantity")
+  count_column = names.find_where(name => name is "quantity" | "qty")
+  if count_column is none and names.size > 2 { fail header.problem("there's no Quantity column") }
+
+  item_numbers = positions(items.map(item => item.number))
+  line_numbers = positions(lines.map(line => line.number))
+  var confirmed = Confirmed {}, pairings = List<Pairing>()
+  for row in rows[1..] {
+    row.check_width(header)
+    count = row.cell(count_column)
+    match (
+      look_up(row, item_column, item_numbers, "item"),
+      look_up(row, line_column, line_numbers, "line"),
+    ) {
+      (some(item), some(line)) => {
+        pair = Pair { item, line }
+        if not confirmed.decided.add(pair) { fail row.problem("an earlier row has this pair too") }
+        if count.equals_no_case_ascii("lot") { lines[line].quantity = none }
+        pairings.push(Pairing { row: row.number, pair, units: stated_units(row, count) })
+      }
+      (some(item), none) if count.is_empty() => { confirmed.closed_items.add(item) }
+      (none, some(line)) if count.is_empty() => { confirmed.closed_lines.add(line) }
+      else => fail row.problem("\"none\" goes with one item or line, and no quantity")
+    }
+  }
+
+  confirmed.links = links_for(pairings, items, lines)
+  confirmed
+}
+
+fn stated_units(row: Row, count: Str) -> Int? {
+  if count.is_empty() or count.equals_no_case_ascii("lot") { return none }
+  units = figures.read_quantity(count) else fail row.problem("can't read \"{count}\" as a quantity")
+  units
+}

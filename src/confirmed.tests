@@ -1,0 +1,70 @@
+import ./samples
+
+const items = [samples.item("A", "Shirts", 5, 100), samples.item("B", "Blouses", 7, 140)]
+
+fn valued() -> List<Line> {
+  [samples.line("010", "TOPS", 10, 150), samples.line("020", "OUTFIT", 1, 30)]
+}
+
+fn confirmed_in(rows: Str) -> Confirmed {
+  var lines = valued()
+  read("Item,Line,Quantity\n{rows}", items, edit lines)
+}
+
+test "a blank count takes what the stated ones leave" {
+  expect confirmed_in("a,10\nB,10,7").links
+    == [Link { item: 1, line: 0, units: 7 }, Link { item: 0, line: 0, units: 3 }]
+}
+
+test "0 rules out a pair, and none closes an item or a line" {
+  (rows, open) = each(
+    ("A,10,0", [false, true, true]),
+    ("A,none", [false, false, true]),
+    ("None,10", [false, true, false]),
+  )
+  confirmed = confirmed_in(rows)
+  expect confirmed.links == []
+  expect [confirmed.is_open(0, 0), confirmed.is_open(0, 1), confirmed.is_open(1, 0)] == open
+}
+
+test "the family can say that a line is a lot" {
+  var lines = valued()
+  confirmed = read("item,line,qty\nA,20,\nB,20,lot", items, edit lines)
+  expect confirmed.links.map(link => link.units) == [5, 7] and lines[1].is_lot()
+}
+
+test "pairings that need a unit twice are refused, and never trimmed" {
+  expect confirmed_in("A,20\nB,20") fails Problem {
+    at: some(3),
+    message: "line 020 has 0 units left, which is too few for this pairing",
+  }
+
+  expect confirmed_in("A,10,6") fails Problem {
+    at: some(2),
+    message: "item A has 5 units left, which is too few for this pairing",
+  }
+}
+
+test "a row that's unclear is refused" {
+  row = each(
+    "C,10",
+    "B,30",
+    "B,",
+    "A,10,0",
+    "B,10,two",
+    "B,10,-1",
+    "none,none",
+    "B,none,2",
+    "B,10,1,2",
+  )
+  expect confirmed_in("A,10,1\n{row}") fails Problem { at: some(3), .. }
+}
+
+test "the file may be empty, but otherwise needs its headings" {
+  var lines = valued()
+  expect read("", items, edit lines) == Confirmed {}
+  expect read(each("A,10,1", "Item,Line,Units\nA,10,0"), items, edit lines) fails Problem {
+    at: some(1),
+    ..,
+  }
+}
