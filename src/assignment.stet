@@ -36,8 +36,10 @@ fn free_steps(node_count: Size, arcs: [Arc], flows: [u32]) -> Graph {
   }
 
   nodes = List.filled_by(node_count, node => Int(node))
-  paths = network_of(node_count, residual)
-      .bellman_ford(nodes, residual.map(arc => i32(arc.cost))) catch _ {
+  costs = residual.map(arc => i32(arc.cost))
+
+  // allow(slow-guard): it looks at each node once, which is less than the search does.
+  paths = network_of(node_count, residual).bellman_ford(nodes, costs) catch _ {
     panic("a cheapest flow leaves no cycle that would make it cheaper")
   }
 
@@ -49,6 +51,7 @@ fn free_steps(node_count: Size, arcs: [Arc], flows: [u32]) -> Graph {
 
 // Whether there's a step between two nodes, and a way back other than undoing that step.
 fn is_on_cycle(steps: Graph, from: Size, to: Size) -> Bool {
+  // allow(slow-guard): there's only one start to check.
   steps.reached_along([to], (a, b) => not (a == to and b == from))[from]
 }
 

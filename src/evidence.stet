@@ -8,7 +8,7 @@ import ./words { Overlap }
 
 // Fewer points than this is no match. Half of the words and the same price are just enough, and so
 // are all of the words at any price.
-const least_points = 50
+pub const least_points = 50
 
 // With fewer than this, the family is told to check the match.
 const strong_points = 75
