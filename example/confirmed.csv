@@ -1,0 +1,2 @@
+Item,Line,Quantity
+3,103,
