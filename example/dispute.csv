@@ -21,6 +21,6 @@ Question,4,,Living room,Stained glass lamp,,1,60.00,0.00,60.00,,Question 1: is t
 "Other age deduction","","108","MSTR BDRM","","SHIRTS ASST","","0.00","-86.40","86.40","",""
 Same price,2,102,Living room,Samsung 55 inch television,TV SAMSUNG 55IN,1,650.00,650.00,0.00,likely,
 Same price,7,104,Kitchen,Oak dining chairs,CHAIR DINING OAK,4,340.00,340.00,0.00,likely,
-Same price,8,105,Kitchen,KitchenAid stand mixer,KITCHENAID STAND M,1,379.99,379.99,0.00,check,
+Same price,8,105,Kitchen,KitchenAid stand mixer,KITCHENAID STAND M,1,379.99,379.99,0.00,likely,
 Same price,6,107,Living room,Walnut bookshelf,BOOKCASE WLNT,1,320.00,320.00,0.00,likely,Moved to MSTR BDRM.
 Total,,,,,,,6593.99,2485.59,4108.40,,

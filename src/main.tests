@@ -32,7 +32,7 @@ test "the example's sheet is printed or saved, and its summary goes to the termi
         Question                    3 rows     $60.00
         Other age deduction         8 rows    $724.40
         Same price                  4 rows      $0.00
-      The sheet has 1 question to answer and 3 matches to check. Give your answers with --confirmed.
+      The sheet has 1 question to answer and 2 matches to check. Give your answers with --confirmed.
 
       """
     expect run_command("claim valuation -o out") == CommandResult { stderr: printed.stderr }

@@ -120,18 +120,36 @@ pub data Overlap {
 // family's words were chopped off, or the shorter of two descriptions would win every tie.
 pub fn overlap(claimed: [Text], noun: Text?, valued: [Text]) -> Overlap? {
   if not claimed.any(word => not is_modifier(word) and is_among(word, valued)) { return none }
-  found = valued.sum(
-    other => claimed.map(word => word_likeness(word, other)).max() else panic("a word is shared")
-  )
+
+  var found = 0
+  for at, other in valued {
+    var best = 0
+    for word in claimed { best = max(best, word_likeness(word, other)) }
+    if best == 0 and at == valued.size - 1 and claimed.any(word => ends_in_stump_of(word, valued)) {
+      best = 7
+    }
+
+    found += best
+  }
+
   Overlap {
     of_valued: found / valued.size,
-    has_noun: noun is some(word) and is_among(word, valued),
-    has_every_word: claimed.all(each => is_among(each, valued)),
+    has_noun: noun is some(word) and is_mentioned(word, valued),
+    has_every_word: claimed.all(each => is_mentioned(each, valued)),
   }
 }
 
 fn is_among(claimed: Str, valued: [Text]) -> Bool {
   valued.any(other => word_likeness(claimed, other) > 0)
+}
+
+// The column's edge may leave just a letter or two of the last word, as in STAND M.
+fn ends_in_stump_of(claimed: Str, valued: [Text]) -> Bool {
+  valued.last() is some(stump) and not stump[0].is_digit() and claimed.starts_with(stump)
+}
+
+fn is_mentioned(claimed: Str, valued: [Text]) -> Bool {
+  is_among(claimed, valued) or ends_in_stump_of(claimed, valued)
 }
 
 // Returns the word that says what kind of thing this is, as "chair" does in "Oak chair with arms".

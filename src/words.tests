@@ -33,6 +33,12 @@ test "words that were chopped off don't count against a description, but its nou
   expect compare("Lamp shade", "LAMP")?.has_noun == false
 }
 
+test "a letter or two at the end supports a match, but doesn't make one" {
+  expect compare("Stand mixer", "STAND M")?.has_noun == true
+  expect compare("Stand mixer", "M STAND")?.has_noun == false
+  expect compare("Stand mixer", "BATH M") is none
+}
+
 test "a color, a material or a size alone is no match" {
   expect compare("Large oak table, 6 ft", "LRG OAK BED 6 FT") is none
   expect compare("", "") is none
