@@ -35,31 +35,44 @@ fn look_up(row: Row, column: Int, by_number: Map<Text, Size>, noun: Str) -> Size
   at
 }
 
+// Returns the most units that a pair could still be given.
+fn room_for(pair: Pair, taken: Allocation, items: [Item], lines: [Line]) -> Int {
+  item_free = taken.free_of_item(items, pair.item)
+  min(item_free, taken.free_on_line(lines, pair.line) else item_free)
+}
+
+fn add_link(edit taken: Allocation, pairing: Pairing, units: Int, items: [Item], lines: [Line]) {
+  Pair { item, line } = pairing.pair
+  if taken.add(Link { item, line, units }, items, lines) { return }
+
+  free = room_for(pairing.pair, taken, items, lines)
+  short = if free < taken.free_of_item(items, item) {
+    "line {lines[line].number}"
+  } else {
+    "item {items[item].number}"
+  }
+
+  advice = if pairing.units is none { ". Give each of its pairings a quantity" } else { "" }
+  fail Problem {
+    at: pairing.row,
+    message: "{short} has {free.with_noun("unit", "units")} left, which is too few{advice}",
+  }
+}
+
 // Turns pairings into links, or fails if they can't all stand.
 fn links_for(pairings: [Pairing], items: [Item], lines: [Line]) -> List<Link> {
   var taken = Allocation.new(items, lines)
-
-  // Stated counts go first, since a blank one takes all that's left.
-  for pairing in pairings.sorted_by(each => each.units is none) {
-    if pairing.units == 0 { continue }
-    Pair { item, line } = pairing.pair
-    item_free = taken.free_of_item(items, item)
-    line_free = taken.free_on_line(lines, line) else item_free
-    free = min(item_free, line_free)
-    if taken.add(Link { item, line, units: pairing.units else free }, items, lines) { continue }
-
-    short = if line_free < item_free {
-      "line {lines[line].number}"
-    } else {
-      "item {items[item].number}"
-    }
-
-    fail Problem {
-      at: pairing.row,
-      message: "{short} has {free.with_noun("unit", "units")} left, which is too few for this pairing",
+  for pairing in pairings {
+    if pairing.units is some(units) and units > 0 {
+      add_link(edit taken, pairing, units, items, lines)
     }
   }
 
+  // A blank count asks for all that the stated ones leave. Blanks don't make way for each other,
+  // or the order of the rows would decide whose count was reduced.
+  blanks = pairings.filter(pairing => pairing.units is none)
+  counts = blanks.map(pairing => room_for(pairing.pair, taken, items, lines))
+  for at, pairing in blanks { add_link(edit taken, pairing, counts[at], items, lines) }
   taken.links
 }
 

@@ -36,13 +36,17 @@ test "the family can say that a line is a lot" {
 test "pairings that need a unit twice are refused, and never trimmed" {
   expect confirmed_in("A,20\nB,20") fails Problem {
     at: some(3),
-    message: "line 020 has 0 units left, which is too few for this pairing",
+    message: "line 020 has 0 units left, which is too few. Give each of its pairings a quantity",
   }
 
   expect confirmed_in("A,10,6") fails Problem {
     at: some(2),
-    message: "item A has 5 units left, which is too few for this pairing",
+    message: "item A has 5 units left, which is too few",
   }
+}
+
+test "blank counts that compete are refused, in either order" {
+  expect confirmed_in(each("A,10\nB,10", "B,10\nA,10")) fails Problem { at: some(3), .. }
 }
 
 test "a row that's unclear is refused" {

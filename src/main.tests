@@ -66,7 +66,7 @@ test "a mistake names its file and row, and leaves the old sheet alone" with sce
     write_file("sure", "Item,Line\n3,103\n4,103\n")
     expect run_command("claim valuation -c sure -o out") == CommandResult {
       exit_code: 1,
-      stderr: "claimmatch: sure, row 3: line 103 has 0 units left, which is too few for this pairing\n",
+      stderr: "claimmatch: sure, row 3: line 103 has 0 units left, which is too few. Give each of its pairings a quantity\n",
     }
 
     expect read_file("out") == "old"
