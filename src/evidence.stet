@@ -46,7 +46,12 @@ fn price_points(item: Item, line: Line, line_quantity: Int) -> Int {
 }
 
 fn counted_points(item: Item, wording: Wording, line: Line, valued: [Text], quantity: Int) -> Int? {
-  shared = try words.overlap(wording.description, wording.noun, valued)
+  // A line with more units than the item may be a group that's named only by its category.
+  shared = words.overlap(wording.description, wording.noun, valued) else {
+    if quantity <= item.quantity { return none }
+    try words.overlap(wording.category, none, valued)
+  }
+
   word_points(shared)
     + price_points(item, line, quantity)
     + points_if(item.quantity == quantity, 6)
@@ -123,7 +128,9 @@ pub fn fits(items: [Item], lines: [Line]) -> List<Fit> {
 
       points = (own_points else continue) + points_if(words.is_same_room(room, line_rooms[at]), 8)
       if line.is_lot() or points >= least_points {
-        is_strong = points >= strong_points and not line.is_lot()
+        is_strong = points >= strong_points
+          and not line.is_lot()
+          and words.overlap(wording.description, wording.noun, valued[at]) is not none
         found.push(Fit { item: item_at, line: at, points, is_strong })
       }
     }

@@ -36,6 +36,12 @@ test "a doubtful match isn't called strong" {
   expect found.map(fit => fit.is_strong) == [true, false]
 }
 
+test "a counted group may be named by the item's category, but is then to be checked" {
+  item = Item { ..lamp, category: "Lighting" }
+  expect fits([item], [samples.line("1", "LIGHTING", 5, 200)]).map(fit => fit.is_strong) == [false]
+  expect score(item, samples.line("1", "LIGHTING KIT", 1, 40)) == 0
+}
+
 test "a lot takes what it names, by noun or by category" {
   lot = samples.line("1", "MISC KITCHEN UTENSILS", none, 40)
   expect score(samples.item("1", "Wooden utensils", 9, 90), lot) > 0
