@@ -168,7 +168,20 @@ pub fn Header.layout(self, rows: [List<Char>]) -> Layout {
 // A field that the valuation lacks is blank.
 pub fn Layout.cell(self, chars: [Char], field: Field) -> Text {
   at = @columns.find_where(column => column.field == field) else return ""
+  @cell_at(chars, at)
+}
+
+fn Layout.cell_at(self, chars: [Char], at: Size) -> Text {
   text_between(chars, @columns[at].start, @columns.get(at + 1)?.start else chars.size)
+}
+
+pub fn Layout.ignored_cells(self, chars: [Char]) -> List<Text> {
+  var cells = List<Text>()
+  for at, column in @columns {
+    if column.field == :ignored { cells.push(@cell_at(chars, at)) }
+  }
+
+  cells
 }
 
 // Whether a column's edge falls inside a number, so that neither half can be trusted.

@@ -191,6 +191,7 @@ type Reader {
   numbers: Set<Text> = Set(),
   total: RunningTotal = RunningTotal.new(),
   room: Text = "",
+  has_ignored_money: Bool = false,
   letterhead: Set<Text> = Set(),  // What's above the first header may come back on every page.
 }
 
@@ -200,6 +201,16 @@ fn Reader.add_line(edit self, printed: Printed) {
   line = printed.line(@room, edit @warnings)
   if not @numbers.add(input.number_key(line.number)) {
     fail printed.problem("another line is numbered {line.number} too")
+  }
+
+  // Such a column may hold the deductions, without which the gap would look smaller than it is.
+  if not @has_ignored_money
+      and printed.layout.ignored_cells(printed.chars).first_where(cell => has_money(cell))
+        is some(cell) {
+    @warnings.push(
+      printed.problem("the column with {cell} has an unknown heading, so it isn't used")
+    )
+    @has_ignored_money = true
   }
 
   @total.add(line.value)

@@ -100,6 +100,11 @@ test "money that's left out or doesn't add up gets a warning" {
     ]
 }
 
+test "money under an unknown heading gets one warning" {
+  expect warnings_in("NO DESC QTY   RCV  WEAR\n1  MUG    3 10.00  2.50\n2  CUP    3 10.00  1.50")
+    == ["the column with 2.50 has an unknown heading, so it isn't used"]
+}
+
 test "a line that can't be read is refused, with its number" {
   row = each(
     "2    RUG               1 EA    80.00     0.00    8O.00",
