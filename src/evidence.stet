@@ -88,7 +88,6 @@ fn LineIndex.new(valued: [List<Text>]) -> LineIndex {
 fn LineIndex.lines_like(edit self, claimed: [Text]) -> List<Int> {
   var lines = List<Int>()
   for word in claimed {
-    if words.is_modifier(word) { continue }
     if not @found.has(word) {
       var alike = List<Int>()
       for other, having in @by_word {
@@ -119,7 +118,8 @@ pub fn fits(items: [Item], lines: [Line]) -> List<Fit> {
       category: words.split(item.category),
     }
 
-    for at in index.lines_like(wording.description + wording.category) {
+    names = words.names_in(wording.description) + words.names_in(wording.category)
+    for at in index.lines_like(names) {
       line = lines[at]
       own_points = match line.quantity {
         some(quantity) => counted_points(item, wording, line, valued[at], quantity)

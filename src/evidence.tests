@@ -31,6 +31,11 @@ test "a price alone, or one stray word, is no match" {
     == 0
 }
 
+test "a description with no telling word still matches itself" {
+  description = each("PC", "Antique silver", "Misc items", "花瓶")
+  expect score(samples.item("1", description, 1, 80), samples.line("1", description, 1, 20)) > 0
+}
+
 test "a doubtful match isn't called strong" {
   found = fits([lamp, samples.item("2", "Floor lamp", 1, 60)], [valued_lamp])
   expect found.map(fit => fit.is_strong) == [true, false]

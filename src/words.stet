@@ -59,10 +59,18 @@ pub fn split(description: Str) -> List<Text> {
     was_digit = c.is_digit()
   }
 
-  Set.of(spaced.words().map(word => singular(word)).filter(word => not filler.has(word))).keys()
+  all = Set.of(spaced.words().map(word => singular(word))).keys()
+  telling = all.filter(word => not filler.has(word))
+  if telling.is_empty() { all } else { telling }
 }
 
-pub fn is_modifier(word: Str) -> Bool { word.size < 2 or word[0].is_digit() or modifiers.has(word) }
+fn is_modifier(word: Str) -> Bool { word.size < 2 or word[0].is_digit() or modifiers.has(word) }
+
+// Returns the words that can make a match. In "Antique silver", that has to be the modifiers.
+pub fn names_in(claimed: [Text]) -> List<Text> {
+  names = claimed.filter(word => not is_modifier(word))
+  if names.is_empty() { claimed } else { names }
+}
 
 // Whether `short` is `word` with letters left out, as TBL is "table". It may keep few vowels, or
 // else COAT would pass for "coaster".
@@ -119,7 +127,7 @@ pub data Overlap {
 // Returns none unless the two share a word that names a thing. It doesn't count how many of the
 // family's words were chopped off, or the shorter of two descriptions would win every tie.
 pub fn overlap(claimed: [Text], noun: Text?, valued: [Text]) -> Overlap? {
-  if not claimed.any(word => not is_modifier(word) and is_among(word, valued)) { return none }
+  if not names_in(claimed).any(word => is_among(word, valued)) { return none }
 
   var found = 0
   for at, other in valued {
@@ -156,7 +164,7 @@ fn is_mentioned(claimed: Str, valued: [Text]) -> Bool {
 pub fn head_noun(description: Str) -> Text? {
   var phrase = description.lower_ascii()
   for stop in [",", "(", " - ", " with ", " for "] { phrase = phrase.cut_text(stop).0 }
-  names = split(phrase).filter(word => not is_modifier(word))
+  names = names_in(split(phrase))
   names.last()
 }
 
