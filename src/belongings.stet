@@ -23,6 +23,8 @@ fn field_named(heading: Str) -> Field? {
     "category" | "cat" => :category
     "qty" | "quantity" | "count" | "units" | "qty lost" | "quantity lost" | "how many" => :quantity
     "price" | "unit price" | "price each" | "each" | "cost" | "unit cost" | "cost each" => :price
+    "replacement cost" | "replacement cost each" | "replacement price" | "unit value" => :price
+    "total replacement cost" | "replacement total" => :total
     "total" | "total cost" | "total price" | "total value" | "amount" | "amount claimed" => :total
     "age" | "age years" | "age yrs" | "age in years" | "years old" | "item age" => :age
     else => none

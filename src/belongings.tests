@@ -39,6 +39,12 @@ test "a row's own total is what was claimed" {
   expect items_in("Item,Qty,Price,Total\nMugs,3,3.33,10.00")[0].total == 10
 }
 
+test "a replacement cost is for one unit, unless it's called a total" {
+  expect items_in(
+    each("Item,Qty,Replacement cost\nMugs,3,4", "Item,Qty,Total replacement cost\nMugs,3,12")
+  )[0].total == 12
+}
+
 test "a room carries down" {
   items = items_in("Room,Item,Qty,Price\nDen,Sofa,1,9\n,Rug,1,8\nHall\n,Coat,1,7")
   expect items.map(item => item.room) == ["Den", "Den", "Hall"]

@@ -49,8 +49,9 @@ pub fn heading_key(text: Str) -> Text {
 }
 
 // Item and line numbers are compared in this form, since a spreadsheet turns "0040." into 40.
+// A number that's copied from the dispute sheet may begin with the ' that prevents that.
 pub fn number_key(number: Str) -> Text {
-  var key = number.trim_prefix("#").trim_suffix(".")
+  var key = number.trim_prefix("'").trim_prefix("#").trim_suffix(".")
   while key.size > 1 and key.strip_prefix("0") is some(rest) { key = rest }
   key.lower_ascii()
 }

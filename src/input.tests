@@ -9,6 +9,7 @@ test "a workbook or a PDF is refused" {
 
 expect tidy(" oak\n table\u{1b}[2J ") == "oak table [2J"
 expect heading_key(" Age (Years)") == "age years" and heading_key("Item#") == "item no"
+expect number_key("'007") == "7"
 expect number_key("0040.") == "40" and number_key("000") == "0" and number_key("K7") == "k7"
 
 test "rows are numbered as a spreadsheet shows them" {
