@@ -45,3 +45,35 @@ test "a line with no words in common gets a hint, and no match" {
 test "a description can't run as a formula" {
   expect rows_for([], [line("1", "=SUM(A1)", 1, 9)])[1][5] == "'=SUM(A1)"
 }
+
+test "whatever the family confirms is on the sheet just so, or the file is refused" (seed: u64) {
+  var rng = random.new(seed)
+  items = samples.random_items(edit rng)
+  var lines = samples.random_lines(edit rng), counts = Map<(Int, Int), Int>()
+  for _ in 0..3 {
+    counts[(rng.below(items.size), rng.below(lines.size))] = rng.below(3)
+  }
+
+  var file = "Item,Line,Quantity\n"
+  var of_item = List.filled(items.size, 0), on_line = List.filled(lines.size, 0), is_possible = true
+  for (item_at, line_at), units in counts {
+    file += "{items[item_at].number},{lines[line_at].number},{units}\n"
+    of_item[item_at] += units
+    on_line[line_at] += units
+    if of_item[item_at] > items[item_at].quantity { is_possible = false }
+    if lines[line_at].quantity is some(most) and on_line[line_at] > most { is_possible = false }
+  }
+
+  if not is_possible {
+    expect confirmed.read(file, items, edit lines) fails _
+    return
+  }
+
+  settled = confirmed.read(file, items, edit lines)
+  rows = csv.rows(Dispute.new(items, lines, settled).sheet(), ',')
+  for (item_at, line_at), units in counts {
+    listed = rows.filter(row => row[1] == items[item_at].number and row[2] == lines[line_at].number)
+    expect listed.map(row => "{row[6]} {row[10]}").join(",")
+      == if units == 0 { "" } else { "{units} confirmed" }
+  }
+}
