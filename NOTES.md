@@ -13,3 +13,24 @@
 4. A pairing that we confirmed is never overridden, and one that we ruled out is never made.
 5. Every item and every line is on the sheet. No row with money on it is left out without our being told.
 6. Our own files are never overwritten.
+
+## Other rules
+Reading
+- Where an item has both a price and a total, the total is what was claimed. A blank quantity is 1. A blank room is the one above, in either file.
+- A printed total that isn't the sum of the rows just above it gets a warning, and the rows are believed. In the valuation, only totals under ACV are checked.
+- Where a line's RCV, DEPREC and ACV disagree, RCV and ACV are believed, with a warning.
+- A repeated item or line number is refused. So is a negative amount, a fraction of a cent, an ACV above its RCV, and an amount or a count above a billion.
+- A file that isn't UTF-8 is read as Western Windows text. £ and € are accepted, but notes always say $.
+
+Matching
+- A match needs a shared word, allowing for chopping, abbreviation, a typo and some English synonyms. A line that only shares a missing item's count and price gets a hint.
+- Words, price, quantity, room and age are scored in coarse steps, and the best total over the whole claim is chosen. A pair on which two best totals disagree is a question.
+- An item or a line in a question has all of its unmatched units listed under that question, and none as missing.
+- A line is a lot if its unit is LOT, LS or GRP, its quantity is fractional, or its quantity is 1 and it says something like MISC or ASSORTED.
+- A lot takes only whole items for which no counted line was found, and whose noun or category it names. It takes none that costs more than the whole lot, unless it names that in full. Its money is shown shared in proportion to what was claimed.
+- Confirmed pairings that can't all stand are refused, and never trimmed. That includes blank quantities that compete for too few units.
+
+Deductions for age
+- A deduction is inconsistent if it's above the line's own printed rate, if it's for an age above the one claimed, or if its rate is above the median for lines of the same kind that are the same age, or for those that are older.
+- A kind is the valuation's category, or else the family's category, or else the noun in their description.
+- Only the excess is disputed: the largest that any of those comparisons shows, and only if it's over 1% of the line's cost. For a wrong age, the deduction is scaled down in proportion.
