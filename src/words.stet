@@ -112,6 +112,8 @@ fn spelling_likeness(claimed: Str, valued: Str) -> Int {
 
 // Both have to come from `split`.
 pub fn word_likeness(claimed: Str, valued: Str) -> Int {
+  require not claimed.is_empty(), not valued.is_empty()
+
   as_written = spelling_likeness(claimed, valued)
   usual_claimed: Str = synonyms.get(claimed) else claimed
   usual_valued: Str = synonyms.get(valued) else valued
