@@ -1,10 +1,7 @@
 # Notes
 
 ## Open questions about the spec
-- **Is "1 LOT" one valued unit?** If it were, it could never stand for the several things that were lumped into it. So a lot is taken to state no count: it may hold any number of claimed units, and its money is counted once. Every other line holds at most its quantity.
-- **Which are "the two totals"?** They're taken to be the sum of the family's items, and the sum of the insurer's lines after deductions for age. A deductible or a policy limit is no part of the gap.
-- **What makes a deduction for age "inconsistent"?** The spec gives no schedule, so the valuation is only compared with itself and with the ages that the family gave.
-- **What do the files look like?** There's no sample, so columns are found by their headings. The spreadsheet has to be saved as CSV, and amounts have a decimal point.
+None.
 
 ## Rules that must always hold
 1. No unit that the insurer valued is matched to two units that we claimed, nor one of ours to two of theirs.
@@ -16,6 +13,7 @@
 
 ## Other rules
 Reading
+- Columns are found by their headings. The spreadsheet has to be saved as CSV, and amounts have a decimal point.
 - Where an item has both a price and a total, the total is what was claimed. A blank quantity is 1. A blank room is the one above, in either file.
 - A printed total that isn't the sum of the rows just above it gets a warning, and the rows are believed. In the valuation, only totals under ACV are checked.
 - Where a line's RCV, DEPREC and ACV disagree, RCV and ACV are believed, with a warning.
@@ -27,10 +25,15 @@ Matching
 - Words, price, quantity, room and age are scored in coarse steps, and the best total over the whole claim is chosen. A pair on which two best totals disagree is a question.
 - An item or a line in a question has all of its unmatched units listed under that question, and none as missing.
 - A line is a lot if its unit is LOT, LS or GRP, its quantity is fractional, or its quantity is 1 and it says something like MISC or ASSORTED.
+- A lot, even "1 LOT", states no count: it may hold any number of claimed units, and its money is counted once. Every other line holds at most its quantity.
 - A lot takes only whole items for which no counted line was found, and whose noun or category it names. It takes none that costs more than the whole lot, unless it names that in full. Its money is shown shared in proportion to what was claimed.
 - Confirmed pairings that can't all stand are refused, and never trimmed. That includes blank quantities that compete for too few units.
 
+Totals
+- The two totals are the sum of the family's items, and the sum of the insurer's lines after deductions for age. A deductible or a policy limit is no part of the gap.
+
 Deductions for age
+- There's no schedule. The valuation is only compared with itself and with the ages that the family gave.
 - A deduction is inconsistent if it's above the line's own printed rate, if it's for an age above the one claimed, or if its rate is above the median for lines of the same kind that are the same age, or for those that are older.
 - A kind is the valuation's category, or else the family's category, or else the noun in their description.
 - Only the excess is disputed: the largest that any of those comparisons shows, and only if it's over 1% of the line's cost. For a wrong age, the deduction is scaled down in proportion.

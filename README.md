@@ -58,4 +58,4 @@ Read any warnings, since they say what was left out or didn't add up. The exit c
 - That ties become questions, against trying every assignment on small cases, and that the order of the rows decides no match.
 - How good the matches are. In a made-up household of 900 items, it finds 803 of the 808 true pairings, in about a tenth of a second. It hasn't been tried on a real insurer's file.
 
-[NOTES.md](NOTES.md) has the open questions and the finer rules.
+[NOTES.md](NOTES.md) has the finer rules.
