@@ -72,8 +72,99 @@ test "two lots can tie" {
 test "the order of the rows never decides" (seed: u64) {
   var rng = random.new(seed)
   var items = samples.random_items(edit rng), lines = samples.random_lines(edit rng)
+  if each(false, true) { (items, lines) = random_claim(edit rng) }
   before = outcome(items, lines)
   rng.shuffle(edit items)
   rng.shuffle(edit lines)
   expect outcome(items, lines) == before
+}
+
+// Each description comes with its words, written out by hand so that the code has no say in them.
+const wordings: List<(Text, Text)> = [
+  ("Lamp", "lamp"),
+  ("Desk lamp", "desk lamp"),
+  ("LAMPS FOR THE DESK", "desk lamp"),
+  ("(2) Désk-lamps", "2 desk lamp"),
+  ("Brass desk lamp", "brass desk lamp"),
+  ("Floor lamp", "floor lamp"),
+  ("DSK LAMP", "dsk lamp"),
+  ("Hardcover books", "hardcover book"),
+  ("Paperback books", "paperback book"),
+  ("His book, hardcover", "hardcover book"),
+  ("BOOKS HARDCOV", "hardcov book"),
+  ("Steak knives", "steak knife"),
+  ("KNIFE, STEAK", "steak knife"),
+  ("Bread knife", "bread knife"),
+]
+
+fn words_in(description: Str) -> Set<Text> {
+  (_, listed) = wordings.first_where(each => each.0 == description) else panic("it's from the list")
+  Set.of(listed.words().map(word => "{word}"))
+}
+
+// Draws from a few neighbors in the list, so that the descriptions are often alike.
+fn random_claim(edit rng: random.Rng) -> (List<Item>, List<Line>) {
+  few = wordings[rng.below(wordings.size - 2)..].first_items(3 + rng.below(4))
+  var items = samples.random_items(edit rng), lines = samples.random_lines(edit rng)
+  for edit each in items { each.description = few[rng.below(few.size)].0 }
+  for edit each in lines { each.description = few[rng.below(few.size)].0 }
+  (items, lines)
+}
+
+// Confirms, rules out or closes a few things. They can all stand, since only one unit is confirmed.
+fn random_answers(edit rng: random.Rng, items: [Item], lines: [Line]) -> Confirmed {
+  var settled = Confirmed {}
+  for _ in 0..rng.below(4) {
+    pair = Pair { item: rng.below(items.size), line: rng.below(lines.size) }
+    match rng.below(6) {
+      0 => { settled.closed_items.add(pair.item) }
+      1 => { settled.closed_lines.add(pair.line) }
+      2 | 3 if settled.links.is_empty() and lines[pair.line].quantity != 0 => {
+        settled.decided.add(pair)
+        settled.links.push(Link { item: pair.item, line: pair.line, units: 1 })
+      }
+      else => { settled.decided.add(pair) }
+    }
+  }
+
+  settled
+}
+
+// Names each line that repeats an item, and passes it over for one that lacks a word. The family
+// mustn't be able to get there by answering a question with one of its choices, either.
+fn passed_over(items: [Item], lines: [Line], settled: Confirmed) -> List<Text> {
+  found = match_up(items, lines, settled)
+  linked = pairs_of(found.links).difference(found.confirmed).keys()
+  asked = found.questions.flat_map(question => question.choices)
+  var faults = List<Text>()
+  for given in linked + asked {
+    valued = lines[given.line]
+    needed = words_in(valued.description)
+    if valued.is_lot() or needed.size < 2 { continue }
+    if words_in(items[given.item].description).has_all(needed) { continue }
+
+    for at, ours in items {
+      if words_in(ours.description) != needed or not settled.is_open(at, given.line) { continue }
+      is_short = found.links.sum(link => if link.item == at { link.units } else { 0 })
+          < ours.quantity
+        and not asked.any(pair => pair.item == at)
+      is_elsewhere = (if linked.has(given) { linked + asked } else { linked }).any(pair => {
+        pair.item == at and not words_in(lines[pair.line].description).has_all(needed)
+      })
+
+      if is_short or is_elsewhere {
+        faults.push("{valued.description} passes over {ours.number}")
+      }
+    }
+  }
+
+  faults
+}
+
+test "a line that repeats an item never passes it over for one that lacks a word" (seed: u64) {
+  var rng = random.new(seed)
+  for _ in 0..10 {
+    (items, lines) = random_claim(edit rng)
+    expect passed_over(items, lines, random_answers(edit rng, items, lines)) == []
+  }
 }
