@@ -49,8 +49,8 @@ fn singular(word: Str) -> Text {
   if word.size > 2 and not word.ends_with("ss") { word.trim_suffix("s") } else { word }
 }
 
-// Returns a description's distinct words, in the singular and without case or accents.
-pub fn split(description: Str) -> List<Text> {
+// Returns a description's words without case, accents or punctuation.
+fn plain_words(description: Str) -> List<Text> {
   folded = text_search.fold(description).replace("'", "").replace("’", "")
   var spaced = "", was_digit = false
   for c in folded.chars {
@@ -59,9 +59,68 @@ pub fn split(description: Str) -> List<Text> {
     was_digit = c.is_digit()
   }
 
-  all = Set.of(spaced.words().map(word => singular(word))).keys()
+  spaced.words().map(word => "{word}")
+}
+
+// Returns a description's distinct words, in the singular and without case or accents.
+pub fn split(description: Str) -> List<Text> {
+  all = Set.of(plain_words(description).map(word => singular(word))).keys()
   telling = all.filter(word => not filler.has(word))
   if telling.is_empty() { all } else { telling }
+}
+
+// Endings that `singular` gets wrong, and what to read them as. Since it makes "hoody" of
+// "hoodies", "hoodie" has to become that too.
+const odd_endings: List<(Text, Text)> = [
+  ("knives", "knife"),
+  ("elves", "elf"),
+  ("scarves", "scarf"),
+  ("leaves", "leaf"),
+  ("loaves", "loaf"),
+  ("halves", "half"),
+  ("calves", "calf"),
+  ("wolves", "wolf"),
+  ("men", "man"),
+  ("children", "child"),
+  ("mice", "mouse"),
+  ("feet", "foot"),
+  ("teeth", "tooth"),
+  ("geese", "goose"),
+  ("cacti", "cactus"),
+  ("cactuses", "cactus"),
+  ("lenses", "lens"),
+  ("canvases", "canvas"),
+  ("atlases", "atlas"),
+  ("thermoses", "thermos"),
+  ("buses", "bus"),
+  ("atoes", "ato"),
+  ("dominoes", "domino"),
+  ("heroes", "hero"),
+  ("quiches", "quiche"),
+  ("cloches", "cloche"),
+  ("axe", "ax"),
+  ("ie", "y"),
+]
+
+// Spells a word's singular and its plural the same way.
+fn without_plural(word: Str) -> Text {
+  usual = singular(word)
+  for (ending, instead) in odd_endings {
+    if (word.strip_suffix(ending) else usual.strip_suffix(ending)) is some(stem) {
+      return singular("{stem}{instead}")
+    }
+  }
+
+  usual
+}
+
+// Returns the words by which a line may repeat an item, sorted. They're compared exactly, so unlike
+// those from `split`, they can't leave an odd plural or some filler for likeness to make up for.
+pub fn exact(description: Str) -> List<Text> {
+  telling = plain_words(description)
+    .filter(word => { not filler.has(word) and not filler.has(singular(word)) })
+
+  Set.of(telling.map(word => without_plural(word))).keys().sorted()
 }
 
 fn is_modifier(word: Str) -> Bool { word.size < 2 or word[0].is_digit() or modifiers.has(word) }

@@ -59,3 +59,23 @@ test "a room's name may be chopped" {
     and is_one_room("Living room", "LIV RM")
   expect not is_one_room("Bedroom 1", each("BEDROOM 2", "BATHROOM 1", "KITCHEN"))
 }
+
+test "exact words leave out order, case, accents, punctuation, plurals and filler" {
+  (claimed, valued) = each(
+    ("Set of crème brûlée dishes", "DISH SET, CREME-BRULEE"),
+    ("His various pairs of boots", "BOOT"),
+    ("Men’s hoodies", "HOODIE MEN"),
+    ("Children's bookshelves", "CHILD BOOKSHELF"),
+    ("Steak knives", "STEAK KNIFE"),
+    ("Lenses, axes, ties and batteries", "LENS AXE TIE BATTERY"),
+    ("Gloves and mice", "GLOVE MOUSE"),
+  )
+  expect exact(claimed) == exact(valued)
+}
+
+test "a synonym, an abbreviation or a chopped word isn't the exact word" {
+  (claimed, valued) = each(("hardcover", "paperback"), ("table", "tbl"), ("shoes", "sho"))
+  expect exact(claimed) != exact(valued)
+}
+
+expect exact("Misc items") == []
