@@ -14,6 +14,7 @@ pub data Candidate { item: Size, line: Size, gain: Gain }
 pub data Solution {
   certain: List<Link>,  // Every best assignment has these, with just these counts.
   tied: List<Pair>,     // Two best assignments give these different counts.
+  short: Set<Int>,      // Some best assignment leaves these items with units on no line.
 }
 
 data Arc { from: Int, to: Int, capacity: Int, cost: Int }
@@ -69,8 +70,10 @@ pub fn solve(wanted: [Int], offered: [Int], candidates: [Candidate]) -> Solution
     cost: max_gain - pair.gain,
   })
 
+  var bypasses = List<Size>()
   for item, units in wanted {
     arcs.push(Arc { from: source, to: item, capacity: units, cost: 0 })
+    bypasses.push(arcs.size)
     arcs.push(Arc { from: item, to: sink, capacity: units, cost: max_gain })
   }
 
@@ -84,7 +87,7 @@ pub fn solve(wanted: [Int], offered: [Int], candidates: [Candidate]) -> Solution
 
   steps = free_steps(sink + 1, arcs, flow.edge_flows)
   components = steps.strongly_connected_components()
-  var solution = Solution { certain: [], tied: [] }
+  var solution = Solution { certain: [], tied: [], short: Set() }
   for at, pair in candidates {
     (from, to) = (pair.item, first_line + pair.line)
     units = Int(flow.edge_flows[at])
@@ -93,6 +96,12 @@ pub fn solve(wanted: [Int], offered: [Int], candidates: [Candidate]) -> Solution
     } else if units > 0 {
       solution.certain.push(Link { item: pair.item, line: pair.line, units })
     }
+  }
+
+  for item, bypass in bypasses {
+    can_rise =
+      components.labels[item] == components.labels[sink] and steps.successors(item).has(u32(sink))
+    if flow.edge_flows[bypass] > 0 or can_rise { solution.short.add(item) }
   }
 
   solution

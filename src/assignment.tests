@@ -29,12 +29,20 @@ fn solve_by_trying_all(wanted: [Int], offered: [Int], candidates: [Candidate]) -
   most = all.map(counts => total_gain(candidates, counts)).max()
   best = all.filter(counts => total_gain(candidates, counts) == most)
 
-  var solution = Solution { certain: [], tied: [] }
+  var solution = Solution { certain: [], tied: [], short: Set() }
   for at, pair in candidates {
     if best.any(counts => counts[at] != best[0][at]) {
       solution.tied.push(Pair { item: pair.item, line: pair.line })
     } else if best[0][at] > 0 {
       solution.certain.push(Link { item: pair.item, line: pair.line, units: best[0][at] })
+    }
+  }
+
+  for counts in best {
+    var left = copy wanted
+    for at, pair in candidates { left[pair.item] -= counts[at] }
+    for item, units in left {
+      if units > 0 { solution.short.add(item) }
     }
   }
 
@@ -65,8 +73,11 @@ const two_for_one = [
 ]
 
 test "two items tie for a line that can't hold both" {
-  expect solve([2, 2], [3], two_for_one)
-    == Solution { certain: [], tied: [Pair { item: 0, line: 0 }, Pair { item: 1, line: 0 }] }
+  expect solve([2, 2], [3], two_for_one) == Solution {
+    certain: [],
+    tied: [Pair { item: 0, line: 0 }, Pair { item: 1, line: 0 }],
+    short: Set.of([0, 1]),
+  }
 }
 
 test "there's no tie if it can" { expect solve([2, 2], [4], two_for_one).tied == [] }
