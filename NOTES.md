@@ -10,6 +10,7 @@ None.
 4. A pairing that we confirmed is never overridden, and one that we ruled out is never made.
 5. Every item and every line is on the sheet. No row with money on it is left out without our being told.
 6. Our own files are never overwritten.
+7. A counted line that repeats our item's words never passes it over for an item that lacks one of them, as README.md sets out. Rule 4 comes first.
 
 ## Other rules
 Reading
@@ -23,6 +24,10 @@ Reading
 Matching
 - A match needs a shared word, allowing for chopping, abbreviation, a typo and some English synonyms. A line that only shares a missing item's count and price gets a hint.
 - Words, price, quantity, room and age are scored in coarse steps, and the best total over the whole claim is chosen. A pair on which two best totals disagree is a question.
+- Where no best total breaks rule 7, the scores alone decide. Where one does, that line isn't left unused while its item is on a vaguer line that scores better. And if it has units to spare, the item goes on lines that have all of its words, at any score. Totals and ties are counted after that.
+- For rule 7, an item that only a lot would take counts as missing, whatever the lot's words. Units that we confirmed on another line aren't passed over, and nor is an item whose pairing with the line we confirmed or ruled out.
+- In comparing a line's words with an item's, punctuation other than an apostrophe separates words, so "T-shirt" isn't TSHIRT. Irregular plurals are known from a short list.
+- A line that repeats an item it would otherwise pass over is a match at any score, though it may then be marked `check`.
 - An item or a line in a question has all of its unmatched units listed under that question, and none as missing.
 - A line is a lot if its unit is LOT, LS or GRP, its quantity is fractional, or its quantity is 1 and it says something like MISC or ASSORTED.
 - A lot, even "1 LOT", states no count: it may hold any number of claimed units, and its money is counted once. Every other line holds at most its quantity.

@@ -22,6 +22,13 @@ That saves [a sheet like this one](example/dispute.csv), to open in a spreadshee
 
 Each row of the sheet explains one part of the gap. Prices are compared before deductions for age, which have rows of their own. Matching is guesswork, so read the sheet before you send it, starting with the rows whose Match column says `check`.
 
+## A line that repeats your words
+A counted line *repeats* an item when both descriptions have the same words, two or more, apart from order, case, accents, punctuation, plurals and filler such as "of". Whatever the prices, such a line gives no unit to an item that lacks one of those words, while the repeated item has units that are missing, reduced, or on a line that lacks one of them. So SAMSUNG 65 INCH TV at $500 is your $1,200 "Samsung 65 inch TV", marked down, and not your $500 "Samsung 43 inch TV".
+
+Units to spare may go elsewhere. Items and lines that have all of those words and more still compete on price, count, room and age, and ties are still questions. What you confirmed or ruled out comes first.
+
+**The rule's limit:** a synonym, an abbreviation or a chopped word is a different word, and a lot or a one-word line repeats nothing. So SAMSUNG 65 IN TV can still go to the 43 inch on price, and be called `likely`. Correct such a match as below. And where the rule overturns the scores, it doesn't try every other way to keep the rule, so it may miss one that scores as well or better.
+
 ## Answering questions
 Where matches are equally good, the sheet asks. Put your answers, and any corrections, in a CSV file with the headings `Item,Line,Quantity`, and run it again:
 
@@ -56,6 +63,7 @@ Read any warnings, since they say what was left out or didn't add up. The exit c
 - Reading the three files, writing the differences out as CSV, and never overwriting an input.
 - Which finding each difference is put under, and which deductions are inconsistent.
 - That ties become questions, against trying every assignment on small cases, and that the order of the rows decides no match.
+- That a line never passes over an item that it repeats, on generated claims.
 - How good the matches are. In a made-up household of 900 items, it finds 803 of the 808 true pairings, in about a tenth of a second. It hasn't been tried on a real insurer's file.
 
 [NOTES.md](NOTES.md) has the finer rules.

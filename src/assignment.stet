@@ -5,7 +5,7 @@ import graph { Graph, Network }
 pub data Pair { item: Size, line: Size }
 pub data Link { item: Size, line: Size, units: Int }
 
-const max_gain = 1_000_000
+const max_gain = 2_000_000
 pub type Gain = Int where 1 <= it <= max_gain
 
 // A pair that may be matched, and what each unit of that would be worth.

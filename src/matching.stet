@@ -6,6 +6,7 @@ import ./belongings { Item }
 import ./confirmed { Confirmed }
 import ./evidence { Fit }
 import ./figures
+import ./repeats { Repeats }
 import ./valuation { Line }
 
 // Pairs that are equally good, and compete for the same units. None of them is linked.
@@ -23,8 +24,14 @@ fn gain(fit: Fit, line: Line) -> Gain {
   if line.is_lot() { fit.points + 1 } else { (fit.points - evidence.least_points + 10).pow(3) }
 }
 
-fn propose(fits: [Fit], taken: Allocation, items: [Item], lines: [Line]) -> Solution {
-  assignment.solve(
+fn propose(
+  fits: [Fit],
+  repeated: Repeats,
+  taken: Allocation,
+  items: [Item],
+  lines: [Line],
+) -> Solution {
+  repeated.solve(
     List.filled_by(items.size, at => taken.free_of_item(items, at)),
     List.filled_by(lines.size, at => taken.free_on_line(lines, at) else figures.max_quantity),
     fits.map(fit => Candidate { item: fit.item, line: fit.line, gain: gain(fit, lines[fit.line]) }),
@@ -66,6 +73,7 @@ fn strong_pairs(fits: [Fit], links: [Link]) -> Set<Pair> {
 fn settle(
   edit taken: Allocation,
   fits: [Fit],
+  repeated: Repeats,
   items: [Item],
   lines: [Line],
   settled: Confirmed,
@@ -73,7 +81,8 @@ fn settle(
   proved require taken.is_sound(items, lines) and honors(taken.links, settled)
   claim taken.is_sound(items, lines) and honors(taken.links, settled)
 
-  best = propose(fits.filter(fit => settled.is_open(fit.item, fit.line)), taken, items, lines)
+  best =
+    propose(fits.filter(fit => settled.is_open(fit.item, fit.line)), repeated, taken, items, lines)
   if not best.certain.all(link => settled.is_open(link.item, link.line)) {
     panic("only open pairs are proposed")
   }
@@ -100,8 +109,9 @@ pub fn match_up(items: [Item], lines: [Line], settled: Confirmed) -> Matching {
   add_all(edit taken, settled.links, items, lines)
 
   fits = evidence.fits(items, lines)
+  repeated = Repeats.new(items, lines, settled)
   counted = fits.filter(fit => not lines[fit.line].is_lot())
-  var tied = settle(edit taken, counted, items, lines, settled)
+  var tied = settle(edit taken, counted, repeated, items, lines, settled)
 
   // A lot has room for anything, and would hide a reduced count by taking in the rest. So it's only
   // offered the items for which no counted line was found.
@@ -110,7 +120,7 @@ pub fn match_up(items: [Item], lines: [Line], settled: Confirmed) -> Matching {
     lines[fit.line].is_lot() and taken.item_used[fit.item] == 0 and not in_question.has(fit.item)
   })
 
-  tied += settle(edit taken, lumped, items, lines, settled)
+  tied += settle(edit taken, lumped, repeated, items, lines, settled)
 
   Matching {
     questions: group_into_questions(tied, items.size),

@@ -168,3 +168,64 @@ test "a line that repeats an item never passes it over for one that lacks a word
     expect passed_over(items, lines, random_answers(edit rng, items, lines)) == []
   }
 }
+
+test "a repeating line's spare units go elsewhere" {
+  items = [item("a", "Hardcover books", 40, 960), item("b", "Paperback books", 40, 480)]
+  lines = [line("1", "HARDCOVER BOOKS", 50, 600), line("2", "PAPERBACK BOOKS", 30, 180)]
+  expect outcome(items, lines) == ["a=1x40", "b=1x10", "b=2x30"]
+}
+
+test "what a repeating line can't hold competes for other lines as usual" {
+  items = [item("a", "Hardcover books", 100, 2400), item("b", "Paperback books", 60, 720)]
+  lines = [line("1", "HARDCOVER BOOKS", 40, 480), line("2", "BOOK HRDCVR", 60, 1440)]
+  expect outcome(items, lines) == ["a=1x40", "a=2x60"]
+}
+
+const tvs = [item("a", "Samsung 65 inch TV", 1, 1200), item("b", "Samsung 43 inch TV", 1, 500)]
+const marked_down = line("1", "SAMSUNG 65 INCH TV", 1, 500)
+
+test "a repeated item leaves a vaguer line or a lot to the item that was in its place" {
+  expect outcome(tvs, [marked_down, line("2", "SAMSUNG TV", each(some(1), none), 1200)])
+    == ["a=1x1", "b=2x1"]
+}
+
+test "what the family confirmed comes before repeated words" {
+  lines = [marked_down, line("2", "PIANO", 1, 900)]
+  expect outcome(tvs, lines, each("b,1", "a,none")) == ["b=1x1"]
+  expect outcome(tvs, lines, "a,2") == ["a=2x1", "b=1x1"]
+}
+
+test "once an item that lacks a word is out, those with more words compete" {
+  ours = item("a", "Brass desk lamp", 1, 20)
+  longer = item("b", "Brass desk lamp, antique", 1, 200)
+  lacking = item("c", "Desk lamp", 1, 300)
+  lamp = line("1", "BRASS DESK LAMP", 1, 300)
+  expect outcome([ours, longer, lacking], [lamp]) == ["b=1x1"]
+  expect outcome([ours, longer, Item { ..longer, number: "d" }, lacking], [lamp]) == ["b=1 or d=1"]
+}
+
+test "a repeated item ties with one that has more words" {
+  items = [
+    item("a", "Hardcover books", 1, 21),
+    item("b", "Old hardcover books", 1, 20),
+    Item { ..item("c", "Paperback books", 1, 20), room: "Den" },
+  ]
+  expect outcome(items, [Line { ..line("1", "HARDCOVER BOOKS", 1, 20), room: "Den" }])
+    == ["a=1 or b=1"]
+}
+
+test "a repeated item still ties between its own line and a vaguer one" {
+  items = [item("a", "Desk lamp", 1, 100), item("b", "Desk", 1, 95)]
+  expect outcome(items, [line("1", "DESK LAMP", 1, 95), line("2", "LAMP", 1, 100)])
+    == ["a=1 or a=2"]
+}
+
+test "a repeat that scores too little for a match still isn't passed over" {
+  items = [item("a", "Black mice", 2, 200), item("b", "Mouse", 2, 20)]
+  expect outcome(items, [line("1", "BLACK MOUSE", 2, 20)]) == ["a=1x2"]
+}
+
+test "one word is no repeat" {
+  items = [item("a", "Hardcovers", 1, 90), item("b", "Paperbacks", 1, 9)]
+  expect outcome(items, [line("1", "HARDCOVER", 1, 9)]) == ["b=1x1"]
+}
