@@ -1,7 +1,7 @@
 # Notes
 
 ## Open questions about the spec
-None.
+- **May rule 7 settle a tie between two ways of keeping it?** Trying every way would take too long on a large claim. So where a repeated item is at risk (see Matching), one way is taken, and the ties within it are asked. Rarely, another way has the same total and isn't asked about, which falls short of rule 3.
 
 ## Rules that must always hold
 1. No unit that the insurer valued is matched to two units that we claimed, nor one of ours to two of theirs.
@@ -24,7 +24,7 @@ Reading
 Matching
 - A match needs a shared word, allowing for chopping, abbreviation, a typo and some English synonyms. A line that only shares a missing item's count and price gets a hint.
 - Words, price, quantity, room and age are scored in coarse steps, and the best total over the whole claim is chosen. A pair on which two best totals disagree is a question.
-- Where no best total breaks rule 7, the scores alone decide. Where one does, that line isn't left unused while its item is on a vaguer line that scores better. And if it has units to spare, the item goes on lines that have all of its words, at any score. Totals and ties are counted after that.
+- A repeated item is at risk if a best total gives a unit of its line to an item that lacks a word, and one leaves it missing, reduced or on a line that lacks a word. Where none is, the scores alone decide. Where one is, its line isn't left unused while the item is on a vaguer line that scores better. And if it has units to spare, the item goes on lines that have all of its words, at any score. Totals and ties are counted after that.
 - For rule 7, an item that only a lot would take counts as missing, whatever the lot's words. Units that we confirmed on another line aren't passed over, and nor is an item whose pairing with the line we confirmed or ruled out.
 - In comparing a line's words with an item's, punctuation other than an apostrophe separates words, so "T-shirt" isn't TSHIRT. Irregular plurals are known from a short list.
 - A line that repeats an item it would otherwise pass over is a match at any score, though it may then be marked `check`.

@@ -27,7 +27,7 @@ A counted line *repeats* an item when both descriptions have the same words, two
 
 Units to spare may go elsewhere. Items and lines that have all of those words and more still compete on price, count, room and age, and ties are still questions. What you confirmed or ruled out comes first.
 
-**The rule's limit:** a synonym, an abbreviation or a chopped word is a different word, and a lot or a one-word line repeats nothing. So SAMSUNG 65 IN TV can still go to the 43 inch on price, and be called `likely`. Correct such a match as below. And where the rule overturns the scores, it doesn't try every other way to keep the rule, so it may miss one that scores as well or better.
+**The rule's limit:** a synonym, an abbreviation or a chopped word is a different word, and a lot or a one-word line repeats nothing. So SAMSUNG 65 IN TV can still go to the 43 inch on price, and be called `likely`. Correct such a match as below. And where the rule steps in, not every way of keeping it is tried, so the sheet may miss one that scores as well or better.
 
 ## Answering questions
 Where matches are equally good, the sheet asks. Put your answers, and any corrections, in a CSV file with the headings `Item,Line,Quantity`, and run it again:
@@ -63,7 +63,7 @@ Read any warnings, since they say what was left out or didn't add up. The exit c
 - Reading the three files, writing the differences out as CSV, and never overwriting an input.
 - Which finding each difference is put under, and which deductions are inconsistent.
 - That ties become questions, against trying every assignment on small cases, and that the order of the rows decides no match.
-- That a line never passes over an item that it repeats, on generated claims.
+- That a line never passes over an item that it repeats, on generated claims, and that the rule changes nothing where no repeated item is at risk.
 - How good the matches are. In a made-up household of 900 items, it finds 803 of the 808 true pairings, in about a tenth of a second. It hasn't been tried on a real insurer's file.
 
 [NOTES.md](NOTES.md) has the finer rules.

@@ -1,34 +1,8 @@
 import random
-
-// Lists every way to give each candidate a count without using a unit twice.
-fn every_assignment(wanted: [Int], offered: [Int], candidates: [Candidate]) -> List<List<Int>> {
-  first = candidates.first() else return [[]]
-  var all = List<List<Int>>()
-  for units in 0..=min(wanted[first.item], offered[first.line]) {
-    var still_wanted = copy wanted, still_offered = copy offered
-    still_wanted[first.item] -= units
-    still_offered[first.line] -= units
-    for rest in every_assignment(still_wanted, still_offered, candidates[1..]) {
-      var counts: List<Int> = [units]
-      counts.extend(rest)
-      all.push(counts)
-    }
-  }
-
-  all
-}
-
-fn total_gain(candidates: [Candidate], counts: [Int]) -> Int {
-  var total = 0
-  for at, pair in candidates { total += pair.gain * counts[at] }
-  total
-}
+import ./trials
 
 fn solve_by_trying_all(wanted: [Int], offered: [Int], candidates: [Candidate]) -> Solution {
-  all = every_assignment(wanted, offered, candidates)
-  most = all.map(counts => total_gain(candidates, counts)).max()
-  best = all.filter(counts => total_gain(candidates, counts) == most)
-
+  best = trials.best_assignments(wanted, offered, candidates)
   var solution = Solution { certain: [], tied: [], short: Set() }
   for at, pair in candidates {
     if best.any(counts => counts[at] != best[0][at]) {
