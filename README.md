@@ -66,4 +66,4 @@ Read any warnings, since they say what was left out or didn't add up. The exit c
 - That a line never passes over an item that it repeats, on generated claims, and that the rule changes nothing where no repeated item is at risk.
 - How good the matches are. In a made-up household of 900 items, it finds 803 of the 808 true pairings, in about a tenth of a second. It hasn't been tried on a real insurer's file.
 
-[NOTES.md](NOTES.md) has the finer rules.
+[NOTES.md](NOTES.md) has an open question and the finer rules.
