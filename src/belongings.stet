@@ -110,14 +110,43 @@ fn read_item(row: Row, columns: Map<Field, Int>, room: Str, edit warnings: List<
 // Tells "Total" and "Kitchen total" from an item such as "Total Gym", by what else is in the row.
 fn is_total_row(row: Row, columns: Map<Field, Int>, room: Str) -> Bool {
   description = row.cell(columns.get(:description))
-  label = input.heading_key(if description.is_empty() { row.cells.join(" ") } else { description })
-  if not label.words().any(word => word is "total" | "totals" | "subtotal") { return false }
+  if description.is_empty() {
+    row.cells.any(cell => input.mentions_total(cell))
+  } else {
+    input.is_total_label(description, room)
+  }
+}
 
-  room_key = input.heading_key(room)
-  description.is_empty() or label.words().all(word => {
-    word is "total" | "totals" | "subtotal" | "sub" | "grand" | "room" | "claim" | "claimed" | "for"
-      or room_key.words().has(word)
-  })
+// Whether a row that's taken for a total might be an item after all. An item may have "total loss"
+// in its notes and no description, or be a Total Gym in the gym.
+fn may_be_item(row: Row, columns: Map<Field, Int>, room: Str) -> Bool {
+  label =
+    columns.map((_, at) => row.cell(at)).filter(cell => figures.read_amount(cell) is none).join(" ")
+  is_counted = figures.has_digit(row.cell(columns.get(:quantity)))
+  figures.has_digit(row.cell(columns.get(:number)))
+    or not input.is_total_label(label, if is_counted { "" } else { room })
+}
+
+// A total is only passed over in silence if it can't be an item, and the items above add up to it.
+fn total_warning(row: Row, columns: Map<Field, Int>, room: Str, running: RunningTotal) -> Problem? {
+  printed = figures.read_amount(row.cell(columns.get(:total)))
+    else figures.read_amount(row.cell(columns.get(:price)))
+  if printed is some(total) and not may_be_item(row, columns, room) {
+    if running.explains(total) { return none }
+    return row.problem("the total {dollars(total)} isn't the sum of the items above it")
+  }
+
+  left_out(row, columns, "this is taken for a total")
+}
+
+// Returns the warning for a row that isn't an item, if it has anything that may be money.
+fn left_out(row: Row, columns: Map<Field, Int>, because: Str) -> Problem? {
+  has_money = row.cells.any(
+    cell => figures.has_money(cell) or figures.read_deduction(cell) is not none
+  ) or [Field.price, Field.total].any(field => figures.has_digit(row.cell(columns.get(field))))
+  if not has_money { return none }
+  text = row.cells.filter(cell => not cell.is_empty()).join(", ")
+  row.problem("{because}, so it's left out: {text}")
 }
 
 fn read_items(
@@ -130,12 +159,7 @@ fn read_items(
   for row in rows {
     row.check_width(header)
     if is_total_row(row, columns, room) {
-      printed = figures.read_amount(row.cell(columns.get(:total)))
-        else figures.read_amount(row.cell(columns.get(:price)))
-      if printed is some(total) and not running.explains(total) {
-        warnings.push(row.problem("the total {dollars(total)} isn't the sum of the items above it"))
-      }
-
+      if total_warning(row, columns, room, running) is some(warning) { warnings.push(warning) }
       continue
     }
 
@@ -143,7 +167,13 @@ fn read_items(
     named_room = row.cell(columns.get(:room))
     if not named_room.is_empty() {
       room = named_room
-      if row.cells.count(cell => not cell.is_empty()) == 1 { continue }
+      if row.cells.count(cell => not cell.is_empty()) == 1 {
+        if left_out(row, columns, "this is taken for a room") is some(warning) {
+          warnings.push(warning)
+        }
+
+        continue
+      }
     }
 
     item = read_item(row, columns, room, edit warnings)
@@ -162,6 +192,7 @@ pub fn read(text: Str, edit warnings: List<Problem>) -> List<Item> {
   rows = input.csv_rows(text)
   for at, header in rows {
     columns = find_columns(header) else continue
+    warnings += rows[..at].filter_map(row => left_out(row, columns, "this is above the headings"))
     if not columns.has(:quantity) {
       warnings.push(header.problem("there's no Quantity column, so each item counts as one"))
     }

@@ -58,6 +58,33 @@ test "totals are checked, and aren't items" {
     == ["the total $351.00 isn't the sum of the items above it"]
 }
 
+test "money above the headings gets a warning, and a title doesn't" {
+  expect warnings_in(
+    "Fire of 3 May 2026\nPiano,1,900\nA violin worth $2400\nItem,Qty,Price\nRug,1,80"
+  )
+    == [
+      "this is above the headings, so it's left out: Piano, 1, 900",
+      "this is above the headings, so it's left out: A violin worth $2400",
+    ]
+}
+
+test "a row that may be an item isn't passed over as a total, though it adds up" {
+  (row, text) = each(
+    (",,,1,50,total loss", "1, 50, total loss"),
+    (",,,,50,Total", "50, Total"),
+    (",,Total Gym,1,50,", "Total Gym, 1, 50"),
+    ("2,,Total Gym,,50,", "2, Total Gym, 50"),
+    (",,Total,,-50,", "Total, -50"),
+  )
+  expect warnings_in("No,Room,Item,Qty,Price,Notes\n1,Gym,Mat,1,50,\n{row}")
+    == ["this is taken for a total, so it's left out: {text}"]
+}
+
+test "money isn't passed over as a room" {
+  expect warnings_in("Room,Item,Qty,Price\nBedroom 2\n,Bed,1,50\nPiano $900")
+    == ["this is taken for a room, so it's left out: Piano $900"]
+}
+
 test "what doesn't stop the reading gets a warning" {
   expect warnings_in("Item,Price,Age\nSofa,9,old\nRug,8,n/a") == [
     "there's no Quantity column, so each item counts as one",

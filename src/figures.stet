@@ -50,6 +50,14 @@ pub fn read_deduction(text: Str) -> Amount? {
   read_amount(text)
 }
 
+pub fn has_digit(text: Str) -> Bool { text.bytes.any(byte => byte.is_digit()) }
+
+// Whether there's a currency sign beside a figure, or a figure with a decimal point.
+pub fn has_money(text: Str) -> Bool {
+  (has_digit(text) and ["$", "£", "€"].any(sign => text.contains(sign)))
+    or text.words().any(word => word.trim_suffix(".").has('.') and read_deduction(word) is not none)
+}
+
 // Reads a whole count, such as "12", "12.00 EA" or "3 pairs".
 pub fn read_quantity(text: Str) -> Quantity? {
   (number, _) = try number_and_unit(text)

@@ -28,5 +28,10 @@ test "ages are in years or months" {
   expect read_age(each("", "old", "5-7", "3 weeks")) is none
 }
 
+test "money is told from other figures by its sign or its point" {
+  expect has_money(each("worth $900", "900 €", "VASE 20.00", "less (2.50)"))
+  expect not has_money(each("Claim 4471", "Page 1.", "2027-01-05", "Price in $"))
+}
+
 expect read_percent("12.5 %") == 12.5 and read_percent("101") is none
 expect dollars(-1234.5) == "-$1,234.50"

@@ -103,6 +103,20 @@ pub fn csv_rows(text: Str) -> List<Row> {
   }
 }
 
+pub fn mentions_total(text: Str) -> Bool {
+  heading_key(text).words().any(word => word is "total" | "totals" | "subtotal")
+}
+
+// Whether a label says that it's a total, perhaps for `room`, and says nothing else.
+pub fn is_total_label(label: Str, room: Str) -> Bool {
+  room_key = heading_key(room)
+  mentions_total(label) and heading_key(label).words().all(word => {
+    word is "total" | "totals" | "subtotal" | "sub" | "grand" | "room" | "claim" | "claimed" | "for"
+      or word is "page" | "contents"
+      or room_key.words().has(word)
+  })
+}
+
 // Adds up a file's rows, to check the totals that are printed among them.
 pub type RunningTotal { pub readonly sum: Usd, earlier_sums: Set<Usd> }
 
