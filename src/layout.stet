@@ -117,12 +117,21 @@ pub fn Header.repeated_field(self) -> Field? {
   none
 }
 
+fn Header.spans_under(self, field: Field, chars: [Char]) -> List<Span> {
+  heading = @headings.first_where(each => each.field == field) else return []
+  word_spans(chars).filter(word => word.start < heading.span.end and heading.span.start < word.end)
+}
+
 // Returns the words that stand under a field's heading, even in part. This needs no column edges,
 // so it can tell the rows that those are found from.
 pub fn Header.words_under(self, field: Field, chars: [Char]) -> List<Text> {
-  heading = @headings.first_where(each => each.field == field) else return []
-  word_spans(chars)
-    .filter(word => word.start < heading.span.end and heading.span.start < word.end)
+  @spans_under(field, chars).map(word => text_between(chars, word.start, word.end))
+}
+
+// The same, for just the words that are more than a space from the one before.
+pub fn Header.lone_words_under(self, field: Field, chars: [Char]) -> List<Text> {
+  @spans_under(field, chars)
+    .filter(word => word.start < 2 or chars[word.start - 2] == ' ')
     .map(word => text_between(chars, word.start, word.end))
 }
 

@@ -1,6 +1,6 @@
 // The insurer's fixed-width valuation.
 import unicode
-import ./figures { Age, Amount, Percent, Quantity, Usd, dollars }
+import ./figures { Age, Amount, Percent, Quantity, Usd, dollars, has_digit, has_money }
 import ./input { Problem, RunningTotal }
 import ./layout { Field, Header, Layout }
 
@@ -141,7 +141,7 @@ fn is_numbered(header: Header, chars: [Char]) -> Bool {
 }
 
 fn has_figure(header: Header, field: Field, chars: [Char]) -> Bool {
-  header.words_under(field, chars).any(word => word.bytes.any(byte => byte.is_digit()))
+  header.words_under(field, chars).any(word => has_digit(word))
 }
 
 fn has_amount(header: Header, chars: [Char]) -> Bool {
@@ -162,9 +162,20 @@ fn amount_under(header: Header, field: Field, chars: [Char]) -> Amount? {
   figures.read_amount(try words.last())
 }
 
-fn has_money(text: Str) -> Bool {
-  text.words()
-    .any(word => word.trim_suffix(".").has('.') and figures.read_deduction(word) is not none)
+// A whole number is taken for money if it's in a column of money, and not just after a word, as it
+// is in "Page 1".
+fn shows_money(header: Header, chars: [Char], text: Str) -> Bool {
+  has_money(text)
+    or has_count_and_amount(header, chars)
+    or [Field.price, Field.cost, Field.deduction, Field.value].any(field => {
+      header.lone_words_under(field, chars).any(word => has_digit(word))
+    })
+}
+
+// Tells "TOTAL" and "TOTAL DEN" from a line that has lost its number, such as TOTAL GYM.
+fn is_plain_total(printed: Printed, text: Str, room: Str) -> Bool {
+  label = text.words().filter(word => figures.read_deduction(word) is none).join(" ")
+  input.is_total_label(label, if has_digit(printed.cell(:quantity)) { "" } else { room })
 }
 
 // Returns the room in "ROOM: Kitchen", whatever is drawn around that.
@@ -189,7 +200,8 @@ type Reader {
   lines: List<Line> = [],
   warnings: List<Problem> = [],
   numbers: Set<Text> = Set(),
-  total: RunningTotal = RunningTotal.new(),
+  costs: RunningTotal = RunningTotal.new(),
+  values: RunningTotal = RunningTotal.new(),
   room: Text = "",
   has_ignored_money: Bool = false,
   letterhead: Set<Text> = Set(),  // What's above the first header may come back on every page.
@@ -213,29 +225,65 @@ fn Reader.add_line(edit self, printed: Printed) {
     @has_ignored_money = true
   }
 
-  @total.add(line.value)
+  @costs.add(line.cost)
+  @values.add(line.value)
   @lines.push(line)
+}
+
+fn Reader.leave_out(edit self, at: Int, because: Str, text: Str) {
+  @warnings.push(Problem { at, message: "{because}, so it's left out: {text}" })
+}
+
+// The figure under ACV is checked, or else the one under RCV, or else the last one.
+fn Reader.check_total(edit self, header: Header, printed: Printed, text: Str) {
+  value = amount_under(header, :value, printed.chars)
+  cost = amount_under(header, :cost, printed.chars)
+  total = value
+    else cost
+    else text.words().filter_map(word => figures.read_amount(word)).last()
+    else return @leave_out(printed.at, "this is taken for a total", text)
+
+  running = if value is none and cost is not none { @costs } else { @values }
+  if not running.explains(total) {
+    @warnings.push(
+      printed.problem("the total {dollars(total)} isn't the sum of the lines above it")
+    )
+  }
 }
 
 // Reads what's between the valued lines: totals, room headings, and the tops and feet of pages.
 fn Reader.add_other(edit self, header: Header, printed: Printed, text: Str) {
+  is_money = shows_money(header, printed.chars, text)
   if labeled_room(text) is some(room) {
     @room = room
+    if is_money { @leave_out(printed.at, "this is taken for a room", text) }
   } else if @letterhead.has(text) {
-    return
-  } else if is_numbered(header, printed.chars) {
-    @warnings.push(printed.problem("this has no amount, so it's left out: {text}"))
-  } else if input.heading_key(text).words().any(word => word is "total" | "totals" | "subtotal") {
-    if amount_under(header, :value, printed.chars) is some(total) and not @total.explains(total) {
-      @warnings.push(
-        printed.problem("the total {dollars(total)} isn't the sum of the lines above it")
-      )
+    if is_money {
+      @leave_out(printed.at, "this is also above the first header", text)
     }
-  } else if has_money(text) or has_count_and_amount(header, printed.chars) {
-    @warnings.push(printed.problem("this has no line number, so it's left out: {text}"))
-  } else if not header.has(:room) and bare_room(text) is some(room) {
+  } else if is_numbered(header, printed.chars) {
+    @leave_out(printed.at, "this has no amount", text)
+  } else if is_plain_total(printed, text, @room) {
+    if is_money or has_amount(header, printed.chars) { @check_total(header, printed, text) }
+  } else if is_money {
+    @leave_out(printed.at, "this has no line number", text)
+  } else if not header.has(:room)
+      and not input.mentions_total(text)
+      and bare_room(text) is some(room) {
     @room = room
   }
+}
+
+// Reads a line of text that's above the first header.
+fn Reader.add_letterhead(edit self, header: Header, at: Int, line: Str) {
+  (chars, text) = (layout.printed_chars(line), input.tidy(line))
+  if labeled_room(text) is some(room) { @room = room }
+  if has_money(text) and is_valued_line(header, chars) {
+    fail Problem { at, message: "this looks like a valued line, but is above the header" }
+  }
+
+  if shows_money(header, chars, text) { @leave_out(at, "this is above the header", text) }
+  @letterhead.add(text)
 }
 
 // Reads the lines of text from one header to the next. `header_at` is the header's line number.
@@ -271,6 +319,13 @@ fn Reader.add_page(edit self, header: Header, header_at: Int, page: [Str]) {
         and printed.cell(:description) == text
         and labeled_room(text) is none {
       @lines[@lines.size - 1].description += " {text}"
+      if has_money(text) {
+        @warnings.push(
+          printed.problem(
+            "this is taken for more of the description above, so its money isn't counted: {text}"
+          )
+        )
+      }
     } else {
       @add_other(header, printed, text)
       may_continue = false
@@ -292,15 +347,7 @@ pub fn read(text: Str, edit warnings: List<Problem>) -> List<Line> {
   }
 
   var reader = Reader {}
-  for at, each in texts[..first_at] {
-    above = input.tidy(each)
-    if labeled_room(above) is some(room) { reader.room = room }
-    if has_money(above) and is_valued_line(first_header, layout.printed_chars(each)) {
-      fail Problem { at: at + 1, message: "this looks like a valued line, but is above the header" }
-    }
-
-    reader.letterhead.add(above)
-  }
+  for at, each in texts[..first_at] { reader.add_letterhead(first_header, at + 1, each) }
 
   for page, (at, header) in headers {
     end = headers.get(page + 1)?.0 else texts.size

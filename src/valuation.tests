@@ -100,6 +100,35 @@ test "money that's left out or doesn't add up gets a warning" {
     ]
 }
 
+test "a line without a number isn't passed over as a total, though it adds up" {
+  row = each(
+    "     TOTAL GYM            1    50.00             50.00",
+    "     TOTAL LOSS                50.00             50.00",
+    "     PIANO                                          50",
+    "     PIANO, $50             DENIED",
+  )
+  mat = "1    MAT               1 EA    50.00     0.00    50.00\n"
+  expect warnings_in(each("", "ROOM: Gym\n") + header + mat + row)
+    == ["this has no line number, so it's left out: {input.tidy(row)}"]
+}
+
+test "money isn't passed over as a letterhead, a room or the rest of a description" {
+  vase = "     VASE              1 EA       20                20\n"
+  expect warnings_in(vase + header + sofa + "     LAMP 1 5.00\nAREA: RUG    80.00\n" + vase) == [
+    "this is above the header, so it's left out: VASE 1 EA 20 20",
+    "this is taken for more of the description above, so its money isn't counted: LAMP 1 5.00",
+    "this is taken for a room, so it's left out: AREA: RUG 80.00",
+    "this is also above the first header, so it's left out: VASE 1 EA 20 20",
+  ]
+}
+
+test "a total is checked wherever it's printed" {
+  (total, sum) = each(("TOTAL                         ", "900.00"), ("TOTAL: ", "600.00"))
+  expect warnings_in(header + sofa + total + sum) == []
+  expect warnings_in(header + sofa + total + "750.00")
+    == ["the total $750.00 isn't the sum of the lines above it"]
+}
+
 test "money under an unknown heading gets one warning" {
   expect warnings_in("NO DESC QTY   RCV  WEAR\n1  MUG    3 10.00  2.50\n2  CUP    3 10.00  1.50")
     == ["the column with 2.50 has an unknown heading, so it isn't used"]
