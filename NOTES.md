@@ -17,7 +17,7 @@ Reading
 - Columns are found by their headings. The spreadsheet has to be saved as CSV, and amounts have a decimal point.
 - Where an item has both a price and a total, the total is what was claimed. A blank quantity is 1. A blank room is the one above, in either file.
 - A printed total that isn't the sum of the rows just above it gets a warning, and the rows are believed. In the valuation, that's the figure under ACV, or else under RCV, or else the last.
-- A row with money that's neither an item nor a line gets a warning that quotes it, even above the headings. Only a plain total doesn't: one that says no more than "total" and perhaps its room, has no number of its own, and doesn't have both a room and a count. So "Total Gym, 1, $50" in the gym is left out, with a warning.
+- A row with money that's neither an item nor a line gets a warning that quotes it, even above the headings. Only a plain total doesn't: one that says no more than "total" and perhaps its room, has no number of its own, and doesn't have both a room and a count. So "Total Gym, 1, $50" in the gym is left out with a warning, unless it has a number.
 - In such a row, money is a figure with a currency sign or a decimal point, or one in a column of money, or in the claim any cell that's just a number.
 - Where a line's RCV, DEPREC and ACV disagree, RCV and ACV are believed, with a warning.
 - A repeated item or line number is refused. So is a negative amount, a fraction of a cent, an ACV above its RCV, and an amount or a count above a billion.

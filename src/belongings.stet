@@ -107,13 +107,18 @@ fn read_item(row: Row, columns: Map<Field, Int>, room: Str, edit warnings: List<
   }
 }
 
+fn has_figure(row: Row, columns: Map<Field, Int>, field: Field) -> Bool {
+  figures.has_digit(row.cell(columns.get(field)))
+}
+
 // Tells "Total" and "Kitchen total" from an item such as "Total Gym", by what else is in the row.
 fn is_total_row(row: Row, columns: Map<Field, Int>, room: Str) -> Bool {
   description = row.cell(columns.get(:description))
   if description.is_empty() {
     row.cells.any(cell => input.mentions_total(cell))
   } else {
-    input.is_total_label(description, room)
+    is_entered = has_figure(row, columns, :number) and has_figure(row, columns, :quantity)
+    input.is_total_label(description, if is_entered { "" } else { room })
   }
 }
 
@@ -122,8 +127,8 @@ fn is_total_row(row: Row, columns: Map<Field, Int>, room: Str) -> Bool {
 fn may_be_item(row: Row, columns: Map<Field, Int>, room: Str) -> Bool {
   label =
     columns.map((_, at) => row.cell(at)).filter(cell => figures.read_amount(cell) is none).join(" ")
-  is_counted = figures.has_digit(row.cell(columns.get(:quantity)))
-  figures.has_digit(row.cell(columns.get(:number)))
+  is_counted = has_figure(row, columns, :quantity)
+  has_figure(row, columns, :number)
     or not input.is_total_label(label, if is_counted { "" } else { room })
 }
 
@@ -143,7 +148,7 @@ fn total_warning(row: Row, columns: Map<Field, Int>, room: Str, running: Running
 fn left_out(row: Row, columns: Map<Field, Int>, because: Str) -> Problem? {
   has_money = row.cells.any(
     cell => figures.has_money(cell) or figures.read_deduction(cell) is not none
-  ) or [Field.price, Field.total].any(field => figures.has_digit(row.cell(columns.get(field))))
+  ) or [Field.price, Field.total].any(field => has_figure(row, columns, field))
   if not has_money { return none }
   text = row.cells.filter(cell => not cell.is_empty()).join(", ")
   row.problem("{because}, so it's left out: {text}")

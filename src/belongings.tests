@@ -80,6 +80,10 @@ test "a row that may be an item isn't passed over as a total, though it adds up"
     == ["this is taken for a total, so it's left out: {text}"]
 }
 
+test "a Total Gym in the gym is an item if it has a number and a count" {
+  expect items_in("No,Room,Item,Qty,Price\n1,Gym,Mat,1,50\n2,,Total Gym,1,50").size == 2
+}
+
 test "money isn't passed over as a room" {
   expect warnings_in("Room,Item,Qty,Price\nBedroom 2\n,Bed,1,50\nPiano $900")
     == ["this is taken for a room, so it's left out: Piano $900"]

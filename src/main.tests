@@ -1,5 +1,9 @@
 // These tests run the real main on a simulated machine.
+import csv
+import random
 import server/scenarios { CommandResult, check_all_or_nothing, read_file, run_command, write_file }
+import ./documents
+import ./figures { Usd }
 
 const claim_file: [u8] = embed "../example/claim.csv"
 const valuation_file: [u8] = embed "../example/valuation.txt"
@@ -115,6 +119,70 @@ test "a damaged file is refused or read, and never crashes the program" (
     settled = confirmed.read(input.decode(files[2]), items, edit lines)
     expect Dispute.new(items, lines, settled).sheet().contains("Total")
   } catch Problem(_) {}
+}
+
+// `place` is how a message names a row of this file, such as "claim, row".
+fn is_named(printed: CommandResult, place: Str, at: Int) -> Bool {
+  printed.stderr.contains("{place} {at + 1}: ")
+}
+
+fn money_in(cells: [Text], column: Int) -> Usd {
+  Usd.read(cells[column]) else panic("every row has amounts")
+}
+
+// `numbers` and `amounts` are the sheet's columns for this file.
+fn expect_listed_or_named(
+  rows: [documents.Row],
+  printed: CommandResult,
+  place: Str,
+  numbers: Int,
+  amounts: Int,
+) {
+  listed = csv.rows(printed.stdout, ',')[1..].filter(cells => cells[0] != "Total")
+  var unsaid: Usd = 0
+  for at, row in rows {
+    is_said = is_named(printed, place, at)
+    if not is_said { unsaid += row.money }
+    match row.role {
+      :ordinary(number) => {
+        own = listed.filter(cells => cells[numbers] == number)
+        expect not is_said and own.sum(cells => money_in(cells, amounts)) == row.money
+      }
+      :furniture => expect not is_said
+      :total => expect not is_said or rows.any(other => other.role == :stray)
+      :stray => {}
+    }
+  }
+
+  expect listed.sum(cells => money_in(cells, amounts)) == unsaid
+}
+
+test "the money in each row of either file is on the sheet, or a message names that row" (seed: u64)
+    with scenarios {
+  var rng = random.new(seed)
+  with_tool(() => {
+    for strays in [0, 1, 1, 2] {
+      claimed = documents.claim_rows(edit rng, strays)
+      valued = documents.valuation_rows(edit rng, strays)
+      write_file("claim", documents.text_of(claimed))
+      write_file("valuation", documents.text_of(valued))
+      printed = run_command("claim valuation")
+      if printed.exit_code == 0 {
+        expect_listed_or_named(claimed, printed, "claim, row", numbers: 1, amounts: 7)
+        expect_listed_or_named(valued, printed, "valuation, line", numbers: 2, amounts: 8)
+      } else {
+        // Only a stray row is a reason to refuse the files.
+        refusal = CommandResult { stderr: printed.stderr.lines().last() else "" }
+        expect printed.exit_code == 1 and printed.stdout == ""
+        expect (any at in 0..claimed.size {
+          claimed[at].role == :stray and is_named(refusal, "claim, row", at)
+        })
+          or (any at in 0..valued.size {
+            valued[at].role == :stray and is_named(refusal, "valuation, line", at)
+          })
+      }
+    }
+  })
 }
 
 // Returns the rows of the sheet, given the rows of each file. None of them has its headings.

@@ -173,9 +173,11 @@ fn shows_money(header: Header, chars: [Char], text: Str) -> Bool {
 }
 
 // Tells "TOTAL" and "TOTAL DEN" from a line that has lost its number, such as TOTAL GYM.
-fn is_plain_total(printed: Printed, text: Str, room: Str) -> Bool {
-  label = text.words().filter(word => figures.read_deduction(word) is none).join(" ")
-  input.is_total_label(label, if has_digit(printed.cell(:quantity)) { "" } else { room })
+// So a total may have a count or name its room, but not both.
+fn is_plain_total(text: Str, room: Str) -> Bool {
+  without_figures = text.words().filter(word => figures.read_deduction(word) is none).join(" ")
+  without_money = text.words().filter(word => not has_money(word)).join(" ")
+  input.is_total_label(without_figures, "") or input.is_total_label(without_money, room)
 }
 
 // Returns the room in "ROOM: Kitchen", whatever is drawn around that.
@@ -263,7 +265,7 @@ fn Reader.add_other(edit self, header: Header, printed: Printed, text: Str) {
     }
   } else if is_numbered(header, printed.chars) {
     @leave_out(printed.at, "this has no amount", text)
-  } else if is_plain_total(printed, text, @room) {
+  } else if is_plain_total(text, @room) {
     if is_money or has_amount(header, printed.chars) { @check_total(header, printed, text) }
   } else if is_money {
     @leave_out(printed.at, "this has no line number", text)

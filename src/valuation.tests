@@ -103,6 +103,7 @@ test "money that's left out or doesn't add up gets a warning" {
 test "a line without a number isn't passed over as a total, though it adds up" {
   row = each(
     "     TOTAL GYM            1    50.00             50.00",
+    "TOTAL GYM 1 50.00",
     "     TOTAL LOSS                50.00             50.00",
     "     PIANO                                          50",
     "     PIANO, $50             DENIED",
