@@ -34,7 +34,7 @@ Matching
 - A line is a lot if its unit is LOT, LS or GRP, its quantity is fractional, or its quantity is 1 and it says something like MISC or ASSORTED.
 - A lot, even "1 LOT", states no count: it may hold any number of claimed units, and its money is counted once. Every other line holds at most its quantity.
 - A lot takes only whole items for which no counted line was found, and whose noun or category it names. It takes none that costs more than the whole lot, unless it names that in full. Its money is shown shared in proportion to what was claimed.
-- Confirmed pairings that can't all stand are refused, and never trimmed. That includes blank quantities that compete for too few units.
+- Confirmed pairings that can't all stand are refused, and never trimmed. That includes blank quantities that compete for too few units. So is "none" in the Item column, if an item has that for its number.
 
 Totals
 - The two totals are the sum of the family's items, and the sum of the insurer's lines after deductions for age. A deductible or a policy limit is no part of the gap.

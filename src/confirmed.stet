@@ -30,7 +30,14 @@ fn positions(numbers: [Text]) -> Map<Text, Size> {
 // Returns none if the cell says "none".
 fn look_up(row: Row, column: Int, by_number: Map<Text, Size>, noun: Str) -> Size? {
   cell = row.cell(column)
-  if cell.equals_no_case_ascii("none") { return none }
+  if cell.equals_no_case_ascii("none") {
+    if by_number.has("none") {
+      fail row.problem("\"none\" is also the number of one {noun}. Renumber it")
+    }
+
+    return none
+  }
+
   at = by_number.get(input.number_key(cell)) else fail row.problem("there's no {noun} \"{cell}\"")
   at
 }

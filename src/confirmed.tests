@@ -64,6 +64,15 @@ test "a row that's unclear is refused" {
   expect confirmed_in("A,10,1\n{row}") fails Problem { at: some(3), .. }
 }
 
+test "a pairing isn't read as a refusal because its item is numbered None" {
+  var lines = valued()
+  expect read(
+    "Item,Line\nNone,10",
+    [samples.item("None", "Shirts", 5, 100)],
+    edit lines,
+  ) fails Problem { at: some(2), .. }
+}
+
 test "the file may be empty, but otherwise needs its headings" {
   var lines = valued()
   expect read("", items, edit lines) == Confirmed {}

@@ -1,6 +1,8 @@
 // Draws a claim and a valuation as people send them: with titles, rooms, totals and stray rows.
 import random
+import ./belongings { Item }
 import ./figures { Usd }
+import ./valuation { Line }
 
 pub type Role =
   | ordinary(number: Text)  // An item or a line that's written as it should be.
@@ -140,4 +142,36 @@ pub fn valuation_rows(edit rng: random.Rng, strays: Int) -> List<Row> {
   }
 
   rows
+}
+
+// Without `is_numbered`, the items go by their rows.
+pub fn claim_file(items: [Item], is_numbered: Bool = true) -> Text {
+  var text = "{if is_numbered { "No" } else { "Tag" }},Room,Description,Qty,Total,Age\n"
+  for item in items {
+    age = item.age.map(years => "{years}") else ""
+    text += "{item.number},{item.room},\"{item.description}\",{item.quantity},{item.total},{age}\n"
+  }
+
+  text
+}
+
+fn fixed_width(cells: [Text]) -> Text { cells.map(cell => cell.pad_end(24)).join("") + "\n" }
+
+pub fn valuation_file(lines: [Line]) -> Text {
+  var text = fixed_width(["LINE", "ROOM", "DESCRIPTION", "QTY", "RCV", "AGE", "ACV"])
+  for line in lines {
+    count = line.quantity.map(units => "{units} EA") else "1 LOT"
+    age = line.age.map(years => "{years}") else ""
+    text += fixed_width([
+      line.number,
+      line.room,
+      line.description,
+      count,
+      "{line.cost}",
+      age,
+      "{line.value}",
+    ])
+  }
+
+  text
 }

@@ -1,9 +1,14 @@
 // These tests run the real main on a simulated machine.
-import csv
 import random
 import server/scenarios { CommandResult, check_all_or_nothing, read_file, run_command, write_file }
+import ./answers
+import ./assignment { Pair }
+import ./belongings { Item }
 import ./documents
 import ./figures { Usd }
+import ./findings { Finding }
+import ./samples
+import ./valuation { Line }
 
 const claim_file: [u8] = embed "../example/claim.csv"
 const valuation_file: [u8] = embed "../example/valuation.txt"
@@ -126,27 +131,21 @@ fn is_named(printed: CommandResult, place: Str, at: Int) -> Bool {
   printed.stderr.contains("{place} {at + 1}: ")
 }
 
-fn money_in(cells: [Text], column: Int) -> Usd {
-  Usd.read(cells[column]) else panic("every row has amounts")
-}
-
-// `numbers` and `amounts` are the sheet's columns for this file.
+// `listed` has a number and an amount from each row of the sheet, for this file's side of it.
 fn expect_listed_or_named(
   rows: [documents.Row],
   printed: CommandResult,
   place: Str,
-  numbers: Int,
-  amounts: Int,
+  listed: [(Text, Usd)],
 ) {
-  listed = csv.rows(printed.stdout, ',')[1..].filter(cells => cells[0] != "Total")
   var unsaid: Usd = 0
   for at, row in rows {
     is_said = is_named(printed, place, at)
     if not is_said { unsaid += row.money }
     match row.role {
       :ordinary(number) => {
-        own = listed.filter(cells => cells[numbers] == number)
-        expect not is_said and own.sum(cells => money_in(cells, amounts)) == row.money
+        own = listed.filter(each => each.0 == number)
+        expect not is_said and own.sum(each => each.1) == row.money
       }
       :furniture => expect not is_said
       :total => expect not is_said or rows.any(other => other.role == :stray)
@@ -154,7 +153,7 @@ fn expect_listed_or_named(
     }
   }
 
-  expect listed.sum(cells => money_in(cells, amounts)) == unsaid
+  expect listed.sum(each => each.1) == unsaid
 }
 
 test "the money in each row of either file is on the sheet, or a message names that row" (seed: u64)
@@ -168,8 +167,11 @@ test "the money in each row of either file is on the sheet, or a message names t
       write_file("valuation", documents.text_of(valued))
       printed = run_command("claim valuation")
       if printed.exit_code == 0 {
-        expect_listed_or_named(claimed, printed, "claim, row", numbers: 1, amounts: 7)
-        expect_listed_or_named(valued, printed, "valuation, line", numbers: 2, amounts: 8)
+        rows = findings.read(printed.stdout)
+        ours = rows.map(row => (row.item, row.claimed))
+        theirs = rows.map(row => (row.line, row.allowed))
+        expect_listed_or_named(claimed, printed, "claim, row", ours)
+        expect_listed_or_named(valued, printed, "valuation, line", theirs)
       } else {
         // Only a stray row is a reason to refuse the files.
         refusal = CommandResult { stderr: printed.stderr.lines().last() else "" }
@@ -181,6 +183,61 @@ test "the money in each row of either file is on the sheet, or a message names t
             valued[at].role == :stray and is_named(refusal, "valuation, line", at)
           })
       }
+    }
+  })
+}
+
+fn run_on(items: [Item], lines: [Line], given: [answers.Answer] = []) -> CommandResult {
+  write_file("claim", documents.claim_file(items))
+  write_file("valuation", documents.valuation_file(lines))
+  write_file("sure", answers.file(given, items, lines))
+  run_command("claim valuation -c sure")
+}
+
+fn expect_answers_stand(items: [Item], lines: [Line], given: [answers.Answer]) {
+  printed = run_on(items, lines, given)
+  counts = answers.counts(given, items, lines) else {
+    expect printed.exit_code == 1 and printed.stdout == ""
+    expect printed.stderr.starts_with("claimmatch: sure, row ")
+    return
+  }
+
+  expect printed.exit_code == 0
+  rows = findings.read(printed.stdout)
+  for item_at, item in items {
+    expect rows.filter(row => row.item == item.number).sum(row => row.units else 0) == item.quantity
+    for line_at, line in lines {
+      pair = Pair { item: item_at, line: line_at }
+      listed = rows.filter(row => row.item == item.number and row.line == line.number)
+      if not answers.settles(given, pair) {
+        expect listed.all(row => row.basis != "confirmed")
+        continue
+      }
+
+      units = counts.get(pair) else 0
+      expect listed.map(row => "{row.units else 0} {row.basis}").join(",")
+        == if units == 0 { "" } else { "{units} confirmed" }
+      expect not rows.any(row => row.asks(item.number, line.number))
+    }
+  }
+
+  for at, line in lines {
+    own = rows.filter(row => row.line == line.number)
+    match answers.capacity(given, lines, at) {
+      some(units) => expect own.sum(row => row.units else 0) == units
+      none => expect own.all(row => row.item == "" or row.note.starts_with("Its share of a lot"))
+    }
+  }
+}
+
+test "every kind of answer stands on the sheet, or the file is refused, and no unit is used twice" (
+  seed: u64,
+) with scenarios {
+  var rng = random.new(seed)
+  with_tool(() => {
+    for _ in 0..4 {
+      (items, lines) = (samples.random_items(edit rng), samples.random_lines(edit rng))
+      expect_answers_stand(items, lines, answers.draw(edit rng, items, lines))
     }
   })
 }
