@@ -38,6 +38,7 @@ Matching
 
 Totals
 - The two totals are the sum of the family's items, and the sum of the insurer's lines after deductions for age. A deductible or a policy limit is no part of the gap.
+- Where an amount doesn't divide evenly, the items' descriptions and the lines' numbers decide which share gets the odd cent. Only the order of the sheet's rows, its questions and the numbers in a note follow the order of the files.
 
 Deductions for age
 - There's no schedule. The valuation is only compared with itself and with the ages that the family gave.

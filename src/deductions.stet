@@ -117,7 +117,8 @@ pub fn review(items: [Item], lines: [Line], links: [Link]) -> List<Excess?> {
     if as_peer(at, line, matched[at]) is some(peer) { peers.push(peer) }
   }
 
-  peers.sort_by(peer => peer.rate)
+  // Rates are rounded, so which of two equal ones is the median can change an amount.
+  peers.sort_by(peer => (peer.rate, lines[peer.at].rank()))
   for _, of_kind in peers.group_by(peer => peer.kind) {
     for age, of_age in of_kind.group_by(peer => peer.age) {
       same = median_where(of_kind, peer => peer.age == age)

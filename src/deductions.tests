@@ -28,6 +28,13 @@ test "a steeper rate than others of the same kind and age" {
   ]
 }
 
+test "the order of the lines doesn't decide between rates that round the same" {
+  dear = Line { ..chair("2", 3, 0), cost: 10_000, value: 6_999.90 }
+  steep = Line { ..chair("3", 3, 0), cost: 10_000, value: 5_000 }
+  expect excesses(each([steep, chair("1", 3, 30), dear], [steep, dear, chair("1", 3, 30)]))
+    == [1_999.90, 0, 0]
+}
+
 test "a steeper rate than older ones" {
   expect excesses([chair("1", 1, 50), chair("2", 1, 50), chair("3", 4, 40)]) == [10, 10, 0]
 }

@@ -59,6 +59,20 @@ fn shares_of_line(link: Link, items: [Item], lines: [Line]) -> Int {
   max(cents, 1)
 }
 
+// The order of the shares decides who gets an odd cent, so it mustn't be the order of the rows. An
+// item's number may be just its row, so that only tells apart items that are otherwise the same.
+fn in_sharing_order(links: [Link], items: [Item], lines: [Line]) -> List<Link> {
+  links.sorted_by(link => {
+    Item { description, total, quantity, room, category, age, number } = items[link.item]
+    (
+      (description, total, quantity),
+      (room, category, age else 0, age is none),
+      number,
+      lines[link.line].rank(),
+    )
+  })
+}
+
 fn pots_for_lines(items: [Item], lines: [Line], links: [Link]) -> List<Pot> {
   claim result.size == lines.size and result.sum(pot => pot.money) == lines.sum(line => line.cost)
 
@@ -185,7 +199,7 @@ pub fn list(items: [Item], lines: [Line], matching: Matching, excesses: [Excess?
   var item_pots = items.map(item => Pot { shares: item.quantity, money: item.total })
   var line_pots = pots_for_lines(items, lines, matching.links)
   var entries = List<Entry>()
-  for link in matching.links {
+  for link in in_sharing_order(matching.links, items, lines) {
     invariant total_claimed(entries) + item_pots.sum(pot => pot.money)
       == items.sum(item => item.total)
     invariant total_allowed(entries) + line_pots.sum(pot => pot.money)
@@ -208,6 +222,8 @@ pub fn list(items: [Item], lines: [Line], matching: Matching, excesses: [Excess?
   entries += unmatched_items(item_pots, item_standing)
   entries += unmatched_lines(lines, line_pots, line_standing)
   entries += age_deductions(lines, excesses)
-  entries.sort_by(entry => (Int(entry.kind), entry.question else 0, entry.line else -1))
+  entries.sort_by(
+    entry => (Int(entry.kind), entry.question else 0, entry.line else -1, entry.item else -1)
+  )
   entries
 }

@@ -22,6 +22,14 @@ test "a total that doesn't divide by its count loses no cent" {
     == ["reduced_count 3.33", "higher_price -0.66", "same_price 0.00"]
 }
 
+test "the order of the rows doesn't decide who gets an odd cent" {
+  (silk, work) = (item("a", "Silk shirt", 1, 5), item("b", "Work shirt", 1, 5))
+  items = each([silk, work], [work, silk])
+  entries = entries_for(items, [line("1", "SHIRTS", 2, 10.01)])
+  expect entries.filter(entry => entry.allowed == 5.01).map(entry => entry.item)
+    == [items.find(silk)]
+}
+
 test "a counted line is shared by units, and a lot by what was claimed" {
   items = [item("a", "Silk shirt", 1, 30), item("b", "Work shirt", 1, 10)]
   expect listed(items, [line("1", "SHIRTS", 2, 32)]) == ["lumped 14.00", "lumped -6.00"]

@@ -242,6 +242,72 @@ test "every kind of answer stands on the sheet, or the file is refused, and no u
   })
 }
 
+// Returns all that the sheet says, in a fixed order, and without the order in which notes list
+// things.
+fn in_any_order(printed: CommandResult) -> List<Text> {
+  findings.read(printed.stdout)
+    .map(row => {
+      note = match row.label {
+        "Question" => row.choices().sorted().join(" ")
+        "Reduced count" | "Valued but not claimed" =>
+          row.note.replace(".", "").words().list().sorted().join(" ")
+        else => row.note
+      }
+
+      "{Finding { ..row, note }}"
+    })
+    .sorted()
+}
+
+// Shuffles the rows below the headings.
+fn shuffled(edit rng: random.Rng, file: Str) -> Text {
+  var rows = file.lines()
+  rng.shuffle(edit rows[1..])
+  rows.join("\n")
+}
+
+test "the order of the rows in the three files decides no finding, and no cent" (seed: u64)
+    with scenarios {
+  var rng = random.new(seed)
+  with_tool(() => {
+    for _ in 0..4 {
+      (items, lines) = (samples.random_items(edit rng), samples.random_lines(edit rng))
+      before = run_on(
+        items,
+        lines,
+        if rng.chance(0.5) { answers.draw(edit rng, items, lines) } else { [] },
+      )
+      for name in ["claim", "valuation", "sure"] {
+        write_file(name, shuffled(edit rng, read_file(name) else panic("it was just written")))
+      }
+
+      after = run_command("claim valuation -c sure")
+      expect after.exit_code == before.exit_code
+      if before.exit_code == 0 {
+        expect in_any_order(after) == in_any_order(before) and after.stderr == before.stderr
+      }
+    }
+  })
+}
+
+test "nor does it where items go by their rows" (seed: u64) with scenarios {
+  var rng = random.new(seed)
+  with_tool(() => {
+    for _ in 0..4 {
+      claimed = documents.claim_file(samples.random_items(edit rng), is_numbered: false)
+      write_file("valuation", documents.valuation_file(samples.random_lines(edit rng)))
+      sheets = [claimed, shuffled(edit rng, claimed)].map(file => {
+        write_file("claim", file)
+        findings.read(run_command("claim valuation").stdout)
+          .map(row => "{Finding { ..row, item: "", note: "" }}")
+          .sorted()
+      })
+
+      expect sheets[0] == sheets[1]
+    }
+  })
+}
+
 // Returns the rows of the sheet, given the rows of each file. None of them has its headings.
 fn sheet_for(claimed: Str, valued: Str, sure: Str = "") -> Text {
   var sheet = ""

@@ -21,6 +21,9 @@ pub fn Line.deduction(self) -> Usd { @cost - @value }
 
 pub fn Line.is_lot(self) -> Bool { @quantity is none }
 
+// Puts lines in the order of their numbers, which differ, wherever they are in the file.
+pub fn Line.rank(self) -> (Int, Text) { (@number.size, @number) }
+
 // One line of the file, with the layout of its page.
 data Printed { at: Int, chars: [Char], layout: read Layout }
 
