@@ -308,6 +308,34 @@ test "nor does it where items go by their rows" (seed: u64) with scenarios {
   })
 }
 
+// Says where the units of an item or a line went, or what's asked about them.
+fn fate(rows: [Finding], number: Str) -> List<Text> {
+  rows.filter(row => row.item == number or row.line == number).filter_map(row => {
+    other = if row.item == number { row.line } else { row.item }
+    if row.label.contains("deduction") {
+      none
+    } else {
+      some("{row.units else 0} {other} {row.choices()}")
+    }
+  })
+}
+
+// This doesn't depend on the scores: nothing can make one twin a better match than the other.
+test "twins fare the same on the sheet, so only the family chooses between them" (seed: u64)
+    with scenarios {
+  var rng = random.new(seed)
+  with_tool(() => {
+    for _ in 0..4 {
+      var items = samples.random_items(edit rng), lines = samples.random_lines(edit rng)
+      items.push(Item { ..items[0], number: "twin" })
+      lines.push(Line { ..lines[0], number: "99" })
+      rows = findings.read(run_on(items, lines).stdout)
+      expect fate(rows, "twin") == fate(rows, items[0].number)
+      expect fate(rows, "99") == fate(rows, lines[0].number)
+    }
+  })
+}
+
 // Returns the rows of the sheet, given the rows of each file. None of them has its headings.
 fn sheet_for(claimed: Str, valued: Str, sure: Str = "") -> Text {
   var sheet = ""
