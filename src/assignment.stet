@@ -15,6 +15,8 @@ pub data Solution {
   certain: List<Link>,  // Every best assignment has these, with just these counts.
   tied: List<Pair>,     // Two best assignments give these different counts.
   short: Set<Int>,      // Some best assignment leaves these items with units on no line.
+  spare: Set<Int>,      // And these lines with units for no item.
+  total: Int,           // What each of them gains.
 }
 
 data Arc { from: Int, to: Int, capacity: Int, cost: Int }
@@ -77,7 +79,9 @@ pub fn solve(wanted: [Int], offered: [Int], candidates: [Candidate]) -> Solution
     arcs.push(Arc { from: item, to: sink, capacity: units, cost: max_gain })
   }
 
+  var outlets = List<Size>()
   for line, units in offered {
+    outlets.push(arcs.size)
     arcs.push(Arc { from: first_line + line, to: sink, capacity: units, cost: 0 })
   }
 
@@ -87,10 +91,11 @@ pub fn solve(wanted: [Int], offered: [Int], candidates: [Candidate]) -> Solution
 
   steps = free_steps(sink + 1, arcs, flow.edge_flows)
   components = steps.strongly_connected_components()
-  var solution = Solution { certain: [], tied: [], short: Set() }
+  var solution = Solution { certain: [], tied: [], short: Set(), spare: Set(), total: 0 }
   for at, pair in candidates {
     (from, to) = (pair.item, first_line + pair.line)
     units = Int(flow.edge_flows[at])
+    solution.total += units * pair.gain
     if components.labels[from] == components.labels[to] and can_vary(steps, from, to) {
       solution.tied.push(Pair { item: pair.item, line: pair.line })
     } else if units > 0 {
@@ -99,12 +104,24 @@ pub fn solve(wanted: [Int], offered: [Int], candidates: [Candidate]) -> Solution
   }
 
   for item, bypass in bypasses {
-    can_rise =
-      components.labels[item] == components.labels[sink] and steps.successors(item).has(u32(sink))
-    if flow.edge_flows[bypass] > 0 or can_rise { solution.short.add(item) }
+    if flow.edge_flows[bypass] > 0 or can_step(steps, components.labels, item, sink) {
+      solution.short.add(item)
+    }
+  }
+
+  for line, outlet in outlets {
+    is_full = flow.edge_flows[outlet] == offered[line]
+    if not is_full or can_step(steps, components.labels, sink, first_line + line) {
+      solution.spare.add(line)
+    }
   }
 
   solution
+}
+
+// Whether a step that can't be undone by itself is on a cycle.
+fn can_step(steps: Graph, components: [u32], from: Size, to: Size) -> Bool {
+  components[from] == components[to] and steps.successors(from).has(u32(to))
 }
 
 // The two nodes have to reach each other. Then a step that goes only one way is on a cycle, and

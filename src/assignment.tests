@@ -3,7 +3,14 @@ import ./trials
 
 fn solve_by_trying_all(wanted: [Int], offered: [Int], candidates: [Candidate]) -> Solution {
   best = trials.best_assignments(wanted, offered, candidates)
-  var solution = Solution { certain: [], tied: [], short: Set() }
+  var solution = Solution {
+    certain: [],
+    tied: [],
+    short: Set(),
+    spare: Set(),
+    total: trials.total_gain(candidates, best[0]),
+  }
+
   for at, pair in candidates {
     if best.any(counts => counts[at] != best[0][at]) {
       solution.tied.push(Pair { item: pair.item, line: pair.line })
@@ -13,8 +20,16 @@ fn solve_by_trying_all(wanted: [Int], offered: [Int], candidates: [Candidate]) -
   }
 
   for counts in best {
-    var left = copy wanted
-    for at, pair in candidates { left[pair.item] -= counts[at] }
+    var left = copy wanted, unused = copy offered
+    for at, pair in candidates {
+      left[pair.item] -= counts[at]
+      unused[pair.line] -= counts[at]
+    }
+
+    for line, units in unused {
+      if units > 0 { solution.spare.add(line) }
+    }
+
     for item, units in left {
       if units > 0 { solution.short.add(item) }
     }
@@ -51,6 +66,8 @@ test "two items tie for a line that can't hold both" {
     certain: [],
     tied: [Pair { item: 0, line: 0 }, Pair { item: 1, line: 0 }],
     short: Set.of([0, 1]),
+    spare: Set(),
+    total: 15,
   }
 }
 

@@ -19,7 +19,7 @@ fn every_assignment(wanted: [Int], offered: [Int], candidates: [Candidate]) -> L
   all
 }
 
-fn total_gain(candidates: [Candidate], counts: [Int]) -> Int {
+pub fn total_gain(candidates: [Candidate], counts: [Int]) -> Int {
   var total = 0
   for at, pair in candidates { total += pair.gain * counts[at] }
   total
