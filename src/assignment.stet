@@ -19,37 +19,59 @@ pub data Solution {
   total: Int,           // What each of them gains.
 }
 
-data Arc { from: Int, to: Int, capacity: Int, cost: Int }
+data Arc { from: Int, to: Int, capacity: Int, cost: Int, least: Int = 0, flow: Int = 0 }
 
-fn network_of(node_count: Size, arcs: [Arc]) -> Network {
-  Network.from_edges(node_count, arcs.map(arc => (arc.from, arc.to)))
+// A way to change the flow on an arc: up if `sign` is 1, or down if it's -1.
+data Step { arc: Size, sign: Int, from: Int, to: Int, capacity: Int, cost: Int }
+
+fn network_of(node_count: Size, ends: [(Int, Int)]) -> Network {
+  Network.from_edges(node_count, ends)
     else panic("there are fewer than a billion candidates, all between items and lines")
 }
 
-// Returns the steps by which a cheapest flow can be rerouted without making it dearer. Any other
-// cheapest flow differs from this one by cycles of those steps.
-fn free_steps(node_count: Size, arcs: [Arc], flows: [u32]) -> Graph {
-  var residual = List<Arc>()
+// Returns the flow on each arc, or none if that many units can't get through.
+fn cheapest_flow(source: Size, sink: Size, arcs: [Arc], units: Int) -> List<u32>? {
+  network = network_of(sink + 1, arcs.map(arc => (arc.from, arc.to)))
+  capacities = arcs.map(arc => u32(arc.capacity))
+  costs = arcs.map(arc => u32(arc.cost))
+  flow = network.min_cost_flow(source, sink, capacities, costs, units)
+  if flow.total == units { flow.edge_flows } else { none }
+}
+
+// Returns the steps by which a cheapest flow can be changed. Their costs are shifted so that none
+// is negative and each cycle's is the same. So any other cheapest flow differs by cycles of free
+// steps.
+fn steps_from(node_count: Size, arcs: [Arc]) -> List<Step> {
+  var steps = List<Step>()
   for at, arc in arcs {
-    flow = Int(flows[at])
-    if flow < arc.capacity { residual.push(Arc { ..arc, capacity: arc.capacity - flow }) }
-    if flow > 0 {
-      residual.push(Arc { from: arc.to, to: arc.from, capacity: flow, cost: -arc.cost })
+    Arc { from, to, capacity, cost, least, flow } = arc
+    if flow < capacity {
+      steps.push(Step { arc: at, sign: 1, from, to, capacity: capacity - flow, cost })
+    }
+
+    if flow > least {
+      steps.push(Step {
+        arc: at,
+        sign: -1,
+        from: to,
+        to: from,
+        capacity: flow - least,
+        cost: -cost,
+      })
     }
   }
 
   nodes = List.filled_by(node_count, node => Int(node))
-  costs = residual.map(arc => i32(arc.cost))
+  network = network_of(node_count, steps.map(step => (step.from, step.to)))
 
   // allow(slow-guard): it looks at each node once, which is less than the search does.
-  paths = network_of(node_count, residual).bellman_ford(nodes, costs) catch _ {
+  paths = network.bellman_ford(nodes, steps.map(step => i32(step.cost))) catch _ {
     panic("a cheapest flow leaves no cycle that would make it cheaper")
   }
 
   potentials = nodes.map(node => paths.cost(node) else panic("every node is a start"))
-
-  tight = residual.filter(arc => potentials[arc.from] + arc.cost == potentials[arc.to])
-  network_of(node_count, tight).graph
+  for edit step in steps { step.cost += potentials[step.from] - potentials[step.to] }
+  steps
 }
 
 // Whether there's a step between two nodes, and a way back other than undoing that step.
@@ -58,8 +80,25 @@ fn is_on_cycle(steps: Graph, from: Size, to: Size) -> Bool {
   steps.reached_along([to], (a, b) => not (a == to and b == from))[from]
 }
 
+// One best assignment, as a cheapest flow. Its nodes are the items, the lines, a source and a sink.
+// Its arcs are the candidates, each item's way past the lines, each line's way out, and each item's
+// way in.
+pub type Plan {
+  item_count: Size,
+  line_count: Size,
+  candidate_count: Size,
+  arcs: List<Arc>,
+  steps: List<Step>,
+}
+
+fn Plan.sink(self) -> Size { @item_count + @line_count + 1 }
+
+fn Plan.bypass(self, item: Size) -> Size { @candidate_count + item }
+
+fn Plan.outlet(self, line: Size) -> Size { @candidate_count + @item_count + line }
+
 // `wanted` and `offered` are the free units of each item and each line. No pair may come twice.
-pub fn solve(wanted: [Int], offered: [Int], candidates: [Candidate]) -> Solution {
+pub fn Plan.new(wanted: [Int], offered: [Int], candidates: [Candidate]) -> Plan {
   first_line = wanted.size
   source = first_line + offered.size
   sink = source + 1
@@ -72,51 +111,108 @@ pub fn solve(wanted: [Int], offered: [Int], candidates: [Candidate]) -> Solution
     cost: max_gain - pair.gain,
   })
 
-  var bypasses = List<Size>()
   for item, units in wanted {
-    arcs.push(Arc { from: source, to: item, capacity: units, cost: 0 })
-    bypasses.push(arcs.size)
     arcs.push(Arc { from: item, to: sink, capacity: units, cost: max_gain })
   }
 
-  var outlets = List<Size>()
   for line, units in offered {
-    outlets.push(arcs.size)
     arcs.push(Arc { from: first_line + line, to: sink, capacity: units, cost: 0 })
   }
 
-  capacities = arcs.map(arc => u32(arc.capacity))
-  costs = arcs.map(arc => u32(arc.cost))
-  flow = network_of(sink + 1, arcs).min_cost_flow(source, sink, capacities, costs, wanted.sum())
+  for item, units in wanted {
+    arcs.push(Arc { from: source, to: item, capacity: units, cost: 0 })
+  }
 
-  steps = free_steps(sink + 1, arcs, flow.edge_flows)
-  components = steps.strongly_connected_components()
+  flows =
+    cheapest_flow(source, sink, arcs, wanted.sum()) else panic("every unit can go past the lines")
+  for at, flow in flows { arcs[at].flow = flow }
+  steps = steps_from(sink + 1, arcs)
+  Plan {
+    item_count: wanted.size,
+    line_count: offered.size,
+    candidate_count: candidates.size,
+    arcs,
+    steps,
+  }
+}
+
+// Whether the candidate at this position may be given any units.
+pub fn Plan.is_open(self, candidate: Size) -> Bool { @arcs[candidate].capacity > 0 }
+
+pub data Limits {
+  barred: List<Size> = [],       // The candidates at these positions get no units.
+  whole_items: List<Size> = [],  // These have all of their units matched.
+  whole_lines: List<Size> = [],
+}
+
+// Returns the best plan that meets these limits and any earlier ones, if there is one. Only the
+// units that are in the way are rerouted, which is far quicker than starting again.
+pub fn Plan.narrowed(self, limits: Limits) -> Plan? {
+  var arcs = copy @arcs
+  for at in limits.barred + limits.whole_items.map(item => @bypass(item)) { arcs[at].capacity = 0 }
+  for line in limits.whole_lines { arcs[@outlet(line)].least = arcs[@outlet(line)].capacity }
+
+  // An arc that's limited has no steps left, since its flow is now fixed.
+  steps = @steps.filter(step => arcs[step.arc].least < arcs[step.arc].capacity)
+  var detours = steps.map(step => Arc {
+    from: step.from,
+    to: step.to,
+    capacity: step.capacity,
+    cost: step.cost,
+  })
+
+  (surplus, shortfall) = (@sink() + 1, @sink() + 2)
+  var moved = 0
+  for edit arc in arcs {
+    change = arc.flow.clamp(arc.least, arc.capacity) - arc.flow
+    if change == 0 { continue }
+    (over, under) = if change < 0 { (arc.from, arc.to) } else { (arc.to, arc.from) }
+    detours.push(Arc { from: surplus, to: over, capacity: change.abs(), cost: 0 })
+    detours.push(Arc { from: under, to: shortfall, capacity: change.abs(), cost: 0 })
+    arc.flow += change
+    moved += change.abs()
+  }
+
+  flows = try cheapest_flow(surplus, shortfall, detours, moved)
+  for at, step in steps { arcs[step.arc].flow += step.sign * flows[at] }
+  Plan { ..self, steps: steps_from(@sink() + 1, arcs), arcs }
+}
+
+// Compares all of the assignments that are as good as this one.
+pub fn Plan.solution(self) -> Solution {
+  sink = @sink()
+  free = @steps.filter(step => step.cost == 0)
+  steps = network_of(sink + 1, free.map(step => (step.from, step.to))).graph
+  components = steps.strongly_connected_components().labels
   var solution = Solution { certain: [], tied: [], short: Set(), spare: Set(), total: 0 }
-  for at, pair in candidates {
-    (from, to) = (pair.item, first_line + pair.line)
-    units = Int(flow.edge_flows[at])
-    solution.total += units * pair.gain
-    if components.labels[from] == components.labels[to] and can_vary(steps, from, to) {
-      solution.tied.push(Pair { item: pair.item, line: pair.line })
-    } else if units > 0 {
-      solution.certain.push(Link { item: pair.item, line: pair.line, units })
+  for arc in @arcs[..@candidate_count] {
+    (item, line) = (arc.from, arc.to - @item_count)
+    solution.total += arc.flow * (max_gain - arc.cost)
+    if components[arc.from] == components[arc.to] and can_vary(steps, arc.from, arc.to) {
+      solution.tied.push(Pair { item, line })
+    } else if arc.flow > 0 {
+      solution.certain.push(Link { item, line, units: arc.flow })
     }
   }
 
-  for item, bypass in bypasses {
-    if flow.edge_flows[bypass] > 0 or can_step(steps, components.labels, item, sink) {
+  for item in 0..@item_count {
+    if @arcs[@bypass(item)].flow > 0 or can_step(steps, components, item, sink) {
       solution.short.add(item)
     }
   }
 
-  for line, outlet in outlets {
-    is_full = flow.edge_flows[outlet] == offered[line]
-    if not is_full or can_step(steps, components.labels, sink, first_line + line) {
+  for line in 0..@line_count {
+    outlet = @arcs[@outlet(line)]
+    if outlet.flow < outlet.capacity or can_step(steps, components, sink, outlet.from) {
       solution.spare.add(line)
     }
   }
 
   solution
+}
+
+pub fn solve(wanted: [Int], offered: [Int], candidates: [Candidate]) -> Solution {
+  Plan.new(wanted, offered, candidates).solution()
 }
 
 // Whether a step that can't be undone by itself is on a cycle.

@@ -1,58 +1,63 @@
 import random
 import ./trials
 
-fn solve_by_trying_all(wanted: [Int], offered: [Int], candidates: [Candidate]) -> Solution {
-  best = trials.best_assignments(wanted, offered, candidates)
-  var solution = Solution {
-    certain: [],
-    tied: [],
-    short: Set(),
-    spare: Set(),
-    total: trials.total_gain(candidates, best[0]),
-  }
+fn random_problem(edit rng: random.Rng) -> (List<Int>, List<Int>, List<Candidate>) {
+  wanted = List.filled_by(rng.below(5), _ => Int(rng.below(4)))
+  offered = List.filled_by(rng.below(4), _ => Int(rng.below(5)))
 
-  for at, pair in candidates {
-    if best.any(counts => counts[at] != best[0][at]) {
-      solution.tied.push(Pair { item: pair.item, line: pair.line })
-    } else if best[0][at] > 0 {
-      solution.certain.push(Link { item: pair.item, line: pair.line, units: best[0][at] })
+  // There are few gains, so that ties are common.
+  var candidates = List<Candidate>()
+  for item in 0..wanted.size {
+    for line in 0..offered.size {
+      if Gain.of(rng.below(4)) is some(gain) { candidates.push(Candidate { item, line, gain }) }
     }
   }
 
-  for counts in best {
-    var left = copy wanted, unused = copy offered
-    for at, pair in candidates {
-      left[pair.item] -= counts[at]
-      unused[pair.line] -= counts[at]
-    }
-
-    for line, units in unused {
-      if units > 0 { solution.spare.add(line) }
-    }
-
-    for item, units in left {
-      if units > 0 { solution.short.add(item) }
-    }
-  }
-
-  solution
+  (wanted, offered, candidates)
 }
 
 test "it agrees with trying every assignment" (seed: u64) {
   var rng = random.new(seed)
   for _ in 0..5 {
-    wanted = List.filled_by(rng.below(5), _ => Int(rng.below(4)))
-    offered = List.filled_by(rng.below(4), _ => Int(rng.below(5)))
+    (wanted, offered, candidates) = random_problem(edit rng)
+    best = trials.best_assignments(wanted, offered, candidates)
+    expect solve(wanted, offered, candidates) == trials.compare(wanted, offered, candidates, best)
+  }
+}
 
-    // There are few gains, so that ties are common.
-    var candidates = List<Candidate>()
-    for item in 0..wanted.size {
-      for line in 0..offered.size {
-        if Gain.of(rng.below(4)) is some(gain) { candidates.push(Candidate { item, line, gain }) }
-      }
+fn a_few_below(edit rng: random.Rng, count: Size) -> List<Size> {
+  List.filled_by(count, at => Size(at)).filter(_ => rng.chance(0.2))
+}
+
+test "a plan that's narrowed again and again agrees with trying every assignment within its limits" (
+  seed: u64,
+) {
+  var rng = random.new(seed)
+  (wanted, offered, candidates) = random_problem(edit rng)
+  var plan = Plan.new(wanted, offered, candidates)
+  var allowed = trials.every_assignment(wanted, offered, candidates)
+  for _ in 0..3 {
+    limits = Limits {
+      barred: a_few_below(edit rng, candidates.size),
+      whole_items: a_few_below(edit rng, wanted.size),
+      whole_lines: a_few_below(edit rng, offered.size),
     }
 
-    expect solve(wanted, offered, candidates) == solve_by_trying_all(wanted, offered, candidates)
+    allowed.retain(counts => {
+      limits.barred.all(at => counts[at] == 0)
+        and limits.whole_items.all(
+          at => trials.units_where(candidates, counts, pair => pair.item == at) == wanted[at]
+        )
+        and limits.whole_lines.all(
+          at => trials.units_where(candidates, counts, pair => pair.line == at) == offered[at]
+        )
+    })
+
+    narrower = plan.narrowed(limits)
+    expect (narrower is none) == allowed.is_empty()
+    plan = narrower else return
+    expect plan.solution()
+      == trials.compare(wanted, offered, candidates, trials.best_of(allowed, candidates))
   }
 }
 
