@@ -27,7 +27,7 @@ A counted line *repeats* an item when both descriptions have the same words, two
 
 Units to spare may go elsewhere. Items and lines that have all of those words and more still compete on price, count, room and age, and ties are still questions. What you confirmed or ruled out comes first.
 
-**The rule's limit:** a synonym, an abbreviation or a chopped word is a different word, and a lot or a one-word line repeats nothing. So SAMSUNG 65 IN TV can still go to the 43 inch on price, and be called `likely`. Correct such a match as below. And where the rule steps in, not every way of keeping it is tried, so the sheet may miss one that scores as well or better.
+**The rule's limit:** a synonym, an abbreviation or a chopped word is a different word, and a lot or a one-word line repeats nothing. So SAMSUNG 65 IN TV can still go to the 43 inch on price, and be called `likely`. Correct such a match as below.
 
 ## Answering questions
 Where matches are equally good, the sheet asks. Put your answers, and any corrections, in a CSV file with the headings `Item,Line,Quantity`, and run it again:

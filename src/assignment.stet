@@ -5,6 +5,8 @@ import graph { Graph, Network }
 pub data Pair { item: Size, line: Size }
 pub data Link { item: Size, line: Size, units: Int }
 
+pub fn Link.pair(self) -> Pair { Pair { item: @item, line: @line } }
+
 const max_gain = 2_000_000
 pub type Gain = Int where 1 <= it <= max_gain
 
@@ -17,6 +19,24 @@ pub data Solution {
   short: Set<Int>,      // Some best assignment leaves these items with units on no line.
   spare: Set<Int>,      // And these lines with units for no item.
   total: Int,           // What each of them gains.
+}
+
+// Returns the pairs that any of the best assignments has.
+pub fn Solution.possible(self) -> Set<Pair> { Set.of(@certain.map(link => link.pair()) + @tied) }
+
+// Takes the assignments of both as the best. They have to have the same total.
+pub fn Solution.joined(self, other: Solution) -> Solution {
+  require @total == other.total
+
+  certain = Set.of(@certain).intersection(Set.of(other.certain)).keys()
+  agreed = Set.of(certain.map(link => link.pair()))
+  Solution {
+    certain,
+    tied: @possible().union(other.possible()).difference(agreed).keys(),
+    short: @short.union(other.short),
+    spare: @spare.union(other.spare),
+    total: @total,
+  }
 }
 
 data Arc { from: Int, to: Int, capacity: Int, cost: Int, least: Int = 0, flow: Int = 0 }

@@ -55,9 +55,7 @@ fn group_into_questions(tied: [Pair], item_count: Size) -> List<Question> {
   tied.group_by(pair => labels[pair.item]).map((_, choices) => Question { choices })
 }
 
-fn pairs_of(links: [Link]) -> Set<Pair> {
-  Set.of(links.map(link => Pair { item: link.item, line: link.line }))
-}
+fn pairs_of(links: [Link]) -> Set<Pair> { Set.of(links.map(link => link.pair())) }
 
 fn strong_pairs(fits: [Fit], links: [Link]) -> Set<Pair> {
   linked = pairs_of(links)
@@ -88,7 +86,7 @@ fn settle(
   }
 
   add_all(edit taken, best.certain, items, lines)
-  best.tied
+  best.tied.sorted_by(pair => (pair.item, pair.line))
 }
 
 // Every confirmed link is there with its count, and no other link touches what the family settled.

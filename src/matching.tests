@@ -220,6 +220,28 @@ test "a repeated item still ties between its own line and a vaguer one" {
     == ["a=1 or a=2"]
 }
 
+test "a tie between placing an item and closing its line to others is a question" {
+  items = [item("a", "Lamp", 2, 190), item("b", "Floor lamp", 1, 300)]
+  lines = [
+    line("1", "LAMP", 1, 95),
+    line("2", "DESK LAMP", 1, 95),
+    line("3", "DSK LAMP", 1, 300),
+    line("4", "FLOOR LAMP", 2, 200),
+  ]
+  expect outcome(items, lines) == ["a=1x1", "a=2 or a=4 or b=3 or b=4"]
+}
+
+test "that a line shouldn't be left unused settles no tie" {
+  items = [item("a", "Desk lamp", 1, 100), item("b", "Lamp", 1, 95)]
+  lines = [
+    line("1", "DSK LAMP", 1, 100),
+    line("2", "DESK LAMP", 2, 40),
+    line("3", "DESK LAMP", 1, 95),
+    line("4", "LAMP", 1, 300),
+  ]
+  expect outcome(items, lines) == ["b=4x1", "a=1 or a=3"]
+}
+
 test "a repeat that scores too little for a match still isn't passed over" {
   items = [item("a", "Black mice", 2, 200), item("b", "Mouse", 2, 20)]
   expect outcome(items, [line("1", "BLACK MOUSE", 2, 20)]) == ["a=1x2"]

@@ -1,17 +1,14 @@
 // Keeps a line that repeats an item's words from passing that item over.
 //
 // Such a line may give a unit to an item that lacks one of its words only if the repeated item is
-// placed: all of its units are on lines that have those words. No score for a pair can say that,
-// since it depends on the other pairs. So the scores decide, and where they'd break the rule, the
-// assignment is made again with a remedy for just those items and lines.
-import ./assignment { Candidate, Pair, Solution }
+// placed: all of its units are on lines that have those words. This module compares the words. The
+// scores decide first, and where they may break the rule, `ways` finds the best that keep it.
+import ./assignment { Candidate, Solution }
 import ./belongings { Item }
 import ./confirmed { Confirmed }
 import ./valuation { Line }
+import ./ways { Edge, Problem, Repeat }
 import ./words
-
-// Each of these lines repeats each of these items, and the family has left all those pairs open.
-data Repeat { items: List<Size>, lines: List<Size> }
 
 pub type Repeats { item_words: List<List<Text>>, line_words: List<List<Text>>, all: List<Repeat> }
 
@@ -33,117 +30,19 @@ pub fn Repeats.new(items: [Item], lines: [Line], settled: Confirmed) -> Repeats 
   Repeats { item_words, line_words, all }
 }
 
-fn Repeats.item_lacks_word(self, pair: Pair) -> Bool {
-  @line_words[pair.line].any(word => not @item_words[pair.item].has(word))
-}
-
-fn Repeats.line_lacks_word(self, pair: Pair) -> Bool {
-  @item_words[pair.item].any(word => not @line_words[pair.line].has(word))
-}
-
-// What may happen in one or another of the best assignments.
-data Outlook {
-  unplaced: Set<Int>,  // Items with units on no line, or on one that lacks a word of theirs.
-  lending: Set<Int>,   // Lines that give a unit to an item that lacks a word of theirs.
-  room: List<Int>,     // Each line's units, less those for items that have its words and more.
-  idle: List<Int>,     // Each line's units, less those for any item.
-}
-
-fn Repeats.outlook(self, best: Solution, wanted: [Int], offered: [Int]) -> Outlook {
-  var outlook = Outlook {
-    unplaced: best.short,
-    lending: Set(),
-    room: copy offered,
-    idle: copy offered,
+fn Repeats.edge(self, candidate: Candidate) -> Edge {
+  Candidate { item, line, gain } = candidate
+  (ours, theirs) = (@item_words[item], @line_words[line])
+  Edge {
+    item,
+    line,
+    gain,
+    is_loan: theirs.any(word => not ours.has(word)),
+    is_vague: ours.any(word => not theirs.has(word)),
   }
-
-  possible = best.certain.map(link => (Pair { item: link.item, line: link.line }, link.units))
-    + best.tied.map(pair => (pair, min(wanted[pair.item], offered[pair.line])))
-  for (pair, units) in possible {
-    outlook.idle[pair.line] -= units
-    item_has_more = @line_lacks_word(pair)
-    if item_has_more { outlook.unplaced.add(pair.item) }
-    if @item_lacks_word(pair) {
-      outlook.lending.add(pair.line)
-    } else if item_has_more {
-      outlook.room[pair.line] -= units
-    }
-  }
-
-  outlook
-}
-
-type Remedy =
-  // The lines are only for items that have all of their words, which compete as usual.
-  | close_lines
-  // They're filled too, so that none stands idle while its item is on a vaguer line.
-  | fill_lines
-  // The items are placed, on whichever lines with all of their words fit best. Any item may have
-  // the units that are then to spare.
-  | place_items
-  // The items couldn't be placed after all.
-  | fill_lines_for_good
-
-// A remedy only moves down the list, so the search ends. And it only stays as it is if the rule is
-// kept, or the lines are closed to every item that could break it.
-fn next_remedy(repeat: Repeat, remedy: Remedy?, outlook: Outlook, wanted: [Int]) -> Remedy? {
-  is_placed = not repeat.items.any(item => outlook.unplaced.has(item))
-  is_kept = is_placed or not repeat.lines.any(line => outlook.lending.has(line))
-  spare = repeat.lines.sum(line => outlook.room[line]) - repeat.items.sum(item => wanted[item])
-  match remedy {
-    none if not is_kept => if spare > 0 { :place_items } else { :close_lines }
-    some(:close_lines | :fill_lines) if is_placed => :place_items
-    some(:close_lines) if repeat.lines.any(line => outlook.idle[line] > 0) => :fill_lines
-    some(:place_items) if not is_kept => :fill_lines_for_good
-    else => remedy
-  }
-}
-
-// This is more than any two pairs gain by their scores, so no price outweighs a remedy.
-const bonus = 1_000_000
-
-// Returns the candidates as the remedies leave them. `remedies` has a place for each repeat.
-fn Repeats.apply(self, remedies: [Remedy?], candidates: [Candidate]) -> List<Candidate> {
-  var closed = Set<Int>(), to_fill = Set<Int>(), to_place = Set<Int>(), unscored = Set<Pair>()
-  for at, repeat in @all {
-    remedy = remedies[at] else continue
-    if remedy == :place_items { to_place.extend(repeat.items) } else { closed.extend(repeat.lines) }
-    if remedy is :fill_lines | :fill_lines_for_good { to_fill.extend(repeat.lines) }
-    for line in repeat.lines {
-      unscored.extend(repeat.items.map(item => Pair { item, line }))
-    }
-  }
-
-  // A repeat may score too little to be a candidate, as MOUSE does for "mice".
-  for pair in candidates {
-    unscored.swap_remove(Pair { item: pair.item, line: pair.line })
-  }
-
-  added = unscored.map(pair => Candidate { item: pair.item, line: pair.line, gain: 1 })
-
-  var remedied = List<Candidate>()
-  for candidate in added + candidates {
-    Candidate { item, line, gain } = candidate
-    pair = Pair { item, line }
-    if closed.has(line) and @item_lacks_word(pair) { continue }
-    is_favored = if to_place.has(item) { not @line_lacks_word(pair) } else { to_fill.has(line) }
-    remedied.push(Candidate { item, line, gain: if is_favored { gain + bonus } else { gain } })
-  }
-
-  remedied
 }
 
 // Like `assignment.solve`, but none of its best assignments passes a repeated item over.
 pub fn Repeats.solve(self, wanted: [Int], offered: [Int], candidates: [Candidate]) -> Solution {
-  require candidates.all(candidate => 2 * candidate.gain < bonus)
-
-  var best = assignment.solve(wanted, offered, candidates)
-  var remedies = List<Remedy?>.filled(@all.size, none)
-  loop {
-    outlook = @outlook(best, wanted, offered)
-    next = List.filled_by(@all.size, at => next_remedy(@all[at], remedies[at], outlook, wanted))
-    if next == remedies { return best }
-    remedies = next
-    best = assignment.solve(wanted, offered, @apply(remedies, candidates))
-  }
+  Problem.new(wanted, offered, candidates.map(candidate => @edge(candidate)), @all).solve()
 }

@@ -1,4 +1,5 @@
 import random
+import ./assignment { Pair }
 import ./samples
 import ./trials
 
@@ -32,14 +33,20 @@ fn is_at_risk(
   ours.has(' ') and is_lent and is_unplaced
 }
 
-test "where no repeated item is at risk, the scores alone decide matches and ties" (seed: u64) {
-  var rng = random.new(seed)
+data Trial {
+  items: List<Item>,
+  lines: List<Line>,
+  candidates: List<Candidate>,
+  settled: Confirmed = Confirmed {},
+}
+
+fn Trial.draw(edit rng: random.Rng) -> Trial {
   items = List.filled_by(2 + rng.below(3), _ => {
     samples.item("1", descriptions[rng.below(descriptions.size)], 1 + rng.below(2), 1)
   })
 
-  lines = List.filled_by(1 + rng.below(3), _ => {
-    samples.line("1", descriptions[rng.below(descriptions.size)], 1 + rng.below(3), 1)
+  lines = List.filled_by(1 + rng.below(3), at => {
+    samples.line("{at + 1}", descriptions[rng.below(descriptions.size)], 1 + rng.below(3), 1)
   })
 
   // There are few gains, so that ties are common.
@@ -52,11 +59,141 @@ test "where no repeated item is at risk, the scores alone decide matches and tie
     }
   }
 
-  wanted = items.map(item => Int(item.quantity))
-  offered = lines.map(line => Int(line.quantity else panic("there are no lots")))
-  best = trials.best_assignments(wanted, offered, candidates)
+  Trial { items, lines, candidates }
+}
+
+fn Trial.wanted(self) -> List<Int> { @items.map(item => Int(item.quantity)) }
+
+fn Trial.offered(self) -> List<Int> {
+  @lines.map(line => Int(line.quantity else panic("there are no lots")))
+}
+
+fn Trial.solve(self) -> Solution {
+  Repeats.new(@items, @lines, @settled).solve(@wanted(), @offered(), @candidates)
+}
+
+test "where no repeated item is at risk, the scores alone decide matches and ties" (seed: u64) {
+  var rng = random.new(seed)
+  trial = Trial.draw(edit rng)
+  Trial { items, lines, candidates, settled: _ } = trial
+  best = trials.best_assignments(trial.wanted(), trial.offered(), candidates)
   if every at in 0..items.size { not is_at_risk(at, items, lines, candidates, best) } {
-    expect Repeats.new(items, lines, Confirmed {}).solve(wanted, offered, candidates)
-      == assignment.solve(wanted, offered, candidates)
+    expect trial.solve() == assignment.solve(trial.wanted(), trial.offered(), candidates)
+  }
+}
+
+// What follows is a slow model of the rule, from README.md and NOTES.md.
+
+fn Trial.repeated_by(self, line: Size) -> List<Size> {
+  words = @lines[line].description
+  List.filled_by(@items.size, at => Size(at)).filter(at => {
+    words.has(' ') and @items[at].description == words and @settled.is_open(at, line)
+  })
+}
+
+fn Trial.is_placed(self, counts: [Int], item: Size) -> Bool {
+  @items[item].quantity == trials.units_where(@candidates, counts, pair => {
+    pair.item == item and has_words_of(@lines[pair.line].description, @items[item].description)
+  })
+}
+
+fn Trial.lends(self, counts: [Int], line: Size) -> Bool {
+  0 < trials.units_where(@candidates, counts, pair => {
+    pair.line == line and not has_words_of(@items[pair.item].description, @lines[line].description)
+  })
+}
+
+fn Trial.places_repeated(self, counts: [Int], line: Size) -> Bool {
+  @repeated_by(line).all(item => @is_placed(counts, item))
+}
+
+fn Trial.keeps_rule(self, counts: [Int]) -> Bool {
+  every line in 0..@lines.size { @places_repeated(counts, line) or not @lends(counts, line) }
+}
+
+// Returns the lines that repeat items which `best` puts at risk.
+fn Trial.lines_at_risk(self, best: [List<Int>]) -> List<Size> {
+  all = List.filled_by(@lines.size, at => Size(at))
+  all.filter(line => {
+    alike = all.filter(other => @repeated_by(other) == @repeated_by(line))
+    best.any(counts => not @places_repeated(counts, line))
+      and best.any(counts => alike.any(other => @lends(counts, other)))
+  })
+}
+
+// Returns the trial with the least gain for each pair that these lines repeat and that has none.
+fn Trial.with_repeats(self, contested: [Size]) -> Trial {
+  var wider = copy self
+  for line in contested {
+    for item in @repeated_by(line) {
+      if @candidates.any(pair => pair.item == item and pair.line == line) { continue }
+      wider.candidates.push(Candidate { item, line, gain: 1 })
+    }
+  }
+
+  wider
+}
+
+// Whether each of these lines is wholly used, and not lent, unless its items are placed.
+fn Trial.uses_lines(self, counts: [Int], contested: [Size]) -> Bool {
+  contested.all(line => {
+    used = trials.units_where(@candidates, counts, pair => pair.line == line)
+    @places_repeated(counts, line) or (used == @lines[line].quantity and not @lends(counts, line))
+  })
+}
+
+fn Trial.best_where(self, is_allowed: fn([Int]) -> Bool) -> List<List<Int>> {
+  all = trials.every_assignment(@wanted(), @offered(), @candidates)
+  trials.best_of(all.filter(counts => is_allowed(counts)), @candidates)
+}
+
+fn Trial.compare(self, best: [List<Int>]) -> Solution {
+  trials.compare(@wanted(), @offered(), @candidates, best)
+}
+
+// Returns the best assignments that keep the rule and use the contested lines, and the trial with
+// those lines' own pairs added.
+fn Trial.best_using_lines(self) -> (Trial, List<List<Int>>) {
+  var contested = List<Size>()
+  loop {
+    wider = @with_repeats(contested)
+    best = wider.best_where(counts => wider.uses_lines(counts, contested))
+    at_risk = wider.lines_at_risk(best).filter(line => not contested.has(line))
+    if at_risk.is_empty() { return (wider, best) }
+    contested += at_risk
+  }
+}
+
+// Draws until a repeated item is at risk. In some, the family has ruled a pair out.
+fn contested_trial(edit rng: random.Rng) -> Trial {
+  loop {
+    var trial = Trial.draw(edit rng)
+    if rng.chance(0.3) {
+      trial.settled.decided.add(Pair {
+        item: rng.below(trial.items.size),
+        line: rng.below(trial.lines.size),
+      })
+
+      trial.candidates =
+        trial.candidates.filter(pair => trial.settled.is_open(pair.item, pair.line))
+    }
+
+    if not trial.lines_at_risk(trial.best_where(_ => true)).is_empty() { return trial }
+  }
+}
+
+test "where the rule steps in, the best ways of keeping it are found, and their ties" (seed: u64) {
+  var rng = random.new(seed)
+  for _ in 0..5 {
+    drawn = contested_trial(edit rng)
+    (trial, best) = drawn.best_using_lines()
+    using = trial.compare(best)
+    keeping = trial.compare(trial.best_where(counts => trial.keeps_rule(counts)))
+    expected = if keeping.total == using.total { keeping } else { using }
+
+    found = drawn.solve()
+    expect found.total == expected.total
+    expect Set.of(found.certain) == Set.of(expected.certain)
+      and Set.of(found.tied) == Set.of(expected.tied)
   }
 }

@@ -1,0 +1,223 @@
+// Finds the best assignments that pass no repeated item over, by trying each way of keeping that
+// rule. Items and lines are only positions here.
+//
+// A repeat is kept if its items are placed, or its lines make no loan. No score for a pair can say
+// "or", so where the best assignments may break one, each way is solved and the totals compared.
+import ./assignment { Candidate, Gain, Limits, Pair, Plan, Solution }
+
+pub data Edge {
+  item: Size,
+  line: Size,
+  gain: Gain,
+  is_loan: Bool,   // The item lacks one of the line's words.
+  is_vague: Bool,  // The line lacks one of the item's. An item that's wholly on others is placed.
+}
+
+pub fn Edge.pair(self) -> Pair { Pair { item: @item, line: @line } }
+
+// Each of these lines repeats each of these items, and the family has left all those pairs open.
+pub data Repeat { items: List<Size>, lines: List<Size> }
+
+pub type Problem {
+  wanted: List<Int>,
+  offered: List<Int>,
+  edges: List<Edge>,
+  repeats: List<Repeat>,
+  of_item: List<List<Size>>,  // The positions of each item's edges.
+  on_line: List<List<Size>>,
+}
+
+pub fn Problem.new(
+  wanted: [Int],
+  offered: [Int],
+  take edges: List<Edge>,
+  repeats: [Repeat],
+) -> Problem {
+  var of_item = List.filled(wanted.size, List<Size>())
+  var on_line = List.filled(offered.size, List<Size>())
+  for at, edge in edges {
+    of_item[edge.item].push(at)
+    on_line[edge.line].push(at)
+  }
+
+  Problem {
+    wanted: copy wanted,
+    offered: copy offered,
+    edges,
+    repeats: copy repeats,
+    of_item,
+    on_line,
+  }
+}
+
+fn Problem.plan(self) -> Plan {
+  Plan.new(@wanted, @offered, @edges.map(edge => Candidate {
+    item: edge.item,
+    line: edge.line,
+    gain: edge.gain,
+  }))
+}
+
+// Returns the positions of the edges of a repeat's items.
+fn Problem.from_items(self, repeat: Repeat) -> List<Size> {
+  repeat.items.flat_map(item => @of_item[item])
+}
+
+fn Problem.to_lines(self, repeat: Repeat) -> List<Size> {
+  repeat.lines.flat_map(line => @on_line[line])
+}
+
+fn Problem.every_repeat(self) -> List<Size> { List.filled_by(@repeats.size, at => Size(at)) }
+
+// Returns those of `repeats` with an item that one of `best` leaves unplaced, and a line that one
+// of them lends. With `must_use`, a line with a unit unused counts as lent.
+fn Problem.at_risk(self, best: Solution, repeats: [Size], must_use: Bool = false) -> List<Size> {
+  var unplaced = copy best.short, lending = if must_use { copy best.spare } else { Set<Int>() }
+  possible = best.possible()
+  for edge in @edges {
+    if not possible.has(edge.pair()) { continue }
+    if edge.is_vague { unplaced.add(edge.item) }
+    if edge.is_loan { lending.add(edge.line) }
+  }
+
+  repeats.filter(at => {
+    @repeats[at].items.any(item => unplaced.has(item))
+      and @repeats[at].lines.any(line => lending.has(line))
+  })
+}
+
+// To fill lines is to close them to loans, and leave none of their units unused.
+type Way = place_items | close_lines | fill_lines
+
+fn Problem.add_limits(self, edit limits: Limits, repeat: Repeat, way: Way) {
+  if way == :place_items {
+    limits.barred += @from_items(repeat).filter(at => @edges[at].is_vague)
+    limits.whole_items += repeat.items
+  } else {
+    limits.barred += @to_lines(repeat).filter(at => @edges[at].is_loan)
+    if way == :fill_lines { limits.whole_lines += repeat.lines }
+  }
+}
+
+// Often one way covers the other, as it does for an item of one unit, whose own line of one unit is
+// the only one with all of its words. Then only the wider one is returned.
+fn Problem.ways_for(self, repeat: Repeat, plan: Plan, must_use: Bool) -> List<Way> {
+  var homes = Set.of(repeat.lines), takers = Set.of(repeat.items)
+  for at in @from_items(repeat) {
+    if plan.is_open(at) and not @edges[at].is_vague { homes.add(@edges[at].line) }
+  }
+
+  for at in @to_lines(repeat) {
+    if plan.is_open(at) and not @edges[at].is_loan { takers.add(@edges[at].item) }
+  }
+
+  // Unless their homes have room to spare, placing the items fills the lines. And unless the takers
+  // are too many, filling the lines places the items.
+  has_room = homes.keys().sum(line => @offered[line]) > repeat.items.sum(item => @wanted[item])
+  is_crowded = takers.keys().sum(item => @wanted[item]) > repeat.lines.sum(line => @offered[line])
+  match (has_room, must_use) {
+    (false, false) => [:close_lines]
+    (false, true) => [:fill_lines]
+    (true, false) => [:close_lines, :place_items]
+    (true, true) => if is_crowded { [:fill_lines, :place_items] } else { [:place_items] }
+  }
+}
+
+type Search {
+  problem: read Problem,
+  repeats: List<Size>,  // These have to be kept.
+  must_use: Bool = false,
+  found: Solution? = none,  // The best that keep them, of those that were tried.
+  stop_above: Int? = none,  // Any total above this one will do.
+}
+
+fn Search.try_plan(edit self, plan: Plan) {
+  best = plan.solution()
+
+  // A total can only fall as a plan is narrowed. An equal one has to be followed, since it may tie.
+  if @found is some(found) and found.total > best.total { return }
+  at_risk = @problem.at_risk(best, @repeats, @must_use)
+  if not at_risk.is_empty() { return @try_ways(plan, at_risk) }
+  @found = if @found is some(found) and found.total == best.total {
+    found.joined(best)
+  } else {
+    best
+  }
+}
+
+fn Search.try_ways(edit self, plan: Plan, at_risk: [Size]) {
+  for limits in @branches(plan, at_risk) {
+    if @found is some(found) and @stop_above is some(total) and found.total > total { return }
+    @try_plan(plan.narrowed(limits) else continue)
+  }
+}
+
+// The repeats that have only one way are kept all at once. If there are none, the first of the
+// others is tried both ways.
+fn Search.branches(self, plan: Plan, at_risk: [Size]) -> List<Limits> {
+  ways = at_risk.map(at => @problem.ways_for(@problem.repeats[at], plan, @must_use))
+  if ways.all(each => each.size > 1) {
+    return ways[0].map(way => {
+      var limits = Limits {}
+      @problem.add_limits(edit limits, @problem.repeats[at_risk[0]], way)
+      limits
+    })
+  }
+
+  var limits = Limits {}
+  for k, at in at_risk {
+    if ways[k] is [only] { @problem.add_limits(edit limits, @problem.repeats[at], only) }
+  }
+
+  [limits]
+}
+
+// A repeat may score too little to have an edge, as MOUSE does for "mice".
+fn Problem.unscored(self, repeat: Repeat) -> List<Edge> {
+  scored = Set.of(@to_lines(repeat).map(at => @edges[at].pair()))
+  repeat.items
+    .flat_map(item => repeat.lines.map(line => Edge {
+      item,
+      line,
+      gain: 1,
+      is_loan: false,
+      is_vague: false,
+    }))
+    .filter(edge => not scored.has(edge.pair()))
+}
+
+pub fn Problem.solve(take self) -> Solution {
+  var problem = self, plan = problem.plan(), contested = List<Size>()
+  var best = plan.solution()
+
+  // Keeping one repeat may put another at risk. Each round adds one or more, so this ends.
+  loop {
+    at_risk = problem.at_risk(best, problem.every_repeat().filter(at => not contested.has(at)))
+    if at_risk.is_empty() { break }
+    contested += at_risk
+    added = at_risk.flat_map(at => problem.unscored(problem.repeats[at]))
+    if not added.is_empty() {
+      problem = Problem.new(problem.wanted, problem.offered, problem.edges + added, problem.repeats)
+      plan = problem.plan()
+    }
+
+    // It would keep the rule to leave a line unused, and its item on a vaguer one that scores
+    // better. That's no help to the family, so it isn't done for a better total.
+    var using = Search { problem, repeats: contested, must_use: true }
+    using.try_ways(plan, contested)
+    best = using.found else panic("each line can go to the items that it repeats")
+  }
+
+  if contested.is_empty() { return best }
+
+  // But nor may that settle a tie.
+  var free = Search {
+    problem,
+    repeats: problem.every_repeat(),
+    found: best,
+    stop_above: best.total,
+  }
+
+  free.try_ways(plan, contested)
+  if free.found is some(found) and found.total == best.total { found } else { best }
+}
