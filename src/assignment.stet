@@ -39,6 +39,12 @@ pub fn Solution.joined(self, other: Solution) -> Solution {
   }
 }
 
+// Calls these pairs tied too.
+pub fn Solution.asking(self, pairs: Set<Pair>) -> Solution {
+  certain = @certain.filter(link => not pairs.has(link.pair()))
+  Solution { ..self, certain, tied: Set.of(@tied).union(pairs).keys() }
+}
+
 data Arc { from: Int, to: Int, capacity: Int, cost: Int, least: Int = 0, flow: Int = 0 }
 
 // A way to change the flow on an arc: up if `sign` is 1, or down if it's -1.

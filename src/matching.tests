@@ -242,6 +242,16 @@ test "that a line shouldn't be left unused settles no tie" {
   expect outcome(items, lines) == ["b=4x1", "a=1 or a=3"]
 }
 
+test "an item that's taken off a better vague line still ties with an equal one" {
+  items = [item("a", "Desk lamp", 1, 20), item("b", "Brass desk lamp", 2, 190)]
+  lines = [
+    line("1", "BRASS DESK LAMP", 2, 40),
+    line("2", "FLOOR LAMP", 2, 200),
+    line("3", "DESK LAMP", 1, 100),
+  ]
+  expect outcome(items, lines) == ["a=3x1", "b=1 or b=2"]
+}
+
 test "a repeat that scores too little for a match still isn't passed over" {
   items = [item("a", "Black mice", 2, 200), item("b", "Mouse", 2, 20)]
   expect outcome(items, [line("1", "BLACK MOUSE", 2, 20)]) == ["a=1x2"]

@@ -182,18 +182,54 @@ fn contested_trial(edit rng: random.Rng) -> Trial {
   }
 }
 
+// Returns what the best assignments become if a unit goes to an unused line that scores the same.
+fn Trial.even_moves(self, best: [List<Int>]) -> List<List<Int>> {
+  var moved = List<List<Int>>()
+  for counts in best {
+    for from, one in @candidates {
+      if counts[from] == 0 { continue }
+      for to, other in @candidates {
+        used = trials.units_where(@candidates, counts, pair => pair.line == other.line)
+        if other.item != one.item or other.gain != one.gain or used == @lines[other.line].quantity {
+          continue
+        }
+
+        var after = copy counts
+        after[from] -= 1
+        after[to] += 1
+        moved.push(after)
+      }
+    }
+  }
+
+  moved
+}
+
+// Whether the pair's item scores the same on another line.
+fn Trial.is_even(self, pair: Pair) -> Bool {
+  ours = @candidates.filter(each => each.item == pair.item)
+  ours.any(one => one.line == pair.line and ours.count(other => other.gain == one.gain) > 1)
+}
+
 test "where the rule steps in, the best ways of keeping it are found, and their ties" (seed: u64) {
   var rng = random.new(seed)
   for _ in 0..5 {
     drawn = contested_trial(edit rng)
-    (trial, best) = drawn.best_using_lines()
-    using = trial.compare(best)
-    keeping = trial.compare(trial.best_where(counts => trial.keeps_rule(counts)))
-    expected = if keeping.total == using.total { keeping } else { using }
+    (trial, using) = drawn.best_using_lines()
+    keeping = trial.best_where(counts => trial.keeps_rule(counts))
+    is_use_free = trial.compare(keeping).total == trial.compare(using).total
+    moved = trial.even_moves(using)
+    expected = trial.compare(
+      if is_use_free { keeping } else { using + moved.filter(counts => trial.keeps_rule(counts)) }
+    )
 
     found = drawn.solve()
-    expect found.total == expected.total
-    expect Set.of(found.certain) == Set.of(expected.certain)
-      and Set.of(found.tied) == Set.of(expected.tied)
+    extra = Set.of(found.tied).difference(Set.of(expected.tied))
+    expect found.total == expected.total and Set.of(found.tied).has_all(Set.of(expected.tied))
+    expect Set.of(found.certain) == Set.of(expected.asking(extra).certain)
+
+    // Only beside another tie may a move be asked about that no best assignment allows.
+    expect extra.is_empty()
+      or (not is_use_free and using.size > 1 and extra.all(pair => trial.is_even(pair)))
   }
 }

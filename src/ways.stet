@@ -69,21 +69,32 @@ fn Problem.to_lines(self, repeat: Repeat) -> List<Size> {
 
 fn Problem.every_repeat(self) -> List<Size> { List.filled_by(@repeats.size, at => Size(at)) }
 
+data Outlook { unplaced: Set<Int>, lending: Set<Int> = Set() }
+
+// Says what follows from matching `pairs`, and leaving the items in `short` with units on no line.
+fn Problem.outlook(self, pairs: Set<Pair>, short: Set<Int>) -> Outlook {
+  var outlook = Outlook { unplaced: short }
+  for edge in @edges {
+    if not pairs.has(edge.pair()) { continue }
+    if edge.is_vague { outlook.unplaced.add(edge.item) }
+    if edge.is_loan { outlook.lending.add(edge.line) }
+  }
+
+  outlook
+}
+
+fn Outlook.is_unplaced(self, repeat: Repeat) -> Bool {
+  repeat.items.any(item => @unplaced.has(item))
+}
+
+fn Outlook.is_lent(self, repeat: Repeat) -> Bool { repeat.lines.any(line => @lending.has(line)) }
+
 // Returns those of `repeats` with an item that one of `best` leaves unplaced, and a line that one
 // of them lends. With `must_use`, a line with a unit unused counts as lent.
 fn Problem.at_risk(self, best: Solution, repeats: [Size], must_use: Bool = false) -> List<Size> {
-  var unplaced = copy best.short, lending = if must_use { copy best.spare } else { Set<Int>() }
-  possible = best.possible()
-  for edge in @edges {
-    if not possible.has(edge.pair()) { continue }
-    if edge.is_vague { unplaced.add(edge.item) }
-    if edge.is_loan { lending.add(edge.line) }
-  }
-
-  repeats.filter(at => {
-    @repeats[at].items.any(item => unplaced.has(item))
-      and @repeats[at].lines.any(line => lending.has(line))
-  })
+  var outlook = @outlook(best.possible(), best.short)
+  if must_use { outlook.lending.add_all(best.spare) }
+  repeats.filter(at => outlook.is_unplaced(@repeats[at]) and outlook.is_lent(@repeats[at]))
 }
 
 // To fill lines is to close them to loans, and leave none of their units unused.
@@ -186,6 +197,35 @@ fn Problem.unscored(self, repeat: Repeat) -> List<Edge> {
     .filter(edge => not scored.has(edge.pair()))
 }
 
+// Returns both pairs of each move that would take a unit of a contested item or line to an unused
+// line that scores the same. It leaves out a move only if that's sure to break the rule, so beside
+// another tie it may ask one choice too many.
+fn Problem.even_moves(self, best: Solution, contested: [Size]) -> Set<Pair> {
+  in_question = Set.of(best.tied.map(pair => Int(pair.item)))
+  sure = @outlook(Set.of(best.certain.map(link => link.pair())), best.short.difference(in_question))
+  placed = Set.of(@repeats.filter(each => sure.is_lent(each)).flat_map(each => each.items))
+  closed = Set.of(@repeats.filter(each => sure.is_unplaced(each)).flat_map(each => each.lines))
+  unused = @edges
+    .filter(edge => {
+      best.spare.has(edge.line)
+        and not (edge.is_vague and placed.has(edge.item))
+        and not (edge.is_loan and closed.has(edge.line))
+    })
+    .group_by(edge => (edge.item, edge.gain))
+
+  possible = best.possible()
+  var pairs = Set<Pair>()
+  for at in contested.flat_map(each => @from_items(@repeats[each]) + @to_lines(@repeats[each])) {
+    from = @edges[at]
+    if not possible.has(from.pair()) { continue }
+    for to in unused.get((from.item, from.gain)) else continue {
+      if to.line != from.line { pairs.extend([from.pair(), to.pair()]) }
+    }
+  }
+
+  pairs
+}
+
 pub fn Problem.solve(take self) -> Solution {
   var problem = self, plan = problem.plan(), contested = List<Size>()
   var best = plan.solution()
@@ -219,5 +259,6 @@ pub fn Problem.solve(take self) -> Solution {
   }
 
   free.try_ways(plan, contested)
-  if free.found is some(found) and found.total == best.total { found } else { best }
+  if free.found is some(found) and found.total == best.total { return found }
+  best.asking(problem.even_moves(best, contested))
 }
