@@ -86,7 +86,7 @@ fn settle(
   }
 
   add_all(edit taken, best.certain, items, lines)
-  best.tied.sorted_by(pair => (pair.item, pair.line))
+  best.tied
 }
 
 // Every confirmed link is there with its count, and no other link touches what the family settled.

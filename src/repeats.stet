@@ -6,8 +6,9 @@
 import ./assignment { Candidate, Solution }
 import ./belongings { Item }
 import ./confirmed { Confirmed }
+import ./parts
 import ./valuation { Line }
-import ./ways { Edge, Problem, Repeat }
+import ./ways { Edge, Repeat }
 import ./words
 
 pub type Repeats { item_words: List<List<Text>>, line_words: List<List<Text>>, all: List<Repeat> }
@@ -44,5 +45,5 @@ fn Repeats.edge(self, candidate: Candidate) -> Edge {
 
 // Like `assignment.solve`, but none of its best assignments passes a repeated item over.
 pub fn Repeats.solve(self, wanted: [Int], offered: [Int], candidates: [Candidate]) -> Solution {
-  Problem.new(wanted, offered, candidates.map(candidate => @edge(candidate)), @all).solve()
+  parts.solve(wanted, offered, candidates.map(candidate => @edge(candidate)), @all)
 }

@@ -211,25 +211,89 @@ fn Trial.is_even(self, pair: Pair) -> Bool {
   ours.any(one => one.line == pair.line and ours.count(other => other.gain == one.gain) > 1)
 }
 
+// Returns the items that compete with this one, even by way of others.
+fn Trial.rivals(self, item: Size) -> Set<Size> {
+  var found = Set.of([item])
+  for _ in @items {
+    for line in 0..@lines.size {
+      takers = Set.of(
+        @candidates.filter(pair => pair.line == line).map(pair => pair.item) + @repeated_by(line)
+      )
+      if takers.has_any(found) { found.add_all(takers) }
+    }
+  }
+
+  found
+}
+
+// Checks what was found for one set of rivals, and returns their total.
+fn Trial.expect_best(self, found: Solution, rivals: Set<Size>) -> Int {
+  part = Trial { ..self, candidates: @candidates.filter(pair => rivals.has(pair.item)) }
+  (trial, using) = part.best_using_lines()
+  keeping = trial.best_where(counts => trial.keeps_rule(counts))
+  is_use_free = trial.compare(keeping).total == trial.compare(using).total
+  moved = trial.even_moves(using).filter(counts => trial.keeps_rule(counts))
+  expected = trial.compare(if is_use_free { keeping } else { using + moved })
+
+  tied = Set.of(found.tied.filter(pair => rivals.has(pair.item)))
+  extra = tied.difference(Set.of(expected.tied))
+  expect tied.has_all(Set.of(expected.tied))
+  expect Set.of(found.certain.filter(link => rivals.has(link.item)))
+    == Set.of(expected.asking(extra).certain)
+
+  // Only beside another tie may a move be asked about that no best assignment allows.
+  expect extra.is_empty()
+    or (not is_use_free and using.size > 1 and extra.all(pair => trial.is_even(pair)))
+  expected.total
+}
+
 test "where the rule steps in, the best ways of keeping it are found, and their ties" (seed: u64) {
   var rng = random.new(seed)
   for _ in 0..5 {
-    drawn = contested_trial(edit rng)
-    (trial, using) = drawn.best_using_lines()
-    keeping = trial.best_where(counts => trial.keeps_rule(counts))
-    is_use_free = trial.compare(keeping).total == trial.compare(using).total
-    moved = trial.even_moves(using)
-    expected = trial.compare(
-      if is_use_free { keeping } else { using + moved.filter(counts => trial.keeps_rule(counts)) }
-    )
+    trial = contested_trial(edit rng)
+    found = trial.solve()
+    var total = 0
+    for item in 0..trial.items.size {
+      rivals = trial.rivals(item)
+      if rivals.all(other => other >= item) { total += trial.expect_best(found, rivals) }
+    }
 
-    found = drawn.solve()
-    extra = Set.of(found.tied).difference(Set.of(expected.tied))
-    expect found.total == expected.total and Set.of(found.tied).has_all(Set.of(expected.tied))
-    expect Set.of(found.certain) == Set.of(expected.asking(extra).certain)
-
-    // Only beside another tie may a move be asked about that no best assignment allows.
-    expect extra.is_empty()
-      or (not is_use_free and using.size > 1 and extra.all(pair => trial.is_even(pair)))
+    expect found.total == total
   }
+}
+
+test "forty separate claims in one get the answers that they would alone" (seed: u64) {
+  var rng = random.new(seed)
+  var whole = Trial { items: [], lines: [], candidates: [] }, tied = List<Pair>(), total = 0
+  for k in 0..40 {
+    trial = Trial.draw(edit rng)
+    (first_item, first_line) = (whole.items.size, whole.lines.size)
+    alone = trial.solve()
+    tied += alone.tied.map(pair => Pair {
+      item: first_item + pair.item,
+      line: first_line + pair.line,
+    })
+
+    total += alone.total
+
+    own_noun = "lamp{"x".repeat(k)}y"
+    whole.items += trial.items.map(each => Item {
+      ..each,
+      description: each.description.replace("lamp", own_noun),
+    })
+
+    whole.lines += trial.lines.map(each => Line {
+      ..each,
+      description: each.description.replace("lamp", own_noun),
+    })
+
+    whole.candidates += trial.candidates.map(pair => Candidate {
+      ..pair,
+      item: first_item + pair.item,
+      line: first_line + pair.line,
+    })
+  }
+
+  found = whole.solve()
+  expect found.tied == tied and found.total == total
 }
