@@ -28,6 +28,7 @@ Matching
 - Words, price, quantity, room and age are scored in coarse steps, and the best total over the whole claim is chosen. A pair on which two best totals disagree is a question.
 - A repeated item is at risk if a best total gives a unit of its line to an item that lacks a word, and one leaves it missing, reduced or on a line that lacks a word. Where none is, the scores alone decide. Where one is, the best total is taken over every way of keeping rule 7, and two ways with that total are a question. That may put another item at risk.
 - The line of an item at risk isn't left unused while the item is on a vaguer line, for the sake of a better total. It's a question if leaving such lines unused would gain nothing for the items that compete there, or if a unit could go to an unused line that scores the same. Beside another tie, that question may have a choice that's less good.
+- The ways can double with each item at risk. Where some seconds' work doesn't try them all, every item at risk among those that compete there is put in a question with its lines, though no tie was found. Answering some leaves fewer ways.
 - For rule 7, an item that only a lot would take counts as missing, whatever the lot's words. Units that we confirmed on another line aren't passed over, and nor is an item whose pairing with the line we confirmed or ruled out.
 - In comparing a line's words with an item's, punctuation other than an apostrophe separates words, so "T-shirt" isn't TSHIRT. Irregular plurals are known from a short list.
 - A line that repeats an item it would otherwise pass over is a match at any score, though it may then be marked `check`.

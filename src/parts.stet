@@ -59,7 +59,13 @@ fn split(item_count: Size, line_count: Size, edges: [Edge], repeats: [Repeat]) -
   parts
 }
 
-pub fn solve(wanted: [Int], offered: [Int], take edges: List<Edge>, repeats: [Repeat]) -> Solution {
+pub fn solve(
+  wanted: [Int],
+  offered: [Int],
+  take edges: List<Edge>,
+  repeats: [Repeat],
+  max_work: Int,
+) -> Solution {
   // An item or a line that the family has wholly matched no longer ties others together.
   edges.retain(edge => wanted[edge.item] > 0 and offered[edge.line] > 0)
 
@@ -71,7 +77,7 @@ pub fn solve(wanted: [Int], offered: [Int], take edges: List<Edge>, repeats: [Re
       lines.map(at => offered[at]),
       take part.edges,
       part.repeats,
-    ).solve()
+    ).solve(max_work)
     whole.certain += best.certain.map(link => Link {
       item: items[link.item],
       line: lines[link.line],

@@ -27,7 +27,10 @@ pub fn Repeats.new(items: [Item], lines: [Line], settled: Confirmed) -> Repeats 
     if not repeated.is_empty() { by_items.get_or_insert(repeated, []).push(at) }
   }
 
-  all = by_items.map((repeated, repeating) => Repeat { items: repeated, lines: repeating })
+  // They're searched in this order, which may decide whether the search finishes.
+  all = by_items
+    .map((repeated, repeating) => Repeat { items: repeated, lines: repeating })
+    .sorted_by(repeat => repeat.lines.map(at => lines[at].rank()).sorted())
   Repeats { item_words, line_words, all }
 }
 
@@ -43,7 +46,16 @@ fn Repeats.edge(self, candidate: Candidate) -> Edge {
   }
 }
 
+// This is some seconds' work, and enough for 3,000 near-alike items.
+const usual_work = 20_000_000
+
 // Like `assignment.solve`, but none of its best assignments passes a repeated item over.
-pub fn Repeats.solve(self, wanted: [Int], offered: [Int], candidates: [Candidate]) -> Solution {
-  parts.solve(wanted, offered, candidates.map(candidate => @edge(candidate)), @all)
+pub fn Repeats.solve(
+  self,
+  wanted: [Int],
+  offered: [Int],
+  candidates: [Candidate],
+  max_work: Int = usual_work,
+) -> Solution {
+  parts.solve(wanted, offered, candidates.map(candidate => @edge(candidate)), @all, max_work)
 }

@@ -68,8 +68,8 @@ fn Trial.offered(self) -> List<Int> {
   @lines.map(line => Int(line.quantity else panic("there are no lots")))
 }
 
-fn Trial.solve(self) -> Solution {
-  Repeats.new(@items, @lines, @settled).solve(@wanted(), @offered(), @candidates)
+fn Trial.solve(self, max_work: Int = usual_work) -> Solution {
+  Repeats.new(@items, @lines, @settled).solve(@wanted(), @offered(), @candidates, max_work)
 }
 
 test "where no repeated item is at risk, the scores alone decide matches and ties" (seed: u64) {
@@ -142,9 +142,12 @@ fn Trial.uses_lines(self, counts: [Int], contested: [Size]) -> Bool {
   })
 }
 
+fn Trial.assignments(self) -> List<List<Int>> {
+  trials.every_assignment(@wanted(), @offered(), @candidates)
+}
+
 fn Trial.best_where(self, is_allowed: fn([Int]) -> Bool) -> List<List<Int>> {
-  all = trials.every_assignment(@wanted(), @offered(), @candidates)
-  trials.best_of(all.filter(counts => is_allowed(counts)), @candidates)
+  trials.best_of(@assignments().filter(counts => is_allowed(counts)), @candidates)
 }
 
 fn Trial.compare(self, best: [List<Int>]) -> Solution {
@@ -259,6 +262,43 @@ test "where the rule steps in, the best ways of keeping it are found, and their 
     }
 
     expect found.total == total
+  }
+}
+
+// Whether an assignment has the solution's certain links, and otherwise only pairs that are asked.
+fn Trial.is_offered(self, counts: [Int], found: Solution) -> Bool {
+  every at in 0..@candidates.size {
+    Candidate { item, line, gain: _ } = @candidates[at]
+    found.tied.has(Pair { item, line })
+      or counts[at] == found.certain.sum(link => if link.pair() == Pair { item, line } {
+        link.units
+      } else {
+        0
+      })
+  }
+}
+
+test "with too many ways to try, the rule is kept, and each way that's as good meets a question" (
+  seed: u64,
+) {
+  var rng = random.new(seed)
+  for _ in 0..5 {
+    trial = contested_trial(edit rng)
+    found = trial.solve(max_work: 0)
+    if found == trial.solve() { continue }
+
+    // An item may have been placed on a line that repeats it and has no score.
+    wider = trial.with_repeats(List.filled_by(trial.lines.size, at => Size(at)))
+    expect wider.assignments()
+      .any(counts => wider.keeps_rule(counts) and wider.is_offered(counts, found))
+
+    keeping = trial.assignments().filter(counts => trial.keeps_rule(counts))
+    for counts in keeping {
+      if trial.compare([counts]).total < found.total or trial.is_offered(counts, found) { continue }
+      expect found.tied.any(
+        pair => trial.lends(counts, pair.line) and not trial.repeated_by(pair.line).is_empty()
+      )
+    }
   }
 }
 

@@ -140,7 +140,10 @@ type Search {
   must_use: Bool = false,
   found: Solution? = none,  // The best that keep them, of those that were tried.
   stop_above: Int? = none,  // Any total above this one will do.
+  forks_left: Int,          // How many more times a repeat may be tried both ways.
 }
+
+type TooManyWays {}
 
 fn Search.try_plan(edit self, plan: Plan) {
   best = plan.solution()
@@ -165,9 +168,11 @@ fn Search.try_ways(edit self, plan: Plan, at_risk: [Size]) {
 
 // The repeats that have only one way are kept all at once. If there are none, the first of the
 // others is tried both ways.
-fn Search.branches(self, plan: Plan, at_risk: [Size]) -> List<Limits> {
+fn Search.branches(edit self, plan: Plan, at_risk: [Size]) -> List<Limits> {
   ways = at_risk.map(at => @problem.ways_for(@problem.repeats[at], plan, @must_use))
   if ways.all(each => each.size > 1) {
+    if @forks_left == 0 { fail TooManyWays {} }
+    @forks_left -= 1
     return ways[0].map(way => {
       var limits = Limits {}
       @problem.add_limits(edit limits, @problem.repeats[at_risk[0]], way)
@@ -226,25 +231,27 @@ fn Problem.even_moves(self, best: Solution, contested: [Size]) -> Set<Pair> {
   pairs
 }
 
-pub fn Problem.solve(take self) -> Solution {
-  var problem = self, plan = problem.plan(), contested = List<Size>()
+// `plan` is the best by the scores alone, and is kept so if edges are added.
+fn Problem.try_every_way(edit self, edit plan: Plan, max_forks: Int) -> Solution {
+  var contested = List<Size>(), forks_left = max_forks
   var best = plan.solution()
 
   // Keeping one repeat may put another at risk. Each round adds one or more, so this ends.
   loop {
-    at_risk = problem.at_risk(best, problem.every_repeat().filter(at => not contested.has(at)))
+    at_risk = @at_risk(best, @every_repeat().filter(at => not contested.has(at)))
     if at_risk.is_empty() { break }
     contested += at_risk
-    added = at_risk.flat_map(at => problem.unscored(problem.repeats[at]))
+    added = at_risk.flat_map(at => @unscored(@repeats[at]))
     if not added.is_empty() {
-      problem = Problem.new(problem.wanted, problem.offered, problem.edges + added, problem.repeats)
-      plan = problem.plan()
+      self = Problem.new(@wanted, @offered, @edges + added, @repeats)
+      plan = @plan()
     }
 
     // It would keep the rule to leave a line unused, and its item on a vaguer one that scores
     // better. That's no help to the family, so it isn't done for a better total.
-    var using = Search { problem, repeats: contested, must_use: true }
+    var using = Search { problem: self, repeats: contested, must_use: true, forks_left }
     using.try_ways(plan, contested)
+    forks_left = using.forks_left
     best = using.found else panic("each line can go to the items that it repeats")
   }
 
@@ -252,13 +259,54 @@ pub fn Problem.solve(take self) -> Solution {
 
   // But nor may that settle a tie.
   var free = Search {
-    problem,
-    repeats: problem.every_repeat(),
+    problem: self,
+    forks_left,
+    repeats: @every_repeat(),
     found: best,
     stop_above: best.total,
   }
 
   free.try_ways(plan, contested)
   if free.found is some(found) and found.total == best.total { return found }
-  best.asking(problem.even_moves(best, contested))
+  best.asking(@even_moves(best, contested))
+}
+
+// Closes the line of every repeat that's at risk, and asks about all of its items and lines. Any
+// other way of keeping the rule would lend one of those lines, so no tie is settled unasked.
+fn Problem.ask_about_repeats(self, take by_scores: Plan) -> Solution {
+  var plan = by_scores, closed = List<Size>()
+  loop {
+    best = plan.solution()
+    at_risk = @at_risk(best, @every_repeat())
+    if at_risk.is_empty() { return best.asking(@pairs_around(closed, best)) }
+
+    var limits = Limits {}
+    for at in at_risk { @add_limits(edit limits, @repeats[at], :close_lines) }
+    plan = plan.narrowed(limits) else panic("a line can always be left unused")
+    closed += at_risk
+  }
+}
+
+// Returns the repeats' own pairs, and any others that `best` gives their items and lines.
+fn Problem.pairs_around(self, repeats: [Size], best: Solution) -> Set<Pair> {
+  possible = best.possible()
+  var pairs = Set<Pair>()
+  for at in repeats {
+    repeat = @repeats[at]
+    for item in repeat.items { pairs.extend(repeat.lines.map(line => Pair { item, line })) }
+    around = (@from_items(repeat) + @to_lines(repeat)).map(k => @edges[k].pair())
+    pairs.extend(around.filter(pair => possible.has(pair)))
+  }
+
+  pairs.retain(pair => @wanted[pair.item] > 0 and @offered[pair.line] > 0)
+  pairs
+}
+
+// The ways can double with each repeat, so the search is held to `max_work`. A fork costs about as
+// much as the problem has edges, and a little more.
+pub fn Problem.solve(take self, max_work: Int) -> Solution {
+  var problem = self, plan = problem.plan()
+  problem.try_every_way(edit plan, max_work / (problem.edges.size + 2000)) catch TooManyWays(_) {
+    problem.ask_about_repeats(plan)
+  }
 }

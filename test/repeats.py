@@ -1,7 +1,7 @@
 #!/usr/bin/env python3
 """Runs $PROGRAM on claims of near-alike items, whose prices point to the wrong lines.
 
-No line may pass over an item that it repeats. An argument sets the number of items.
+No line may pass over an item that it repeats, and no tie go unasked. An argument sets the number of items.
 """
 import csv
 import os
@@ -38,6 +38,16 @@ def household():
     return items, lines
 
 
+def ties(is_tangled):
+    """Each noun has two ways of keeping the rule, with one total. One more item may fit them all."""
+    nouns = [f"{first}{second}oo" for first in "bcdfghjk" for second in "lmnpr"]
+    items, lines = [], []
+    for noun in nouns:
+        items += [(noun, 2, 95), (f"wide {noun}", 1, 300)]
+        lines += [(noun, 1, 95), (f"teak {noun}", 1, 95), (f"tk {noun}", 1, 300), (f"wide {noun}", 2, 100)]
+    return items + [(" ".join(nouns), 1, 30)] * is_tangled, lines
+
+
 def run(items, lines):
     with open("claim.csv", "w") as file:
         file.write("Item #,Description,Qty,Price\n")
@@ -70,3 +80,9 @@ def check(rows):
 rows = run(*televisions())
 assert len(rows) == COUNT + 1 and all(row["Item"] == row["Line"] for row in rows)
 check(run(*household()))
+
+# Tangled, they have 2 ** 40 best ways, so the search has to stop and still ask about each.
+for is_tangled in [False, True]:
+    rows = run(*ties(is_tangled))
+    check(rows)
+    assert sum(row["Finding"] == "Question" and row["Claimed as"].startswith("wide") for row in rows) == 40
