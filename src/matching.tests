@@ -1,5 +1,12 @@
 import random
+import ./belongings
+import ./documents
+import ./findings { Finding }
+import ./input { Problem }
 import ./samples { item, line }
+import ./sheet { Dispute }
+import ./trials
+import ./valuation
 
 // Writes links as "a=1x2" and questions as "a=1 or b=1", by their numbers and in a fixed order.
 fn outcome(items: [Item], take lines: List<Line>, confirmed_rows: Str = "") -> List<Text> {
@@ -166,6 +173,92 @@ test "a line that repeats an item never passes it over for one that lacks a word
   for _ in 0..10 {
     (items, lines) = random_claim(edit rng)
     expect passed_over(items, lines, random_answers(edit rng, items, lines)) == []
+  }
+}
+
+// Goes by way of the two files.
+fn sheet_rows(items: [Item], lines: [Line], settled: Confirmed) -> List<Finding> {
+  var warnings = List<Problem>()
+  claimed = belongings.read(documents.claim_file(items), edit warnings)
+  valued = valuation.read(documents.valuation_file(lines), edit warnings)
+  findings.read(Dispute.new(claimed, valued, settled).sheet())
+}
+
+// The sheet has to show just these links, and ask about just these pairs, on both of their rows.
+fn expect_on_sheet(items: [Item], lines: [Line], settled: Confirmed, links: [Link], tied: [Pair]) {
+  rows = sheet_rows(items, lines, settled)
+  for item_at, ours in items {
+    for line_at, theirs in lines {
+      pair = Pair { item: item_at, line: line_at }
+      listed = rows.filter(row => row.item == ours.number and row.line == theirs.number)
+      expect listed.map(row => row.units else 0)
+        == links.filter(link => link.pair() == pair).map(link => link.units)
+
+      // A lot that's shared out among other items has nothing left for a row of its own.
+      is_shared_out = theirs.is_lot() and links.any(link => link.line == line_at)
+      expect rows.count(row => row.asks(ours.number, theirs.number))
+        == if not tied.has(pair) { 0 } else if is_shared_out { 1 } else { 2 }
+    }
+  }
+}
+
+// Tries every way of matching what `links` leaves free.
+fn best_by_trying_all(fits: [Fit], links: [Link], items: [Item], lines: [Line]) -> Solution {
+  var wanted = items.map(each => Int(each.quantity))
+  var offered = lines.map(each => Int(each.quantity else 99))
+  for link in links {
+    wanted[link.item] -= link.units
+    offered[link.line] -= link.units
+  }
+
+  candidates =
+    fits.map(fit => Candidate { item: fit.item, line: fit.line, gain: gain(fit, lines[fit.line]) })
+  trials.compare(wanted, offered, candidates, trials.best_assignments(wanted, offered, candidates))
+}
+
+test "the sheet asks about just the pairs on which two best assignments disagree" (seed: u64) {
+  var rng = random.new(seed)
+  for _ in 0..5 {
+    var items = samples.random_items(edit rng), lines = samples.random_lines(edit rng)
+    items.truncate(4)
+    lines.truncate(3)
+
+    // A line of one word repeats nothing, and fits more items equally well.
+    for edit each in lines { each.description = ["LAMP", "TABLE", "RUG"][rng.below(3)] }
+    settled = random_answers(edit rng, items, lines)
+    fits = evidence.fits(items, lines).filter(fit => settled.is_open(fit.item, fit.line))
+    counted = best_by_trying_all(
+      fits.filter(fit => not lines[fit.line].is_lot()),
+      settled.links,
+      items,
+      lines,
+    )
+
+    links = settled.links + counted.certain
+    found = Set.of(links.map(link => link.item) + counted.tied.map(pair => pair.item))
+    lumped = best_by_trying_all(
+      fits.filter(fit => lines[fit.line].is_lot() and not found.has(fit.item)),
+      links,
+      items,
+      lines,
+    )
+    expect_on_sheet(items, lines, settled, links + lumped.certain, counted.tied + lumped.tied)
+  }
+}
+
+test "where lines repeat items too, each tie that's found is asked on the sheet" (seed: u64) {
+  var rng = random.new(seed)
+  for _ in 0..5 {
+    (items, lines) = random_claim(edit rng)
+    settled = random_answers(edit rng, items, lines)
+    found = match_up(items, lines, settled)
+    expect_on_sheet(
+      items,
+      lines,
+      settled,
+      found.links,
+      found.questions.flat_map(question => question.choices),
+    )
   }
 }
 
