@@ -48,7 +48,15 @@ fn room_for(pair: Pair, taken: Allocation, items: [Item], lines: [Line]) -> Int 
   min(item_free, taken.free_on_line(lines, pair.line) else item_free)
 }
 
+spec fn link_of(pairing: Pairing, units: Int) -> Link {
+  Link { item: pairing.pair.item, line: pairing.pair.line, units }
+}
+
 fn add_link(edit taken: Allocation, pairing: Pairing, units: Int, items: [Item], lines: [Line]) {
+  claim if succeeds {
+    taken.links == old taken.links + [link_of(pairing, units)] and units >= 1
+  }
+
   Pair { item, line } = pairing.pair
   if taken.add(Link { item, line, units }, items, lines) { return }
 
@@ -66,10 +74,41 @@ fn add_link(edit taken: Allocation, pairing: Pairing, units: Int, items: [Item],
   }
 }
 
+// Whether a link is for this pairing, with the count that it states if it states one.
+spec fn is_for(link: Link, pairing: Pairing) -> Bool {
+  link.item == pairing.pair.item
+    and link.line == pairing.pair.line
+    and link.units >= 1
+    and (pairing.units is none or pairing.units == link.units)
+}
+
+spec fn has_link(links: [Link], pairing: Pairing) -> Bool {
+  any link in links { is_for(link, pairing) }
+}
+
 // Turns pairings into links, or fails if they can't all stand.
 fn links_for(pairings: [Pairing], items: [Item], lines: [Line]) -> List<Link> {
+  claim if succeeds {
+    every pairing in pairings {
+      if pairing.units is none or (pairing.units is some(units) and units > 0) {
+        has_link(result, pairing)
+      }
+    }
+  }
+
+  // So a pair that's only named with a count of 0 has no link.
+  claim if succeeds {
+    every link in result {
+      any pairing in pairings { is_for(link, pairing) }
+    }
+  }
+
   var taken = Allocation.new(items, lines)
-  for pairing in pairings {
+  for at, pairing in pairings {
+    invariant every done in pairings[..at] {
+      if done.units is some(units) and units > 0 { has_link(taken.links, done) }
+    }
+
     if pairing.units is some(units) and units > 0 {
       add_link(edit taken, pairing, units, items, lines)
     }
@@ -79,7 +118,16 @@ fn links_for(pairings: [Pairing], items: [Item], lines: [Line]) -> List<Link> {
   // or the order of the rows would decide whose count was reduced.
   blanks = pairings.filter(pairing => pairing.units is none)
   counts = blanks.map(pairing => room_for(pairing.pair, taken, items, lines))
-  for at, pairing in blanks { add_link(edit taken, pairing, counts[at], items, lines) }
+  for at, pairing in blanks {
+    invariant every done in pairings {
+      if done.units is some(units) and units > 0 { has_link(taken.links, done) }
+    }
+
+    invariant every done in blanks[..at] { has_link(taken.links, done) }
+
+    add_link(edit taken, pairing, counts[at], items, lines)
+  }
+
   taken.links
 }
 

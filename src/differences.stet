@@ -41,6 +41,9 @@ fn draw(edit pots: List<Pot>, at: Size, shares: Int) -> Usd {
   require at < pots.size, 1 <= shares <= pots[at].shares
   claim pots.size == old pots.size
   claim pots.sum(pot => pot.money) + result == (old pots).sum(pot => pot.money)
+  claim every k in 0..pots.size {
+    pots[k].money + (if k == at { result } else { 0 }) == (old pots)[k].money
+  }
 
   pot = pots[at]
   drawn =
@@ -75,6 +78,7 @@ fn in_sharing_order(links: [Link], items: [Item], lines: [Line]) -> List<Link> {
 
 fn pots_for_lines(items: [Item], lines: [Line], links: [Link]) -> List<Pot> {
   claim result.size == lines.size and result.sum(pot => pot.money) == lines.sum(line => line.cost)
+  claim every at in 0..lines.size { result[at].money == lines[at].cost }
 
   var linked = List.filled(lines.size, 0)
   for link in links { linked[link.line] += shares_of_line(link, items, lines) }
@@ -126,9 +130,15 @@ fn standings(
 // Returns an entry for each item that has units on no line.
 fn unmatched_items(pots: [Pot], standing: [Standing]) -> List<Entry> {
   claim total_claimed(result) == pots.sum(pot => pot.money) and total_allowed(result) == 0
+  claim every at in 0..pots.size { claimed_for(result, at) == pots[at].money }
+  claim every line: Int { allowed_for(result, line) == 0 }
 
   var entries = List<Entry>()
   for at, pot in pots {
+    invariant every k in 0..pots.size {
+      claimed_for(entries, k) == if k < at { pots[k].money } else { 0 }
+    }
+
     if pot.is_empty() { continue }
     Standing { links, question } = standing[at]
     kind: Kind = if question is not none {
@@ -148,9 +158,15 @@ fn unmatched_items(pots: [Pot], standing: [Standing]) -> List<Entry> {
 // Returns an entry for each line that has units for no item.
 fn unmatched_lines(lines: [Line], pots: [Pot], standing: [Standing]) -> List<Entry> {
   claim total_claimed(result) == 0 and total_allowed(result) == pots.sum(pot => pot.money)
+  claim every at in 0..pots.size { allowed_for(result, at) == pots[at].money }
+  claim every item: Int { claimed_for(result, item) == 0 }
 
   var entries = List<Entry>()
   for at, pot in pots {
+    invariant every k in 0..pots.size {
+      allowed_for(entries, k) == if k < at { pots[k].money } else { 0 }
+    }
+
     // A line with a quantity of 0 may be empty from the start, and is listed all the same.
     if pot.is_empty() and standing[at].links > 0 { continue }
     question = standing[at].question
@@ -165,9 +181,15 @@ fn unmatched_lines(lines: [Line], pots: [Pot], standing: [Standing]) -> List<Ent
 fn age_deductions(lines: [Line], excesses: [Excess?]) -> List<Entry> {
   claim total_claimed(result) == 0
   claim total_allowed(result) == lines.sum(line => line.value) - lines.sum(line => line.cost)
+  claim every at in 0..lines.size { allowed_for(result, at) == lines[at].value - lines[at].cost }
+  claim every item: Int { claimed_for(result, item) == 0 }
 
   var entries = List<Entry>()
   for at, line in lines {
+    invariant every k in 0..lines.size {
+      allowed_for(entries, k) == if k < at { lines[k].value - lines[k].cost } else { 0 }
+    }
+
     excess = excesses[at]?.amount else 0
     rest = line.deduction() - excess
     if excess != 0 {
@@ -186,6 +208,14 @@ spec fn total_claimed(entries: [Entry]) -> Usd { entries.sum(entry => entry.clai
 
 spec fn total_allowed(entries: [Entry]) -> Usd { entries.sum(entry => entry.allowed) }
 
+spec fn claimed_for(entries: [Entry], item: Int) -> Usd {
+  entries.sum(entry => if entry.item == item { entry.claimed } else { 0 })
+}
+
+spec fn allowed_for(entries: [Entry], line: Int) -> Usd {
+  entries.sum(entry => if entry.line == line { entry.allowed } else { 0 })
+}
+
 // `excesses` has a place for each line.
 pub fn list(items: [Item], lines: [Line], matching: Matching, excesses: [Excess?]) -> List<Entry> {
   claim total_claimed(result) == items.sum(item => item.total)
@@ -194,6 +224,10 @@ pub fn list(items: [Item], lines: [Line], matching: Matching, excesses: [Excess?
   // The listed differences add up to the gap between the two totals, to the cent.
   claim result.sum(entry => entry.claimed - entry.allowed)
     == items.sum(item => item.total) - lines.sum(line => line.value)
+
+  // No item's money or line's is left out, or listed under another.
+  claim every at in 0..items.size { claimed_for(result, at) == items[at].total }
+  claim every at in 0..lines.size { allowed_for(result, at) == lines[at].value }
 
   (item_standing, line_standing) = standings(items.size, lines.size, matching)
   var item_pots = items.map(item => Pot { shares: item.quantity, money: item.total })
@@ -204,6 +238,14 @@ pub fn list(items: [Item], lines: [Line], matching: Matching, excesses: [Excess?
       == items.sum(item => item.total)
     invariant total_allowed(entries) + line_pots.sum(pot => pot.money)
       == lines.sum(line => line.cost)
+    invariant item_pots.size == items.size and line_pots.size == lines.size
+    invariant every at in 0..items.size {
+      claimed_for(entries, at) + item_pots[at].money == items[at].total
+    }
+
+    invariant every at in 0..lines.size {
+      allowed_for(entries, at) + line_pots[at].money == lines[at].cost
+    }
 
     claimed = draw(edit item_pots, link.item, link.units)
     allowed = draw(edit line_pots, link.line, shares_of_line(link, items, lines))

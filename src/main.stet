@@ -53,6 +53,14 @@ fn load<T: Owned>(
 }
 
 fn check_output(options: Options) {
+  claim if succeeds and options.out is some(out) {
+    io.is_same_file(options.belongings.path(), out.path()) returned false
+      and io.is_same_file(options.valuation.path(), out.path()) returned false
+      and if options.confirmed is some(file) {
+        io.is_same_file(file.path(), out.path()) returned false
+      }
+  }
+
   out = options.out else return
   for each in [some(options.belongings), some(options.valuation), options.confirmed] {
     file = each else continue
@@ -65,6 +73,9 @@ fn check_output(options: Options) {
 }
 
 fn run(options: Options) {
+  claim before io.save_or_print(_, _) { check_output returned _ }
+  claim never uses files except [files.read, io.save_or_print]
+
   check_output(options)
   items = load(options.belongings, "row", belongings.read)
   var lines = load(options.valuation, "line", valuation.read)
