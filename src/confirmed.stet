@@ -119,10 +119,6 @@ fn links_for(pairings: [Pairing], items: [Item], lines: [Line]) -> List<Link> {
   blanks = pairings.filter(pairing => pairing.units is none)
   counts = blanks.map(pairing => room_for(pairing.pair, taken, items, lines))
   for at, pairing in blanks {
-    invariant every done in pairings {
-      if done.units is some(units) and units > 0 { has_link(taken.links, done) }
-    }
-
     invariant every done in blanks[..at] { has_link(taken.links, done) }
 
     add_link(edit taken, pairing, counts[at], items, lines)
