@@ -219,13 +219,16 @@ fn Problem.even_moves(self, best: Solution, contested: [Size]) -> Set<Pair> {
     .group_by(edge => (edge.item, edge.gain))
 
   possible = best.possible()
+  used = contested
+    .flat_map(at => @from_items(@repeats[at]) + @to_lines(@repeats[at]))
+    .map(at => @edges[at])
+    .filter(edge => possible.has(edge.pair()))
+
   var pairs = Set<Pair>()
-  for at in contested.flat_map(each => @from_items(@repeats[each]) + @to_lines(@repeats[each])) {
-    from = @edges[at]
-    if not possible.has(from.pair()) { continue }
-    for to in unused.get((from.item, from.gain)) else continue {
-      if to.line != from.line { pairs.extend([from.pair(), to.pair()]) }
-    }
+  for key, from in used.group_by(edge => (edge.item, edge.gain)) {
+    to = unused.get(key) else continue
+    even = Set.of((from + to).map(edge => edge.pair()))
+    if even.size > 1 { pairs.add_all(even) }
   }
 
   pairs
