@@ -1,7 +1,7 @@
 # Notes
 
 ## Open questions about the spec
-- **May rule 7 settle a tie between two ways of keeping it?** Trying every way would take too long on a large claim. So where a repeated item is at risk (see Matching), one way is taken, and the ties within it are asked. Rarely, another way has the same total and isn't asked about, which falls short of rule 3.
+- **Is a match that leaves a repeating line unused ever "equally good"?** Under Matching, an item at risk isn't put on a better-scoring vague line while its own line goes unused. So such a match is taken to be worse, and is asked about only in the two cases given there, though its total may happen to equal the one that's chosen.
 
 ## Rules that must always hold
 1. No unit that the insurer valued is matched to two units that we claimed, nor one of ours to two of theirs.
@@ -29,9 +29,9 @@ Matching
 - A repeated item is at risk if a best total gives a unit of its line to an item that lacks a word, and one leaves it missing, reduced or on a line that lacks a word. Where none is, the scores alone decide. Where one is, the best total is taken over every way of keeping rule 7, and two ways with that total are a question. That may put another item at risk.
 - The line of an item at risk isn't left unused while the item is on a vaguer line, for the sake of a better total. It's a question if leaving such lines unused would gain nothing for the items that compete there, or if a unit could go to an unused line that scores the same. Beside another tie, that question may have a choice that's less good.
 - The ways can double with each item at risk. Where some seconds' work doesn't try them all, every item at risk among those that compete there is put in a question with its lines, though no tie was found. Answering some leaves fewer ways.
-- For rule 7, an item that only a lot would take counts as missing, whatever the lot's words. Units that we confirmed on another line aren't passed over, and nor is an item whose pairing with the line we confirmed or ruled out.
+- For rule 7, an item that only a lot would take counts as missing, whatever the lot's words. A unit that we confirmed on the line puts no item at risk. Units that we confirmed on another line aren't passed over, and nor is an item whose pairing with the line we confirmed or ruled out.
 - In comparing a line's words with an item's, punctuation other than an apostrophe separates words, so "T-shirt" isn't TSHIRT. Irregular plurals are known from a short list.
-- A line that repeats an item it would otherwise pass over is a match at any score, though it may then be marked `check`.
+- A line that repeats an item at risk is a match at any score, though it may then be marked `check`.
 - An item or a line in a question has all of its unmatched units listed under that question, and none as missing.
 - A line is a lot if its unit is LOT, LS or GRP, its quantity is fractional, or its quantity is 1 and it says something like MISC or ASSORTED.
 - A lot, even "1 LOT", states no count: it may hold any number of claimed units, and its money is counted once. Every other line holds at most its quantity.

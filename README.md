@@ -29,6 +29,8 @@ Units to spare may go elsewhere. Items and lines that have all of those words an
 
 **The rule's limit:** a synonym, an abbreviation or a chopped word is a different word, and a lot or a one-word line repeats nothing. So SAMSUNG 65 IN TV can still go to the 43 inch on price, and be called `likely`. Correct such a match as below.
 
+Where the rule can be kept in more than one way, the best is taken, and two that are equally good are a question. If there are too many ways to try in some seconds, as with thousands of near-alike items, the sheet asks about all of the items at stake.
+
 ## Answering questions
 Where matches are equally good, the sheet asks. Put your answers, and any corrections, in a CSV file with the headings `Item,Line,Quantity`, and run it again:
 
@@ -52,18 +54,24 @@ Columns are found by their headings, in any order. Common variants are known. If
 Read any warnings, since they say what was left out or didn't add up. The exit code is 0 if the sheet was written, 1 for a mistake in a file, 2 for a wrong command line or a file that can't be opened, and 3 if the sheet couldn't be written.
 
 ## How far to trust it
-**Proved,** for any items and lines that were read:
+**Proved,** for any items, lines and pairings that were read:
 - The listed differences add up to the gap between the two totals, to the cent. So do the claimed and allowed amounts, each to its own total.
+- All of each item's money is listed under that item, and all of each line's under that line.
+- Unless the confirmed file is refused, each pairing in it becomes a confirmed match, with its count if it states one. A pair with a count of 0 doesn't, and nor does any other. What a blank count comes to, and when a file is refused, are only tested.
+- The sheet is written only after each input was found to be a different file from `--out`, and no other file is written.
 
 **Checked on every run.** The search for matches isn't proved. Its answers are checked, the program stops if one is wrong, and it's proved that no match gets past those checks:
 - No line is matched to more units than it valued, and no item to more than were claimed. A lot has no count to exceed.
 - Each confirmed pairing stands, with its count, and nothing that was ruled out is matched.
 
 **Only tested:**
-- Reading the three files, writing the differences out as CSV, and never overwriting an input.
+- Reading the three files, and writing the differences out as CSV.
+- That the money in each row of drawn files reaches the sheet, or a message names that row, and that an item or a line with no money is listed too. An unnumbered "Total Gym" with no count, in a room called Gym, is read as that room's total.
+- That every kind of answer stands, from drawn files to the sheet, against a model of the table above.
+- That ties become questions on the sheet, against trying every assignment on small cases, and that twin items or lines fare the same.
+- That the order of the rows decides no match, finding or cent.
+- That a line never passes over an item that it repeats, on generated claims, and that the rule changes nothing where no repeated item is at risk. Where one is, the best total and its ties are checked against trying every assignment on small cases.
 - Which finding each difference is put under, and which deductions are inconsistent.
-- That ties become questions, against trying every assignment on small cases, and that the order of the rows decides no match.
-- That a line never passes over an item that it repeats, on generated claims, and that the rule changes nothing where no repeated item is at risk.
 - How good the matches are. In a made-up household of 900 items, it finds 803 of the 808 true pairings, in about a tenth of a second. It hasn't been tried on a real insurer's file.
 
 [NOTES.md](NOTES.md) has an open question and the finer rules.

@@ -73,7 +73,7 @@ fn check_output(options: Options) {
 }
 
 fn run(options: Options) {
-  claim before io.save_or_print(_, _) { check_output returned _ }
+  claim before io.save_or_print(_, _) { check_output(options) returned _ }
   claim never uses files except [files.read, io.save_or_print]
 
   check_output(options)
