@@ -84,6 +84,13 @@ test "a Total Gym in the gym is an item if it has a number and a count" {
   expect items_in("No,Room,Item,Qty,Price\n1,Gym,Mat,1,50\n2,,Total Gym,1,50").size == 2
 }
 
+test "a total in other words isn't claimed a second time" {
+  label = each("Total amount claimed", "Living room total", "Total loss", "Sum")
+  var warnings = List<Problem>()
+  items = read("Item,Qty,Total\nSofa,1,900\nLamp,2,100\n{label},,1000", edit warnings)
+  expect items.sum(item => item.total) == 1000
+}
+
 test "money isn't passed over as a room" {
   expect warnings_in("Room,Item,Qty,Price\nBedroom 2\n,Bed,1,50\nPiano $900")
     == ["this is taken for a room, so it's left out: Piano $900"]

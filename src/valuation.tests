@@ -113,6 +113,11 @@ test "a line without a number isn't passed over as a total, though it adds up" {
     == ["this has no line number, so it's left out: {input.tidy(row)}"]
 }
 
+test "a total with a line number isn't allowed a second time" {
+  expect warnings_in(header + sofa + "2    SUBTOTAL             1   900.00   300.00   600.00")
+    == ["this is taken for a total, so it's left out: 2 SUBTOTAL 1 900.00 300.00 600.00"]
+}
+
 test "money isn't passed over as a letterhead, a room or the rest of a description" {
   vase = "     VASE              1 EA       20                20\n"
   expect warnings_in(vase + header + sofa + "     LAMP 1 5.00\nAREA: RUG    80.00\n" + vase) == [
