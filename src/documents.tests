@@ -144,6 +144,13 @@ pub fn valuation_rows(edit rng: random.Rng, strays: Int) -> List<Row> {
   rows
 }
 
+// Returns a label for a total, in words that a reader can't be expected to know.
+pub fn total_label(edit rng: random.Rng) -> Text {
+  before = one_of(edit rng, ["", "Grand ", "Kitchen ", "Estimated "])
+  after = one_of(edit rng, ["", ":", " claimed", " of all rooms", " upstairs"])
+  before + one_of(edit rng, ["Total", "totals", "Subtotal", "Sub-total"]) + after
+}
+
 // Without `is_numbered`, the items go by their rows.
 pub fn claim_file(items: [Item], is_numbered: Bool = true) -> Text {
   var text = "{if is_numbered { "No" } else { "Tag" }},Room,Description,Qty,Total,Age\n"

@@ -187,6 +187,38 @@ test "the money in each row of either file is on the sheet, or a message names t
   })
 }
 
+test "a total is never counted on top of its rows, unless a message names it" (seed: u64)
+    with scenarios {
+  var rng = random.new(seed)
+  with_tool(() => {
+    for _ in 0..4 {
+      var claimed = "No,Description,Qty,Total\n", valued = "LINE DESCRIPTION", sum: Usd = 0
+      valued = valued.pad_end(42) + "QTY       RCV\n"
+      size = 2 + rng.below(3)
+      for at in 1..=size {
+        claimed += "{at},Lamp,1,{at}0.00\n"
+        valued += "{at}    LAMP".pad_end(42) + "  1     {at}0.00\n"
+        sum += Usd(at * 10)
+      }
+
+      // It may have a number, and a count of the units. It may also be out of date.
+      (label, number) = (documents.total_label(edit rng), if rng.chance(0.5) { "9" } else { "" })
+      money = if rng.chance(0.7) { sum } else { sum + 5 }
+      count = if rng.chance(0.5) { "{size}" } else { "" }
+      write_file("claim", "{claimed}{number},{label},{count},{money}\n")
+      write_file(
+        "valuation",
+        valued + (number.pad_end(5) + label).pad_end(44) + "{size}" + "{money}".pad_start(10),
+      )
+
+      printed = run_command("claim valuation")
+      rows = findings.read(printed.stdout)
+      expect rows.sum(row => row.claimed) == sum or is_named(printed, "claim, row", size + 1)
+      expect rows.sum(row => row.allowed) == sum or is_named(printed, "valuation, line", size + 1)
+    }
+  })
+}
+
 fn run_on(items: [Item], lines: [Line], given: [answers.Answer] = []) -> CommandResult {
   write_file("claim", documents.claim_file(items))
   write_file("valuation", documents.valuation_file(lines))
