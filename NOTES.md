@@ -8,7 +8,7 @@
 2. The differences on the sheet add up to the gap between the two totals, to the cent.
 3. When matches are equally good, we're asked. The order of the rows never decides.
 4. A pairing that we confirmed is never overridden, and one that we ruled out is never made.
-5. Every item and every line is on the sheet. No row with money on it is left out without our being told.
+5. Every item and every line is on the sheet. No row with money on it is left out, and no total is counted as a thing, without our being told.
 6. Our own files are never overwritten.
 7. A counted line that repeats our item's words never passes it over for an item that lacks one of them, as README.md sets out. Rule 4 comes first.
 
@@ -18,7 +18,8 @@ Reading
 - Where an item has both a price and a total, the total is what was claimed. A blank quantity is 1. A blank room is the one above, in either file.
 - A printed total that isn't the sum of the rows just above it gets a warning, and the rows are believed. In the valuation, that's the figure under ACV, or else under RCV, or else the last.
 - A row with money that's neither an item nor a line gets a warning that quotes it, even above the headings. Only a plain total doesn't: one that says no more than "total" and perhaps its room, has no number of its own, and doesn't have both a room and a count. So "Total Gym, 1, $50" in the gym is left out with a warning, unless it has a number.
-- In such a row, money is a figure with a currency sign or a decimal point, or one in a column of money, or in the claim any cell that's just a number.
+- Any other row that says "total" or "Sum" may be a total in other words. In the claim it's left out, with a warning, if it has no number and no count and is the sum of the rows just above. Otherwise it's counted, with a warning, in either file. A count of 1 gets none, unless the row is an unnumbered item that's that sum. A total that says neither word is counted like any row.
+- In a row that's left out, money is a figure with a currency sign or a decimal point, or one in a column of money, or in the claim any cell that's just a number.
 - Where a line's RCV, DEPREC and ACV disagree, RCV and ACV are believed, with a warning.
 - A repeated item or line number is refused. So is a negative amount, a fraction of a cent, an ACV above its RCV, and an amount or a count above a billion.
 - A file that isn't UTF-8 is read as Western Windows text. £ and € are accepted, but notes always say $.

@@ -144,6 +144,24 @@ fn total_warning(row: Row, columns: Map<Field, Int>, room: Str, running: Running
   left_out(row, columns, "this is taken for a total")
 }
 
+type Reading = item | doubtful | total
+
+// Says what to make of a row that reads as an item, but may be a total in other words.
+fn reading_of(item: Item, row: Row, columns: Map<Field, Int>, running: RunningTotal) -> Reading {
+  labels = [Field.number, Field.room, Field.description].map(field => row.cell(columns.get(field)))
+  if not labels.any(label => input.may_label_total(label)) { return :item }
+
+  adds_up = item.total > 0 and running.explains(item.total)
+  is_numbered = has_figure(row, columns, :number)
+  if has_figure(row, columns, :quantity) {
+    if item.quantity == 1 and (is_numbered or not adds_up) { :item } else { :doubtful }
+  } else if adds_up and not is_numbered {
+    :total
+  } else {
+    :doubtful
+  }
+}
+
 // Returns the warning for a row that isn't an item, if it has anything that may be money.
 fn left_out(row: Row, columns: Map<Field, Int>, because: Str) -> Problem? {
   has_money = row.cells.any(
@@ -182,6 +200,17 @@ fn read_items(
     }
 
     item = read_item(row, columns, room, edit warnings)
+    match reading_of(item, row, columns, running) {
+      :item => {}
+      :doubtful => warnings.push(row.problem(input.counted_total(item.description)))
+      :total => {
+        warnings.push(
+          left_out(row, columns, "this is taken for a total") else panic("an item has money")
+        )
+        continue
+      }
+    }
+
     if not numbers.add(input.number_key(item.number)) {
       fail row.problem("another item is numbered {item.number} too")
     }

@@ -91,6 +91,16 @@ test "a total in other words isn't claimed a second time" {
   expect items.sum(item => item.total) == 1000
 }
 
+test "a row that may be a total or an item is counted, with a warning" {
+  row = each(",Total Gym,1,50", ",Total Gym,,900", "2,Total Gym,2,900")
+  expect warnings_in("No,Item,Qty,Total\n1,Mat,1,50\n{row}")
+    == ["this is counted, though it may be a total. If it is, delete it: Total Gym"]
+}
+
+test "a thing that was a total loss is no total" {
+  expect items_in("Item,Qty,Total\nMat,,50\nRug (total loss),,50").size == 2
+}
+
 test "money isn't passed over as a room" {
   expect warnings_in("Room,Item,Qty,Price\nBedroom 2\n,Bed,1,50\nPiano $900")
     == ["this is taken for a room, so it's left out: Piano $900"]

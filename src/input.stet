@@ -104,7 +104,18 @@ pub fn csv_rows(text: Str) -> List<Row> {
 }
 
 pub fn mentions_total(text: Str) -> Bool {
-  heading_key(text).words().any(word => word is "total" | "totals" | "subtotal")
+  heading_key(text).words().any(word => word is "total" | "totals" | "subtotal" | "subtotals")
+}
+
+// Whether a description may be the label of a total. "Sofa, total loss" isn't.
+pub fn may_label_total(description: Str) -> Bool {
+  key = heading_key(description)
+  key is "sum" | "total loss" or mentions_total(key.replace("total loss", ""))
+}
+
+// The warning for a row that's kept, since it can't be told from a thing such as a Total Gym.
+pub fn counted_total(description: Str) -> Text {
+  "this is counted, though it may be a total. If it is, delete it: {description}"
 }
 
 // Whether a label says that it's a total, perhaps for `room`, and says nothing else.

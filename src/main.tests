@@ -138,10 +138,11 @@ fn expect_listed_or_named(
   place: Str,
   listed: [(Text, Usd)],
 ) {
-  var unsaid: Usd = 0
+  var counted: Usd = 0
   for at, row in rows {
     is_said = is_named(printed, place, at)
-    if not is_said { unsaid += row.money }
+    is_counted = printed.stderr.contains("{place} {at + 1}: this is counted")
+    if is_counted or not is_said { counted += row.money }
     match row.role {
       :ordinary(number) => {
         own = listed.filter(each => each.0 == number)
@@ -153,7 +154,7 @@ fn expect_listed_or_named(
     }
   }
 
-  expect listed.sum(each => each.1) == unsaid
+  expect listed.sum(each => each.1) == counted
 }
 
 test "the money in each row of either file is on the sheet, or a message names that row" (seed: u64)

@@ -220,6 +220,10 @@ fn Reader.add_line(edit self, printed: Printed) {
     fail printed.problem("another line is numbered {line.number} too")
   }
 
+  if line.quantity != 1 and input.may_label_total(line.description) {
+    @warnings.push(printed.problem(input.counted_total(line.description)))
+  }
+
   // Such a column may hold the deductions, without which the gap would look smaller than it is.
   if not @has_ignored_money
       and printed.layout.ignored_cells(printed.chars).first_where(cell => has_money(cell))
@@ -316,7 +320,10 @@ fn Reader.add_page(edit self, header: Header, header_at: Int, page: [Str]) {
   for at, chars in rows {
     printed = Printed { at: header_at + 1 + at, chars, layout: columns }
     text = input.tidy(page[at])
-    if is_valued[at] {
+    if is_valued[at] and input.is_total_label(printed.cell(:description), "") {
+      @leave_out(printed.at, "this is taken for a total", text)
+      may_continue = false
+    } else if is_valued[at] {
       @add_line(printed)
       may_continue = true
     } else if may_continue
