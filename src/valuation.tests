@@ -1,3 +1,6 @@
+import random
+import ./printouts { column }
+
 const header = "LINE DESCRIPTION        QTY      RCV   DEPREC      ACV\n"
 const sofa = "1    SOFA              1 EA   900.00   300.00   600.00\n"
 
@@ -167,4 +170,26 @@ test "a valuation needs a clear header, with its lines below" {
       "NO DESC QTY  ACV  NET\n1  RUG    1 5.00 4.00",
     )
   ) fails Problem { .. }
+}
+
+test "where a figure is left blank, a line gets what was allowed or a message" (seed: u64) {
+  var rng = random.new(seed)
+  known = printouts.draw(edit rng)
+  var money = [
+    column("PRICE", known, each => "{each.price}"),
+    column("RCV", known, each => "{each.cost()}"),
+    column("ACV", known, each => "{each.value()}"),
+  ]
+
+  at = rng.below(known.size)
+  for edit each in money {
+    if rng.chance(0.5) { each.cells[at] = ["", "-", "N/A"][rng.below(3)] }
+  }
+
+  // A file with no lines is refused, so one whole line has to be left.
+  if known.size == 1 and money.all(each => not has_digit(each.cells[0])) { return }
+  var warnings = List<Problem>()
+  lines = read(printouts.print(printouts.first_columns(known) + money).join("\n"), edit warnings)
+  expect warnings.all(warning => warning.at == at + 2)
+  expect warnings.size == 1 or lines.map(line => Usd(line.value)) == known.map(each => each.value())
 }
