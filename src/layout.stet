@@ -174,6 +174,8 @@ pub fn Header.layout(self, rows: [List<Char>]) -> Layout {
   Layout { columns }
 }
 
+pub fn Layout.has(self, field: Field) -> Bool { @columns.any(column => column.field == field) }
+
 // A field that the valuation lacks is blank.
 pub fn Layout.cell(self, chars: [Char], field: Field) -> Text {
   at = @columns.find_where(column => column.field == field) else return ""

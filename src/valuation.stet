@@ -72,6 +72,12 @@ fn Printed.extended_price(self, tax: Amount) -> Usd? {
   (Amount.of(product) else fail @problem("this line's cost is too large")) + tax
 }
 
+// A dash or a blank there may mean that nothing was taken off, or that nothing was allowed.
+fn Printed.omits_what_was_allowed(self) -> Bool {
+  field: Field = if @layout.has(:value) { :value } else { :cost }
+  @layout.has(field) and input.is_unstated(@cell(field))
+}
+
 fn Printed.line(self, room: Str, edit warnings: List<Problem>) -> Line {
   if @layout.splits_a_number(@chars) { fail @problem("a number here runs across two columns") }
   quantity = @quantity()
@@ -110,6 +116,12 @@ fn Printed.line(self, room: Str, edit warnings: List<Problem>) -> Line {
   if deduction is some(taken) and taken != cost - value {
     warnings.push(
       @problem("the deduction says {dollars(taken)}, but {dollars(cost - value)} was taken off")
+    )
+  }
+
+  if value > 0 and @omits_what_was_allowed() {
+    warnings.push(
+      @problem("there's no figure for what was allowed here, so it's taken to be {dollars(value)}")
     )
   }
 
