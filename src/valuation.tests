@@ -73,6 +73,11 @@ test "amounts that aren't printed are worked out" {
   expect line.cost == 10 and line.value == 7.50
 }
 
+test "a rate beside an ACV is a deduction for age, and not a lower price" {
+  line = lines_in("NO DESC QTY DEP%     ACV\n1  SOFA   1  30%  630.00")[0]
+  expect line.cost == 900 and line.value == 630
+}
+
 test "a line with no ACV isn't taken to be paid in full without a warning" {
   expect warnings_in("NO DESC QTY    RCV  ACV\n1  SOFA   1 900.00  {each("-", "N/A", "")}")
     == ["there's no figure for what was allowed here, so it's taken to be $900.00"]
