@@ -177,6 +177,34 @@ test "a valuation needs a clear header, with its lines below" {
   ) fails Problem { .. }
 }
 
+test "any columns that show a line's cost and its deduction give the same line" (seed: u64) {
+  var rng = random.new(seed)
+  known = printouts.draw(edit rng)
+  money = [
+    column("PRICE", known, each => "{each.price}"),
+    column("RCV", known, each => "{each.cost()}"),
+    column("DEP%", known, each => "{each.rate}%"),
+    column("DEPREC", known, each => "{each.deduction()}"),
+    column("ACV", known, each => "{each.value()}"),
+  ]
+
+  // The first two show the cost, the next two what's taken off, and the last what's left.
+  (first, second) = each((0, 2), (0, 3), (0, 4), (1, 2), (1, 3), (1, 4), (2, 4), (3, 4))
+  var columns = printouts.first_columns(known)
+  for at, shown in money {
+    if at == first or at == second or rng.chance(0.2) { columns.push(shown) }
+  }
+
+  lines = lines_in(printouts.print(columns).join("\n"))
+  expect lines.size == known.size
+  for at, line in lines {
+    expect line.value == known[at].value()
+
+    // If everything was taken off, a rate and an ACV of 0 don't show what it cost.
+    expect line.cost == known[at].cost() or (first == 2 and known[at].rate == 100)
+  }
+}
+
 test "where a figure is left blank, a line gets what was allowed or a message" (seed: u64) {
   var rng = random.new(seed)
   known = printouts.draw(edit rng)
