@@ -21,6 +21,7 @@ Reading
 - Any other row that says "total" or "Sum" may be a total in other words. In the claim it's left out, with a warning, if it has no number and no count and is the sum of the rows just above. Otherwise it's counted, with a warning, in either file. A count of 1 gets none, unless the row is an unnumbered item that's that sum. A total that says neither word is counted like any row.
 - In a row that's left out, money is a figure with a currency sign or a decimal point, or one in a column of money, or in the claim any cell that's just a number.
 - Where a line's RCV, DEPREC and ACV disagree, RCV and ACV are believed, with a warning.
+- Where a line shows only a rate and an ACV, its cost is worked back from them, and rounding may leave that a little out. At 100% it's taken to be the ACV.
 - A line with a blank or a dash under ACV, or under RCV if there's no ACV, is worked out from its other figures, with a warning. If nothing was allowed, write 0 there.
 - A repeated item or line number is refused. So is a negative amount, a fraction of a cent, an ACV above its RCV, and an amount or a count above a billion.
 - A file that isn't UTF-8 is read as Western Windows text. £ and € are accepted, but notes always say $.

@@ -72,6 +72,12 @@ fn Printed.extended_price(self, tax: Amount) -> Usd? {
   (Amount.of(product) else fail @problem("this line's cost is too large")) + tax
 }
 
+// Returns the cost that leaves `value` once `rate` is taken off. A rate of 100% doesn't show it.
+fn cost_before(value: Amount, rate: Percent) -> Usd {
+  if rate == 100 { return value }
+  value.mul_div(100_00, 100_00 - rate.units, :half_up) else panic("an amount is at most a billion")
+}
+
 // A dash or a blank there may mean that nothing was taken off, or that nothing was allowed.
 fn Printed.omits_what_was_allowed(self) -> Bool {
   field: Field = if @layout.has(:value) { :value } else { :cost }
@@ -96,7 +102,7 @@ fn Printed.line(self, room: Str, edit warnings: List<Problem>) -> Line {
   } else if @extended_price(tax) is some(extended) {
     extended
   } else {
-    printed_value else fail @problem("this line has no amount")
+    cost_before(printed_value else fail @problem("this line has no amount"), printed_rate else 0)
   }
 
   value: Usd = if printed_value is some(left) {
