@@ -62,6 +62,16 @@ test "pages, room headings, wrapped descriptions and totals" {
     == ["Den: SOFA, THREE SEAT LEATHER 600.00", "HALL: TOTAL GYM 50.00", "HALL: COAT 80.00"]
 }
 
+test "a page of short descriptions has the same columns as the others" {
+  lines = lines_in("""
+    LINE            DESCRIPTION           QTY     RCV
+    101   SOFA LEATHER THREE SEAT           1  900.00
+    \u{c}LINE            DESCRIPTION           QTY     RCV
+    102   LAMP                              2  100.00
+    """)
+  expect lines[1].number == "102" and lines[1].description == "LAMP"
+}
+
 test "amounts that aren't printed are worked out" {
   line = lines_in(
     each(
