@@ -11,7 +11,13 @@ pub fn Valued.deduction(self) -> Usd { Usd.units(@cost().units * @rate / 100) }
 
 pub fn Valued.value(self) -> Usd { @cost() - @deduction() }
 
-const descriptions: List<Text> = ["TV", "LAMP", "END TABLE", "PAGE TURNER", "SOFA LEATHER 3 SEAT"]
+const descriptions: List<Text> = [
+  "TV",
+  "LAMP",
+  "END TABLE",
+  "PAGE TURNER",
+  "SOFA LEATHER THREE SEAT RECLINING",
+]
 
 // Prices are whole dollars, so that no deduction has to be rounded.
 pub fn draw(edit rng: random.Rng) -> List<Valued> {
@@ -23,7 +29,8 @@ pub fn draw(edit rng: random.Rng) -> List<Valued> {
   })
 }
 
-pub type Align = left | right
+// The last is for text whose heading is centered over it.
+pub type Align = left | right | under_center
 
 pub data Column { heading: Text, cells: List<Text>, align: Align = :right }
 
@@ -47,8 +54,12 @@ pub fn print(columns: [Column]) -> List<Text> {
     var texts = copy each.cells
     texts.insert(0, each.heading)
     width = texts.map(text => text.size).max() else panic("there's a heading")
+    if each.align == :under_center {
+      texts[0] = each.heading.pad_start((width + each.heading.size) / 2)
+    }
+
     for at, text in texts {
-      rows[at] += if each.align == :left { text.pad_end(width) } else { text.pad_start(width) }
+      rows[at] += if each.align == :right { text.pad_start(width) } else { text.pad_end(width) }
       rows[at] += "  "
     }
   }

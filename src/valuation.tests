@@ -236,3 +236,22 @@ test "where a figure is left blank, a line gets what was allowed or a message" (
   expect warnings.all(warning => warning.at == at + 2)
   expect warnings.size == 1 or lines.map(line => Usd(line.value)) == known.map(each => each.value())
 }
+
+test "where the pages break doesn't change what's read" (seed: u64) {
+  var rng = random.new(seed)
+  known = printouts.draw(edit rng)
+  var columns = printouts.first_columns(known)
+  columns[1].align = each(printouts.Align.all)
+  columns.push(column("RCV", known, each => "{each.cost()}"))
+  rows = printouts.print(columns)
+
+  var paged = ""
+  for at, row in rows {
+    if at > 1 and rng.chance(0.5) { paged += "\u{c}{rows[0]}\n" }
+    paged += "{row}\n"
+  }
+
+  lines = lines_in(paged)
+  expect lines.map(line => line.description) == known.map(each => each.description)
+  expect lines == lines_in(rows.join("\n"))
+}
