@@ -238,6 +238,11 @@ fn Reader.add_line(edit self, printed: Printed) {
     fail printed.problem("another line is numbered {line.number} too")
   }
 
+  // It may have been taken for part of the column before, if none reaches its heading.
+  if line.description.is_empty() {
+    @warnings.push(printed.problem("this is counted as line {line.number}, with no description"))
+  }
+
   if line.quantity != 1 and input.may_label_total(line.description) {
     @warnings.push(printed.problem(input.counted_total(line.description)))
   }
@@ -313,35 +318,47 @@ fn Reader.add_letterhead(edit self, header: Header, at: Int, line: Str) {
   @letterhead.add(text)
 }
 
-// Reads the lines of text from one header to the next. `header_at` is the header's line number.
-fn Reader.add_page(edit self, header: Header, header_at: Int, page: [Str]) {
+// The lines of text from one header to the next. `at` is the header's line number.
+data Page { header: Header, at: Int, texts: [Str] }
+
+fn Reader.is_valued(self, header: Header, chars: [Char], text: Str) -> Bool {
+  is_valued_line(header, chars) and not @letterhead.has(text)
+}
+
+// One page may have too few rows to show where the columns part, so those with the same header are
+// measured together.
+fn Reader.layouts(self, pages: [Page]) -> Map<Header, Layout> {
+  var valued_rows = Map<Header, List<List<Char>>>()
+  for page in pages {
+    edit rows = valued_rows.get_or_insert(page.header, [])
+    for line in page.texts {
+      chars = layout.printed_chars(line)
+      if @is_valued(page.header, chars, input.tidy(line)) { rows.push(chars) }
+    }
+  }
+
+  Map.of_pairs(valued_rows.map((header, rows) => (header, header.layout(rows))))
+}
+
+fn Reader.add_page(edit self, page: Page, columns: Layout) {
+  header = page.header
   if header.repeated_field() is some(field) {
-    fail Problem { at: header_at, message: "two columns give the {field.name}. Rename one" }
+    fail Problem { at: page.at, message: "two columns give the {field.name}. Rename one" }
   }
 
   if not header.has(:quantity) {
-    fail Problem { at: header_at, message: "there's no QTY column" }
+    fail Problem { at: page.at, message: "there's no QTY column" }
   }
 
-  rows = page.map(text => layout.printed_chars(text))
-  is_valued = List.filled_by(
-    page.size,
-    at => is_valued_line(header, rows[at]) and not @letterhead.has(input.tidy(page[at])),
-  )
-  var valued_rows = List<List<Char>>()
-  for at, chars in rows {
-    if is_valued[at] { valued_rows.push(chars) }
-  }
-
-  columns = header.layout(valued_rows)
   var may_continue = false
-  for at, chars in rows {
-    printed = Printed { at: header_at + 1 + at, chars, layout: columns }
-    text = input.tidy(page[at])
-    if is_valued[at] and input.is_total_label(printed.cell(:description), "") {
+  for at, line in page.texts {
+    (chars, text) = (layout.printed_chars(line), input.tidy(line))
+    printed = Printed { at: page.at + 1 + at, chars, layout: columns }
+    is_valued = @is_valued(header, chars, text)
+    if is_valued and input.is_total_label(printed.cell(:description), "") {
       @leave_out(printed.at, "this is taken for a total", text)
       may_continue = false
-    } else if is_valued[at] {
+    } else if is_valued {
       @add_line(printed)
       may_continue = true
     } else if may_continue
@@ -379,9 +396,15 @@ pub fn read(text: Str, edit warnings: List<Problem>) -> List<Line> {
   var reader = Reader {}
   for at, each in texts[..first_at] { reader.add_letterhead(first_header, at + 1, each) }
 
+  var pages = List<Page>()
   for page, (at, header) in headers {
     end = headers.get(page + 1)?.0 else texts.size
-    reader.add_page(header, at + 1, texts[at + 1..end])
+    pages.push(Page { header, at: at + 1, texts: texts[at + 1..end] })
+  }
+
+  layouts = reader.layouts(pages)
+  for page in pages {
+    reader.add_page(page, layouts.get(page.header) else panic("each header has a layout"))
   }
 
   // With no lines, a layout that wasn't understood would pass for a claim that was wholly dropped.

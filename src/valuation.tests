@@ -72,6 +72,12 @@ test "a page of short descriptions has the same columns as the others" {
   expect lines[1].number == "102" and lines[1].description == "LAMP"
 }
 
+test "a description that isn't found gets a warning" {
+  expect warnings_in(
+    "LINE            DESCRIPTION  QTY    RCV\n102   LAMP                     2  10.00"
+  ) == ["this is counted as line 102 LAMP, with no description"]
+}
+
 test "amounts that aren't printed are worked out" {
   line = lines_in(
     each(
