@@ -89,6 +89,16 @@ test "amounts that aren't printed are worked out" {
   expect line.cost == 10 and line.value == 7.50
 }
 
+test "a heading of two words is read as one" {
+  (heading, figure) =
+    each(("TOTAL PRICE", "40.00"), ("  EXT PRICE", "40.00"), ("     RCV EA", "20.00"))
+  expect lines_in("NO DESC QTY  {heading}\n1  LAMP   2        {figure}")[0].cost == 40
+}
+
+test "a percentage isn't taken off as dollars" {
+  expect lines_in("NO DESC QTY     RCV  % DEP\n1  SOFA   1  900.00     30")[0].value == 630
+}
+
 test "a rate beside an ACV is a deduction for age, and not a lower price" {
   line = lines_in("NO DESC QTY DEP%     ACV\n1  SOFA   1  30%  630.00")[0]
   expect line.cost == 900 and line.value == 630
