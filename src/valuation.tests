@@ -231,6 +231,48 @@ test "any columns that show a line's cost and its deduction give the same line" 
   }
 }
 
+// Draws a heading that's `noun` with one of `qualifiers` before or after it.
+fn qualified(edit rng: random.Rng, nouns: [Str], qualifiers: [Str]) -> Text {
+  (noun, qualifier) = (nouns[rng.below(nouns.size)], qualifiers[rng.below(qualifiers.size)])
+  if rng.chance(0.5) { "{noun} {qualifier}" } else { "{qualifier} {noun}" }
+}
+
+test "whatever a heading of two words says, what was allowed isn't misread unsaid" (seed: u64) {
+  var rng = random.new(seed)
+  known = printouts.draw(edit rng)
+  (for_one, for_all) = (["EA", "EACH", "UNIT"], ["TOTAL", "EXT", "EXTENDED"])
+  (costs, values, deductions) = (["PRICE", "RCV"], ["ACV", "VALUE", "NET"], ["DEP", "DEPREC"])
+  cost = column("RCV", known, line => "{line.cost()}")
+  taken = column("DEPREC", known, line => "{line.deduction()}")
+  var money: List<printouts.Column> = match each(0..7) {
+    0 => [column(qualified(edit rng, costs, for_one), known, line => "{line.price}"), taken]
+    1 => [column(qualified(edit rng, costs, for_all), known, line => "{line.cost()}"), taken]
+    2 => [column(qualified(edit rng, values, for_all), known, line => "{line.value()}")]
+    3 => [column(qualified(edit rng, values, for_one), known, line => "{line.value_of_one()}")]
+    4 => [
+      cost,
+      column(qualified(edit rng, deductions, ["%", "RATE"]), known, line => "{line.rate}"),
+    ]
+    5 => [
+      cost,
+      column(qualified(edit rng, deductions, for_all), known, line => "{line.deduction()}"),
+    ]
+    else => [
+      column("PRICE", known, line => "{line.price}"),
+      column("DEP%", known, line => "{line.rate}"),
+      column(qualified(edit rng, ["TAX"], ["%", "RATE"]), known, _ => "8"),
+    ]
+  }
+
+  align: printouts.Align = each(:left, :right)
+  for edit shown in money { shown.align = align }
+  var warnings = List<Problem>()
+  text = printouts.print(printouts.first_columns(known) + money).join("\n")
+  lines = read(text, edit warnings) catch Problem(_) { return }
+  expect not warnings.is_empty()
+    or lines.map(line => Usd(line.value)) == known.map(line => line.value())
+}
+
 test "where a figure is left blank, a line gets what was allowed or a message" (seed: u64) {
   var rng = random.new(seed)
   known = printouts.draw(edit rng)
