@@ -15,6 +15,7 @@
 ## Other rules
 Reading
 - Columns are found by their headings. The spreadsheet has to be saved as CSV, and amounts have a decimal point.
+- In the valuation, a heading for money is read together with a word such as EA, UNIT, TOTAL, EXT or % that's a space from it, unless each has figures of its own. If both could be headings, there's a warning. An ACV, a deduction or a tax for one unit isn't used.
 - Where an item has both a price and a total, the total is what was claimed. A blank quantity is 1. A blank room is the one above, in either file.
 - A printed total that isn't the sum of the rows just above it gets a warning, and the rows are believed. In the valuation, that's the figure under ACV, or else under RCV, or else the last.
 - A row with money that's neither an item nor a line gets a warning that quotes it, even above the headings. Only a plain total doesn't: one that says no more than "total" and perhaps its room, has no number of its own, and doesn't have both a room and a count. So "Total Gym, 1, $50" in the gym is left out with a warning, unless it has a number.

@@ -37,8 +37,35 @@ fn field_named(heading: Str) -> Field? {
   }
 }
 
+// A word that changes what the heading beside it means, as in "RCV EA", "EXT PRICE" or "% DEP".
+type Qualifier = for_one | for_all | percent
+
+fn qualifier_named(word: Str) -> Qualifier? {
+  match input.heading_key(word) {
+    "ea" | "each" | "unit" | "per" => :for_one
+    "total" | "ext" | "extended" => :for_all
+    "pct" | "rate" => :percent
+    else => none
+  }
+}
+
+// Returns none unless the field is money.
+table qualified(field: Field, qualifier: Qualifier) -> Field? {
+  :price or :cost              | :for_one => :price
+  :price or :cost              | :for_all => :cost
+  :deduction                   | :percent => :rate
+  :deduction                   | :for_all => :deduction
+  :tax                         | :for_all => :tax
+  :value                       | :for_all => :value
+  :price or :cost              | _        => :ignored
+  :tax or :deduction or :value | _        => :ignored
+  _                            | _        => none
+}
+
 // Positions count characters, so that an accent doesn't shift the columns after it.
 data Span { start: Int, end: Int }
+
+fn Span.overlaps(self, other: Span) -> Bool { @start < other.end and other.start < @end }
 
 fn word_spans(chars: [Char]) -> List<Span> {
   var spans = List<Span>()
@@ -76,7 +103,7 @@ pub fn printed_chars(line: Str) -> List<Char> {
   chars
 }
 
-data Heading { field: Field, span: Span }
+data Heading { field: Field, span: Span, text: Text }
 pub type Header { headings: List<Heading> }
 
 // Returns the longest known heading that these words begin with, and how many words it has.
@@ -84,12 +111,14 @@ fn first_heading(chars: [Char], words: [Span]) -> (Heading, Int) {
   for count in reverse 1..=min(words.size, 3) {
     is_one_phrase = every at in 1..count { words[at].start == words[at - 1].end + 1 }
     span = Span { start: words[0].start, end: words[count - 1].end }
-    if is_one_phrase and field_named(text_between(chars, span.start, span.end)) is some(field) {
-      return (Heading { field, span }, count)
+    text = text_between(chars, span.start, span.end)
+    if is_one_phrase and field_named(text) is some(field) {
+      return (Heading { field, span, text }, count)
     }
   }
 
-  (Heading { field: :ignored, span: words[0] }, 1)
+  span = words[0]
+  (Heading { field: :ignored, span, text: text_between(chars, span.start, span.end) }, 1)
 }
 
 // Returns none unless the line has headings for a number, a description and some money.
@@ -109,17 +138,9 @@ pub fn Header.read(chars: [Char]) -> Header? {
 
 pub fn Header.has(self, field: Field) -> Bool { @headings.any(heading => heading.field == field) }
 
-pub fn Header.repeated_field(self) -> Field? {
-  for field in Field.all {
-    if field != :ignored and @headings.count(heading => heading.field == field) > 1 { return field }
-  }
-
-  none
-}
-
 fn Header.spans_under(self, field: Field, chars: [Char]) -> List<Span> {
   heading = @headings.first_where(each => each.field == field) else return []
-  word_spans(chars).filter(word => word.start < heading.span.end and heading.span.start < word.end)
+  word_spans(chars).filter(word => word.overlaps(heading.span))
 }
 
 // Returns the words that stand under a field's heading, even in part. This needs no column edges,
@@ -150,28 +171,78 @@ fn gutter_end(left: Span, right: Span, is_inked: [Bool]) -> Int? {
   best
 }
 
+// Returns the heading that two make together, if one qualifies the other and they're a space apart.
+// They head two columns if a row has a word under each.
+fn joined(left: Heading, right: Heading, rows: [List<Char>]) -> Heading? {
+  if right.span.start != left.span.end + 1 { return none }
+  field = try (meaning(left, right) else meaning(right, left))
+  has_both = rows.any(row => {
+    words = word_spans(row)
+    words.find_where(word => word.overlaps(left.span)) is some(at)
+      and words[at + 1..].any(word => word.overlaps(right.span))
+  })
+
+  if has_both { return none }
+  span = Span { start: left.span.start, end: right.span.end }
+  Heading { field, span, text: "{left.text} {right.text}" }
+}
+
+fn meaning(noun: Heading, other: Heading) -> Field? {
+  qualified(noun.field, try qualifier_named(other.text))
+}
+
 data Column { field: Field, start: Int }
-pub type Layout { columns: List<Column> }
+
+pub type Layout {
+  columns: List<Column>,
+
+  // Headings such as TOTAL TAX, which might also be two, with one of their columns left blank.
+  pub readonly doubtful: List<Text>,
+}
 
 pub fn Header.layout(self, rows: [List<Char>]) -> Layout {
-  var is_inked = List.filled(@headings[@headings.size - 1].span.end, false)
+  var headings = List<Heading>(), doubtful = List<Text>()
+
+  // This goes from the right, so that the EXT in "PRICE EXT PRICE" is read with what follows it.
+  for _, heading in reverse @headings {
+    if headings.first() is some(right) and joined(heading, right, rows) is some(both) {
+      if heading.field != :ignored and right.field != :ignored { doubtful.push(both.text) }
+      headings[0] = both
+    } else {
+      headings.insert(0, heading)
+    }
+  }
+
+  Layout { columns: columns_under(headings, rows), doubtful }
+}
+
+fn columns_under(headings: [Heading], rows: [List<Char>]) -> List<Column> {
+  var is_inked = List.filled(headings[headings.size - 1].span.end, false)
   for row in rows {
     for at, c in row.first_items(is_inked.size) {
       if c != ' ' { is_inked[at] = true }
     }
   }
 
-  var columns: List<Column> = [Column { field: @headings[0].field, start: 0 }]
-  for at in 1..@headings.size {
-    heading = @headings[at]
-    gutter = gutter_end(@headings[at - 1].span, heading.span, is_inked)
+  var columns: List<Column> = [Column { field: headings[0].field, start: 0 }]
+  for at in 1..headings.size {
+    heading = headings[at]
+    gutter = gutter_end(headings[at - 1].span, heading.span, is_inked)
 
     // An unknown word with no gutter before it is more of the same heading, as in "ACV PAYABLE".
     if gutter is none and heading.field == :ignored { continue }
     columns.push(Column { field: heading.field, start: gutter else heading.span.start })
   }
 
-  Layout { columns }
+  columns
+}
+
+pub fn Layout.repeated_field(self) -> Field? {
+  for field in Field.all {
+    if field != :ignored and @columns.count(column => column.field == field) > 1 { return field }
+  }
+
+  none
 }
 
 pub fn Layout.has(self, field: Field) -> Bool { @columns.any(column => column.field == field) }

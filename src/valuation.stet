@@ -340,16 +340,20 @@ fn Reader.layouts(self, pages: [Page]) -> Map<Header, Layout> {
   Map.of_pairs(valued_rows.map((header, rows) => (header, header.layout(rows))))
 }
 
+// `at` is the line number of the header that they were found from.
+fn Reader.check_columns(edit self, columns: Layout, at: Int) {
+  if columns.repeated_field() is some(field) {
+    fail Problem { at, message: "two columns give the {field.name}. Rename one" }
+  }
+
+  if not columns.has(:quantity) { fail Problem { at, message: "there's no QTY column" } }
+  for heading in columns.doubtful {
+    @warnings.push(Problem { at, message: "{heading} is taken for the heading of one column" })
+  }
+}
+
 fn Reader.add_page(edit self, page: Page, columns: Layout) {
   header = page.header
-  if header.repeated_field() is some(field) {
-    fail Problem { at: page.at, message: "two columns give the {field.name}. Rename one" }
-  }
-
-  if not header.has(:quantity) {
-    fail Problem { at: page.at, message: "there's no QTY column" }
-  }
-
   var may_continue = false
   for at, line in page.texts {
     (chars, text) = (layout.printed_chars(line), input.tidy(line))
@@ -403,8 +407,11 @@ pub fn read(text: Str, edit warnings: List<Problem>) -> List<Line> {
   }
 
   layouts = reader.layouts(pages)
+  var checked = Set<Header>()
   for page in pages {
-    reader.add_page(page, layouts.get(page.header) else panic("each header has a layout"))
+    columns = layouts.get(page.header) else panic("each header has a layout")
+    if checked.add(page.header) { reader.check_columns(columns, page.at) }
+    reader.add_page(page, columns)
   }
 
   // With no lines, a layout that wasn't understood would pass for a claim that was wholly dropped.

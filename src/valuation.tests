@@ -92,11 +92,36 @@ test "amounts that aren't printed are worked out" {
 test "a heading of two words is read as one" {
   (heading, figure) =
     each(("TOTAL PRICE", "40.00"), ("  EXT PRICE", "40.00"), ("     RCV EA", "20.00"))
-  expect lines_in("NO DESC QTY  {heading}\n1  LAMP   2        {figure}")[0].cost == 40
+  var warnings = List<Problem>()
+  expect read("NO DESC QTY  {heading}\n1  LAMP   2        {figure}", edit warnings)[0].cost == 40
+  expect warnings.map(warning => warning.message).join("")
+    == if heading == "TOTAL PRICE" {
+      "TOTAL PRICE is taken for the heading of one column"
+    } else {
+      ""
+    }
+}
+
+test "a word between two headings goes with the one whose figures are under it, or the second" {
+  line = lines_in(
+    each(
+      "NO DESC QTY PRICE EXT PRICE\n1  LAMP   2 20.00     40.00",
+      "NO DESC QTY RCV EA ACV\n1  LAMP   2  20.00  40",
+    )
+  )[0]
+  expect line.cost == 40 and line.value == 40
+}
+
+test "two such words with figures under each are two headings" {
+  line = lines_in("NO DESC QTY  EACH TOTAL  TAX\n1  LAMP   2 20.00 43.00 3.00")[0]
+  expect line.cost == 43 and line.tax == 3
 }
 
 test "a percentage isn't taken off as dollars" {
-  expect lines_in("NO DESC QTY     RCV  % DEP\n1  SOFA   1  900.00     30")[0].value == 630
+  var warnings = List<Problem>()
+  line = read("NO DESC QTY     RCV  % DEP\n1  SOFA   1  900.00     30", edit warnings)[0]
+  expect line.value == 630
+  expect warnings == [Problem { at: 1, message: "% DEP is taken for the heading of one column" }]
 }
 
 test "a rate beside an ACV is a deduction for age, and not a lower price" {
@@ -269,7 +294,9 @@ test "whatever a heading of two words says, what was allowed isn't misread unsai
   var warnings = List<Problem>()
   text = printouts.print(printouts.first_columns(known) + money).join("\n")
   lines = read(text, edit warnings) catch Problem(_) { return }
-  expect not warnings.is_empty()
+
+  // Saying how a heading was read is no excuse for misreading it.
+  expect warnings.any(warning => warning.at != 1)
     or lines.map(line => Usd(line.value)) == known.map(line => line.value())
 }
 
