@@ -62,6 +62,27 @@ test "pages, room headings, wrapped descriptions and totals" {
     == ["Den: SOFA, THREE SEAT LEATHER 600.00", "HALL: TOTAL GYM 50.00", "HALL: COAT 80.00"]
 }
 
+test "what stands between the lines isn't more of a description" {
+  lines = lines_in("""
+           ACME MUTUAL
+    LINE DESCRIPTION          QTY     ACV
+         *** DEN ***
+    1    SOFA                   1  600.00
+         *** KITCHEN ***
+    2    LAMP                   1   50.00
+           Page 1 of 2
+    3    RUG                    1   80.00
+    \u{c}       ACME MUTUAL
+    LINE DESCRIPTION          QTY     ACV
+
+             - 2 -
+    4    MAT                    1   10.00
+         -----------------
+    """)
+  expect lines.map(line => "{line.room}: {line.description}")
+    == ["DEN: SOFA", "KITCHEN: LAMP", "KITCHEN: RUG", "KITCHEN: MAT"]
+}
+
 test "a page of short descriptions has the same columns as the others" {
   lines = lines_in("""
     LINE            DESCRIPTION           QTY     RCV
