@@ -343,6 +343,45 @@ test "where a figure is left blank, a line gets what was allowed or a message" (
   expect warnings.size == 1 or lines.map(line => Usd(line.value)) == known.map(each => each.value())
 }
 
+test "page headers, room headings and totals change no description or room, wherever they stand" (
+  seed: u64,
+) {
+  var rng = random.new(seed)
+  known = printouts.draw(edit rng)
+  var columns = printouts.first_columns(known)
+  columns[1].heading = "DESCRIPTION".pad_end(40)
+  columns.push(column("RCV", known, each => "{each.cost()}"))
+  rows = printouts.print(columns)
+  indent = " ".repeat([0, 6, 12][rng.below(3)])
+  (before, after) = each(("ROOM: ", ""), ("*** ", " ***"), ("-- ", " --"))
+  top = "{indent}ACME MUTUAL\n{rows[0]}\n"
+
+  var text = copy top, room = "", expected = List<Text>()
+  for at, valued in known {
+    if at == 0 or rng.chance(0.3) {
+      room = ["DEN", "KITCHEN", "BEDROOM 2"][rng.below(3)]
+      text += "{indent}{before}{room}{after}\n"
+    }
+
+    // The rest of a description may itself look much like these.
+    rest = ["", "200 PAGE", "(BLUE)", "12 X 9", "** DENIED **", "- TORN"][rng.below(6)]
+    text += "{rows[at + 1]}\n" + if rest.is_empty() { "" } else { "      {rest}\n" }
+    expected.push("{room}: {valued.description} {rest}".trim())
+    text += match rng.below(8) {
+      0 => "{indent}Page {at + 1} of 9\n\u{c}{top}"
+      1 => "{indent}Claim 4471, page {at + 1}\n"
+      2 => "\n{indent}- {at + 1} -\n"
+      3 => "{indent}(continued)\n"
+      4 => "\u{c}{top}"
+      5 => "{indent}==========\n"
+      6 => "{indent}SUBTOTAL {valued.cost()}\n"
+      else => ""
+    }
+  }
+
+  expect lines_in(text).map(line => "{line.room}: {line.description}") == expected
+}
+
 test "where the pages break doesn't change what's read" (seed: u64) {
   var rng = random.new(seed)
   known = printouts.draw(edit rng)
