@@ -207,11 +207,26 @@ fn labeled_room(text: Str) -> Str? {
   if input.heading_key(label) is "room" | "area" { name.cut('(').0.trim() } else { none }
 }
 
+const drawing = ascii_set("-=*_~ ")
+
+// Whether this is a page's number, a "continued", or a rule that's drawn across the page.
+fn is_page_mark(text: Str) -> Bool {
+  key = input.heading_key(text)
+  ends_in_page = " {key}".cut_text(" page ").1 is some(rest)
+    and rest.words().all(word => word == "of" or has_digit(word))
+  ends_in_page
+    or key.starts_with("continued")
+    or (drawn_before(text) != "" and text.trim_chars(drawing).bytes.all(byte => byte.is_digit()))
+}
+
+// Returns the "*** " of "*** KITCHEN ***".
+fn drawn_before(text: Str) -> Str { text[..text.size - text.trim_start_chars(drawing).size] }
+
 // Returns the room in a heading such as "*** KITCHEN ***".
 fn bare_room(text: Str) -> Str? {
   name = undecorated(text.cut('(').0)
   key = input.heading_key(name)
-  is_footer = key.words().any(word => word is "page" | "continued" | "end")
+  is_footer = is_page_mark(text) or key.words().any(word => word is "page" | "continued" | "end")
   if 1 <= key.words().count() <= 3 and not name.has(':') and not is_footer { name } else { none }
 }
 
@@ -226,6 +241,7 @@ type Reader {
   costs: RunningTotal = RunningTotal.new(),
   values: RunningTotal = RunningTotal.new(),
   room: Text = "",
+  before_room: Text = "",  // What was drawn before the last room heading that had no label.
   has_ignored_money: Bool = false,
   letterhead: Set<Text> = Set(),  // What's above the first header may come back on every page.
 }
@@ -303,7 +319,19 @@ fn Reader.add_other(edit self, header: Header, printed: Printed, text: Str) {
       and not input.mentions_total(text)
       and bare_room(text) is some(room) {
     @room = room
+    @before_room = drawn_before(text)
   }
+}
+
+// Whether text that stands under a description is more of it. A room's heading is told from a
+// remark such as "** DENIED **" by being drawn like the one before.
+fn Reader.is_wrapped(self, printed: Printed, text: Str) -> Bool {
+  is_room = labeled_room(text) is not none
+    or (not @before_room.is_empty() and drawn_before(text) == @before_room)
+  is_total = has_money(text) and is_plain_total(text, @room)
+  not text.is_empty()
+    and printed.cell(:description) == text
+    and not (is_room or is_total or is_page_mark(text) or @letterhead.has(text))
 }
 
 // Reads a line of text that's above the first header.
@@ -365,10 +393,7 @@ fn Reader.add_page(edit self, page: Page, columns: Layout) {
     } else if is_valued {
       @add_line(printed)
       may_continue = true
-    } else if may_continue
-        and not text.is_empty()
-        and printed.cell(:description) == text
-        and labeled_room(text) is none {
+    } else if may_continue and @is_wrapped(printed, text) {
       @lines[@lines.size - 1].description += " {text}"
       if has_money(text) {
         @warnings.push(

@@ -364,7 +364,7 @@ test "page headers, room headings and totals change no description or room, wher
     }
 
     // The rest of a description may itself look much like these.
-    rest = ["", "200 PAGE", "(BLUE)", "12 X 9", "** DENIED **", "- TORN"][rng.below(6)]
+    rest = ["", "200 PAGE 3 PACK", "(BLUE)", "12 X 9", "** DENIED **", "- TORN"][rng.below(6)]
     text += "{rows[at + 1]}\n" + if rest.is_empty() { "" } else { "      {rest}\n" }
     expected.push("{room}: {valued.description} {rest}".trim())
     text += match rng.below(8) {
