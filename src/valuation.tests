@@ -155,6 +155,14 @@ test "a line with no ACV isn't taken to be paid in full without a warning" {
     == ["there's no figure for what was allowed here, so it's taken to be $900.00"]
 }
 
+test "an age in months isn't read as years" {
+  text = each(
+    "NO DESC QTY    AGE/LIFE   ACV\n1  SOFA   1  18/120 mos  7.00",
+    "NO DESC QTY  AGE MOS   ACV\n1  SOFA   1  18       7.00",
+  )
+  expect lines_in(text)[0].age == Age.of(1.5)
+}
+
 test "a lot or a measure has no count" {
   lines = lines_in("""
     NO DESCRIPTION        QTY    ACV
