@@ -408,3 +408,22 @@ test "where the pages break doesn't change what's read" (seed: u64) {
   expect lines.map(line => line.description) == known.map(each => each.description)
   expect lines == lines_in(rows.join("\n"))
 }
+
+test "an age is the same, wherever its unit is written" (years: u8) {
+  (unit, per_year) = each(("yrs", 1), ("YEARS", 1), ("mo", 12), ("MOS", 12), ("months", 12))
+  (age, life) = (Int(years) * per_year, 10 * per_year)
+  (heading, cell) = each(
+    ("AGE", "{age} {unit}"),
+    ("AGE/LIFE", "{age}/{life} {unit}"),
+    ("AGE/LIFE", "{age} {unit}/10 yrs"),
+    ("AGE {unit}", "{age}"),
+    ("AGE ({unit})", "{age}"),
+    ("AGE/LIFE ({unit})", "{age}/{life}"),
+  )
+
+  known = [printouts.Valued { description: "SOFA", count: 1, price: 900, rate: 0 }]
+  var columns = printouts.first_columns(known)
+  columns.push(printouts.Column { heading, cells: [cell], align: each(:left, :right) })
+  columns.push(column("RCV", known, line => "{line.cost()}"))
+  expect lines_in(printouts.print(columns).join("\n"))[0].age == Age.of(figures.Years(Int(years)))
+}
