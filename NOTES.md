@@ -25,6 +25,7 @@ Reading
 - Where a line shows only a rate and an ACV, its cost is worked back from them, and rounding may leave that a little out. At 100% it's taken to be the ACV.
 - A line with a blank or a dash under ACV, or under RCV if there's no ACV, is worked out from its other figures, with a warning. If nothing was allowed, write 0 there.
 - Text that stands under a line's description is more of it, unless it's a page number, a rule, a total, the letterhead, a "ROOM:" heading or one that's drawn like the last, as with stars. Anywhere else, up to three words by themselves are a room, if there's no ROOM column.
+- An age is in years unless it, its expected life or the valuation's heading says months. In the valuation, "1/2" is one year of a life of two.
 - A repeated item or line number is refused. So is a negative amount, a fraction of a cent, an ACV above its RCV, and an amount or a count above a billion.
 - A file that isn't UTF-8 is read as Western Windows text. £ and € are accepted, but notes always say $.
 

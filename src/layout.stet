@@ -12,6 +12,7 @@ pub type Field =
   | tax
   | cost
   | age
+  | months
   | rate
   | deduction
   | value
@@ -28,7 +29,9 @@ fn field_named(heading: Str) -> Field? {
     "price" | "each" | "unit price" | "unit cost" | "price each" => :price
     "tax" | "sales tax" => :tax
     "rcv" | "total" | "total rcv" | "replacement" | "replacement cost" | "repl cost" => :cost
-    "age" | "age yrs" | "age years" | "age life" => :age
+    "age" | "age yrs" | "age years" | "age life" | "age life yrs" | "age life years" => :age
+    "age mo" | "age mos" | "age months" | "age life mo" | "age life mos" | "age life months" =>
+      :months
     "pct" | "rate" | "dep pct" | "depr pct" | "deprec pct" => :rate
     "dep" | "depr" | "deprec" | "depreciation" | "dep amt" | "depr amt" | "deduction" => :deduction
     "acv" | "net" | "value" | "cash value" | "actual cash value" => :value
@@ -238,6 +241,7 @@ fn columns_under(headings: [Heading], rows: [List<Char>]) -> List<Column> {
 }
 
 pub fn Layout.repeated_field(self) -> Field? {
+  if @has(:age) and @has(:months) { return :age }
   for field in Field.all {
     if field != :ignored and @columns.count(column => column.field == field) > 1 { return field }
   }

@@ -140,15 +140,28 @@ fn Printed.line(self, room: Str, edit warnings: List<Problem>) -> Line {
     tax,
     room,
     category: @cell(:category),
-    age: input.age_or_warning(age_without_life(@cell(:age)), @at, edit warnings),
+    age: input.age_or_warning(@age(), @at, edit warnings),
     printed_rate,
   }
 }
 
-// "3/10 yrs" is 3 years into an expected life of 10.
-fn age_without_life(cell: Str) -> Str {
-  if input.is_unstated(cell) { cell } else { cell.cut('/').0 }
+// Returns the age with its unit, which may be in the heading or after the expected life.
+// "3/10 yrs" is 3 years into a life of 10.
+fn Printed.age(self) -> Text {
+  is_in_months = @layout.has(:months)
+  cell = @cell(if is_in_months { :months } else { :age })
+  if input.is_unstated(cell) { return cell }
+
+  (age, life) = cell.cut('/')
+  units = [(life else "").trim_start_chars(digits_and_point), if is_in_months { "mo" } else { "" }]
+  for unit in units {
+    if not unit.is_empty() and figures.read_age("{age}{unit}") is not none { return "{age}{unit}" }
+  }
+
+  age.trim()
 }
+
+const digits_and_point = ascii_set_where(c => c is '0'..='9' | '.' | ' ')
 
 // Accepts 12, 0012., A-12 and 3.12b, but not a date.
 fn is_line_number(word: Str) -> Bool {

@@ -253,6 +253,7 @@ test "a valuation needs a clear header, with its lines below" {
       sofa + header + sofa,
       "NO DESC ACV\n1  RUG  5.00",
       "NO DESC QTY  ACV  NET\n1  RUG    1 5.00 4.00",
+      "NO DESC QTY  AGE YRS  AGE MOS   ACV\n1  RUG    1        3        6  5.00",
     )
   ) fails Problem { .. }
 }
