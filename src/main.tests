@@ -369,6 +369,24 @@ test "twins fare the same on the sheet, so only the family chooses between them"
   })
 }
 
+test "N/A isn't a kind of thing, nor a dash a room" with scenarios {
+  with_tool(() => {
+    write_file("claim", "Room,Item,Qty,Price\nDen,Sofa,1,900\nDen,Laptop,1,1000\n")
+    write_file(
+      "valuation",
+      """
+        LINE  ROOM  DESCRIPTION  CAT  QTY      RCV  AGE     ACV
+        101   -     SOFA         N/A    1   900.00    3  810.00
+        102   -     LAPTOP       N/A    1  1000.00    3  400.00
+        """,
+    )
+    text = run_command("claim valuation").stdout
+    expect text.contains("LAPTOP")
+      and not text.contains("Inconsistent")
+      and not text.contains("Moved")
+  })
+}
+
 // Returns the rows of the sheet, given the rows of each file. None of them has its headings.
 fn sheet_for(claimed: Str, valued: Str, sure: Str = "") -> Text {
   var sheet = ""
