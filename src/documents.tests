@@ -153,10 +153,11 @@ pub fn total_label(edit rng: random.Rng) -> Text {
 
 // Without `is_numbered`, the items go by their rows.
 pub fn claim_file(items: [Item], is_numbered: Bool = true) -> Text {
-  var text = "{if is_numbered { "No" } else { "Tag" }},Room,Description,Qty,Total,Age\n"
+  var text = "{if is_numbered { "No" } else { "Tag" }},Room,Description,Qty,Total,Age,Category\n"
   for item in items {
     age = item.age.map(years => "{years}") else ""
-    text += "{item.number},{item.room},\"{item.description}\",{item.quantity},{item.total},{age}\n"
+    text += "{item.number},{item.room},\"{item.description}\",{item.quantity},{item.total},{age}"
+    text += ",{item.category}\n"
   }
 
   text
@@ -165,7 +166,7 @@ pub fn claim_file(items: [Item], is_numbered: Bool = true) -> Text {
 fn fixed_width(cells: [Text]) -> Text { cells.map(cell => cell.pad_end(24)).join("") + "\n" }
 
 pub fn valuation_file(lines: [Line]) -> Text {
-  var text = fixed_width(["LINE", "ROOM", "DESCRIPTION", "QTY", "RCV", "AGE", "ACV"])
+  var text = fixed_width(["LINE", "ROOM", "DESCRIPTION", "QTY", "RCV", "AGE", "ACV", "CAT"])
   for line in lines {
     count = line.quantity.map(units => "{units} EA") else "1 LOT"
     age = line.age.map(years => "{years}") else ""
@@ -177,6 +178,7 @@ pub fn valuation_file(lines: [Line]) -> Text {
       "{line.cost}",
       age,
       "{line.value}",
+      line.category,
     ])
   }
 

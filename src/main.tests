@@ -387,6 +387,24 @@ test "N/A isn't a kind of thing, nor a dash a room" with scenarios {
   })
 }
 
+test "a column that states nothing gives the same sheet as a blank one" (seed: u64) with scenarios {
+  var rng = random.new(seed)
+  (items, lines) = (samples.random_items(edit rng), samples.random_lines(edit rng))
+  nothing = ["-", "--", "?", "N/A", "na", "Unknown"][rng.below(6)]
+  with_tool(() => {
+    results = ["", nothing].map(cell => {
+      claimed = documents.claim_file(items.map(item => Item { ..item, room: cell, category: cell }))
+      valued =
+        documents.valuation_file(lines.map(line => Line { ..line, room: cell, category: cell }))
+      write_file("claim", claimed)
+      write_file("valuation", valued)
+      run_command("claim valuation")
+    })
+
+    expect results[0].exit_code == 0 and results[1] == results[0]
+  })
+}
+
 // Returns the rows of the sheet, given the rows of each file. None of them has its headings.
 fn sheet_for(claimed: Str, valued: Str, sure: Str = "") -> Text {
   var sheet = ""
