@@ -16,7 +16,7 @@
 Reading
 - Columns are found by their headings. The spreadsheet has to be saved as CSV, and amounts have a decimal point.
 - In the valuation, a heading for money is read together with a word such as EA, UNIT, TOTAL, EXT or % that's a space from it, unless each has figures of its own. If both could be headings, there's a warning. An ACV, a deduction or a tax for one unit isn't used.
-- Where an item has both a price and a total, the total is what was claimed. A blank quantity is 1. A blank room is the one above, in either file.
+- Where an item has both a price and a total, the total is what was claimed. A blank quantity is 1. A blank room is the one above, in either file. A dash, "?", "N/A" or "unknown" is no room, and no category.
 - A printed total that isn't the sum of the rows just above it gets a warning, and the rows are believed. In the valuation, that's the figure under ACV, or else under RCV, or else the last.
 - A row with money that's neither an item nor a line gets a warning that quotes it, even above the headings. Only a plain total doesn't: one that says no more than "total" and perhaps its room, has no number of its own, and doesn't have both a room and a count. So "Total Gym, 1, $50" in the gym is left out with a warning, unless it has a number.
 - Any other row that says "total" or "Sum" may be a total in other words. In the claim it's left out, with a warning, if it has no number and no count and is the sum of the rows just above. Otherwise it's counted, with a warning, in either file. A count of 1 gets none, unless the row is an unnumbered item that's that sum. A total that says neither word is counted like any row.

@@ -102,7 +102,7 @@ fn read_item(row: Row, columns: Map<Field, Int>, room: Str, edit warnings: List<
     quantity,
     total,
     room,
-    category: row.cell(columns.get(:category)),
+    category: input.stated_or_blank(row.cell(columns.get(:category))),
     age: input.age_or_warning(row.cell(columns.get(:age)), row.number, edit warnings),
   }
 }
@@ -189,7 +189,7 @@ fn read_items(
     // People often name a room only once, on its first item or on a row of its own.
     named_room = row.cell(columns.get(:room))
     if not named_room.is_empty() {
-      room = named_room
+      room = input.stated_or_blank(named_room)
       if row.cells.count(cell => not cell.is_empty()) == 1 {
         if left_out(row, columns, "this is taken for a room") is some(warning) {
           warnings.push(warning)

@@ -60,6 +60,10 @@ pub fn is_unstated(cell: Str) -> Bool {
   cell.lower_ascii() is "" | "-" | "--" | "?" | "na" | "n/a" | "unknown"
 }
 
+pub fn stated_or_blank(cell: Str) -> Text {
+  if is_unstated(cell) { "" } else { cell }
+}
+
 // An age changes neither total, so one that can't be read only gets a warning.
 pub fn age_or_warning(cell: Str, at: Int, edit warnings: List<Problem>) -> Age? {
   age = figures.read_age(cell)

@@ -139,7 +139,7 @@ fn Printed.line(self, room: Str, edit warnings: List<Problem>) -> Line {
     value,
     tax,
     room,
-    category: @cell(:category),
+    category: input.stated_or_blank(@cell(:category)),
     age: input.age_or_warning(@age(), @at, edit warnings),
     printed_rate,
   }
@@ -261,7 +261,7 @@ type Reader {
 
 fn Reader.add_line(edit self, printed: Printed) {
   room = printed.cell(:room)
-  if not room.is_empty() { @room = room }
+  if not room.is_empty() { @room = input.stated_or_blank(room) }
   line = printed.line(@room, edit @warnings)
   if not @numbers.add(input.number_key(line.number)) {
     fail printed.problem("another line is numbered {line.number} too")
