@@ -106,6 +106,11 @@ test "money isn't passed over as a room" {
     == ["this is taken for a room, so it's left out: Piano $900"]
 }
 
+test "money under an unknown heading gets one warning" {
+  expect warnings_in("Item,Qty,Cost,Replacement value\nSofa,1,$400,$900\nRug,1,$50,$80")
+    == ["the column with $900 has an unknown heading, so it isn't used"]
+}
+
 test "what doesn't stop the reading gets a warning" {
   expect warnings_in("Item,Price,Age\nSofa,9,old\nRug,8,n/a") == [
     "there's no Quantity column, so each item counts as one",

@@ -233,6 +233,12 @@ test "money under an unknown heading gets one warning" {
     == ["the column with 2.50 has an unknown heading, so it isn't used"]
 }
 
+test "so does a figure that may be the deduction" {
+  figure = each("300", "30%")
+  expect warnings_in("NO DESC QTY  RCV  WEAR\n1  SOFA   1  900   {figure}")
+    == ["the column with {figure} has an unknown heading, so it isn't used"]
+}
+
 test "a line that can't be read is refused, with its number" {
   row = each(
     "2    RUG               1 EA    80.00     0.00    8O.00",
