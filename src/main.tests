@@ -405,6 +405,38 @@ test "a column that states nothing gives the same sheet as a blank one" (seed: u
   })
 }
 
+test "each column of money that isn't used gets one warning, in either file" (seed: u64)
+    with scenarios {
+  var rng = random.new(seed)
+  var claimed: List<Text> = ["Item,Qty,Price", "Sofa,1,900", "Lamp,1,50"]
+  var valued: List<Text> = ["NO DESC QTY  RCV", "1  SOFA   1  900", "2  LAMP   1   50"]
+  var ours = List<Text>(), theirs = List<Text>()
+  for k in 1..=1 + rng.below(3) {
+    ours.push(["${k}00", "{k}00.00", "£{k}00"][rng.below(3)])
+    theirs.push(["${k}0", "{k}0.00", "({k}0)", "{k}0", "{k}0%"][rng.below(5)])
+    first = 1 + rng.below(2)
+    for at in 0..3 {
+      claimed[at] += "," + if at == 0 { "Other" } else if at < first { "" } else { ours[k - 1] }
+      valued[at] += (if at == 0 {
+        "OTHER"
+      } else if at < first {
+        ""
+      } else {
+        theirs[k - 1]
+      }).pad_start(9)
+    }
+  }
+
+  with_tool(() => {
+    write_file("claim", claimed.join("\n"))
+    write_file("valuation", valued.join("\n"))
+    printed = run_command("claim valuation")
+    for cell in ours + theirs {
+      expect printed.stderr.count("the column with {cell} has") == 1
+    }
+  })
+}
+
 // Returns the rows of the sheet, given the rows of each file. None of them has its headings.
 fn sheet_for(claimed: Str, valued: Str, sure: Str = "") -> Text {
   var sheet = ""
