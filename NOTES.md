@@ -21,6 +21,7 @@ Reading
 - A row with money that's neither an item nor a line gets a warning that quotes it, even above the headings. Only a plain total doesn't: one that says no more than "total" and perhaps its room, has no number of its own, and doesn't have both a room and a count. So "Total Gym, 1, $50" in the gym is left out with a warning, unless it has a number.
 - Any other row that says "total" or "Sum" may be a total in other words. In the claim it's left out, with a warning, if it has no number and no count and is the sum of the rows just above. Otherwise it's counted, with a warning, in either file. A count of 1 gets none, unless the row is an unnumbered item that's that sum. A total that says neither word is counted like any row.
 - In a row that's left out, money is a figure with a currency sign or a decimal point, or one in a column of money, or in the claim any cell that's just a number.
+- A column of money under an unknown heading isn't used, and gets one warning. Whole numbers count as money there if the claim's heading has a word such as "value", or if no other column of the valuation shows its deductions.
 - Where a line's RCV, DEPREC and ACV disagree, RCV and ACV are believed, with a warning.
 - Where a line shows only a rate and an ACV, its cost is worked back from them, and rounding may leave that a little out. At 100% it's taken to be the ACV.
 - A line with a blank or a dash under ACV, or under RCV if there's no ACV, is worked out from its other figures, with a warning. If nothing was allowed, write 0 there.

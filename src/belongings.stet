@@ -1,6 +1,6 @@
 // The family's spreadsheet of what they lost.
 import ./figures { Age, Amount, Quantity, dollars }
-import ./input { Problem, Row, RunningTotal }
+import ./input { Problem, Row, RunningTotal, UnusedColumns }
 
 pub data Item {
   number: Text,
@@ -172,6 +172,15 @@ fn left_out(row: Row, columns: Map<Field, Int>, because: Str) -> Problem? {
   row.problem("{because}, so it's left out: {text}")
 }
 
+// A whole number may be a year or a model, so it's only money if its heading suggests that.
+fn is_money_under(heading: Str, cell: Str) -> Bool {
+  figures.read_deduction(cell) is not none
+    and (figures.has_money(cell)
+      or input.heading_key(heading)
+        .words()
+        .any(word => word is "value" | "cost" | "price" | "amount" | "total" | "tax"))
+}
+
 fn read_items(
   rows: [Row],
   header: Row,
@@ -179,6 +188,7 @@ fn read_items(
   edit warnings: List<Problem>,
 ) -> List<Item> {
   var items = List<Item>(), numbers = Set<Text>(), running = RunningTotal.new(), room = ""
+  var unused = UnusedColumns {}
   for row in rows {
     row.check_width(header)
     if is_total_row(row, columns, room) {
@@ -213,6 +223,12 @@ fn read_items(
 
     if not numbers.add(input.number_key(item.number)) {
       fail row.problem("another item is numbered {item.number} too")
+    }
+
+    for at, cell in row.cells {
+      if not columns.any((_, used) => used == at) and is_money_under(header.cell(at), cell) {
+        unused.warn(at, cell, row.number, edit warnings)
+      }
     }
 
     running.add(item.total)

@@ -111,6 +111,11 @@ test "money under an unknown heading gets one warning" {
     == ["the column with $900 has an unknown heading, so it isn't used"]
 }
 
+test "a whole number is only money under a heading that suggests it" {
+  expect warnings_in("Item,Qty,Cost,Year,Value now\nSofa,1,400,2019,900")
+    == ["the column with 900 has an unknown heading, so it isn't used"]
+}
+
 test "what doesn't stop the reading gets a warning" {
   expect warnings_in("Item,Price,Age\nSofa,9,old\nRug,8,n/a") == [
     "there's no Quantity column, so each item counts as one",

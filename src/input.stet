@@ -132,6 +132,24 @@ pub fn is_total_label(label: Str, room: Str) -> Bool {
   })
 }
 
+// Warns once of each column that holds money and isn't used.
+pub data UnusedColumns { warned: Set<Int> = Set() }
+
+// `at` is the cell's row or line.
+pub fn UnusedColumns.warn(
+  edit self,
+  column: Int,
+  cell: Str,
+  at: Int,
+  edit warnings: List<Problem>,
+) {
+  if not @warned.add(column) { return }
+  warnings.push(Problem {
+    at,
+    message: "the column with {cell} has an unknown heading, so it isn't used",
+  })
+}
+
 // Adds up a file's rows, to check the totals that are printed among them.
 pub type RunningTotal { pub readonly sum: Usd, earlier_sums: Set<Usd> }
 

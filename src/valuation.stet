@@ -1,7 +1,7 @@
 // The insurer's fixed-width valuation.
 import unicode
 import ./figures { Age, Amount, Percent, Quantity, Usd, dollars, has_digit, has_money }
-import ./input { Problem, RunningTotal }
+import ./input { Problem, RunningTotal, UnusedColumns }
 import ./layout { Field, Header, Layout }
 
 pub data Line {
@@ -255,7 +255,7 @@ type Reader {
   values: RunningTotal = RunningTotal.new(),
   room: Text = "",
   before_room: Text = "",  // What was drawn before the last room heading that had no label.
-  has_ignored_money: Bool = false,
+  unused: UnusedColumns = UnusedColumns {},
   letterhead: Set<Text> = Set(),  // What's above the first header may come back on every page.
 }
 
@@ -277,13 +277,14 @@ fn Reader.add_line(edit self, printed: Printed) {
   }
 
   // Such a column may hold the deductions, without which the gap would look smaller than it is.
-  if not @has_ignored_money
-      and printed.layout.ignored_cells(printed.chars).first_where(cell => has_money(cell))
-        is some(cell) {
-    @warnings.push(
-      printed.problem("the column with {cell} has an unknown heading, so it isn't used")
-    )
-    @has_ignored_money = true
+  // If no other column shows them, so may one of whole numbers or percentages.
+  shows_deductions =
+    [Field.rate, Field.deduction, Field.value].any(field => printed.layout.has(field))
+  for column, cell in printed.layout.ignored_cells(printed.chars) {
+    is_figure = figures.read_deduction(cell.trim_suffix("%")) is not none
+    if has_money(cell) or (is_figure and not shows_deductions) {
+      @unused.warn(column, cell, printed.at, edit @warnings)
+    }
   }
 
   @costs.add(line.cost)
