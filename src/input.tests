@@ -3,6 +3,10 @@ test "UTF-8 and Excel's Windows encoding are both read" {
   expect decode(['Z', 'o', 0xeb, 0x92, 's']) == "Zoë’s"
 }
 
+test "no letter or mark of Excel's Windows encoding is lost" {
+  expect decode([0x9c, 'u', 'v', 'r', 'e', 0x95, 0x8a]) == "œuvre•Š"
+}
+
 test "a workbook or a PDF is refused" {
   expect decode(each("PK\u{3}\u{4}\u{0}", "%PDF-1.7")) fails Problem { .. }
 }
