@@ -7,6 +7,15 @@ test "no letter or mark of Excel's Windows encoding is lost" {
   expect decode([0x9c, 'u', 'v', 'r', 'e', 0x95, 0x8a]) == "œuvre•Š"
 }
 
+test "each byte above ASCII that Windows defines is a character of its own that can be printed" {
+  defined = List
+    .filled_by(128, at => u8(128 + at))
+    .filter(byte => { byte is not 0x81 | 0x8d | 0x8f | 0x90 | 0x9d })
+
+  chars = decode(defined).char_list()
+  expect Set.of(chars).size == defined.size and not chars.any(c => 0x80 <= Int(c) <= 0x9f)
+}
+
 test "a workbook or a PDF is refused" {
   expect decode(each("PK\u{3}\u{4}\u{0}", "%PDF-1.7")) fails Problem { .. }
 }
