@@ -7,18 +7,9 @@ import ./figures { Age, Usd }
 // A reader fails with one if it can't go on, and returns it as a warning if it can.
 pub data Problem { at: Int? = none, message: Text }
 
-// Excel on Windows saves CSV in Windows-1252, which has these where Latin-1 has control codes.
-const windows_punctuation: List<(Text, Text)> = [
-  ("\u{80}", "€"),
-  ("\u{85}", "…"),
-  ("\u{91}", "‘"),
-  ("\u{92}", "’"),
-  ("\u{93}", "“"),
-  ("\u{94}", "”"),
-  ("\u{96}", "–"),
-  ("\u{97}", "—"),
-  ("\u{99}", "™"),
-]
+// Excel on Windows saves CSV in Windows-1252, which has these where Latin-1 has control codes, from
+// 0x80 on. The spaces stand for bytes that it doesn't use.
+const windows_chars = "€ ‚ƒ„…†‡ˆ‰Š‹Œ Ž  ‘’“”•–—˜™š›œ žŸ".char_list()
 
 pub fn decode(bytes: [u8]) -> Text {
   if bytes.has(0) or bytes.starts_with("%PDF") {
@@ -26,8 +17,11 @@ pub fn decode(bytes: [u8]) -> Text {
   }
 
   if bytes.utf8() is some(text) { return text.trim_prefix("\u{feff}") }
-  var text = Text.from_latin1(bytes)
-  for (code, mark) in windows_punctuation { text = text.replace(code, mark) }
+  var text = ""
+  for byte in bytes {
+    text.push_char(windows_chars.get(Int(byte) - 0x80) else Char(byte))
+  }
+
   text
 }
 
