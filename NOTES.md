@@ -2,13 +2,19 @@
 
 ## Open questions about the spec
 - **Is a match that leaves a repeating line unused ever "equally good"?** Under Matching, an item at risk isn't put on a better-scoring vague line while its own line goes unused. So such a match is taken to be worse, and is asked about only in the two cases given there, though its total may happen to equal the one that's chosen.
+- **Should a line that we confirmed for another item still draw the item that it repeats?** Confirm the 43 inch TV on one of two units of SAMSUNG 65 INCH TV, and the 65 inch may go to a SAMSUNG TV that's nearer in price, leaving the other unit "not claimed". It could be put on that unit instead.
+- **Should a match whose numbers differ be marked `check`?** SAMSUNG 65 IN TV at $500 goes to our $500 43 inch as `likely`, and the 65 inch is called missing. That's rule 7's limit, but nothing on the sheet points to it.
+- **Is a line that repeats our own "Assorted wrenches" a lot?** With a quantity of 1 it is, so it also takes in a dropped "Torque wrench", which is then lumped and marked `check`, and not missing. It could be a counted line instead.
+- **What is a column called Item, beside one called Description?** It's taken for the item's number. If it holds "Sofa", and Description "Brown leather", nothing is matched. Words there could be added to the description instead.
+- **Should a word after a count be understood?** It's ignored, so "2 dozen" is 2, and "1O" with a letter O is 1. An unknown one could get a warning instead.
+- **May a valuation have a cover letter?** A sentence with the words "line", "description" and "value" is taken for a header, and the file is then usually refused at that line. Sentences could be skipped instead.
 
 ## Rules that must always hold
 1. No unit that the insurer valued is matched to two units that we claimed, nor one of ours to two of theirs.
 2. The differences on the sheet add up to the gap between the two totals, to the cent.
 3. When matches are equally good, we're asked. The order of the rows never decides.
 4. A pairing that we confirmed is never overridden, and one that we ruled out is never made.
-5. Every item and every line is on the sheet. No row with money on it is left out, and no total is counted as a thing, without our being told.
+5. Every item and every line is on the sheet. No row with money on it is left out without our being told.
 6. Our own files are never overwritten.
 7. A counted line that repeats our item's words never passes it over for an item that lacks one of them, as README.md sets out. Rule 4 comes first.
 
@@ -42,7 +48,7 @@ Matching
 - An item or a line in a question has all of its unmatched units listed under that question, and none as missing.
 - A line is a lot if its unit is LOT, LS or GRP, its quantity is fractional, or its quantity is 1 and it says something like MISC or ASSORTED.
 - A lot, even "1 LOT", states no count: it may hold any number of claimed units, and its money is counted once. Every other line holds at most its quantity.
-- A lot takes only whole items for which no counted line was found, and whose noun or category it names. It takes none that costs more than the whole lot, unless it names that in full. Its money is shown shared in proportion to what was claimed.
+- A lot takes only whole items for which no counted line was found, and whose noun or category it names. It takes none of which one unit costs more than the whole lot, unless it names that in full. Its money is shown shared in proportion to what was claimed.
 - Confirmed pairings that can't all stand are refused, and never trimmed. That includes blank quantities that compete for too few units. So is "none" in the Item column, if an item has that for its number.
 
 Totals

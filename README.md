@@ -29,7 +29,7 @@ Units to spare may go elsewhere. Items and lines that have all of those words an
 
 **The rule's limit:** a synonym, an abbreviation or a chopped word is a different word, and a lot or a one-word line repeats nothing. So SAMSUNG 65 IN TV can still go to the 43 inch on price, and be called `likely`. Correct such a match as below.
 
-Where the rule can be kept in more than one way, the best is taken, and two that are equally good are a question. If there are too many ways to try in some seconds, as with thousands of near-alike items, the sheet asks about all of the items at stake.
+Where the rule can be kept in more than one way, the best is taken, and two that are equally good are a question. If there are too many ways to try in some seconds, as with thousands of near-alike items, the sheet asks about all of the items at stake. Such a claim is also costly: 5,000 items that each fit every line take about 45 seconds and 9 GB of memory.
 
 ## Answering questions
 Where matches are equally good, the sheet asks. Put your answers, and any corrections, in a CSV file with the headings `Item,Line,Quantity`, and run it again:
@@ -51,7 +51,7 @@ Columns are found by their headings, in any order. Common variants are known. If
 - **The claim** is the spreadsheet, saved as CSV. It needs Description, and either Price (for one) or Total. It may have Item #, Quantity, Room, Category and Age. Without Item #, an item goes by its row number.
 - **The valuation** is fixed-width text, with its headings on one line. It needs LINE, DESCRIPTION, QTY, and at least one of PRICE (for one), RCV (the cost to replace all) and ACV (what's left after the deduction for age). It may have ROOM, CAT, UNIT, TAX, AGE, DEP% and DEPREC. Page headers, room headings, wrapped descriptions and totals can stay in.
 
-Read any warnings, since they say what was left out or didn't add up. The exit code is 0 if the sheet was written, 1 for a mistake in a file, 2 for a wrong command line or a file that can't be opened, and 3 if the sheet couldn't be written.
+Read any warnings, since they say what was left out, had to be guessed or didn't add up. The exit code is 0 if the sheet was written, 1 for a mistake in a file, 2 for a wrong command line or a file that can't be opened, and 3 if the sheet couldn't be written.
 
 ## How far to trust it
 **Proved,** for any items, lines and pairings that were read:
@@ -65,8 +65,10 @@ Read any warnings, since they say what was left out or didn't add up. The exit c
 - Each confirmed pairing stands, with its count, and nothing that was ruled out is matched.
 
 **Only tested:**
-- Reading the three files, and writing the differences out as CSV.
+- Reading the three files, and writing the differences out as CSV. That includes showing each match's item, line and count on its row.
+- That a valuation which is printed from known figures reads back the same, or with a message, in several sets of columns, headings and pages.
 - That the money in each row of drawn files reaches the sheet, or a message names that row, and that an item or a line with no money is listed too. An unnumbered "Total Gym" with no count, in a room called Gym, is read as that room's total.
+- That a row which says "total" isn't counted as a thing without a warning, unless its quantity is 1. So compare the summary's two totals with those in your files.
 - That every kind of answer stands, from drawn files to the sheet, against a model of the table above.
 - That ties become questions on the sheet, against trying every assignment on small cases, and that twin items or lines fare the same.
 - That the order of the rows decides no match, finding or cent.
