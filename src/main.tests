@@ -437,19 +437,33 @@ test "each column of money that isn't used gets one warning, in either file" (se
   })
 }
 
-// Returns the rows of the sheet, given the rows of each file. None of them has its headings.
-fn sheet_for(claimed: Str, valued: Str, sure: Str = "") -> Text {
-  var sheet = ""
+const claim_header = "Item #,Description,Qty,Price\n"
+const valuation_header = "LINE  DESCRIPTION             QTY        RCV\n"
+
+// `rows` are the sheet's, without its headings.
+data Outcome { rows: Text = "", warnings: List<Text> = [] }
+
+// Runs the tool on a whole claim and valuation, and on the rows of a confirmed file.
+fn outcome_of(claimed: Str, valued: Str, sure: Str = "") -> Outcome {
+  var outcome = Outcome {}
   with_tool(() => {
-    write_file("claim", "Item #,Description,Qty,Price\n{claimed}\n")
-    write_file("valuation", "LINE  DESCRIPTION             QTY        RCV\n{valued}\n")
+    write_file("claim", claimed)
+    write_file("valuation", valued)
     write_file("sure", "Item,Line,Quantity\n{sure}\n")
     printed = run_command("claim valuation -c sure")
     expect printed.exit_code == 0
-    sheet = printed.stdout.lines()[1..].join("\n")
+    outcome.rows = printed.stdout.lines()[1..].join("\n")
+    for line in printed.stderr.lines() {
+      if line.strip_prefix("claimmatch: warning: ") is some(rest) { outcome.warnings.push(rest) }
+    }
   })
 
-  sheet
+  outcome
+}
+
+// Returns the rows of the sheet, given the rows of each file. None of them has its headings.
+fn sheet_for(claimed: Str, valued: Str, sure: Str = "") -> Text {
+  outcome_of("{claim_header}{claimed}\n", "{valuation_header}{valued}\n", sure).rows
 }
 
 test "halved prices don't swap two items whose lines repeat their words" with scenarios {
@@ -539,5 +553,46 @@ test "a line with more words still competes for an item on price" with scenarios
     Same price,1,101,,Dining chairs,CHAIR DINING OAK,6,600.00,600.00,0.00,likely,
     Same price,2,102,,Kitchen chairs,CHAIR DINING,4,160.00,160.00,0.00,likely,
     Total,,,,,,,760.00,760.00,0.00,,
+    """
+}
+
+const sofa_and_lamp = valuation_header + """
+  101   SOFA LEATHER              1     800.00
+  102   LAMP BRASS                1      60.00
+  """
+
+test "names under Item are part of the descriptions, and may repeat" with scenarios {
+  claimed = """
+    Item,Description,Qty,Price
+    Sofa,Brown leather,1,900
+    Lamp,Brass,1,60
+    Lamp,Glass,1,40
+    Toaster,,1,30
+    """
+  expect outcome_of(claimed, sofa_and_lamp).rows == """
+    Missing,4,,,"Lamp, Glass",,1,40.00,0.00,40.00,,
+    Missing,5,,,Toaster,,1,30.00,0.00,30.00,,
+    Lower price,2,101,,"Sofa, Brown leather",SOFA LEATHER,1,900.00,800.00,100.00,likely,"Claimed at $900.00 each, valued at $800.00."
+    Same price,3,102,,"Lamp, Brass",LAMP BRASS,1,60.00,60.00,0.00,likely,
+    Total,,,,,,,1030.00,860.00,170.00,,
+    """
+}
+
+test "names under Item are kept beside a column of numbers" with scenarios {
+  claimed = "Item #,Item,Description,Qty,Price\n11,Sofa,Brown leather,1,900\n12,,Brass lamp,1,60\n"
+  expect outcome_of(claimed, sofa_and_lamp).rows == """
+    Lower price,11,101,,"Sofa, Brown leather",SOFA LEATHER,1,900.00,800.00,100.00,likely,"Claimed at $900.00 each, valued at $800.00."
+    Same price,12,102,,Brass lamp,LAMP BRASS,1,60.00,60.00,0.00,likely,
+    Total,,,,,,,960.00,860.00,100.00,,
+    """
+}
+
+test "codes under Item are still numbers" with scenarios {
+  claimed =
+    "Item,Description,Qty,Price\nLR-1,Leather sofa,1,900\nLR-2,Brass lamp,1,60\nTotal,,,960\n"
+  expect outcome_of(claimed, sofa_and_lamp).rows == """
+    Lower price,LR-1,101,,Leather sofa,SOFA LEATHER,1,900.00,800.00,100.00,likely,"Claimed at $900.00 each, valued at $800.00."
+    Same price,LR-2,102,,Brass lamp,LAMP BRASS,1,60.00,60.00,0.00,likely,
+    Total,,,,,,,960.00,860.00,100.00,,
     """
 }
