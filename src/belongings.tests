@@ -1,3 +1,5 @@
+import random
+
 fn items_in(text: Str) -> List<Item> {
   var warnings = List<Problem>()
   items = read(text, edit warnings)
@@ -141,4 +143,77 @@ test "a sheet needs a clear header and an item" {
   expect items_in(
     each("", "a,b\n1,2", "Item,Qty,Price", "Item,Qty,Price,Cost\nRug,1,2,3")
   ) fails Problem { .. }
+}
+
+// Writes columns, each of which begins with its heading, as CSV in a drawn order.
+fn in_any_order(edit rng: random.Rng, take columns: List<List<Text>>) -> Text {
+  rng.shuffle(edit columns)
+  List.filled_by(columns[0].size, at => columns.map(column => column[at]).join(",")).join("\n")
+}
+
+// Draws a column of names, codes and blanks. No two rows have the same code.
+fn item_column(edit rng: random.Rng, size: Int, tag: Str) -> List<Text> {
+  var cells: List<Text> = ["Item"]
+  for at in 1..=size {
+    cells.push(["{tag}-{at}", "{tag}{"o".repeat(at)}m", ""][rng.below(3)])
+  }
+
+  cells
+}
+
+fn other_column(heading: Str, size: Int, cell: fn(Int) -> Text) -> List<Text> {
+  List.filled_by(size + 1, at => if at == 0 { "{heading}" } else { cell(at) })
+}
+
+test "Item holds names beside a column of numbers, or if most of it has no digit" (seed: u64) {
+  var rng = random.new(seed)
+  (size, has_numbers) = (1 + rng.below(6), each(false, true))
+  names = item_column(edit rng, size, "Br")
+  filled = names[1..].filter(name => name != "")
+  holds_names = has_numbers or filled.count(name => name.ends_with("m")) > filled.size / 2
+  details = other_column("Description", size, at => {
+    if holds_names and names[at] != "" and rng.chance(0.3) { "" } else { "Oak {at}" }
+  })
+
+  var columns: List<List<Text>> = [
+    names,
+    details,
+    other_column("Qty", size, _ => "1"),
+    other_column("Price", size, _ => "5"),
+  ]
+  if has_numbers { columns.push(other_column("Item #", size, at => "{at}0")) }
+
+  items = items_in(in_any_order(edit rng, columns))
+  expect items.size == size
+  for at in 1..=size {
+    Item { number, description, .. } = items[at - 1]
+    if holds_names {
+      expect number == if has_numbers { "{at}0" } else { "{at + 1}" }
+      expect description == "{names[at]}, {details[at]}".trim_prefix(", ").trim_suffix(", ")
+    } else {
+      expect number == if names[at] == "" { "row {at + 1}" } else { names[at] }
+      expect description == details[at]
+    }
+  }
+}
+
+test "no word under Item or Description is lost, unless the file is refused" (seed: u64) {
+  var rng = random.new(seed)
+  size = 1 + rng.below(4)
+  var worded: List<List<Text>> = [item_column(edit rng, size, "Br")]
+  if rng.chance(0.3) { worded.push(item_column(edit rng, size, "L")) }
+  if rng.chance(0.7) {
+    worded.push(other_column("Description", size, at => "Oak {at}"))
+  }
+
+  var columns = copy worded
+  columns.push(other_column("Qty", size, _ => "1"))
+  columns.push(other_column("Price", size, _ => "5"))
+  if rng.chance(0.5) { columns.push(other_column("No", size, at => "{at}0")) }
+
+  items = items_in(in_any_order(edit rng, columns)) catch Problem(_) { return }
+  expect items.size == size
+  for at, item in items {
+    expect worded.all(column => "{item.number} {item.description}".contains(column[at + 1]))
+  }
 }
