@@ -5,7 +5,6 @@
 - **Should a line that we confirmed for another item still draw the item that it repeats?** Confirm the 43 inch TV on one of two units of SAMSUNG 65 INCH TV, and the 65 inch may go to a SAMSUNG TV that's nearer in price, leaving the other unit "not claimed". It could be put on that unit instead.
 - **Should a match whose numbers differ be marked `check`?** SAMSUNG 65 IN TV at $500 goes to our $500 43 inch as `likely`, and the 65 inch is called missing. That's rule 7's limit, but nothing on the sheet points to it.
 - **Is a line that repeats our own "Assorted wrenches" a lot?** With a quantity of 1 it is, so it also takes in a dropped "Torque wrench", which is then lumped and marked `check`, and not missing. It could be a counted line instead.
-- **What is a column called Item, beside one called Description?** It's taken for the item's number. If it holds "Sofa", and Description "Brown leather", nothing is matched. Words there could be added to the description instead.
 - **Should a word after a count be understood?** It's ignored, so "2 dozen" is 2, and "1O" with a letter O is 1. An unknown one could get a warning instead.
 - **May a valuation have a cover letter?** A sentence with the words "line", "description" and "value" is taken for a header, and the file is then usually refused at that line. Sentences could be skipped instead.
 
@@ -17,10 +16,12 @@
 5. Every item and every line is on the sheet. No row with money on it is left out without our being told.
 6. Our own files are never overwritten.
 7. A counted line that repeats our item's words never passes it over for an item that lacks one of them, as README.md sets out. Rule 4 comes first.
+8. No word under Item or Description is lost without our being told.
 
 ## Other rules
 Reading
 - Columns are found by their headings. The spreadsheet has to be saved as CSV, and amounts have a decimal point.
+- Two columns headed Item are taken from the left, each by README.md's rule. If both hold names, the file is refused.
 - In the valuation, a heading for money is read together with a word such as EA, UNIT, TOTAL, EXT or % that's a space from it, unless each has figures of its own. If both could be headings, there's a warning. An ACV, a deduction or a tax for one unit isn't used.
 - Where an item has both a price and a total, the total is what was claimed. A blank quantity is 1. A blank room is the one above, in either file. A dash, "?", "N/A" or "unknown" is no room, and no category.
 - A printed total that isn't the sum of the rows just above it gets a warning, and the rows are believed. In the valuation, that's the figure under ACV, or else under RCV, or else the last.

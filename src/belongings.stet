@@ -12,7 +12,7 @@ pub data Item {
   age: Age? = none,
 } where quantity >= 1
 
-type Field = number | room | description | category | quantity | price | total | age
+type Field = number | room | name | description | category | quantity | price | total | age
 
 fn field_named(heading: Str) -> Field? {
   match input.heading_key(heading) {
@@ -31,16 +31,25 @@ fn field_named(heading: Str) -> Field? {
   }
 }
 
+// Tells a column of names from one of numbers, or of codes such as LR-1.
+fn is_mostly_words(rows: [Row], column: Int) -> Bool {
+  filled = rows.filter(row => not row.cell(column).is_empty())
+  2 * filled.count(row => not figures.has_digit(row.cell(column))) > filled.size
+}
+
 // Returns where each field is, or none if this row isn't the header.
-fn find_columns(row: Row) -> Map<Field, Int>? {
+fn find_columns(row: Row, below: [Row]) -> Map<Field, Int>? {
   var fields = row.cells.map(cell => field_named(cell))
 
-  // A column that's just called "Item" holds the descriptions, unless another one does.
-  if row.cells.find_where(cell => input.heading_key(cell) == "item") is some(at) {
-    if not fields.has(Field.description) {
-      fields[at] = :description
-    } else if not fields.has(Field.number) {
-      fields[at] = :number
+  // What a column that's just called "Item" holds depends on the others.
+  for at, cell in row.cells {
+    if input.heading_key(cell) != "item" { continue }
+    fields[at] = if not fields.has(Field.description) {
+      Field.description
+    } else if fields.has(Field.number) or is_mostly_words(below, at) {
+      Field.name
+    } else {
+      Field.number
     }
   }
 
@@ -64,8 +73,15 @@ fn amount_in(row: Row, cell: Str) -> Amount {
   figures.read_amount(cell) else fail row.problem("can't read \"{cell}\" as an amount of money")
 }
 
+fn description_in(row: Row, columns: Map<Field, Int>) -> Text {
+  [Field.name, Field.description]
+    .map(field => row.cell(columns.get(field)))
+    .filter(cell => not cell.is_empty())
+    .join(", ")
+}
+
 fn read_item(row: Row, columns: Map<Field, Int>, room: Str, edit warnings: List<Problem>) -> Item {
-  description = row.cell(columns.get(:description))
+  description = description_in(row, columns)
   if description.is_empty() { fail row.problem("this item has no description") }
 
   count = row.cell(columns.get(:quantity))
@@ -113,7 +129,7 @@ fn has_figure(row: Row, columns: Map<Field, Int>, field: Field) -> Bool {
 
 // Tells "Total" and "Kitchen total" from an item such as "Total Gym", by what else is in the row.
 fn is_total_row(row: Row, columns: Map<Field, Int>, room: Str) -> Bool {
-  description = row.cell(columns.get(:description))
+  description = description_in(row, columns)
   if description.is_empty() {
     row.cells.any(cell => input.mentions_total(cell))
   } else {
@@ -148,7 +164,7 @@ type Reading = item | doubtful | total
 
 // Says what to make of a row that reads as an item, but may be a total in other words.
 fn reading_of(item: Item, row: Row, columns: Map<Field, Int>, running: RunningTotal) -> Reading {
-  labels = [Field.number, Field.room, Field.description].map(field => row.cell(columns.get(field)))
+  labels = [row.cell(columns.get(:number)), row.cell(columns.get(:room)), item.description[..]]
   if not labels.any(label => input.may_label_total(label)) { return :item }
 
   adds_up = item.total > 0 and running.explains(item.total)
@@ -241,7 +257,7 @@ fn read_items(
 pub fn read(text: Str, edit warnings: List<Problem>) -> List<Item> {
   rows = input.csv_rows(text)
   for at, header in rows {
-    columns = find_columns(header) else continue
+    columns = find_columns(header, rows[at + 1..]) else continue
     warnings += rows[..at].filter_map(row => left_out(row, columns, "this is above the headings"))
     if not columns.has(:quantity) {
       warnings.push(header.problem("there's no Quantity column, so each item counts as one"))

@@ -37,6 +37,11 @@ test "an item without a number goes by its row" {
   expect items_in("Item,Description,Qty,Price\n,Sofa,1,900")[0].number == "row 2"
 }
 
+test "among names, a total is told from a thing by the whole description" {
+  sheet = "Item,Description,Qty,Total\nTotal Gym,,1,300\nSofa,Total loss,,300\nTotal,,,600"
+  expect items_in(sheet).map(item => item.description) == ["Total Gym", "Sofa, Total loss"]
+}
+
 test "a row's own total is what was claimed" {
   expect items_in("Item,Qty,Price,Total\nMugs,3,3.33,10.00")[0].total == 10
 }
