@@ -596,3 +596,23 @@ test "codes under Item are still numbers" with scenarios {
     Total,,,,,,,960.00,860.00,100.00,,
     """
 }
+
+test "a cover letter isn't a header, and its money gets a warning" with scenarios {
+  valued = """
+    Dear policyholder,
+
+    Each line below gives a description of the item and its value.
+    We have already paid you an advance of $2,000.00 on this claim.
+
+    LINE  DESCRIPTION             QTY        RCV
+    101   OAK TABLE                 1     250.00
+
+    If you disagree with the description or the value on any line, please write to us.
+    """
+  outcome = outcome_of(claim_header + "1,Oak table,1,300\n", valued)
+  expect outcome.rows == """
+    Lower price,1,101,,Oak table,OAK TABLE,1,300.00,250.00,50.00,likely,"Claimed at $300.00 each, valued at $250.00."
+    Total,,,,,,,300.00,250.00,50.00,,
+    """
+  expect outcome.warnings.size == 1 and outcome.warnings[0].contains("$2,000.00")
+}

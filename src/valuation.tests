@@ -264,6 +264,33 @@ test "a valuation needs a clear header, with its lines below" {
   ) fails Problem { .. }
 }
 
+test "a sentence that begins with a number isn't a valued line, before the pages or after" {
+  sentence = "30 days ago we paid you an advance on this loss, $2,000.00 in all.\n"
+  text = each(sentence + header + sofa, header + sofa + "\n" + sentence)
+  expect warnings_in(text).map(warning => warning.contains("$2,000.00")) == [true]
+}
+
+test "a header may have a phrase in it, or no wide space" {
+  text = each(
+    "LINE  DESCRIPTION  MAKE AND MODEL  QTY  RCV\n1     SOFA         IKEA            1    900",
+    "Line  Description, in brief  Qty  Value.\n1     SOFA                     1     900",
+    "NO DESC QTY RCV MAKE\n1  SOFA   1 900 IKEA",
+  )
+  expect lines_in(text).map(line => "{line.description} {line.value}") == ["SOFA 900.00"]
+}
+
+test "a real header with two columns for one thing is refused, on any page" {
+  page = each(
+    "LINE  ITEM  DESCRIPTION  QTY  RCV\n2     7     RUG            1   80",
+    "LINE  ITEM  DESCRIPTION  MAKE AND MODEL  QTY  RCV\n2     7     RUG          IKEA              1   80",
+    "NO REF DESC QTY RCV\n2  7   RUG    1  80",
+  )
+  expect lines_in(each("", header + sofa) + page) fails Problem {
+    message: "two columns give the number. Rename one",
+    ..,
+  }
+}
+
 test "any columns that show a line's cost and its deduction give the same line" (seed: u64) {
   var rng = random.new(seed)
   known = printouts.draw(edit rng)
