@@ -1,4 +1,5 @@
 import random
+import ./letters
 import ./printouts { column }
 
 const header = "LINE DESCRIPTION        QTY      RCV   DEPREC      ACV\n"
@@ -460,4 +461,43 @@ test "an age is the same, wherever its unit is written" (years: u8) {
   columns.push(printouts.Column { heading, cells: [cell], align: each(:left, :right) })
   columns.push(column("RCV", known, line => "{line.cost()}"))
   expect lines_in(printouts.print(columns).join("\n"))[0].age == Age.of(figures.Years(Int(years)))
+}
+
+test "a letter before, between or after the pages changes no line unsaid, and its money is named" (
+  seed: u64,
+) {
+  var rng = random.new(seed)
+  for _ in 0..10 {
+    known = printouts.draw(edit rng)
+    var columns = printouts.first_columns(known)
+    columns.push(column("RCV", known, each => "{each.cost()}"))
+    if rng.chance(0.3) { columns.push(column("MAKE AND MODEL", known, _ => "IKEA")) }
+    rows = printouts.print(columns)
+
+    // The letter stands above the row at `place`, and the page after it may have no header.
+    place = rng.below(rows.size + 1)
+    letter = letters.draw(edit rng)
+    var texts = copy rows[..place]
+    if rng.chance(0.7) { texts.push("") }
+    letter_at = texts.size + 1
+    texts += letter
+    if 0 < place < rows.size and rng.chance(0.5) { texts.push(rows[0]) }
+    texts.extend(rows[place..])
+
+    var warnings = List<Problem>()
+    var lines = read(texts.join("\n"), edit warnings)
+    for at, text in letter {
+      expect not text.contains("$") or warnings.any(warning => warning.at == letter_at + at)
+    }
+
+    // A letter's last few words can't be told from a room's heading, as README.md says.
+    if 0 < place < rows.size and letter.any(text => text.words().count() <= 3) {
+      for edit line in lines { line.room = "" }
+    }
+
+    expect lines == lines_in(rows.join("\n"))
+      or warnings.any(
+        warning => warning.at == letter_at and warning.message.contains("description above")
+      )
+  }
 }
