@@ -6,7 +6,6 @@
 - **Should a match whose numbers differ be marked `check`?** SAMSUNG 65 IN TV at $500 goes to our $500 43 inch as `likely`, and the 65 inch is called missing. That's rule 7's limit, but nothing on the sheet points to it.
 - **Is a line that repeats our own "Assorted wrenches" a lot?** With a quantity of 1 it is, so it also takes in a dropped "Torque wrench", which is then lumped and marked `check`, and not missing. It could be a counted line instead.
 - **Should a word after a count be understood?** It's ignored, so "2 dozen" is 2, and "1O" with a letter O is 1. An unknown one could get a warning instead.
-- **May a valuation have a cover letter?** A sentence with the words "line", "description" and "value" is taken for a header, and the file is then usually refused at that line. Sentences could be skipped instead.
 
 ## Rules that must always hold
 1. No unit that the insurer valued is matched to two units that we claimed, nor one of ours to two of theirs.
@@ -17,6 +16,7 @@
 6. Our own files are never overwritten.
 7. A counted line that repeats our item's words never passes it over for an item that lacks one of them, as README.md sets out. Rule 4 comes first.
 8. No word under Item or Description is lost without our being told.
+9. A letter around the valuation changes no amount on the sheet without a warning.
 
 ## Other rules
 Reading
@@ -32,6 +32,8 @@ Reading
 - Where a line's RCV, DEPREC and ACV disagree, RCV and ACV are believed, with a warning.
 - Where a line shows only a rate and an ACV, its cost is worked back from them, and rounding may leave that a little out. At 100% it's taken to be the ACV.
 - A line with a blank or a dash under ACV, or under RCV if there's no ACV, is worked out from its other figures, with a warning. If nothing was allowed, write 0 there.
+- A sentence is told from a header or a line by its commas and English words such as "the", against the spaces that part columns. In doubt, a line of text is a header only if a valued line stands under it.
+- A row that begins with a number and looks like a sentence is left out if it can't be read as a line, and counted if it can, with a warning either way. Wrapped text with a word such as "you" or "claim" gets a warning too.
 - Text that stands under a line's description is more of it, unless it's a page number, a rule, a total, the letterhead, a "ROOM:" heading or one that's drawn like the last, as with stars. Anywhere else, up to three words by themselves are a room, if there's no ROOM column.
 - An age is in years unless it, its expected life or the valuation's heading says months. In the valuation, "1/2" is one year of a life of two.
 - A repeated item or line number is refused. So is a negative amount, a fraction of a cent, an ACV above its RCV, and an amount or a count above a billion.

@@ -159,6 +159,11 @@ pub fn Header.lone_words_under(self, field: Field, chars: [Char]) -> List<Text> 
     .map(word => text_between(chars, word.start, word.end))
 }
 
+pub fn Header.has_first_figure_under(self, field: Field, chars: [Char]) -> Bool {
+  at = chars.find_where(c => c.is_digit()) else return false
+  @spans_under(field, chars).any(word => word.start <= at < word.end)
+}
+
 // Text runs on past the end of its heading, and numbers begin before theirs. So two columns part
 // at the widest strip between their headings that's blank in every row. Returns where that ends.
 fn gutter_end(left: Span, right: Span, is_inked: [Bool]) -> Int? {

@@ -31,7 +31,8 @@ fn justified(line: Str, width: Int) -> Text {
 
 // Returns a paragraph's lines. It may be wrapped anywhere, indented, justified or in capitals.
 pub fn draw(edit rng: random.Rng) -> List<Text> {
-  var paragraph = List.filled_by(1 + rng.below(3), _ => sentences[rng.below(sentences.size)]).join(" ")
+  var paragraph =
+    List.filled_by(1 + rng.below(3), _ => sentences[rng.below(sentences.size)]).join(" ")
   if rng.chance(0.3) { paragraph = paragraph.upper_ascii() }
 
   width = 40 + rng.below(60)

@@ -3,6 +3,7 @@ import unicode
 import ./figures { Age, Amount, Percent, Quantity, Usd, dollars, has_digit, has_money }
 import ./input { Problem, RunningTotal, UnusedColumns }
 import ./layout { Field, Header, Layout }
+import ./prose
 
 pub data Line {
   number: Text,
@@ -186,8 +187,21 @@ fn has_count_and_amount(header: Header, chars: [Char]) -> Bool {
   has_figure(header, :quantity, chars) and has_amount(header, chars)
 }
 
+// A sentence may have figures just where a line does. A crowded line may look like a sentence too,
+// but each of its cells can be read.
+fn is_sentence(header: Header, chars: [Char]) -> Bool {
+  if not prose.look_of(chars).may_be_sentence() { return false }
+  var unheeded = List<Problem>()
+  columns = header.layout([chars])
+  _ = Printed { at: 0, chars, layout: columns }.line("", edit unheeded) catch Problem(_) {
+    return true
+  }
+
+  false
+}
+
 fn is_valued_line(header: Header, chars: [Char]) -> Bool {
-  is_numbered(header, chars) and has_amount(header, chars)
+  is_numbered(header, chars) and has_amount(header, chars) and not is_sentence(header, chars)
 }
 
 // A total may be wider than its column, so it's read as a whole word.
@@ -323,8 +337,10 @@ fn Reader.add_other(edit self, header: Header, printed: Printed, text: Str) {
     if is_money {
       @leave_out(printed.at, "this is also above the first header", text)
     }
-  } else if is_numbered(header, printed.chars) {
+  } else if is_numbered(header, printed.chars) and not has_amount(header, printed.chars) {
     @leave_out(printed.at, "this has no amount", text)
+  } else if is_numbered(header, printed.chars) {
+    @leave_out(printed.at, "this is taken for a sentence", text)
   } else if is_plain_total(text, @room) {
     if is_money or has_amount(header, printed.chars) { @check_total(header, printed, text) }
   } else if is_money {
@@ -405,6 +421,10 @@ fn Reader.add_page(edit self, page: Page, columns: Layout) {
       @leave_out(printed.at, "this is taken for a total", text)
       may_continue = false
     } else if is_valued {
+      if prose.look_of(chars).is_sentence() {
+        @warnings.push(printed.problem("this is counted, though it may be a sentence: {text}"))
+      }
+
       @add_line(printed)
       may_continue = true
     } else if may_continue and @is_wrapped(printed, text) {
@@ -415,6 +435,8 @@ fn Reader.add_page(edit self, page: Page, columns: Layout) {
             "this is taken for more of the description above, so its money isn't counted: {text}"
           )
         )
+      } else if prose.has_letter_word(text) {
+        @warnings.push(printed.problem("this is taken for more of the description above: {text}"))
       }
     } else {
       @add_other(header, printed, text)
@@ -423,15 +445,37 @@ fn Reader.add_page(edit self, page: Page, columns: Layout) {
   }
 }
 
-pub fn read(text: Str, edit warnings: List<Problem>) -> List<Line> {
-  texts = text.lines()
-  var headers = List<(Int, Header)>()
-  for at, each in texts {
-    if Header.read(layout.printed_chars(each)) is some(header) and not has_money(each) {
-      headers.push((at, header))
-    }
+// Some figure stands under almost any word of a sentence, so the number has to be the row's first.
+fn is_heading_of(header: Header, row: [Char]) -> Bool {
+  header.has_first_figure_under(:number, row) and is_valued_line(header, row)
+}
+
+// A sentence may have all the words of a header. In doubt, the rows below decide.
+fn header_in(line: Str, below: [Str]) -> Header? {
+  chars = layout.printed_chars(line)
+  header = try Header.read(chars)
+  look = prose.look_of(chars)
+  if has_money(line) or look.is_sentence() { return none }
+  is_header =
+    look.is_columns() or below.any(row => is_heading_of(header, layout.printed_chars(row)))
+  if is_header { header } else { none }
+}
+
+// Returns each header with its position. This goes from the end, to know where each page ends.
+fn headers_in(texts: [Str]) -> List<(Int, Header)> {
+  var headers = List<(Int, Header)>(), end = texts.size
+  for at, line in reverse texts {
+    header = header_in(line, texts[at + 1..end]) else continue
+    headers.push((at, header))
+    end = at
   }
 
+  headers.reversed()
+}
+
+pub fn read(text: Str, edit warnings: List<Problem>) -> List<Line> {
+  texts = text.lines()
+  headers = headers_in(texts)
   (first_at, first_header) = headers.first() else fail Problem {
     message: "no line has the headings LINE, DESCRIPTION, and ACV, RCV or PRICE",
   }

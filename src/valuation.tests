@@ -266,9 +266,41 @@ test "a valuation needs a clear header, with its lines below" {
 }
 
 test "a sentence that begins with a number isn't a valued line, before the pages or after" {
-  sentence = "30 days ago we paid you an advance on this loss, $2,000.00 in all.\n"
+  sentence = each(
+    "30 days ago we paid you an advance on this loss, $2,000.00 in all.\n",
+    "2  checks  totaling  exactly  $2,000.00  went  to  you.\n",
+  )
   text = each(sentence + header + sofa, header + sofa + "\n" + sentence)
   expect warnings_in(text).map(warning => warning.contains("$2,000.00")) == [true]
+}
+
+test "a crowded line that reads like a sentence is counted, with a warning" {
+  crowded = "1001 SET OF POTS AND PA 1 EA 250.00"
+  text = "LINE DESCRIPTION         QTY    RCV\n{crowded}\n1002 RUG                1 EA  80.00"
+  expect warnings_in(text) == ["this is counted, though it may be a sentence: {crowded}"]
+}
+
+test "a wordy description doesn't make a line a sentence" {
+  row = "1    SET OF A, B AND C  LOT   900.00   300.00   600.00"
+  expect lines_in(header + row)[0].description == "SET OF A, B AND C"
+}
+
+test "a letter's words just under a description get a warning" {
+  text = each("Thank you.", "NO DESCRIPTION WAS")
+  expect warnings_in("{header}{sofa}     {text}")
+    == ["this is taken for more of the description above: {text}"]
+}
+
+test "a few words of a letter aren't a header because figures happen to stand under them" {
+  words = each(
+    "      claim. Check each line: description,",
+    "NET  OF  DEPRECIATION.  NO  DESCRIPTION  WAS",
+    "      value.  Check  each  line:  description,  quantity,",
+    "this  claim.  Check  each  line: description, quantity,",
+  )
+  row = "1     END TABLE      2     4.00            IKEA"
+  text = "LINE  DESCRIPTION  QTY      RCV  MAKE AND MODEL\n\n{words}\n{row}"
+  expect lines_in(text).map(line => line.description) == ["END TABLE"]
 }
 
 test "a header may have a phrase in it, or no wide space" {
@@ -429,6 +461,7 @@ test "where the pages break doesn't change what's read" (seed: u64) {
   var rng = random.new(seed)
   known = printouts.draw(edit rng)
   var columns = printouts.first_columns(known)
+  columns[1].heading = each("DESCRIPTION", "DESCRIPTION OF ITEM")
   columns[1].align = each(printouts.Align.all)
   columns.push(column("RCV", known, each => "{each.cost()}"))
   rows = printouts.print(columns)

@@ -2,7 +2,7 @@
 import text_search
 import unicode
 
-fn word_set(text: Str) -> Set<Text> { Set.of(text.words().map(word => "{word}")) }
+pub fn word_set(text: Str) -> Set<Text> { Set.of(text.words().map(word => "{word}")) }
 
 const filler = word_set("""
   a an and or of the for with w in on to by my our his her ea each pc piece pair pr item lot
