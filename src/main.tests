@@ -616,3 +616,38 @@ test "a cover letter isn't a header, and its money gets a warning" with scenario
     """
   expect outcome.warnings.size == 1 and outcome.warnings[0].contains("$2,000.00")
 }
+
+test "a line isn't a lot for repeating our own word Assorted" with scenarios {
+  claimed = "1,Assorted wrenches,1,80\n2,Torque wrench,1,60\n3,Assorted screwdrivers,12,5"
+  valued = """
+    101   ASSORTED WRENCHES         1      80.00
+    102   ASSORTED SCREWDRIVERS     1      48.00
+    """
+  expect sheet_for(claimed, valued) == """
+    Missing,2,,,Torque wrench,,1,60.00,0.00,60.00,,
+    Lumped together,3,102,,Assorted screwdrivers,ASSORTED SCREWDRIVERS,12,60.00,48.00,12.00,check,Its share of a lot that's valued at $48.00.
+    Same price,1,101,,Assorted wrenches,ASSORTED WRENCHES,1,80.00,80.00,0.00,likely,
+    Total,,,,,,,200.00,128.00,72.00,,
+    """
+}
+
+test "our assorted things go to their own line, and not to another counted one" with scenarios {
+  valued = """
+    101   ASSORTED WRENCHES         1      80.00
+    102   PIPE WRENCH               1      20.00
+    """
+  expect sheet_for("1,Assorted wrenches,1,80", valued) == """
+    "Valued but not claimed","","102","","","PIPE WRENCH","1","0.00","20.00","-20.00","",""
+    Same price,1,101,,Assorted wrenches,ASSORTED WRENCHES,1,80.00,80.00,0.00,likely,
+    "Total","","","","","","","80.00","100.00","-20.00","",""
+    """
+}
+
+test "such a line doesn't pass over the item that it repeats" with scenarios {
+  claimed = "1,Assorted metric wrenches,1,200\n2,Torque wrench,1,60"
+  expect sheet_for(claimed, "101   MISC METRIC WRENCHES      1      60.00") == """
+    Missing,2,,,Torque wrench,,1,60.00,0.00,60.00,,
+    Lower price,1,101,,Assorted metric wrenches,MISC METRIC WRENCHES,1,200.00,60.00,140.00,likely,"Claimed at $200.00 each, valued at $60.00."
+    Total,,,,,,,260.00,60.00,200.00,,
+    """
+}
