@@ -369,6 +369,40 @@ test "twins fare the same on the sheet, so only the family chooses between them"
   })
 }
 
+// OTHER is filler, as MISC is, but makes no lot. So that valuation says outright what each line is.
+test "a line of one that says MISC is counted just where its words were claimed once" (seed: u64)
+    with scenarios {
+  var rng = random.new(seed)
+  with_tool(() => {
+    for _ in 0..4 {
+      var items = samples.random_items(edit rng), lines = samples.random_lines(edit rng)
+      word = ["MISC", "ASST", "ASSORTED", "VARIOUS", "LOT OF"][rng.below(5)]
+      var outright = List<Line>()
+      for edit line in lines {
+        if rng.chance(0.5) { line.quantity = 1 }
+        units =
+          items.filter(item => item.description == line.description).sum(item => item.quantity)
+        outright.push(Line {
+          ..line,
+          description: "OTHER {line.description}",
+          quantity: if line.quantity == 1 and units != 1 { none } else { line.quantity },
+        })
+
+        line.description = "{word} {line.description}"
+      }
+
+      for edit item in items {
+        if rng.chance(0.5) { item.description = "Assorted {item.description}" }
+      }
+
+      given = if rng.chance(0.5) { answers.draw(edit rng, items, lines) } else { [] }
+      printed = run_on(items, lines, given)
+      expect CommandResult { ..printed, stdout: printed.stdout.replace(word, "OTHER") }
+        == run_on(items, outright, given)
+    }
+  })
+}
+
 test "N/A isn't a kind of thing, nor a dash a room" with scenarios {
   with_tool(() => {
     write_file("claim", "Room,Item,Qty,Price\nDen,Sofa,1,900\nDen,Laptop,1,1000\n")
