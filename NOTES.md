@@ -4,7 +4,6 @@
 - **Is a match that leaves a repeating line unused ever "equally good"?** Under Matching, an item at risk isn't put on a better-scoring vague line while its own line goes unused. So such a match is taken to be worse, and is asked about only in the two cases given there, though its total may happen to equal the one that's chosen.
 - **Should a line that we confirmed for another item still draw the item that it repeats?** Confirm the 43 inch TV on one of two units of SAMSUNG 65 INCH TV, and the 65 inch may go to a SAMSUNG TV that's nearer in price, leaving the other unit "not claimed". It could be put on that unit instead.
 - **Should a match whose numbers differ be marked `check`?** SAMSUNG 65 IN TV at $500 goes to our $500 43 inch as `likely`, and the 65 inch is called missing. That's rule 7's limit, but nothing on the sheet points to it.
-- **Is a line that repeats our own "Assorted wrenches" a lot?** With a quantity of 1 it is, so it also takes in a dropped "Torque wrench", which is then lumped and marked `check`, and not missing. It could be a counted line instead.
 - **Should a word after a count be understood?** It's ignored, so "2 dozen" is 2, and "1O" with a letter O is 1. An unknown one could get a warning instead.
 
 ## Rules that must always hold
@@ -49,7 +48,8 @@ Matching
 - In comparing a line's words with an item's, punctuation other than an apostrophe separates words, so "T-shirt" isn't TSHIRT. Irregular plurals are known from a short list.
 - A line that repeats an item at risk is a match at any score, though it may then be marked `check`.
 - An item or a line in a question has all of its unmatched units listed under that question, and none as missing.
-- A line is a lot if its unit is LOT, LS or GRP, its quantity is fractional, or its quantity is 1 and it says something like MISC or ASSORTED.
+- A line is a lot if its unit is LOT, LS or GRP, its quantity is fractional, or its quantity is 1 and it says something like MISC or ASSORTED. That last kind is a counted line if the items that have just its words come to exactly one unit, whatever was confirmed for them. It can then match that item at any price.
+- MISC and ASSORTED are filler for rule 7. So a counted ASSORTED WRENCHES is a line of one word, for which every wrench competes on price.
 - A lot, even "1 LOT", states no count: it may hold any number of claimed units, and its money is counted once. Every other line holds at most its quantity.
 - A lot takes only whole items for which no counted line was found, and whose noun or category it names. It takes none of which one unit costs more than the whole lot, unless it names that in full. Its money is shown shared in proportion to what was claimed.
 - Confirmed pairings that can't all stand are refused, and never trimmed. That includes blank quantities that compete for too few units. So is "none" in the Item column, if an item has that for its number.

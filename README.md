@@ -27,6 +27,8 @@ A counted line *repeats* an item when both descriptions have the same words, two
 
 Units to spare may go elsewhere. Items and lines that have all of those words and more still compete on price, count, room and age, and ties are still questions. What you confirmed or ruled out comes first.
 
+A line with a quantity of 1 and a word such as MISC or ASSORTED is usually a lot, which may stand for many items. But if the items that have just its words come to exactly one unit, as one "Assorted metric wrenches" does for MISC METRIC WRENCHES, it's a counted line, and this rule applies to it.
+
 **The rule's limit:** a synonym, an abbreviation or a chopped word is a different word, and a lot or a one-word line repeats nothing. So SAMSUNG 65 IN TV can still go to the 43 inch on price, and be called `likely`. Correct such a match as below.
 
 Where the rule can be kept in more than one way, the best is taken, and two that are equally good are a question. If there are too many ways to try in some seconds, as with thousands of near-alike items, the sheet asks about all of the items at stake. Such a claim is also costly: 5,000 items that each fit every line take about 45 seconds and 9 GB of memory.
@@ -73,6 +75,7 @@ Read any warnings, since they say what was left out, had to be guessed or didn't
 - That each word under Item or Description is in an item's description or number, or the file is refused, on drawn columns in any order.
 - That a row which says "total" isn't counted as a thing without a warning, unless its quantity is 1. So compare the summary's two totals with those in your files.
 - That every kind of answer stands, from drawn files to the sheet, against a model of the table above.
+- That a line which says MISC or the like is counted just where its words were claimed once, on drawn files.
 - That ties become questions on the sheet, against trying every assignment on small cases, and that twin items or lines fare the same.
 - That the order of the rows decides no match, finding or cent.
 - That a line never passes over an item that it repeats, on generated claims, and that the rule changes nothing where no repeated item is at risk. Where one is, the best total and its ties are checked against trying every assignment on small cases.

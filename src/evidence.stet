@@ -73,6 +73,14 @@ fn lot_points(item: Item, wording: Wording, line: Line, valued: [Text]) -> Int? 
   }
 }
 
+// Whether the line would be a lot but for this item. It's then a match at any price, though a word
+// such as VARIOUS costs it points.
+fn is_counted_for(line: Line, item: Item) -> Bool {
+  line.is_lot_by_word
+    and not line.is_lot()
+    and words.exact(line.description) == words.exact(item.description)
+}
+
 // Finds the lines that have a word like a given one, so that most pairs are never scored.
 type LineIndex { by_word: Map<Text, List<Int>>, found: Map<Text, List<Int>> = Map() }
 
@@ -126,7 +134,9 @@ pub fn fits(items: [Item], lines: [Line]) -> List<Fit> {
         none => lot_points(item, wording, line, valued[at])
       }
 
-      points = (own_points else continue) + points_if(words.is_same_room(room, line_rooms[at]), 8)
+      var points =
+        (own_points else continue) + points_if(words.is_same_room(room, line_rooms[at]), 8)
+      if points < least_points and is_counted_for(line, item) { points = least_points }
       if line.is_lot() or points >= least_points {
         is_strong = points >= strong_points
           and not line.is_lot()

@@ -7,6 +7,7 @@ import system
 import ./belongings
 import ./confirmed { Confirmed }
 import ./input { Problem }
+import ./lots
 import ./sheet { Dispute }
 import ./valuation
 
@@ -79,6 +80,9 @@ fn run(options: Options) {
   check_output(options)
   items = load(options.belongings, "row", belongings.read)
   var lines = load(options.valuation, "line", valuation.read)
+
+  // This comes before the family's answers, which may make any line a lot.
+  lots.count_those_claimed_once(items, edit lines)
   settled = match options.confirmed {
     some(file) =>
       load(file, "row", (text, edit _warnings) => confirmed.read(text, items, edit lines))

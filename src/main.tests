@@ -121,6 +121,7 @@ test "a damaged file is refused or read, and never crashes the program" (
   {
     items = belongings.read(input.decode(files[0]), edit warnings)
     var lines = valuation.read(input.decode(files[1]), edit warnings)
+    lots.count_those_claimed_once(items, edit lines)
     settled = confirmed.read(input.decode(files[2]), items, edit lines)
     expect Dispute.new(items, lines, settled).sheet().contains("Total")
   } catch Problem(_) {}
@@ -369,6 +370,16 @@ test "twins fare the same on the sheet, so only the family chooses between them"
   })
 }
 
+// Returns the numbers of the lines that the sheet shows as lots.
+fn lots_on(printed: CommandResult) -> Set<Text> {
+  Set.of(
+    findings.read(printed.stdout)
+      .filter(row => not row.label.contains("deduction"))
+      .filter(row => row.units is none or row.note.starts_with("Its share of a lot"))
+      .map(row => row.line)
+  )
+}
+
 // OTHER is filler, as MISC is, but makes no lot. So that valuation says outright what each line is.
 test "a line of one that says MISC is counted just where its words were claimed once" (seed: u64)
     with scenarios {
@@ -397,8 +408,15 @@ test "a line of one that says MISC is counted just where its words were claimed 
 
       given = if rng.chance(0.5) { answers.draw(edit rng, items, lines) } else { [] }
       printed = run_on(items, lines, given)
-      expect CommandResult { ..printed, stdout: printed.stdout.replace(word, "OTHER") }
-        == run_on(items, outright, given)
+      expected = run_on(items, outright, given)
+      expect printed.exit_code == expected.exit_code
+      if printed.exit_code == 0 { expect lots_on(printed) == lots_on(expected) }
+
+      // VARIOUS is scored as a word, so other matches may be better beside it.
+      if word != "VARIOUS" {
+        expect CommandResult { ..printed, stdout: printed.stdout.replace(word, "OTHER") }
+          == expected
+      }
     }
   })
 }
@@ -684,4 +702,20 @@ test "such a line doesn't pass over the item that it repeats" with scenarios {
     Lower price,1,101,,Assorted metric wrenches,MISC METRIC WRENCHES,1,200.00,60.00,140.00,likely,"Claimed at $200.00 each, valued at $60.00."
     Total,,,,,,,260.00,60.00,200.00,,
     """
+}
+
+test "the answer lot still makes such a line a lot" with scenarios {
+  claimed = "1,Assorted wrenches,1,80\n2,Torque wrench,1,60"
+  expect sheet_for(claimed, "101   ASSORTED WRENCHES         1      70.00", "1,101,lot") == """
+    Lumped together,1,101,,Assorted wrenches,ASSORTED WRENCHES,1,80.00,40.00,40.00,confirmed,Its share of a lot that's valued at $70.00.
+    Lumped together,2,101,,Torque wrench,ASSORTED WRENCHES,1,60.00,30.00,30.00,check,Its share of a lot that's valued at $70.00.
+    Total,,,,,,,140.00,70.00,70.00,,
+    """
+}
+
+test "such a line is a match for its item at any price, as it was when it was a lot"
+    with scenarios {
+  word = each("ASSORTED", "MISC", "VARIOUS", "MISCELLANEOUS")
+  valued = "101   {"{word} WRENCHES".pad_end(26)}1      20.00"
+  expect sheet_for("1,Assorted wrenches,1,200", valued).starts_with("Lower price,1,101,")
 }

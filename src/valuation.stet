@@ -16,6 +16,9 @@ pub data Line {
   category: Text = "",
   age: Age? = none,
   printed_rate: Percent? = none,
+
+  // It was printed with a count of 1, and was only read as a lot for a word such as MISC.
+  is_lot_by_word: Bool = false,
 } where value <= cost and tax <= cost
 
 pub fn Line.deduction(self) -> Usd { @cost - @value }
@@ -59,7 +62,7 @@ fn Printed.quantity(self) -> Quantity? {
     fail @problem("can't read \"{cell}\" as the quantity")
   }
 
-  if quantity == 1 and names_a_lot(@cell(:description)) { none } else { quantity }
+  quantity
 }
 
 const letters_and_space = ascii_set_where(c => c is 'a'..='z' | 'A'..='Z' | ' ')
@@ -88,6 +91,7 @@ fn Printed.omits_what_was_allowed(self) -> Bool {
 fn Printed.line(self, room: Str, edit warnings: List<Problem>) -> Line {
   if @layout.splits_a_number(@chars) { fail @problem("a number here runs across two columns") }
   quantity = @quantity()
+  is_lot_by_word = quantity == 1 and names_a_lot(@cell(:description))
   tax: Amount = @figure(:tax, figures.read_amount) else 0
   printed_value = @figure(:value, figures.read_amount)
 
@@ -135,7 +139,7 @@ fn Printed.line(self, room: Str, edit warnings: List<Problem>) -> Line {
   Line {
     number: @cell(:number).trim_suffix("."),
     description: @cell(:description),
-    quantity,
+    quantity: if is_lot_by_word { none } else { quantity },
     cost: Amount.of(cost) else fail @problem("this line's cost is too large"),
     value,
     tax,
@@ -143,6 +147,7 @@ fn Printed.line(self, room: Str, edit warnings: List<Problem>) -> Line {
     category: input.stated_or_blank(@cell(:category)),
     age: input.age_or_warning(@age(), @at, edit warnings),
     printed_rate,
+    is_lot_by_word,
   }
 }
 
