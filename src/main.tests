@@ -719,3 +719,29 @@ test "such a line is a match for its item at any price, as it was when it was a 
   valued = "101   {"{word} WRENCHES".pad_end(26)}1      20.00"
   expect sheet_for("1,Assorted wrenches,1,200", valued).starts_with("Lower price,1,101,")
 }
+
+test "a word after a count gets a warning, unless it's one such as pairs" with scenarios {
+  outcome = outcome_of(
+    claim_header + "1,Wine glasses,2 dozen,5\n2,Wool socks,6 pairs,4\n",
+    valuation_header + "101   WOOL SOCKS                6      24.00\n",
+  )
+  expect outcome.rows == """
+    Missing,1,,,Wine glasses,,2,10.00,0.00,10.00,,
+    Same price,2,101,,Wool socks,WOOL SOCKS,6,24.00,24.00,0.00,likely,
+    Total,,,,,,,34.00,24.00,10.00,,
+    """
+  expect outcome.warnings
+    == ["claim, row 2: \"2 dozen\" is taken as 2. The word after the count is ignored in row 2"]
+}
+
+test "so does a letter O for a zero, in the claim or in an answer" with scenarios {
+  outcome = outcome_of(
+    claim_header + "1,Mugs,1O,5\n2,Wool socks,10,4\n3,Cups,2o,1\n",
+    valuation_header + "101   WOOL SOCKS               10      40.00\n",
+    "2,101,1O",
+  )
+  expect outcome.warnings == [
+    "claim, row 2: \"1O\" is taken as 1. The word after the count is ignored in rows 2, 4",
+    "sure, row 2: \"1O\" is taken as 1. The word after the count is ignored in row 2",
+  ]
+}
