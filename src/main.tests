@@ -513,6 +513,47 @@ fn outcome_of(claimed: Str, valued: Str, sure: Str = "") -> Outcome {
   outcome
 }
 
+const harmless_words: List<Text> = [
+  "", "each", "ea", "eas", "item", "items", "unit", "units", "piece", "pieces", "pc", "pcs", "pair",
+  "pairs", "pr", "prs", "set", "sets", "box", "boxes", "pack", "packs",
+]
+
+const other_words: List<Text> = ["dozen", "doz", "o", "k", "cases", "s", "packages", "setting"]
+
+test "each other word after our counts gets one warning, with all of its rows" (seed: u64)
+    with scenarios {
+  var rng = random.new(seed)
+  var claimed = "", answered = "", expected = Map<Text, (Text, List<Int>)>()
+  is_answer = each(false, true)
+  for at in 1..=1 + rng.below(30) {
+    choices = if rng.chance(0.5) {
+      harmless_words
+    } else {
+      other_words.first_items(1 + rng.below(8))
+    }
+
+    word = choices[rng.below(choices.size)]
+    count = 1 + rng.below(12)
+    written = if rng.chance(0.3) { word.upper_ascii() } else { word }
+    cell = "{count}{["", " "][rng.below(2)]}{written}{["", "."][rng.below(2)]}".trim()
+    claimed += "{at},Mugs,{if is_answer { "12" } else { cell }},5\n"
+    if is_answer { answered += "{at},101,{cell}\n" }
+    if other_words.has(word) {
+      expected.get_or_insert(word, ("\"{cell}\" is taken as {count}.", [])).1.push(at + 1)
+    }
+  }
+
+  valued = valuation_header + "101   MUGS                    999     999.00\n"
+  warnings = outcome_of(claim_header + claimed, valued, answered).warnings
+  expect warnings.size == expected.size
+  for _, (quote, rows) in expected {
+    named = rows.map(row => "{row}").join(", ")
+    expect warnings.any(
+      warning => warning.contains("row {rows[0]}: {quote}") and warning.ends_with(" {named}")
+    )
+  }
+}
+
 // Returns the rows of the sheet, given the rows of each file. None of them has its headings.
 fn sheet_for(claimed: Str, valued: Str, sure: Str = "") -> Text {
   outcome_of("{claim_header}{claimed}\n", "{valuation_header}{valued}\n", sure).rows
