@@ -4,7 +4,6 @@
 - **Is a match that leaves a repeating line unused ever "equally good"?** Under Matching, an item at risk isn't put on a better-scoring vague line while its own line goes unused. So such a match is taken to be worse, and is asked about only in the two cases given there, though its total may happen to equal the one that's chosen.
 - **Should a line that we confirmed for another item still draw the item that it repeats?** Confirm the 43 inch TV on one of two units of SAMSUNG 65 INCH TV, and the 65 inch may go to a SAMSUNG TV that's nearer in price, leaving the other unit "not claimed". It could be put on that unit instead.
 - **Should a match whose numbers differ be marked `check`?** SAMSUNG 65 IN TV at $500 goes to our $500 43 inch as `likely`, and the 65 inch is called missing. That's rule 7's limit, but nothing on the sheet points to it.
-- **Should a word after a count be understood?** It's ignored, so "2 dozen" is 2, and "1O" with a letter O is 1. An unknown one could get a warning instead.
 
 ## Rules that must always hold
 1. No unit that the insurer valued is matched to two units that we claimed, nor one of ours to two of theirs.
@@ -16,6 +15,7 @@
 7. A counted line that repeats our item's words never passes it over for an item that lacks one of them, as README.md sets out. Rule 4 comes first.
 8. No word under Item or Description is lost without our being told.
 9. A letter around the valuation changes no amount on the sheet without a warning.
+10. No count of ours is cut short at a word that we might have meant without our being told.
 
 ## Other rules
 Reading
@@ -23,6 +23,7 @@ Reading
 - Two columns headed Item are taken from the left, each by README.md's rule. If both hold names, the file is refused.
 - In the valuation, a heading for money is read together with a word such as EA, UNIT, TOTAL, EXT or % that's a space from it, unless each has figures of its own. If both could be headings, there's a warning. An ACV, a deduction or a tax for one unit isn't used.
 - Where an item has both a price and a total, the total is what was claimed. A blank quantity is 1. A blank room is the one above, in either file. A dash, "?", "N/A" or "unknown" is no room, and no category.
+- Words after counts are told apart without case or a final period, so "roll" and "rolls" get a warning each. A unit after the insurer's count, as in 2 DZ, gets none.
 - A printed total that isn't the sum of the rows just above it gets a warning, and the rows are believed. In the valuation, that's the figure under ACV, or else under RCV, or else the last.
 - A row with money that's neither an item nor a line gets a warning that quotes it, even above the headings. Only a plain total doesn't: one that says no more than "total" and perhaps its room, has no number of its own, and doesn't have both a room and a count. So "Total Gym, 1, $50" in the gym is left out with a warning, unless it has a number.
 - Any other row that says "total" or "Sum" may be a total in other words. In the claim it's left out, with a warning, if it has no number and no count and is the sum of the rows just above. Otherwise it's counted, with a warning, in either file. A count of 1 gets none, unless the row is an unnumbered item that's that sum. A total that says neither word is counted like any row.

@@ -54,6 +54,8 @@ Columns are found by their headings, in any order. Common variants are known. If
   - A column headed just Item will do for Description. Beside Description, it holds names if another column numbers the items, or if more than half of its filled cells have no digit. "Sofa" and "Brown leather" are then read as "Sofa, Brown leather". Otherwise it holds the items' numbers, which may be codes such as LR-1.
 - **The valuation** is fixed-width text, with its headings on one line. It needs LINE, DESCRIPTION, QTY, and at least one of PRICE (for one), RCV (the cost to replace all) and ACV (what's left after the deduction for age). It may have ROOM, CAT, UNIT, TAX, AGE, DEP% and DEPREC. Page headers, room headings, wrapped descriptions, totals and a cover letter can stay in. Money in a letter isn't counted, and gets a warning.
 
+In the claim and in your answers, a count is read as its number alone, so "2 dozen" is 2. Each different word after a count gets one warning, which names its rows. These get none, singular or plural: each, ea, item, unit, piece, pc, pair, pr, set, box and pack.
+
 Read any warnings, since they say what was left out, had to be guessed or didn't add up. The exit code is 0 if the sheet was written, 1 for a mistake in a file, 2 for a wrong command line or a file that can't be opened, and 3 if the sheet couldn't be written.
 
 ## How far to trust it
@@ -70,6 +72,7 @@ Read any warnings, since they say what was left out, had to be guessed or didn't
 **Only tested:**
 - Reading the three files, and writing the differences out as CSV. That includes showing each match's item, line and count on its row.
 - That a valuation which is printed from known figures reads back the same, or with a message, in several sets of columns, headings and pages.
+- That a word such as "dozen" after a count gets its warning, on drawn claims and answers.
 - That a letter before, between or after the pages isn't taken for a header, and changes no line unsaid, on letters drawn from ten English sentences. Between pages, its last few words can be read as a room.
 - That the money in each row of drawn files reaches the sheet, or a message names that row, and that an item or a line with no money is listed too. An unnumbered "Total Gym" with no count, in a room called Gym, is read as that room's total.
 - That each word under Item or Description is in an item's description or number, or the file is refused, on drawn columns in any order.

@@ -204,7 +204,7 @@ fn read_items(
   edit warnings: List<Problem>,
 ) -> List<Item> {
   var items = List<Item>(), numbers = Set<Text>(), running = RunningTotal.new(), room = ""
-  var unused = UnusedColumns {}
+  var unused = UnusedColumns {}, item_rows = List<Row>()
   for row in rows {
     row.check_width(header)
     if is_total_row(row, columns, room) {
@@ -249,8 +249,10 @@ fn read_items(
 
     running.add(item.total)
     items.push(item)
+    item_rows.push(row)
   }
 
+  warnings += input.cut_counts(item_rows, columns.get(:quantity))
   items
 }
 

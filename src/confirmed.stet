@@ -128,7 +128,12 @@ fn links_for(pairings: [Pairing], items: [Item], lines: [Line]) -> List<Link> {
 }
 
 // A line that the family calls a lot loses its count, which is why `lines` is edited.
-pub fn read(text: Str, items: [Item], edit lines: List<Line>) -> Confirmed {
+pub fn read(
+  text: Str,
+  items: [Item],
+  edit lines: List<Line>,
+  edit warnings: List<Problem>,
+) -> Confirmed {
   rows = input.csv_rows(text)
   header = rows.first() else return Confirmed {}
   names = header.cells.map(cell => input.heading_key(cell))
@@ -159,6 +164,7 @@ pub fn read(text: Str, items: [Item], edit lines: List<Line>) -> Confirmed {
     }
   }
 
+  warnings += input.cut_counts(rows[1..], count_column)
   confirmed.links = links_for(pairings, items, lines)
   confirmed
 }

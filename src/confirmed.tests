@@ -6,9 +6,16 @@ fn valued() -> List<Line> {
   [samples.line("010", "TOPS", 10, 150), samples.line("020", "OUTFIT", 1, 30)]
 }
 
+fn read_quietly(text: Str, claimed: [Item], edit lines: List<Line>) -> Confirmed {
+  var warnings = List<Problem>()
+  confirmed = read(text, claimed, edit lines, edit warnings)
+  expect warnings == []
+  confirmed
+}
+
 fn confirmed_in(rows: Str) -> Confirmed {
   var lines = valued()
-  read("Item,Line,Quantity\n{rows}", items, edit lines)
+  read_quietly("Item,Line,Quantity\n{rows}", items, edit lines)
 }
 
 test "a blank count takes what the stated ones leave" {
@@ -29,7 +36,7 @@ test "0 rules out a pair, and none closes an item or a line" {
 
 test "the family can say that a line is a lot" {
   var lines = valued()
-  confirmed = read("item,line,qty\nA,20,\nB,20,lot", items, edit lines)
+  confirmed = read_quietly("item,line,qty\nA,20,\nB,20,lot", items, edit lines)
   expect confirmed.links.map(link => link.units) == [5, 7] and lines[1].is_lot()
 }
 
@@ -66,7 +73,7 @@ test "a row that's unclear is refused" {
 
 test "a pairing isn't read as a refusal because its item is numbered None" {
   var lines = valued()
-  expect read(
+  expect read_quietly(
     "Item,Line\nNone,10",
     [samples.item("None", "Shirts", 5, 100)],
     edit lines,
@@ -75,8 +82,8 @@ test "a pairing isn't read as a refusal because its item is numbered None" {
 
 test "the file may be empty, but otherwise needs its headings" {
   var lines = valued()
-  expect read("", items, edit lines) == Confirmed {}
-  expect read(each("A,10,1", "Item,Line,Units\nA,10,0"), items, edit lines) fails Problem {
+  expect read_quietly("", items, edit lines) == Confirmed {}
+  expect read_quietly(each("A,10,1", "Item,Line,Units\nA,10,0"), items, edit lines) fails Problem {
     at: some(1),
     ..,
   }

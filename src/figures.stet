@@ -66,6 +66,16 @@ pub fn read_quantity(text: Str) -> Quantity? {
   Quantity.of(try whole.to_int())
 }
 
+// Returns the word in a count such as "2 dozen" or "1O", unless it can't change what's meant.
+pub fn doubtful_word(count: Str) -> Text? {
+  if read_quantity(count) is none { return none }
+  (_, word) = try number_and_unit(count)
+  is_plain = word is "" | "eaches" | "boxes" | "box"
+    or word.trim_suffix("s") is "each" | "ea" | "item" | "unit" | "piece" | "pc"
+    or word.trim_suffix("s") is "pair" | "pr" | "set" | "pack"
+  if is_plain { none } else { word }
+}
+
 // Reads an age such as "3", "2.5 yrs", "18 months" or "new".
 pub fn read_age(text: Str) -> Age? {
   if text.equals_no_case_ascii("new") { return Age.of(0) }

@@ -144,6 +144,25 @@ pub fn UnusedColumns.warn(
   })
 }
 
+// Returns a warning for each different word that was ignored after a count in this column.
+pub fn cut_counts(rows: [Row], column: Int?) -> List<Problem> {
+  var by_word = Map<Text, List<Row>>()
+  for row in rows {
+    word = figures.doubtful_word(row.cell(column)) else continue
+    by_word.get_or_insert(word, []).push(row)
+  }
+
+  by_word.map((_, having) => {
+    cell = having[0].cell(column)
+    count = figures.read_quantity(cell) else panic("only a count has a doubtful word")
+    noun = if having.size == 1 { "row" } else { "rows" }
+    numbers = having.map(row => "{row.number}").join(", ")
+    having[0].problem(
+      "\"{cell}\" is taken as {count}. The word after the count is ignored in {noun} {numbers}"
+    )
+  })
+}
+
 // Adds up a file's rows, to check the totals that are printed among them.
 pub type RunningTotal { pub readonly sum: Usd, earlier_sums: Set<Usd> }
 

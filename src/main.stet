@@ -84,8 +84,11 @@ fn run(options: Options) {
   // This comes before the family's answers, which may make any line a lot.
   lots.count_those_claimed_once(items, edit lines)
   settled = match options.confirmed {
-    some(file) =>
-      load(file, "row", (text, edit _warnings) => confirmed.read(text, items, edit lines))
+    some(file) => load(
+      file,
+      "row",
+      (text, edit warnings) => confirmed.read(text, items, edit lines, edit warnings),
+    )
     none => Confirmed {}
   }
 

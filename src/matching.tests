@@ -10,7 +10,8 @@ import ./valuation
 
 // Writes links as "a=1x2" and questions as "a=1 or b=1", by their numbers and in a fixed order.
 fn outcome(items: [Item], take lines: List<Line>, confirmed_rows: Str = "") -> List<Text> {
-  settled = confirmed.read("Item,Line,Quantity\n{confirmed_rows}", items, edit lines)
+  var warnings = List<Problem>()
+  settled = confirmed.read("Item,Line,Quantity\n{confirmed_rows}", items, edit lines, edit warnings)
   matching = match_up(items, lines, settled)
   links =
     matching.links.map(link => "{items[link.item].number}={lines[link.line].number}x{link.units}")

@@ -1,4 +1,5 @@
 import random
+import ./input { Problem }
 import ./samples { item, line }
 
 fn rows_for(items: [Item], lines: [Line]) -> List<List<Text>> {
@@ -64,12 +65,13 @@ test "whatever the family confirms is on the sheet just so, or the file is refus
     if lines[line_at].quantity is some(most) and on_line[line_at] > most { is_possible = false }
   }
 
+  var warnings = List<Problem>()
   if not is_possible {
-    expect confirmed.read(file, items, edit lines) fails _
+    expect confirmed.read(file, items, edit lines, edit warnings) fails _
     return
   }
 
-  settled = confirmed.read(file, items, edit lines)
+  settled = confirmed.read(file, items, edit lines, edit warnings)
   rows = csv.rows(Dispute.new(items, lines, settled).sheet(), ',')
   for (item_at, line_at), units in counts {
     listed = rows.filter(row => row[1] == items[item_at].number and row[2] == lines[line_at].number)
