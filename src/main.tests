@@ -619,7 +619,7 @@ test "a pairing that was ruled out comes before repeated words" with scenarios {
     """
   expect sheet_for(claimed, valued, "1,101,0") == """
     Missing,1,,,Samsung 65 inch TV,,1,1200.00,0.00,1200.00,,
-    Same price,2,101,,Samsung 43 inch TV,SAMSUNG 65 INCH TV,1,500.00,500.00,0.00,likely,
+    Same price,2,101,,Samsung 43 inch TV,SAMSUNG 65 INCH TV,1,500.00,500.00,0.00,check,
     Total,,,,,,,1700.00,500.00,1200.00,,
     """
 }
@@ -785,4 +785,19 @@ test "so does a letter O for a zero, in the claim or in an answer" with scenario
     "claim, row 2: \"1O\" is taken as 1. The word after the count is ignored in rows 2, 4",
     "sure, row 2: \"1O\" is taken as 1. The word after the count is ignored in row 2",
   ]
+}
+
+test "a match of different sizes is to be checked, and one that only lacks a size isn't"
+    with scenarios {
+  claimed = "1,Samsung 65 inch TV,1,1200\n2,Samsung 43 inch TV,1,500\n3,Ladder 6 ft,1,90"
+  valued = """
+    101   SAMSUNG 65 IN TV          1     500.00
+    102   LADDER                    1      90.00
+    """
+  expect sheet_for(claimed, valued) == """
+    Missing,1,,,Samsung 65 inch TV,,1,1200.00,0.00,1200.00,,
+    Same price,2,101,,Samsung 43 inch TV,SAMSUNG 65 IN TV,1,500.00,500.00,0.00,check,
+    Same price,3,102,,Ladder 6 ft,LADDER,1,90.00,90.00,0.00,likely,
+    Total,,,,,,,1790.00,590.00,1200.00,,
+    """
 }
