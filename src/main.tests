@@ -513,6 +513,37 @@ fn outcome_of(claimed: Str, valued: Str, sure: Str = "") -> Outcome {
   outcome
 }
 
+// Each size comes with its numbers, written out by hand so that the code has no say in them.
+const sizes: List<(Text, List<Int>)> = [
+  ("", []),
+  ("65", [65]),
+  ("43", [43]),
+  ("6", [6]),
+  ("65in", [65]),
+  ("UN43X", [43]),
+  ("(43-65)", [43, 65]),
+  ("6'5", [6, 5]),
+  ("6.5", [6, 5]),
+  ("65 4K", [65, 4]),
+  ("43 4K", [43, 4]),
+]
+
+// The words and the price are alike enough that only the sizes can raise a doubt.
+test "a match is to be checked just where each side has a number that the other lacks"
+    with scenarios {
+  (ours, theirs) = (sizes[each(0..sizes.size)], sizes[each(0..sizes.size)])
+  is_confirmed = each(false, true)
+  items = [samples.item("1", "Samsung smart TV, {ours.0}", 1, 500)]
+  lines = [samples.line("101", "SAMSUNG SMRT TV {theirs.0}", 1, 500)]
+  disagree = ours.1.any(n => not theirs.1.has(n)) and theirs.1.any(n => not ours.1.has(n))
+  with_tool(() => {
+    pairing = answers.Answer.pairing(Pair { item: 0, line: 0 }, :blank)
+    rows = findings.read(run_on(items, lines, if is_confirmed { [pairing] } else { [] }).stdout)
+    expect rows.map(row => row.basis).join(",")
+      == if is_confirmed { "confirmed" } else if disagree { "check" } else { "likely" }
+  })
+}
+
 const harmless_words: List<Text> = [
   "", "each", "ea", "eas", "item", "items", "unit", "units", "piece", "pieces", "pc", "pcs", "pair",
   "pairs", "pr", "prs", "set", "sets", "box", "boxes", "pack", "packs",
