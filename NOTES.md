@@ -3,7 +3,6 @@
 ## Open questions about the spec
 - **Is a match that leaves a repeating line unused ever "equally good"?** Under Matching, an item at risk isn't put on a better-scoring vague line while its own line goes unused. So such a match is taken to be worse, and is asked about only in the two cases given there, though its total may happen to equal the one that's chosen.
 - **Should a line that we confirmed for another item still draw the item that it repeats?** Confirm the 43 inch TV on one of two units of SAMSUNG 65 INCH TV, and the 65 inch may go to a SAMSUNG TV that's nearer in price, leaving the other unit "not claimed". It could be put on that unit instead.
-- **Should a match whose numbers differ be marked `check`?** SAMSUNG 65 IN TV at $500 goes to our $500 43 inch as `likely`, and the 65 inch is called missing. That's rule 7's limit, but nothing on the sheet points to it.
 
 ## Rules that must always hold
 1. No unit that the insurer valued is matched to two units that we claimed, nor one of ours to two of theirs.
@@ -16,6 +15,7 @@
 8. No word under Item or Description is lost without our being told.
 9. A letter around the valuation changes no amount on the sheet without a warning.
 10. No count of ours is cut short at a word that we might have meant without our being told.
+11. A match whose numbers disagree is never called `likely`.
 
 ## Other rules
 Reading
@@ -47,6 +47,7 @@ Matching
 - The ways can double with each item at risk. Where some seconds' work doesn't try them all, every item at risk among those that compete there is put in a question with its lines, though no tie was found. Answering some leaves fewer ways.
 - For rule 7, an item that only a lot would take counts as missing, whatever the lot's words. A unit that we confirmed on the line puts no item at risk. Units that we confirmed on another line aren't passed over, and nor is an item whose pairing with the line we confirmed or ruled out.
 - In comparing a line's words with an item's, punctuation other than an apostrophe separates words, so "T-shirt" isn't TSHIRT. Irregular plurals are known from a short list.
+- Numbers in descriptions are compared as they're written, so 06 isn't 6, and 1,000 is the two numbers 1 and 000.
 - A line that repeats an item at risk is a match at any score, though it may then be marked `check`.
 - An item or a line in a question has all of its unmatched units listed under that question, and none as missing.
 - A line is a lot if its unit is LOT, LS or GRP, its quantity is fractional, or its quantity is 1 and it says something like MISC or ASSORTED. That last kind is a counted line if the items that have just its words come to exactly one unit, whatever was confirmed for them. It can then match that item at any price.

@@ -29,7 +29,7 @@ Units to spare may go elsewhere. Items and lines that have all of those words an
 
 A line with a quantity of 1 and a word such as MISC or ASSORTED is usually a lot, which may stand for many items. But if the items that have just its words come to exactly one unit, as one "Assorted metric wrenches" does for MISC METRIC WRENCHES, it's a counted line, and this rule applies to it.
 
-**The rule's limit:** a synonym, an abbreviation or a chopped word is a different word, and a lot or a one-word line repeats nothing. So SAMSUNG 65 IN TV can still go to the 43 inch on price, and be called `likely`. Correct such a match as below.
+**The rule's limit:** a synonym, an abbreviation or a chopped word is a different word, and a lot or a one-word line repeats nothing. So SAMSUNG 65 IN TV can still go to the 43 inch on price. But where the item's description and the line's each have a number that the other lacks, the match is marked `check`, unless you confirmed it. A number is any run of digits. Correct such a match as below.
 
 Where the rule can be kept in more than one way, the best is taken, and two that are equally good are a question. If there are too many ways to try in some seconds, as with thousands of near-alike items, the sheet asks about all of the items at stake. Such a claim is also costly: 5,000 items that each fit every line take about 45 seconds and 9 GB of memory.
 
@@ -79,6 +79,7 @@ Read any warnings, since they say what was left out, had to be guessed or didn't
 - That a row which says "total" isn't counted as a thing without a warning, unless its quantity is 1. So compare the summary's two totals with those in your files.
 - That every kind of answer stands, from drawn files to the sheet, against a model of the table above.
 - That a line which says MISC or the like is counted just where its words were claimed once, on drawn files.
+- That a match whose numbers disagree is never called `likely`, on every pair of eleven ways to write a size.
 - That ties become questions on the sheet, against trying every assignment on small cases, and that twin items or lines fare the same.
 - That the order of the rows decides no match, finding or cent.
 - That a line never passes over an item that it repeats, on generated claims, and that the rule changes nothing where no repeated item is at risk. Where one is, the best total and its ties are checked against trying every assignment on small cases.

@@ -8,6 +8,7 @@ import ./evidence { Fit }
 import ./figures
 import ./repeats { Repeats }
 import ./valuation { Line }
+import ./words
 
 // Pairs that are equally good, and compete for the same units. None of them is linked.
 pub data Question { choices: List<Pair> }
@@ -57,13 +58,19 @@ fn group_into_questions(tied: [Pair], item_count: Size) -> List<Question> {
 
 fn pairs_of(links: [Link]) -> Set<Pair> { Set.of(links.map(link => link.pair())) }
 
-fn strong_pairs(fits: [Fit], links: [Link]) -> Set<Pair> {
+fn strong_pairs(fits: [Fit], links: [Link], items: [Item], lines: [Line]) -> Set<Pair> {
   linked = pairs_of(links)
   Set.of(
     fits
       .filter(fit => fit.is_strong)
       .map(fit => Pair { item: fit.item, line: fit.line })
       .filter(pair => linked.has(pair))
+      .filter(
+        pair => not words.numbers_disagree(
+          items[pair.item].description,
+          lines[pair.line].description,
+        )
+      )
   )
 }
 
@@ -123,7 +130,7 @@ pub fn match_up(items: [Item], lines: [Line], settled: Confirmed) -> Matching {
   Matching {
     questions: group_into_questions(tied, items.size),
     confirmed: pairs_of(settled.links),
-    strong: strong_pairs(fits, taken.links),
+    strong: strong_pairs(fits, taken.links, items, lines),
     links: taken.links,
   }
 }

@@ -123,6 +123,18 @@ pub fn exact(description: Str) -> List<Text> {
   Set.of(telling.map(word => without_plural(word))).keys().sorted()
 }
 
+// These are from the description as it's written, since `split` reads 5'10 as 510.
+fn numbers_in(description: Str) -> Set<Text> {
+  runs = unicode.split_where(description, c => not c.is_digit())
+  Set.of(runs.filter(run => not run.is_empty()).map(run => "{run}"))
+}
+
+// Whether each description has a number that the other lacks, as two sizes of one thing do.
+pub fn numbers_disagree(claimed: Str, valued: Str) -> Bool {
+  (ours, theirs) = (numbers_in(claimed), numbers_in(valued))
+  not ours.has_all(theirs) and not theirs.has_all(ours)
+}
+
 fn is_modifier(word: Str) -> Bool { word.size < 2 or word[0].is_digit() or modifiers.has(word) }
 
 // Returns the words that can make a match. In "Antique silver", that has to be the modifiers.
