@@ -14,10 +14,14 @@ fn is_grammar(word: Str) -> Bool { grammar_words.has(input.heading_key(word)) }
 
 fn ends_clause(word: Str) -> Bool { word.bytes.last() is some(',' | ';' | '?' | '!') }
 
-// Printers also widen the spaces of a sentence, after its punctuation or to straighten its edge.
-fn may_part_columns(left: Str, right: Str) -> Bool {
-  not (ends_clause(left) or left.bytes.last() is some('.' | ':' | ')'))
-    and not (is_grammar(left) or is_grammar(right))
+// Printers also widen the spaces of a sentence a little, after its punctuation or to straighten its
+// edge. After its first word, which may be a paragraph's number, there may be a whole tab.
+fn may_part_columns(left: Str, spaces: Int, right: Str, is_first: Bool) -> Bool {
+  is_in_sentence = ends_clause(left)
+    or left.bytes.last() is some('.' | ':' | ')')
+    or is_grammar(left)
+    or is_grammar(right)
+  spaces >= if not is_in_sentence { 2 } else if is_first { 9 } else { 4 }
 }
 
 // What speaks for and against a line of text being a sentence.
@@ -31,7 +35,7 @@ pub fn look_of(chars: [Char]) -> Look {
   var line = ""
   for c in chars { line.push_char(c) }
 
-  var look = Look {}, spaces = 1, previous: Str? = none
+  var look = Look {}, spaces = 1, seen = List<Str>()
   for word in line.trim().split(' ') {
     if word.is_empty() {
       spaces += 1
@@ -39,12 +43,15 @@ pub fn look_of(chars: [Char]) -> Look {
     }
 
     if is_grammar(word) or ends_clause(word) { look.grammar += 1 }
-    if spaces >= 2 and previous is some(left) and may_part_columns(left, word) {
+    if spaces > 1
+        and seen.last() is some(left)
+        and may_part_columns(left, spaces, word, seen.size == 1) {
       look.gaps += 1
       if spaces >= 3 { look.has_wide_gap = true }
     }
 
-    (previous, spaces) = (word, 1)
+    seen.push(word)
+    spaces = 1
   }
 
   look

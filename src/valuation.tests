@@ -268,6 +268,7 @@ test "a valuation needs a clear header, with its lines below" {
 test "a sentence that begins with a number isn't a valued line, before the pages or after" {
   sentence = each(
     "30 days ago we paid you an advance on this loss, $2,000.00 in all.\n",
+    "3.\tWe have paid you an advance, $2,000.00 in all.\n",
     "2  checks  totaling  exactly  $2,000.00  went  to  you.\n",
   )
   text = each(sentence + header + sofa, header + sofa + "\n" + sentence)
@@ -283,6 +284,11 @@ test "a crowded line that reads like a sentence is counted, with a warning" {
 test "a wordy description doesn't make a line a sentence" {
   row = "1    SET OF A, B AND C  LOT   900.00   300.00   600.00"
   expect lines_in(header + row)[0].description == "SET OF A, B AND C"
+}
+
+test "nor does one that ends in a word such as IN, before a wide space" {
+  text = "LINE DESCRIPTION            QTY    RCV\n1.   SET OF PANS, 9 IN     1 EA 900.00"
+  expect lines_in(text)[0].description == "SET OF PANS, 9 IN"
 }
 
 test "a letter's words just under a description get a warning" {
