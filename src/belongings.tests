@@ -87,6 +87,11 @@ test "a row that may be an item isn't passed over as a total, though it adds up"
     == ["this is taken for a total, so it's left out: {text}"]
 }
 
+test "a word among the numbers isn't passed over with a total, though it has no money" {
+  expect warnings_in("Item,Description,Qty,Price,Notes\n1,Mat,1,50\n2,Rug,1,9\nPiano,,,,total loss")
+    == ["this is taken for a total, so it's left out: Piano, total loss"]
+}
+
 test "a Total Gym in the gym is an item if it has a number and a count" {
   expect items_in("No,Room,Item,Qty,Price\n1,Gym,Mat,1,50\n2,,Total Gym,1,50").size == 2
 }
