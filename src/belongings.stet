@@ -157,7 +157,11 @@ fn total_warning(row: Row, columns: Map<Field, Int>, room: Str, running: Running
     return row.problem("the total {dollars(total)} isn't the sum of the items above it")
   }
 
-  left_out(row, columns, "this is taken for a total")
+  // A word among the numbers may name a thing, even in a row with no money.
+  number = row.cell(columns.get(:number))
+  is_named = not input.is_unstated(number) and not input.is_total_label(number, room)
+  because = "this is taken for a total"
+  if is_named { quoting(row, because) } else { left_out(row, columns, because) }
 }
 
 type Reading = item | doubtful | total
@@ -183,7 +187,10 @@ fn left_out(row: Row, columns: Map<Field, Int>, because: Str) -> Problem? {
   has_money = row.cells.any(
     cell => figures.has_money(cell) or figures.read_deduction(cell) is not none
   ) or [Field.price, Field.total].any(field => has_figure(row, columns, field))
-  if not has_money { return none }
+  if has_money { quoting(row, because) } else { none }
+}
+
+fn quoting(row: Row, because: Str) -> Problem {
   text = row.cells.filter(cell => not cell.is_empty()).join(", ")
   row.problem("{because}, so it's left out: {text}")
 }
