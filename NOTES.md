@@ -1,8 +1,7 @@
 # Notes
 
 ## Open questions about the spec
-- **Is a match that leaves a repeating line unused ever "equally good"?** Under Matching, an item at risk isn't put on a better-scoring vague line while its own line goes unused. So such a match is taken to be worse, and is asked about only in the two cases given there, though its total may happen to equal the one that's chosen.
-- **Should a line that we confirmed for another item still draw the item that it repeats?** Confirm the 43 inch TV on one of two units of SAMSUNG 65 INCH TV, and the 65 inch may go to a SAMSUNG TV that's nearer in price, leaving the other unit "not claimed". It could be put on that unit instead.
+- **Should a room that's read from a letter get a warning?** A signature between two pages is a short footer, which can be read as a room. A room counts a little in matching, so in a close case that could change an amount unsaid, despite rule 9.
 
 ## Rules that must always hold
 1. No unit that the insurer valued is matched to two units that we claimed, nor one of ours to two of theirs.
@@ -12,7 +11,7 @@
 5. Every item and every line is on the sheet. No row with money on it is left out without our being told.
 6. Our own files are never overwritten.
 7. A counted line that repeats our item's words never passes it over for an item that lacks one of them, as README.md sets out. Rule 4 comes first.
-8. No word under Item or Description is lost without our being told.
+8. No word under Item or Description is lost without our being told, apart from the label of a plain total.
 9. A letter around the valuation changes no amount on the sheet without a warning.
 10. No count of ours is cut short at a word that we might have meant without our being told.
 11. A match whose numbers disagree is never called `likely`.
@@ -43,9 +42,9 @@ Matching
 - A match needs a shared word, allowing for chopping, abbreviation, a typo and some English synonyms. A line that only shares a missing item's count and price gets a hint.
 - Words, price, quantity, room and age are scored in coarse steps, and the best total over the whole claim is chosen. A pair on which two best totals disagree is a question.
 - A repeated item is at risk if a best total gives a unit of its line to an item that lacks a word, and one leaves it missing, reduced or on a line that lacks a word. Where none is, the scores alone decide. Where one is, the best total is taken over every way of keeping rule 7, and two ways with that total are a question. That may put another item at risk.
-- The line of an item at risk isn't left unused while the item is on a vaguer line, for the sake of a better total. It's a question if leaving such lines unused would gain nothing for the items that compete there, or if a unit could go to an unused line that scores the same. Beside another tie, that question may have a choice that's less good.
+- The line of an item at risk isn't left unused while the item is on a vaguer line, for the sake of a better total. It's a question if leaving such lines unused would gain nothing for the items that compete there, or if a unit could go to an unused line that scores the same. Otherwise such a match isn't "equally good", even if its total is the same. Beside another tie, that question may have a choice that's less good.
 - The ways can double with each item at risk. Where some seconds' work doesn't try them all, every item at risk among those that compete there is put in a question with its lines, though no tie was found. Answering some leaves fewer ways.
-- For rule 7, an item that only a lot would take counts as missing, whatever the lot's words. A unit that we confirmed on the line puts no item at risk. Units that we confirmed on another line aren't passed over, and nor is an item whose pairing with the line we confirmed or ruled out.
+- For rule 7, an item that only a lot would take counts as missing, whatever the lot's words. A unit that we confirmed on the line puts no item at risk, so the line doesn't draw the item that it repeats, even if its other units are left "not claimed". Units that we confirmed on another line aren't passed over, and nor is an item whose pairing with the line we confirmed or ruled out.
 - In comparing a line's words with an item's, punctuation other than an apostrophe separates words, so "T-shirt" isn't TSHIRT. Irregular plurals are known from a short list.
 - Numbers in descriptions are compared as they're written, so 06 isn't 6, and 1,000 is the two numbers 1 and 000.
 - A line that repeats an item at risk is a match at any score, though it may then be marked `check`.

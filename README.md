@@ -56,6 +56,10 @@ Columns are found by their headings, in any order. Common variants are known. If
 
 In the claim and in your answers, a count is read as its number alone, so "2 dozen" is 2. Each different word after a count gets one warning, which names its rows. These get none, singular or plural: each, ea, item, unit, piece, pc, pair, pr, set, box and pack.
 
+**The readers' limits.** These get no warning:
+- A total that doesn't say "total" (or just "Sum") is counted as a thing. Delete such a row.
+- A short footer in the valuation, such as "Confidential" or a signature, can be read as a room for the lines after it.
+
 Read any warnings, since they say what was left out, had to be guessed or didn't add up. The exit code is 0 if the sheet was written, 1 for a mistake in a file, 2 for a wrong command line or a file that can't be opened, and 3 if the sheet couldn't be written.
 
 ## How far to trust it

@@ -680,6 +680,18 @@ test "a line with more words still competes for an item on price" with scenarios
     """
 }
 
+test "a line on which we confirmed another item doesn't draw the item that it repeats"
+    with scenarios {
+  claimed = "1,Samsung 65 inch TV,1,1200\n2,Samsung 43 inch TV,1,500"
+  valued = """
+    101   SAMSUNG 65 INCH TV        2    1000.00
+    102   SAMSUNG TV                1    1200.00
+    """
+  text = sheet_for(claimed, valued, "2,101,1")
+  expect text.contains("\nSame price,1,102,")
+    and text.contains("\"Valued but not claimed\",\"\",\"101\"")
+}
+
 const sofa_and_lamp = valuation_header + """
   101   SOFA LEATHER              1     800.00
   102   LAMP BRASS                1      60.00
