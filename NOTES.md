@@ -1,8 +1,5 @@
 # Notes
 
-## Open questions about the spec
-- **Should a room that's read from a letter get a warning?** A signature between two pages is a short footer, which can be read as a room. A room counts a little in matching, so in a close case that could change an amount unsaid, despite rule 9.
-
 ## Rules that must always hold
 1. No unit that the insurer valued is matched to two units that we claimed, nor one of ours to two of theirs.
 2. The differences on the sheet add up to the gap between the two totals, to the cent.
@@ -12,9 +9,11 @@
 6. Our own files are never overwritten.
 7. A counted line that repeats our item's words never passes it over for an item that lacks one of them, as README.md sets out. Rule 4 comes first.
 8. No word under Item or Description is lost without our being told, apart from the label of a plain total.
-9. A letter around the valuation changes no amount on the sheet without a warning.
+9. A letter around the valuation changes no amount on the sheet without a warning. The one limit is a signature or other short footer that's read as a room. That gets no warning, though a room can tip a close match.
 10. No count of ours is cut short at a word that we might have meant without our being told.
 11. A match whose numbers disagree is never called `likely`.
+12. A worksheet that's handed back untouched gives the same dispute sheet as before, and the same worksheet.
+13. Any one open row of a worksheet, answered `yes` by itself, is accepted and stands as confirmed.
 
 ## Other rules
 Reading
@@ -54,6 +53,14 @@ Matching
 - A lot, even "1 LOT", states no count: it may hold any number of claimed units, and its money is counted once. Every other line holds at most its quantity.
 - A lot takes only whole items for which no counted line was found, and whose noun or category it names. It takes none of which one unit costs more than the whole lot, unless it names that in full. Its money is shown shared in proportion to what was claimed.
 - Confirmed pairings that can't all stand are refused, and never trimmed. That includes blank quantities that compete for too few units. So is "none" in the Item column, if an item has that for its number.
+
+The worksheet
+- Its prices include a line's tax, and are rounded to the cent, with a half going up. They're compared as they're shown. A line with a quantity of 0 has no price for one unit, so that cell is blank.
+- A candidate earns the point for its count only if its unclaimed units are exactly as many as the item lacks. A blank room agrees with every room.
+- Pairs that are matched or settled are left out before the best three candidates are chosen. An item or a line that we answered with `none` has all of its pairs settled.
+- A row with a blank Answer, or with `no` and `none`, isn't looked up, and isn't carried to the next worksheet. Only a `yes` has its Quantity read. A row with more cells than the header is refused whatever its Answer, since that may have slipped a column.
+- Two answers for one pair are refused, even if both are `no`.
+- A file with just the columns Item, Line and Answer has blank quantities.
 
 Totals
 - The two totals are the sum of the family's items, and the sum of the insurer's lines after deductions for age. A deductible or a policy limit is no part of the gap.

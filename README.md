@@ -90,4 +90,4 @@ Read any warnings, since they say what was left out, had to be guessed or didn't
 - Which finding each difference is put under, and which deductions are inconsistent.
 - How good the matches are. In a made-up household of 900 items, it finds 803 of the 808 true pairings, in about a tenth of a second. It hasn't been tried on a real insurer's file.
 
-[NOTES.md](NOTES.md) has an open question and the finer rules.
+[NOTES.md](NOTES.md) has the finer rules.
