@@ -1,4 +1,5 @@
 // What the family has settled by hand, in a CSV file with the columns Item, Line and Quantity.
+// A worksheet also has a column headed Answer, which says whether each row counts.
 import ./allocation { Allocation }
 import ./assignment { Link, Pair }
 import ./belongings { Item }
@@ -27,19 +28,34 @@ fn positions(numbers: [Text]) -> Map<Text, Size> {
   by_number
 }
 
-// Returns none if the cell says "none".
-fn look_up(row: Row, column: Int, by_number: Map<Text, Size>, noun: Str) -> Size? {
-  cell = row.cell(column)
-  if cell.equals_no_case_ascii("none") {
-    if by_number.has("none") {
-      fail row.problem("\"none\" is also the number of one {noun}. Renumber it")
-    }
-
-    return none
+fn says_none(row: Row, column: Int, by_number: Map<Text, Size>, noun: Str) -> Bool {
+  is_none = row.cell(column).equals_no_case_ascii("none")
+  if is_none and by_number.has("none") {
+    fail row.problem("\"none\" is also the number of one {noun}. Renumber it")
   }
 
+  is_none
+}
+
+// Returns none if the cell says "none".
+fn look_up(row: Row, column: Int, by_number: Map<Text, Size>, noun: Str) -> Size? {
+  if says_none(row, column, by_number, noun) { return none }
+  cell = row.cell(column)
   at = by_number.get(input.number_key(cell)) else fail row.problem("there's no {noun} \"{cell}\"")
   at
+}
+
+type Reply = yes | no | unanswered
+
+// In a file with no Answer column, every row counts.
+fn reply_in(row: Row, answer_column: Int?) -> Reply {
+  cell = row.cell(answer_column else return :yes)
+  match cell.lower_ascii() {
+    "yes" | "y" => :yes
+    "no" | "n" => :no
+    "" => :unanswered
+    else => fail row.problem("can't read \"{cell}\" as an answer. Write yes or no, or nothing")
+  }
 }
 
 // Returns the most units that a pair could still be given.
@@ -140,14 +156,29 @@ pub fn read(
   (some(item_column), some(line_column)) = (names.find("item"), names.find("line"))
     else fail header.problem("the first row has to be the headings Item, Line and Quantity")
   count_column = names.find_where(name => name is "quantity" | "qty")
-  if count_column is none and names.size > 2 { fail header.problem("there's no Quantity column") }
+  answer_column = names.find("answer")
+  if count_column is none and names.size > (if answer_column is none { 2 } else { 3 }) {
+    fail header.problem("there's no Quantity column")
+  }
 
   item_numbers = positions(items.map(item => item.number))
   line_numbers = positions(lines.map(line => line.number))
-  var confirmed = Confirmed {}, pairings = List<Pairing>()
+  var confirmed = Confirmed {}, pairings = List<Pairing>(), counted_rows = List<Row>()
   for row in rows[1..] {
     row.check_width(header)
-    count = row.cell(count_column)
+    count = match reply_in(row, answer_column) {
+      :unanswered => continue
+      :yes => {
+        counted_rows.push(row)
+        row.cell(count_column)
+      }
+      :no => {
+        if says_none(row, item_column, item_numbers, "item") { continue }
+        if says_none(row, line_column, line_numbers, "line") { continue }
+        "0"
+      }
+    }
+
     match (
       look_up(row, item_column, item_numbers, "item"),
       look_up(row, line_column, line_numbers, "line"),
@@ -164,7 +195,7 @@ pub fn read(
     }
   }
 
-  warnings += input.cut_counts(rows[1..], count_column)
+  warnings += input.cut_counts(counted_rows, count_column)
   confirmed.links = links_for(pairings, items, lines)
   confirmed
 }

@@ -88,3 +88,76 @@ test "the file may be empty, but otherwise needs its headings" {
     ..,
   }
 }
+
+fn answered(rows: Str) -> Confirmed {
+  var lines = valued()
+  read_quietly("Item,Line,Quantity,Answer,Why\n{rows}", items, edit lines)
+}
+
+test "a row that's answered yes counts as it does with no Answer column" {
+  row = each("A,10,", "A,10,2", "A,10,0", "A,20,lot", "A,none,", "none,10,")
+  expect answered("{row},{each("yes", "y", "YES", "Y")},candidate") == confirmed_in(row)
+}
+
+test "no rules a pair out, whatever its quantity" {
+  var lines = valued()
+  row = "A,20,{each("", "1", "99", "lot", "2 dozen", "some")},{each("no", "n", "No", "N")}"
+  expect read_quietly("Item,Line,Quantity,Answer\n{row}", items, edit lines)
+    == confirmed_in("A,20,0")
+  expect lines == valued()
+}
+
+test "a blank answer says nothing, and nor does no on a row with none" {
+  var lines = valued()
+  row = each(
+    "A,10,2,",
+    "A,20,lot",
+    "C,30,2 dozen, ",
+    "A,none,,no",
+    "none,10,3,no",
+    "C,none,,no",
+    "none,none,,no",
+  )
+  expect read_quietly("Item,Line,Quantity,Answer\n{row}\nA,10,1,yes", items, edit lines)
+    == confirmed_in("A,10,1")
+  expect lines == valued()
+}
+
+test "any other answer is quoted and refused" {
+  answer = each("Maybe", "yes?", "x", "0", "-")
+  expect answered("A,10,1,\n{each("B,10", "B,none")},,{answer}") fails Problem {
+    at: some(3),
+    message,
+  } and message.contains("\"{answer}\"")
+}
+
+test "answers that can't all stand are refused, as is one that may have slipped a column" {
+  row = each("A,10,1,no", "B,10,7,yes", "C,10,,no", "B,none,2,yes", "B,10,1,,yes,candidate")
+  expect answered("A,10,4,yes\n{row}") fails Problem { at: some(3), .. }
+}
+
+test "a no isn't dropped because its item is numbered None" {
+  var lines = valued()
+  expect read_quietly(
+    "Item,Line,Answer\nNone,10,no",
+    [samples.item("None", "Shirts", 5, 100)],
+    edit lines,
+  ) fails Problem { at: some(2), .. }
+}
+
+test "a worksheet only does without Quantity if no other column might be that" {
+  var lines = valued()
+  expect read_quietly("ANSWER,Line,Item\ny,10,A", items, edit lines) == confirmed_in("A,10")
+  expect read_quietly("Item,Line,Units,Answer\nA,10,2,y", items, edit lines) fails Problem {
+    at: some(1),
+    ..,
+  }
+}
+
+test "only a count that's answered yes gets a warning for a word after it" {
+  var lines = valued(), warnings = List<Problem>()
+  text = "Item,Line,Quantity,Answer\nA,20,1 doz,no\nA,10,2 doz,yes\nB,10,3 doz,"
+  _ = read(text, items, edit lines, edit warnings)
+  expect warnings.map(warning => warning.message)
+    == ["\"2 doz\" is taken as 2. The word after the count is ignored in row 3"]
+}

@@ -844,3 +844,73 @@ test "a match of different sizes is to be checked, and one that only lacks a siz
     Total,,,,,,,1790.00,590.00,1200.00,,
     """
 }
+
+data Household { claimed: Text, valued: Text }
+
+// Runs the tool on a household and a confirmed file, with these options.
+fn run_for(household: Household, options: Str, sure: Str = "") -> CommandResult {
+  var printed = CommandResult {}
+  with_tool(() => {
+    write_file("claim", household.claimed)
+    write_file("valuation", household.valued)
+    write_file("sure", sure)
+    printed = run_command("claim valuation {options}")
+  })
+
+  printed
+}
+
+const reworded = Household {
+  claimed: """
+    Item #,Room,Description,Qty,Price,Age
+    1,Kitchen,Keurig,1,140.00,2
+    2,Office,MacBook Pro,1,2000.00,1
+    3,Office,Oak desk,1,300.00,0
+    4,Kitchen,Crock pot,1,50.00,3
+    """,
+  valued: """
+    LINE  ROOM      DESCRIPTION              QTY       RCV  AGE       ACV
+     101  KITCHEN   SLOW COOKER             1 EA     40.00    3     28.00
+     102  KITCHEN   COFFEE MAKER            1 EA    110.00    2     88.00
+     103  OFFICE    COMPUTER APPLE          1 EA   1800.00    1   1620.00
+     104  OFFICE    DESK OAK                1 EA    300.00    0    300.00
+    """,
+}
+
+test "an answered worksheet is read as the confirmed file" with scenarios {
+  sure = """
+    Item,Line,Quantity,Answer,Why,Claimed as,Valued as,Our room,Their room,Our price,Their price
+    2,103,1,yes,candidate,MacBook Pro,COMPUTER APPLE,Office,OFFICE,2000.00,1800.00
+    2,102,1,,candidate,MacBook Pro,COFFEE MAKER,Office,KITCHEN,2000.00,110.00
+    2,101,1,,candidate,MacBook Pro,SLOW COOKER,Office,KITCHEN,2000.00,40.00
+    2,none,,,missing,MacBook Pro,,Office,,2000.00,
+    1,102,1,Y,candidate,Keurig,COFFEE MAKER,Kitchen,KITCHEN,140.00,110.00
+    1,101,1,no,candidate,Keurig,SLOW COOKER,Kitchen,KITCHEN,140.00,40.00
+    1,none,,N,missing,Keurig,,Kitchen,,140.00,
+    4,101,1,,candidate,Crock pot,SLOW COOKER,Kitchen,KITCHEN,50.00,40.00
+    4,none,,,missing,Crock pot,,Kitchen,,50.00,
+    """
+  printed = run_for(reworded, "--confirmed sure", sure)
+  expect printed.exit_code == 0
+  expect printed.stdout == """
+    Finding,Item,Line,Room,Claimed as,Valued as,Quantity,Claimed,Allowed,Difference,Match,Note
+    Missing,4,,Kitchen,Crock pot,,1,50.00,0.00,50.00,,
+    Lower price,1,102,Kitchen,Keurig,COFFEE MAKER,1,140.00,110.00,30.00,confirmed,"Claimed at $140.00 each, valued at $110.00."
+    Lower price,2,103,Office,MacBook Pro,COMPUTER APPLE,1,2000.00,1800.00,200.00,confirmed,"Claimed at $2,000.00 each, valued at $1,800.00."
+    "Valued but not claimed","","101","KITCHEN","","SLOW COOKER","1","0.00","40.00","-40.00","",""
+    "Other age deduction","","101","KITCHEN","","SLOW COOKER","","0.00","-12.00","12.00","",""
+    "Other age deduction","","102","KITCHEN","","COFFEE MAKER","","0.00","-22.00","22.00","",""
+    "Other age deduction","","103","OFFICE","","COMPUTER APPLE","","0.00","-180.00","180.00","",""
+    Same price,3,104,Office,Oak desk,DESK OAK,1,300.00,300.00,0.00,likely,
+    Total,,,,,,,2490.00,2036.00,454.00,,
+
+    """
+}
+
+test "an answer that's neither yes nor no is refused" with scenarios {
+  sure = "Item,Line,Quantity,Answer\n2,103,1,yes\n1,102,1,maybe\n"
+  expect run_for(reworded, "--confirmed sure", sure) == CommandResult {
+    exit_code: 1,
+    stderr: "claimmatch: sure, row 3: can't read \"maybe\" as an answer. Write yes or no, or nothing\n",
+  }
+}
