@@ -1,5 +1,5 @@
 // The family's spreadsheet of what they lost.
-import ./figures { Age, Amount, Quantity, dollars }
+import ./figures { Age, Amount, Quantity, Usd, dollars }
 import ./input { Problem, Row, RunningTotal, UnusedColumns }
 
 pub data Item {
@@ -11,6 +11,9 @@ pub data Item {
   category: Text = "",
   age: Age? = none,
 } where quantity >= 1
+
+// The price of one unit, as it's shown.
+pub fn Item.price(self) -> Usd { @total.div(@quantity, :half_up) }
 
 type Field = number | room | name | description | category | quantity | price | total | age
 

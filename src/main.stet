@@ -1,4 +1,4 @@
-// claimmatch CLAIM VALUATION [--confirmed FILE] [--out FILE]
+// claimmatch CLAIM VALUATION [--confirmed FILE] [--out FILE] [--worksheet]
 //
 // Only this module touches files. The rest take text and return text.
 import cli
@@ -10,14 +10,16 @@ import ./input { Problem }
 import ./lots
 import ./sheet { Dispute }
 import ./valuation
+import ./worksheet
 
 // Lines up a family's list of lost belongings with the insurer's valuation, and writes a dispute
 // sheet as CSV.
 data Options {
   belongings: cli.File,  // the family's spreadsheet, saved as CSV
   valuation: cli.File,   // the insurer's valuation, as fixed-width text
-  confirmed: cli.File?,  // pairings that you're sure of, as CSV with the columns Item,Line,Quantity
+  confirmed: cli.File?,  // an answered worksheet, or CSV with the columns Item,Line,Quantity
   out: cli.File?,        // save the sheet here, instead of printing it
+  worksheet: Bool,       // write a worksheet to answer, in place of the dispute sheet
 }
 
 Options is cli.Cli {
@@ -93,10 +95,11 @@ fn run(options: Options) {
   }
 
   dispute = Dispute.new(items, lines, settled)
+  text = if options.worksheet { worksheet.text(dispute, settled) } else { dispute.sheet() }
 
   // Without a byte-order mark, Excel garbles accented letters.
   mark = if options.out is none { "" } else { "\u{feff}" }
-  io.save_or_print(options.out?.path(), add => add(mark + dispute.sheet())) catch e {
+  io.save_or_print(options.out?.path(), add => add(mark + text)) catch e {
     fail Failure.output_lost(e.unquoted())
   }
 

@@ -914,3 +914,50 @@ test "an answer that's neither yes nor no is refused" with scenarios {
     stderr: "claimmatch: sure, row 3: can't read \"maybe\" as an answer. Write yes or no, or nothing\n",
   }
 }
+
+const worksheet_header =
+  "Item,Line,Quantity,Answer,Why,Claimed as,Valued as,Our room,Their room,Our price,Their price\n"
+
+fn expect_worksheet(printed: CommandResult, rows: Str) {
+  expect printed.exit_code == 0 and printed.stdout == "{worksheet_header}{rows}\n"
+}
+
+const den = Household {
+  claimed: """
+    Item #,Room,Description,Qty,Price,Age
+    1,Den,Brass lamp,1,60.00,0
+    2,Den,Glass lamp,1,60.00,0
+    3,Den,Samsung 43 inch TV,1,500.00,0
+    4,Den,Samsung 65 inch TV,1,1200.00,0
+    5,Den,Wool rug,1,200.00,0
+    """,
+  valued: """
+    LINE  ROOM      DESCRIPTION              QTY       RCV  AGE       ACV
+     101  DEN       LAMP                    1 EA     60.00    0     60.00
+     102  DEN       SAMSUNG 65 IN TV        1 EA    500.00    0    500.00
+     103  DEN       RUG WOOL                1 EA    150.00    0    150.00
+    """,
+}
+
+test "a worksheet has the matches to check, the questions and what's missing, dearest first"
+    with scenarios {
+  expect_worksheet(run_for(den, "--worksheet"), """
+    4,none,,,missing,Samsung 65 inch TV,,Den,,1200.00,
+    3,102,1,,check,Samsung 43 inch TV,SAMSUNG 65 IN TV,Den,DEN,500.00,500.00
+    1,101,1,,question,Brass lamp,LAMP,Den,DEN,60.00,60.00
+    2,101,1,,question,Glass lamp,LAMP,Den,DEN,60.00,60.00
+    """)
+}
+
+test "a worksheet is saved as the sheet is, with the same summary, and never over an input"
+    with scenarios {
+  with_tool(() => {
+    printed = run_command("claim valuation -c sure --worksheet")
+    expect printed.stdout.starts_with(worksheet_header)
+    expect printed.stderr == run_command("claim valuation -c sure").stderr
+    expect run_command("claim valuation -c sure --worksheet -o out")
+      == CommandResult { stderr: printed.stderr }
+    expect read_file("out") == "\u{feff}{printed.stdout}"
+    expect run_command("claim valuation -c out --worksheet -o out").exit_code == 2
+  })
+}

@@ -12,11 +12,11 @@ import ./valuation { Line }
 import ./words
 
 pub type Dispute {
-  items: [Item],
-  lines: [Line],
-  matching: Matching,
+  pub readonly items: [Item],
+  pub readonly lines: [Line],
+  pub readonly matching: Matching,
   excesses: List<Excess?>,
-  entries: List<Entry>,
+  pub readonly entries: List<Entry>,
 }
 
 pub fn Dispute.new(items: [Item], lines: [Line], settled: Confirmed) -> Dispute {
@@ -53,18 +53,15 @@ fn Dispute.question_note(self, entry: Entry, question: Size) -> Text {
   "Question {question + 1}: is this {others}?"
 }
 
-fn each_of(total: Usd, units: Int) -> Text { dollars(total.div(units, :half_up)) }
-
 fn pair_note(entry: Entry, item: Item, line: Line) -> Text {
   var notes = List<Text>()
+  price = dollars(line.price() else panic("a line that's matched has units"))
   match line.quantity {
-    none => notes.push("Its share of a lot that's valued at {dollars(line.cost)}.")
+    none => notes.push("Its share of a lot that's valued at {price}.")
     some(quantity) => {
       if entry.kind == :lumped { notes.push("Part of a line of {quantity}.") }
       if entry.difference() != 0 {
-        notes.push(
-          "Claimed at {each_of(item.total, item.quantity)} each, valued at {each_of(line.cost, quantity)}."
-        )
+        notes.push("Claimed at {dollars(item.price())} each, valued at {price}.")
       }
     }
   }
@@ -117,6 +114,8 @@ fn Dispute.basis(self, entry: Entry) -> Str {
   if @matching.confirmed.has(Pair { item, line }) { return "confirmed" }
   if @matching.strong.has(Pair { item, line }) { "likely" } else { "check" }
 }
+
+pub fn Dispute.is_to_check(self, entry: Entry) -> Bool { @basis(entry) == "check" }
 
 const headings: List<Text> = [
   "Finding", "Item", "Line", "Room", "Claimed as", "Valued as", "Quantity", "Claimed", "Allowed",
@@ -183,7 +182,7 @@ pub fn Dispute.summary(self) -> Text {
 
   var text = unicode.format_table(rows, [:left, :right, :right]).trim_end() + ""
   questions = @matching.questions.size
-  doubts = @entries.count(entry => @basis(entry) == "check")
+  doubts = @entries.count(entry => @is_to_check(entry))
   if questions + doubts > 0 {
     text += "\nThe sheet has {questions.with_noun("question", "questions")} to answer and "
     text += "{doubts.with_noun("match", "matches")} to check. Give your answers with --confirmed."

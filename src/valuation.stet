@@ -25,6 +25,12 @@ pub fn Line.deduction(self) -> Usd { @cost - @value }
 
 pub fn Line.is_lot(self) -> Bool { @quantity is none }
 
+// The price of one unit or of a whole lot, as it's shown. A line with a quantity of 0 has none.
+pub fn Line.price(self) -> Usd? {
+  units = @quantity else return @cost
+  if units == 0 { none } else { @cost.div(units, :half_up) }
+}
+
 // Puts lines in the order of their numbers, which differ, wherever they are in the file.
 pub fn Line.rank(self) -> (Int, Text) { (@number.size, @number) }
 

@@ -1,0 +1,43 @@
+import ./input { Problem }
+import ./samples { item, line }
+
+data Papers { sheet: Text, worksheet: Text }
+
+fn papers(items: [Item], valued: [Line], sure: Str) -> Papers {
+  var lines = copy valued, warnings = List<Problem>()
+  settled = confirmed.read(sure, items, edit lines, edit warnings)
+  dispute = Dispute.new(items, lines, settled)
+  Papers { sheet: dispute.sheet(), worksheet: text(dispute, settled) }
+}
+
+// Returns each row as far as its Why.
+fn rows_for(items: [Item], lines: [Line], sure: Str = "") -> List<Text> {
+  worksheet = papers(items, lines, "Item,Line,Quantity\n{sure}").worksheet
+  csv.rows(worksheet, ',')[1..].map(cells => cells[..5].join(","))
+}
+
+test "a question offers every one of its lines, in the valuation's order" {
+  lines = List.filled_by(12, at => line("{20 - at}", "LAMP", 3, 27))
+  expect rows_for([item("A", "Lamp", 2, 18)], lines)
+    == lines.map(each => "A,{each.number},2,,question")
+}
+
+test "a question between lots offers all of the item's units" {
+  lines = [line("1", "LAMPS", none, 90), line("2", "LAMPS", none, 90)]
+  expect rows_for([item("A", "Lamp", 4, 36)], lines) == ["A,1,4,,question", "A,2,4,,question"]
+}
+
+test "items go by their totals, and not by their prices" {
+  items = [item("A", "Vase", 1, 30), item("B", "Cups", 8, 40), item("C", "Bowls", 2, 30)]
+  expect rows_for(items, []) == ["B,none,,,missing", "A,none,,,missing", "C,none,,,missing"]
+}
+
+test "prices have their tax and no deduction, and half a cent goes up" {
+  lines = [Line { ..line("1", "CUP 9 OZ", 2, 10.85), tax: 0.85, value: 3 }]
+  expect papers([item("A", "Cup 8 oz", 2, 10.01)], lines, "").worksheet.lines()[1]
+    == "A,1,2,,check,Cup 8 oz,CUP 9 OZ,,,5.01,5.43"
+}
+
+test "a description can't run as a formula" {
+  expect csv.rows(papers([item("A", "=SUM(A1)", 1, 9)], [], "").worksheet, ',')[1][5] == "'=SUM(A1)"
+}
