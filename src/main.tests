@@ -961,3 +961,72 @@ test "a worksheet is saved as the sheet is, with the same summary, and never ove
     expect run_command("claim valuation -c out --worksheet -o out").exit_code == 2
   })
 }
+
+test "a missing item is offered unclaimed lines that share no word with it" with scenarios {
+  expect_worksheet(run_for(reworded, "--worksheet"), """
+    2,103,1,,candidate,MacBook Pro,COMPUTER APPLE,Office,OFFICE,2000.00,1800.00
+    2,102,1,,candidate,MacBook Pro,COFFEE MAKER,Office,KITCHEN,2000.00,110.00
+    2,101,1,,candidate,MacBook Pro,SLOW COOKER,Office,KITCHEN,2000.00,40.00
+    2,none,,,missing,MacBook Pro,,Office,,2000.00,
+    1,102,1,,candidate,Keurig,COFFEE MAKER,Kitchen,KITCHEN,140.00,110.00
+    1,101,1,,candidate,Keurig,SLOW COOKER,Kitchen,KITCHEN,140.00,40.00
+    1,none,,,missing,Keurig,,Kitchen,,140.00,
+    4,101,1,,candidate,Crock pot,SLOW COOKER,Kitchen,KITCHEN,50.00,40.00
+    4,none,,,missing,Crock pot,,Kitchen,,50.00,
+    """)
+}
+
+const garage = Household {
+  claimed: """
+    Item #,Room,Description,Qty,Price,Age
+    1,Garage,Weed whacker,1,100.00,4
+    """,
+  valued: """
+    LINE  ROOM      DESCRIPTION              QTY       RCV  AGE       ACV
+     101  SHED      AIR PUMP                1 EA    100.00    1     90.00
+     102  GARAGE    JACK                    1 EA    200.01    4    120.01
+     103  GARAGE    VISE                    1 EA    151.00    4     90.60
+     104  GARAGE    SAWHORSE                2 EA    160.00    4     96.00
+     105  GARAGE    HOSE REEL               1 EA    120.00    4     72.00
+     106  GARAGE    STRING TRIMMER          1 EA     50.00    4     30.00
+     107  SHED      SPREADER                1 EA     80.00    4     48.00
+    """,
+}
+
+test "it's offered the best three, and any that tie with the third" with scenarios {
+  expect_worksheet(run_for(garage, "--worksheet"), """
+    1,106,1,,candidate,Weed whacker,STRING TRIMMER,Garage,GARAGE,100.00,50.00
+    1,104,1,,candidate,Weed whacker,SAWHORSE,Garage,GARAGE,100.00,80.00
+    1,105,1,,candidate,Weed whacker,HOSE REEL,Garage,GARAGE,100.00,120.00
+    1,107,1,,candidate,Weed whacker,SPREADER,Garage,SHED,100.00,80.00
+    1,none,,,missing,Weed whacker,,Garage,,100.00,
+    """)
+}
+
+const kitchen = Household {
+  claimed: """
+    Item #,Room,Description,Qty,Price,Age
+    1,Kitchen,Spatulas,4,8.00,
+    2,Kitchen,Oak chairs,6,85.00,
+    3,Kitchen,Wooden utensils,5,4.00,
+    """,
+  valued: """
+    LINE  ROOM      DESCRIPTION              QTY       RCV  AGE       ACV
+     101  KITCHEN   CHAIR OAK               4 EA    340.00    0    340.00
+     102  KITCHEN   UTENSILS               1 LOT     60.00    0     60.00
+     103  GARAGE    HARDWARE               1 LOT    300.00    0    300.00
+     104  KITCHEN   FURNISHINGS            1 LOT     85.00    0     85.00
+     105  KITCHEN   STOOL                   3 EA    200.00    0    200.00
+    """,
+}
+
+test "an item that lacks units is offered each lot in its room that could hold one" with scenarios {
+  expect_worksheet(run_for(kitchen, "--worksheet"), """
+    2,105,2,,candidate,Oak chairs,STOOL,Kitchen,KITCHEN,85.00,66.67
+    2,104,2,,lot,Oak chairs,FURNISHINGS,Kitchen,KITCHEN,85.00,85.00
+    1,102,4,,lot,Spatulas,UTENSILS,Kitchen,KITCHEN,8.00,60.00
+    1,104,4,,lot,Spatulas,FURNISHINGS,Kitchen,KITCHEN,8.00,85.00
+    1,none,,,missing,Spatulas,,Kitchen,,8.00,
+    3,102,5,,check,Wooden utensils,UTENSILS,Kitchen,KITCHEN,4.00,60.00
+    """)
+}

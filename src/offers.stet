@@ -1,18 +1,21 @@
 // Chooses what a worksheet asks about each item, from what the dispute sheet has left open.
 import ./confirmed { Confirmed }
+import ./differences { Kind }
+import ./figures { Usd }
 import ./sheet { Dispute }
 
-pub type Why = check | question | missing
+pub type Why = check | question | candidate | lot | missing
 
 // An offer with no line asks whether the item really is missing.
 pub data Offer { why: Why, line: Size? = none, units: Int? = none }
 
 // What the dispute sheet says of one item.
 data Standing {
+  matched: List<Size> = [],  // The lines that it's on.
   checks: List<Offer> = [],
   asked: List<Size> = [],  // The lines that a question offers it.
   unmatched: Int = 0,
-  is_missing: Bool = false,
+  finding: Kind? = none,  // What its unmatched units are listed under.
 }
 
 pub type Offers {
@@ -20,21 +23,36 @@ pub type Offers {
   settled: read Confirmed,
   standings: List<Standing>,
   unmatched_on_line: List<Int?>,  // A lot has no count.
+  unclaimed: List<Size>,  // The counted lines that have units under "Valued but not claimed".
+  agreeing: Map<Text, List<Bool>>,  // For a room of ours, whether each line's agrees with it.
 }
 
 pub fn Offers.new(dispute: Dispute, settled: Confirmed) -> Offers {
   var standings = List.filled(dispute.items.size, Standing {})
   var unmatched_on_line = List<Int?>.filled(dispute.lines.size, none)
+  var unclaimed = List<Size>(), agreeing = Map<Text, List<Bool>>()
   for entry in dispute.entries {
     match (entry.item, entry.line) {
-      (some(item), some(line)) => if dispute.is_to_check(entry) {
-        standings[item].checks.push(Offer { why: :check, line, units: entry.units })
+      (some(item), some(line)) => {
+        standings[item].matched.push(line)
+        if dispute.is_to_check(entry) {
+          standings[item].checks.push(Offer { why: :check, line, units: entry.units })
+        }
       }
       (some(item), none) => {
         standings[item].unmatched = entry.units else panic("an item always has a count")
-        standings[item].is_missing = entry.kind == :missing
+        standings[item].finding = entry.kind
+
+        // Comparing rooms is slow, and many items share one.
+        ours = dispute.items[item]
+        if not agreeing.has(ours.room) {
+          agreeing[ours.room] = dispute.lines.map(line => not sheet.has_moved(ours, line))
+        }
       }
-      (none, some(line)) if entry.kind is :question => unmatched_on_line[line] = entry.units
+      (none, some(line)) if entry.units is some(units) => {
+        unmatched_on_line[line] = units
+        if entry.kind == :not_claimed and units > 0 { unclaimed.push(line) }
+      }
       else => {}
     }
   }
@@ -43,7 +61,8 @@ pub fn Offers.new(dispute: Dispute, settled: Confirmed) -> Offers {
     for pair in question.choices { standings[pair.item].asked.push(pair.line) }
   }
 
-  Offers { dispute, settled, standings, unmatched_on_line }
+  unclaimed.sort()
+  Offers { dispute, settled, standings, unmatched_on_line, unclaimed, agreeing }
 }
 
 // Offers no more than both sides have unmatched, so that a yes can always stand.
@@ -52,12 +71,69 @@ fn Offers.offer(self, why: Why, item: Size, line: Size) -> Offer {
   Offer { why, line, units: min(ours, @unmatched_on_line[line] else ours) }
 }
 
+// Whether the pair is neither matched nor settled by an answer.
+fn Offers.is_open(self, item: Size, line: Size) -> Bool {
+  @settled.is_open(item, line) and not @standings[item].matched.has(line)
+}
+
+data Candidate { line: Size, points: Int, distance: Usd }
+
+fn Candidate.beats(self, other: Candidate) -> Bool {
+  @points > other.points or (@points == other.points and @distance < other.distance)
+}
+
+// Returns the best three and any that tie with the third, best first.
+fn shortlist(candidates: [Candidate]) -> List<Candidate> {
+  ranked = candidates.sorted_by(each => (-each.points, each.distance))
+  third = ranked.get(2) else return ranked
+  ranked.filter(each => not third.beats(each))
+}
+
+// `agrees` says for each line whether its room agrees with the item's.
+fn Offers.candidates(self, item: Size, agrees: [Bool]) -> List<Offer> {
+  (ours, age) = (@dispute.items[item].price(), @dispute.items[item].age)
+  var candidates = List<Candidate>()
+  for at in @unclaimed {
+    line = @dispute.lines[at]
+    theirs = line.price() else panic("an unclaimed line has units")
+    if theirs > ours * 2 or not @is_open(item, at) { continue }
+    signs = [
+      agrees[at],
+      @unmatched_on_line[at] == @standings[item].unmatched,
+      age is not none and age == line.age,
+      theirs <= ours <= theirs * 2,
+    ]
+
+    points = signs.count(holds => holds)
+    candidates.push(Candidate { line: at, points, distance: (ours - theirs).abs() })
+  }
+
+  shortlist(candidates).map(each => @offer(:candidate, item, each.line))
+}
+
+fn Offers.lots(self, item: Size, agrees: [Bool]) -> List<Offer> {
+  ours = @dispute.items[item].price()
+  var lots = List<Offer>()
+  for at, line in @dispute.lines {
+    if line.is_lot() and agrees[at] and line.cost >= ours and @is_open(item, at) {
+      lots.push(@offer(:lot, item, at))
+    }
+  }
+
+  lots
+}
+
 // Returns an item's open rows, in order.
 pub fn Offers.for_item(self, item: Size) -> List<Offer> {
   standing = @standings[item]
   var offers = standing.checks.sorted_by(offer => offer.line else panic("a match has a line"))
   offers += standing.asked.sorted().map(line => @offer(:question, item, line))
-  if standing.is_missing and not @settled.closed_items.has(item) {
+  if standing.finding is some(:missing | :reduced_count) {
+    agrees = @agreeing.get(@dispute.items[item].room) else panic("each such room was compared")
+    offers += @candidates(item, agrees) + @lots(item, agrees)
+  }
+
+  if standing.finding is some(:missing) and not @settled.closed_items.has(item) {
     offers.push(Offer { why: :missing })
   }
 

@@ -71,7 +71,7 @@ fn pair_note(entry: Entry, item: Item, line: Line) -> Text {
   notes.join(" ")
 }
 
-fn has_moved(item: Item, line: Line) -> Bool {
+pub fn has_moved(item: Item, line: Line) -> Bool {
   not item.room.is_empty()
     and not line.room.is_empty()
     and not words.is_same_room(words.split_room(item.room), words.split_room(line.room))

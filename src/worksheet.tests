@@ -41,3 +41,33 @@ test "prices have their tax and no deduction, and half a cent goes up" {
 test "a description can't run as a formula" {
   expect csv.rows(papers([item("A", "=SUM(A1)", 1, 9)], [], "").worksheet, ',')[1][5] == "'=SUM(A1)"
 }
+
+test "a candidate's price is compared as it's shown" {
+  // 20.004 is shown as twice ours, and 4.995 as half, which earns a point that 4.99 doesn't.
+  lines = [
+    line("1", "JACK", 10, 200.05),
+    line("2", "VISE", 10, 200.04),
+    line("3", "HOSE", 10, 100.10),
+    line("4", "PUMP", 10, 49.95),
+  ]
+  expect rows_for([item("A", "Kayak", 1, 10)], lines)
+    == ["A,4,1,,candidate", "A,3,1,,candidate", "A,2,1,,candidate", "A,none,,,missing"]
+}
+
+test "a line with no units is no candidate, and nor is one that's in a question" {
+  items = [item("A", "Kayak", 1, 10), item("B", "Lamp", 1, 9), item("C", "Lamp", 1, 9)]
+  expect rows_for(items, [line("1", "JACK", 0, 0), line("2", "LAMP", 1, 9)])
+    == ["A,none,,,missing", "B,2,1,,question", "C,2,1,,question"]
+}
+
+test "a blank room agrees with any, and a chopped one with its own" {
+  lines = [
+    Line { ..line("1", "SUNDRIES", none, 50), room: "GARAGE" },
+    Line { ..line("2", "SUNDRIES", none, 50), room: "MSTR BDRM" },
+    line("3", "SUNDRIES", none, 50),
+  ]
+  kayak = item("A", "Kayak", 1, 10)
+  expect rows_for([kayak], lines).size == 4
+  expect rows_for([Item { ..kayak, room: "Master bedroom" }], lines)
+    == ["A,2,1,,lot", "A,3,1,,lot", "A,none,,,missing"]
+}
