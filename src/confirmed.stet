@@ -7,11 +7,17 @@ import ./figures
 import ./input { Problem, Row }
 import ./valuation { Line }
 
+pub type Count = exactly(Int) | lot | blank
+
+// What one row says. A side that says "none" has no position, and a pair that's ruled out has 0.
+pub data Answer { item: Size?, line: Size?, count: Count }
+
 pub data Confirmed {
   links: List<Link> = [],
   decided: Set<Pair> = Set(),      // These have their final counts, which may be 0.
   closed_items: Set<Int> = Set(),  // These match nothing beyond their links.
   closed_lines: Set<Int> = Set(),
+  answers: List<Answer> = [],  // These are in the family's order, for the next worksheet.
 }
 
 // Whether the family has left this pair to the matcher.
@@ -166,7 +172,7 @@ pub fn read(
   var confirmed = Confirmed {}, pairings = List<Pairing>(), counted_rows = List<Row>()
   for row in rows[1..] {
     row.check_width(header)
-    count = match reply_in(row, answer_column) {
+    quantity = match reply_in(row, answer_column) {
       :unanswered => continue
       :yes => {
         counted_rows.push(row)
@@ -179,20 +185,24 @@ pub fn read(
       }
     }
 
-    match (
-      look_up(row, item_column, item_numbers, "item"),
-      look_up(row, line_column, line_numbers, "line"),
-    ) {
+    item_at = look_up(row, item_column, item_numbers, "item")
+    line_at = look_up(row, line_column, line_numbers, "line")
+    var count = Count.blank
+    match (item_at, line_at) {
       (some(item), some(line)) => {
         pair = Pair { item, line }
         if not confirmed.decided.add(pair) { fail row.problem("an earlier row has this pair too") }
-        if count.equals_no_case_ascii("lot") { lines[line].quantity = none }
-        pairings.push(Pairing { row: row.number, pair, units: stated_units(row, count) })
+        count = read_count(row, quantity)
+        if count == :lot { lines[line].quantity = none }
+        units: Int? = if count is :exactly(stated) { stated } else { none }
+        pairings.push(Pairing { row: row.number, pair, units })
       }
-      (some(item), none) if count.is_empty() => { confirmed.closed_items.add(item) }
-      (none, some(line)) if count.is_empty() => { confirmed.closed_lines.add(line) }
+      (some(item), none) if quantity.is_empty() => { confirmed.closed_items.add(item) }
+      (none, some(line)) if quantity.is_empty() => { confirmed.closed_lines.add(line) }
       else => fail row.problem("\"none\" goes with one item or line, and no quantity")
     }
+
+    confirmed.answers.push(Answer { item: item_at, line: line_at, count })
   }
 
   warnings += input.cut_counts(counted_rows, count_column)
@@ -200,8 +210,9 @@ pub fn read(
   confirmed
 }
 
-fn stated_units(row: Row, count: Str) -> Int? {
-  if count.is_empty() or count.equals_no_case_ascii("lot") { return none }
-  units = figures.read_quantity(count) else fail row.problem("can't read \"{count}\" as a quantity")
-  units
+fn read_count(row: Row, cell: Str) -> Count {
+  if cell.is_empty() { return :blank }
+  if cell.equals_no_case_ascii("lot") { return :lot }
+  units = figures.read_quantity(cell) else fail row.problem("can't read \"{cell}\" as a quantity")
+  :exactly(units)
 }

@@ -1030,3 +1030,44 @@ test "an item that lacks units is offered each lot in its room that could hold o
     3,102,5,,check,Wooden utensils,UTENSILS,Kitchen,KITCHEN,4.00,60.00
     """)
 }
+
+test "our answers come last in a worksheet, and what they settled isn't offered again"
+    with scenarios {
+  household = Household {
+    ..garage,
+    claimed: garage.claimed + "\n2,Garage,Kayak,1,700.00,\n3,Shed,Inflator,1,90.00,",
+  }
+
+  sure = """
+    Item,Line,Quantity,Answer
+    2,none,,yes
+    1,106,1,no
+    1,104,1,
+    none,105,,yes
+    3,101,1,YES
+    1,none,,no
+    """
+  expect_worksheet(run_for(household, "--confirmed sure --worksheet", sure), """
+    1,104,1,,candidate,Weed whacker,SAWHORSE,Garage,GARAGE,100.00,80.00
+    1,107,1,,candidate,Weed whacker,SPREADER,Garage,SHED,100.00,80.00
+    1,103,1,,candidate,Weed whacker,VISE,Garage,GARAGE,100.00,151.00
+    1,none,,,missing,Weed whacker,,Garage,,100.00,
+    2,none,,yes,answered,Kayak,,Garage,,700.00,
+    1,106,,no,answered,Weed whacker,STRING TRIMMER,Garage,GARAGE,100.00,50.00
+    none,105,,yes,answered,,HOSE REEL,,GARAGE,,120.00
+    3,101,1,yes,answered,Inflator,AIR PUMP,Shed,SHED,90.00,100.00
+    """)
+}
+
+test "answers from a file with no Answer column come last too" with scenarios {
+  sure = "Item,Line,Quantity\n2,101,4\n2,105,lot\n1,102,0\n"
+  expect_worksheet(run_for(kitchen, "--confirmed sure --worksheet", sure), """
+    1,104,4,,lot,Spatulas,FURNISHINGS,Kitchen,KITCHEN,8.00,85.00
+    1,105,4,,lot,Spatulas,STOOL,Kitchen,KITCHEN,8.00,200.00
+    1,none,,,missing,Spatulas,,Kitchen,,8.00,
+    3,102,5,,check,Wooden utensils,UTENSILS,Kitchen,KITCHEN,4.00,60.00
+    2,101,4,yes,answered,Oak chairs,CHAIR OAK,Kitchen,KITCHEN,85.00,85.00
+    2,105,lot,yes,answered,Oak chairs,STOOL,Kitchen,KITCHEN,85.00,200.00
+    1,102,,no,answered,Spatulas,UTENSILS,Kitchen,KITCHEN,8.00,60.00
+    """)
+}

@@ -1,7 +1,7 @@
 // Writes a worksheet: a CSV file for the family to answer, and hand back as the confirmed file.
 import csv
 import ./belongings { Item }
-import ./confirmed { Confirmed }
+import ./confirmed { Answer, Confirmed }
 import ./offers { Offers }
 import ./sheet { Dispute }
 import ./valuation { Line }
@@ -44,6 +44,16 @@ fn Row.cells(self, items: [Item], lines: [Line]) -> List<Text> {
   ]
 }
 
+fn answered_row(given: Answer) -> Row {
+  row = Row { item: given.item, line: given.line, quantity: "", answer: "yes", why: "answered" }
+  match given.count {
+    :exactly(0) => Row { ..row, answer: "no" }
+    :exactly(units) => Row { ..row, quantity: "{units}" }
+    :lot => Row { ..row, quantity: "lot" }
+    :blank => row
+  }
+}
+
 pub fn text(dispute: Dispute, settled: Confirmed) -> Text {
   (items, lines) = (dispute.items, dispute.lines)
   var writer = csv.Writer.for_people(',', formats, :lf)
@@ -57,6 +67,8 @@ pub fn text(dispute: Dispute, settled: Confirmed) -> Text {
       writer.write_row(row.cells(items, lines))
     }
   }
+
+  for given in settled.answers { writer.write_row(answered_row(given).cells(items, lines)) }
 
   writer.take_text()
 }

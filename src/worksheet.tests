@@ -71,3 +71,13 @@ test "a blank room agrees with any, and a chopped one with its own" {
   expect rows_for([Item { ..kayak, room: "Master bedroom" }], lines)
     == ["A,2,1,,lot", "A,3,1,,lot", "A,none,,,missing"]
 }
+
+test "a blank count stays blank, and an answer that we gave twice is listed twice" {
+  rows = rows_for([item("A", "Cups", 4, 8)], [line("1", "MUG", 3, 6)], "a,01,\nA,none\nA,None")
+  expect rows == ["A,1,,yes,answered", "A,none,,yes,answered", "A,none,,yes,answered"]
+}
+
+test "a line with no units has no price" {
+  expect papers([], [line("1", "JACK", 0, 5)], "Item,Line\nnone,1").worksheet.lines()[1]
+    == "none,1,,yes,answered,,JACK,,,,"
+}
