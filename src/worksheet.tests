@@ -1,3 +1,8 @@
+import random
+import ./answers
+import ./assignment { Pair }
+import ./figures { Amount, Usd }
+import ./findings { Finding }
 import ./input { Problem }
 import ./samples { item, line }
 
@@ -80,4 +85,177 @@ test "a blank count stays blank, and an answer that we gave twice is listed twic
 test "a line with no units has no price" {
   expect papers([], [line("1", "JACK", 0, 5)], "Item,Line\nnone,1").worksheet.lines()[1]
     == "none,1,,yes,answered,,JACK,,,,"
+}
+
+data Drawn { items: List<Item>, lines: List<Line>, given: List<answers.Answer> }
+
+fn Drawn.sure(self) -> Text { answers.file(@given, @items, @lines) }
+
+// These are near half and twice each other, and some divide badly.
+const amounts: List<Amount> = [0, 9.99, 10, 20, 20, 20.01, 30, 40, 60]
+
+// Many of its lines are in other words than any item, and its answers can all stand.
+fn draw(edit rng: random.Rng) -> Drawn {
+  var items = samples.random_items(edit rng), lines = samples.random_lines(edit rng)
+  for edit each in items {
+    each.total = amounts[rng.below(amounts.size)]
+    if rng.chance(0.2) { each.room = "" }
+  }
+
+  for more in samples.random_lines(edit rng) {
+    lines.push(Line { ..more, number: "9{more.number}", description: "WIDGET" })
+  }
+
+  rng.shuffle(edit lines)
+  lines = lines.map(each => Line { ..each, value: 0, cost: amounts[rng.below(amounts.size)] })
+
+  var given = List<answers.Answer>()
+  for answer in answers.draw(edit rng, items, lines) {
+    if answers.counts(given + [answer], items, lines) is not none { given.push(answer) }
+  }
+
+  Drawn { items, lines, given }
+}
+
+fn shown(total: Usd, units: Int) -> Int { (2 * total.units + units) / (2 * units) }
+
+fn units_under(rows: [Finding], labels: [Str], number: Str) -> Int {
+  rows
+    .filter(row => labels.has(row.label) and (row.item == number or row.line == number))
+    .sum(row => row.units else 0)
+}
+
+// Works out an item's open rows from the dispute sheet, by README.md's words.
+fn model_rows(drawn: Drawn, sheet: [Finding], item_at: Size) -> List<Text> {
+  ours = drawn.items[item_at]
+  price = shown(ours.total, ours.quantity)
+  lacking = units_under(sheet, ["Missing", "Reduced count"], ours.number)
+  var checks = List<Text>(), questions = List<Text>(), lots = List<Text>()
+  var scored = List<((Int, Int), Text)>()
+  for at, theirs in drawn.lines {
+    pair = "{ours.number},{theirs.number}"
+    count = answers.capacity(drawn.given, drawn.lines, at)
+    matched = sheet.first_where(row => row.item == ours.number and row.line == theirs.number)
+    if matched is some(row) and row.basis == "check" {
+      checks.push("{pair},{row.units else 0},,check")
+    }
+
+    if sheet.any(row => row.asks(ours.number, theirs.number)) {
+      var units = units_under(sheet, ["Question"], ours.number)
+      if count is not none {
+        units = min(units, units_under(sheet, ["Question"], theirs.number))
+      }
+
+      questions.push("{pair},{units},,question")
+    }
+
+    if lacking == 0 or matched is not none { continue }
+    if answers.settles(drawn.given, Pair { item: item_at, line: at }) { continue }
+    agrees = ours.room == "" or ours.room == theirs.room
+    if count is none and agrees and theirs.cost.units >= price {
+      lots.push("{pair},{lacking},,lot")
+    }
+
+    spare = units_under(sheet, ["Valued but not claimed"], theirs.number)
+    if spare == 0 { continue }
+    each = shown(theirs.cost, count else panic("a lot has no units"))
+    if each > 2 * price { continue }
+    points = Int(agrees)
+      + Int(spare == lacking)
+      + Int(ours.age is some(age) and theirs.age == age)
+      + Int(price <= 2 * each and each <= price)
+    scored.push(((4 - points, (price - each).abs()), "{pair},{min(lacking, spare)},,candidate"))
+  }
+
+  best =
+    scored.filter(each => scored.count(other => other.0 < each.0) < 3).sorted_by(each => each.0)
+  var rows = checks + questions + best.map(each => each.1) + lots
+  is_said = drawn.given.has(:no_line(item_at))
+  if units_under(sheet, ["Missing"], ours.number) == ours.quantity and not is_said {
+    rows.push("{ours.number},none,,,missing")
+  }
+
+  rows
+}
+
+fn model_answer(drawn: Drawn, answer: answers.Answer) -> Text {
+  match answer {
+    :no_line(at) => "{drawn.items[at].number},none,,yes,answered"
+    :no_item(at) => "none,{drawn.lines[at].number},,yes,answered"
+    :pairing(pair, count) => {
+      said = match count {
+        :exactly(0) => ",no"
+        :exactly(units) => "{units},yes"
+        :blank => ",yes"
+        :lot => "lot,yes"
+      }
+
+      "{drawn.items[pair.item].number},{drawn.lines[pair.line].number},{said},answered"
+    }
+  }
+}
+
+test "a worksheet has just the rows that a model works out from the dispute sheet" (seed: u64) {
+  var rng = random.new(seed)
+  for _ in 0..5 {
+    drawn = draw(edit rng)
+    written = papers(drawn.items, drawn.lines, drawn.sure())
+    sheet = findings.read(written.sheet)
+    var expected = List<Text>()
+    for total in reverse Set.of(amounts).keys() {
+      for at, each in drawn.items {
+        if each.total == total { expected += model_rows(drawn, sheet, at) }
+      }
+    }
+
+    expected += drawn.given.map(answer => model_answer(drawn, answer))
+    expect csv.rows(written.worksheet, ',')[1..].map(cells => cells[..5].join(",")) == expected
+  }
+}
+
+// Answers each open row by itself, as the family would in a spreadsheet.
+fn expect_each_yes_stands(items: [Item], lines: [Line], worksheet: Str) {
+  rows = csv.rows(worksheet, ',')
+  earlier =
+    findings.read(papers(items, lines, worksheet).sheet).filter(row => row.basis == "confirmed")
+  for at, cells in rows {
+    if cells[3] != "" { continue }
+    var edited = copy rows, writer = csv.Writer.for_programs(',')
+    edited[at][3] = "yes"
+    for row in edited { writer.write_row(row) }
+
+    after = papers(items, lines, writer.take_text())
+    sheet = findings.read(after.sheet)
+    own = sheet.filter(row => row.item == cells[0])
+    if cells[4] == "missing" {
+      expect own.map(row => row.label) == ["Missing"]
+    } else {
+      expect own.filter(row => row.line == cells[1]).map(row => "{row.units else 0} {row.basis}")
+        == ["{cells[2]} confirmed"]
+    }
+
+    // It's carried forward, and no earlier answer's count gives way to it.
+    expect csv.rows(after.worksheet, ',').has(cells[..3] + ["yes", "answered"] + cells[5..])
+    for row in earlier {
+      expect sheet.any(
+        other => (other.item, other.line, other.units) == (row.item, row.line, row.units)
+      )
+    }
+  }
+}
+
+test "a worksheet that's handed back untouched changes nothing" (seed: u64) {
+  var rng = random.new(seed)
+  for _ in 0..5 {
+    drawn = draw(edit rng)
+    before = papers(drawn.items, drawn.lines, drawn.sure())
+    expect papers(drawn.items, drawn.lines, before.worksheet) == before
+  }
+}
+
+test "any one open row that's answered yes is accepted, and stands" (seed: u64) {
+  var rng = random.new(seed)
+  drawn = draw(edit rng)
+  before = papers(drawn.items, drawn.lines, drawn.sure())
+  expect_each_yes_stands(drawn.items, drawn.lines, before.worksheet)
 }
