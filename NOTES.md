@@ -59,6 +59,7 @@ The worksheet
 - A candidate earns the point for its count only if its unclaimed units are exactly as many as the item lacks. A blank room agrees with every room.
 - Pairs that are matched or settled are left out before the best three candidates are chosen. An item or a line that we answered with `none` has all of its pairs settled.
 - A row with a blank Answer, or with `no` and `none`, isn't looked up, and isn't carried to the next worksheet. Only a `yes` has its Quantity read. A row with more cells than the header is refused whatever its Answer, since that may have slipped a column.
+- An item that's numbered None is written as #None, so that its rows can be answered.
 - Two answers for one pair are refused, even if both are `no`.
 - A file with just the columns Item, Line and Answer has blank quantities.
 

@@ -1,5 +1,6 @@
 // What the family has settled by hand, in a CSV file with the columns Item, Line and Quantity.
 // A worksheet also has a column headed Answer, which says whether each row counts.
+import csv
 import ./allocation { Allocation }
 import ./assignment { Link, Pair }
 import ./belongings { Item }
@@ -49,6 +50,11 @@ fn look_up(row: Row, column: Int, by_number: Map<Text, Size>, noun: Str) -> Size
   cell = row.cell(column)
   at = by_number.get(input.number_key(cell)) else fail row.problem("there's no {noun} \"{cell}\"")
   at
+}
+
+// A worksheet is written with marks that keep a spreadsheet from changing or running its cells.
+fn without_marks(row: Row) -> Row {
+  Row { ..row, cells: row.cells.map(cell => csv.unescape_formula(cell)) }
 }
 
 type Reply = yes | no | unanswered
@@ -170,7 +176,8 @@ pub fn read(
   item_numbers = positions(items.map(item => item.number))
   line_numbers = positions(lines.map(line => line.number))
   var confirmed = Confirmed {}, pairings = List<Pairing>(), counted_rows = List<Row>()
-  for row in rows[1..] {
+  for written in rows[1..] {
+    row = if answer_column is none { written } else { without_marks(written) }
     row.check_width(header)
     quantity = match reply_in(row, answer_column) {
       :unanswered => continue

@@ -24,14 +24,20 @@ const formats: List<csv.ColumnFormat> = [
   :words,
 ]
 
+// An item may be numbered None. A # tells that from the word, and is ignored when it's read back.
+fn number_cell(number: Str?) -> Text {
+  text = number else return "none"
+  if text.equals_no_case_ascii("none") { "#{text}" } else { text }
+}
+
 data Row { item: Size?, line: Size?, quantity: Text, answer: Str = "", why: Str }
 
 fn Row.cells(self, items: [Item], lines: [Line]) -> List<Text> {
   item = @item.map(at => items[at])
   line = @line.map(at => lines[at])
   [
-    item?.number else "none",
-    line?.number else "none",
+    number_cell(item?.number),
+    number_cell(line?.number),
     @quantity,
     @answer,
     @why,

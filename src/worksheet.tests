@@ -259,3 +259,28 @@ test "any one open row that's answered yes is accepted, and stands" (seed: u64) 
   before = papers(drawn.items, drawn.lines, drawn.sure())
   expect_each_yes_stands(drawn.items, drawn.lines, before.worksheet)
 }
+
+// A spreadsheet would change some of these, so they're written with marks that have to come off.
+const odd_texts: List<Text> = [
+  "007", "'007", "1.10", "3-4", "=1", "'=1", "a,=b", "a;-b", "#5", "'5", "5.", "row 5", "55\" TV",
+  "\"", "a|b;c;d", "true", "123456789012345", "é", "None", "NONE.",
+]
+
+test "an answer finds its item, however that is numbered or described" {
+  odd = odd_texts[each(0..odd_texts.size)]
+  items = [Item { ..item(odd, odd, 2, 20), room: odd }]
+  lines = [line("1.10", "JACK", 1, 9), line("'02", "VISE, {odd}X", 0, 9)]
+  first = papers(items, lines, "")
+  expect papers(items, lines, first.worksheet) == first
+
+  for answer in ["yes", "no"] {
+    rows = csv.rows(first.worksheet, ',')
+    var writer = csv.Writer.for_programs(',')
+    writer.write_row(rows[0])
+    writer.write_row(rows[1][..3] + [answer])
+    second = papers(items, lines, writer.take_text())
+    expect second.sheet.contains("confirmed") == (answer == "yes")
+    expect second.worksheet.contains("answered")
+    expect papers(items, lines, second.worksheet) == second
+  }
+}
