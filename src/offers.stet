@@ -1,4 +1,5 @@
 // Chooses what a worksheet asks about each item, from what the dispute sheet has left open.
+import ./assignment { Pair }
 import ./confirmed { Confirmed }
 import ./differences { Kind }
 import ./figures { Usd }
@@ -76,6 +77,14 @@ fn Offers.is_open(self, item: Size, line: Size) -> Bool {
   @settled.is_open(item, line) and not @standings[item].matched.has(line)
 }
 
+// The family isn't asked again about a pair that they've answered, or closed with "none".
+spec fn is_unsettled(settled: Confirmed, item: Size, offer: Offer) -> Bool {
+  offer.line is some(line)
+    and not settled.decided.has(Pair { item, line })
+    and not settled.closed_items.has(item)
+    and not settled.closed_lines.has(line)
+}
+
 data Candidate { line: Size, points: Int, distance: Usd }
 
 fn Candidate.beats(self, other: Candidate) -> Bool {
@@ -84,6 +93,16 @@ fn Candidate.beats(self, other: Candidate) -> Bool {
 
 // Returns the best three and any that tie with the third, best first.
 fn shortlist(candidates: [Candidate]) -> List<Candidate> {
+  claim result.size >= min(candidates.size, 3)
+  claim every kept in result { candidates.has(kept) }
+
+  // One is only left out for those that are really better, so the order of the rows never decides.
+  claim every each in candidates {
+    result.has(each) or every kept in result {
+      kept.points > each.points or (kept.points == each.points and kept.distance < each.distance)
+    }
+  }
+
   ranked = candidates.sorted_by(each => (-each.points, each.distance))
   third = ranked.get(2) else return ranked
   ranked.filter(each => not third.beats(each))
@@ -91,6 +110,8 @@ fn shortlist(candidates: [Candidate]) -> List<Candidate> {
 
 // `agrees` says for each line whether its room agrees with the item's.
 fn Offers.candidates(self, item: Size, agrees: [Bool]) -> List<Offer> {
+  claim every offer in result { is_unsettled(@settled, item, offer) }
+
   (ours, age) = (@dispute.items[item].price(), @dispute.items[item].age)
   var candidates = List<Candidate>()
   for at in @unclaimed {
@@ -112,6 +133,8 @@ fn Offers.candidates(self, item: Size, agrees: [Bool]) -> List<Offer> {
 }
 
 fn Offers.lots(self, item: Size, agrees: [Bool]) -> List<Offer> {
+  claim every offer in result { is_unsettled(@settled, item, offer) }
+
   ours = @dispute.items[item].price()
   var lots = List<Offer>()
   for at, line in @dispute.lines {
