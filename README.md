@@ -47,6 +47,38 @@ Where matches are equally good, the sheet asks. Put your answers, and any correc
 | `3,none,` | Item 3 is on no line, beyond any that you confirmed. |
 | `none,103,` | Line 103 is for no item, beyond any that you confirmed. |
 
+## The worksheet
+Much that's called missing was only valued in other words, as a Keurig may be a COFFEE MAKER. `--worksheet` writes a list of things to answer, in place of the dispute sheet:
+
+    tmp/claimmatch example/claim.csv example/valuation.txt --worksheet --out tmp/round1.csv
+
+Write `yes` or `no` under Answer, and hand the file back, for the dispute sheet or for the next worksheet. That ends with all the answers that you've given, so it's the only file to keep. Save it under a new name, since `--out` never overwrites an input.
+
+    tmp/claimmatch example/claim.csv example/valuation.txt --confirmed tmp/round1.csv --out tmp/dispute.csv
+    tmp/claimmatch example/claim.csv example/valuation.txt --confirmed tmp/round1.csv --worksheet --out tmp/round2.csv
+
+| Answer | Meaning |
+|-|-|
+| `yes` or `y` | The row's Item, Line and Quantity count as in the table above. You may edit them, or add rows. |
+| `no` or `n` | The item is not that line, whatever the Quantity. On a row with `none`, it says nothing. |
+| blank | It says nothing. |
+
+Case doesn't matter, and any other answer is refused. Any one row can be answered `yes`, but two that need the same unit are refused.
+
+The items with the largest totals come first. Each has these rows, by their Why:
+
+| Why | Offers |
+|-|-|
+| `check` | Each of its matches that's marked so. |
+| `question` | Each line that a question offers it. |
+| `candidate` | If it has units under Missing or Reduced count, the best three counted lines with unclaimed units and a price at most twice yours, and any that tie with the third. |
+| `lot` | For those same items, each lot whose room agrees and whose price is at least yours. |
+| `missing` | If all of it is Missing, a row to say that it really is. |
+
+A candidate needs no shared word. It earns a point each for a room that agrees, as many unclaimed units as the item lacks, the same age, and a price from half of yours up to yours. With equal points, the nearer price is better. A price is for one unit or a whole lot, before deductions for age. No candidate or lot is offered for a pair that's matched, or that you've settled.
+
+With 6,000 items that are all missing, a worksheet takes about a second. Ties are never cut, so 3,000 identical items against as many identical lines make 9 million rows.
+
 ## The two files
 Columns are found by their headings, in any order. Common variants are known. If yours isn't, change it to one of these.
 
@@ -67,7 +99,8 @@ Read any warnings, since they say what was left out, had to be guessed or didn't
 - The listed differences add up to the gap between the two totals, to the cent. So do the claimed and allowed amounts, each to its own total.
 - All of each item's money is listed under that item, and all of each line's under that line.
 - Unless the confirmed file is refused, each pairing in it becomes a confirmed match, with its count if it states one. A pair with a count of 0 doesn't, and nor does any other. What a blank count comes to, and when a file is refused, are only tested.
-- The sheet is written only after each input was found to be a different file from `--out`, and no other file is written.
+- A worksheet's candidates and lots include no pair that you've settled. Of the candidates that were scored, at least three are kept if there are that many, and one is left out only if all that are kept are better. Finding and scoring them is only tested, and so is stopping at the third and its ties.
+- The sheet or worksheet is written only after each input was found to be a different file from `--out`, and no other file is written.
 
 **Checked on every run.** The search for matches isn't proved. Its answers are checked, the program stops if one is wrong, and it's proved that no match gets past those checks:
 - No line is matched to more units than it valued, and no item to more than were claimed. A lot has no count to exceed.
@@ -81,7 +114,9 @@ Read any warnings, since they say what was left out, had to be guessed or didn't
 - That the money in each row of drawn files reaches the sheet, or a message names that row, and that an item or a line with no money is listed too. An unnumbered "Total Gym" with no count, in a room called Gym, is read as that room's total.
 - That each word under Item or Description is in an item's description or number, or the file is refused, on drawn columns in any order.
 - That a row which says "total" isn't counted as a thing without a warning, unless its quantity is 1. So compare the summary's two totals with those in your files.
-- That every kind of answer stands, from drawn files to the sheet, against a model of the table above.
+- That every kind of answer stands, from drawn files to the sheet, against a model of the table under "Answering questions".
+- What an Answer means, and which rows a worksheet has and in what order. The rows are checked on drawn claims, against a model that works from the dispute sheet.
+- That a worksheet which is handed back untouched changes nothing, and that any one open row stands if it's answered `yes`, on drawn claims and answers.
 - That a line which says MISC or the like is counted just where its words were claimed once, on drawn files.
 - That a match whose numbers disagree is never called `likely`, on every pair of eleven ways to write a size.
 - That ties become questions on the sheet, against trying every assignment on small cases, and that twin items or lines fare the same.
