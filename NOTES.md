@@ -1,5 +1,8 @@
 # Notes
 
+## Open question
+- Should `--min` leave off the answers that we gave about a small item? Its ticket leaves off "each item" below the amount, but a worksheet is the only record of our answers, so that would lose them and break rule 12. For now they stay, and only a small item's open rows are left off.
+
 ## Rules that must always hold
 1. No unit that the insurer valued is matched to two units that we claimed, nor one of ours to two of theirs.
 2. The differences on the sheet add up to the gap between the two totals, to the cent.
@@ -12,8 +15,10 @@
 9. A letter around the valuation changes no amount on the sheet without a warning. The one limit is a signature or other short footer that's read as a room. That gets no warning, though a room can tip a close match.
 10. No count of ours is cut short at a word that we might have meant without our being told.
 11. A match whose numbers disagree is never called `likely`.
-12. A worksheet that's handed back untouched gives the same dispute sheet as before, and the same worksheet.
+12. A worksheet that's handed back untouched gives the same dispute sheet as before, and with the same `--min`, the same worksheet.
 13. Any one open row of a worksheet, answered `yes` by itself, is accepted and stands as confirmed.
+14. An item that's claimed at `--min`'s amount or more has just the rows that it has without `--min`, in the same order.
+15. Whenever `--min` leaves a row off, the summary says so.
 
 ## Other rules
 Reading
@@ -62,6 +67,8 @@ The worksheet
 - An item that's numbered None is written as #None, so that its rows can be answered.
 - Two answers for one pair are refused, even if both are `no`.
 - A file with just the columns Item, Line and Answer has blank quantities.
+- A small item whose only rows are our answers loses none to `--min`, so the summary doesn't count it. One that loses a row is counted once, at its whole claimed total, even if that's 0.
+- `--min` takes just the amounts that the claim does, so £ and € are accepted, and a negative amount or one above a billion is refused. It's checked before any file is read.
 
 Totals
 - The two totals are the sum of the family's items, and the sum of the insurer's lines after deductions for age. A deductible or a policy limit is no part of the gap.
