@@ -1,4 +1,4 @@
-// claimmatch CLAIM VALUATION [--confirmed FILE] [--out FILE] [--worksheet]
+// claimmatch CLAIM VALUATION [--confirmed FILE] [--out FILE] [--worksheet [--min AMOUNT]]
 //
 // Only this module touches files. The rest take text and return text.
 import cli
@@ -6,6 +6,7 @@ import io
 import system
 import ./belongings
 import ./confirmed { Confirmed }
+import ./figures { Amount }
 import ./input { Problem }
 import ./lots
 import ./sheet { Dispute }
@@ -20,16 +21,23 @@ data Options {
   confirmed: cli.File?,  // an answered worksheet, or CSV with the columns Item,Line,Quantity
   out: cli.File?,        // save the sheet here, instead of printing it
   worksheet: Bool,       // write a worksheet to answer, in place of the dispute sheet
+  min: cli.AnyText?,     // leave items whose claimed total is less than this off the worksheet
 }
 
 Options is cli.Cli {
   belongings as "CLAIM",
   valuation as "VALUATION",
   confirmed as "-c --confirmed FILE",
-  out as "-o --out FILE"
+  out as "-o --out FILE",
+  min as "--min AMOUNT"
 }
 
-type Failure = bad_contents(Text) | unreadable(Text) | output_is_input | output_lost(Text)
+type Failure =
+  | bad_option(Text)
+  | bad_contents(Text)
+  | unreadable(Text)
+  | output_is_input
+  | output_lost(Text)
 
 // `place` is what the file's positions are called: a row or a line.
 fn located(file: cli.File, place: Str, problem: Problem) -> Text {
@@ -75,10 +83,20 @@ fn check_output(options: Options) {
   }
 }
 
+// No item is claimed below 0, so that leaves nothing off.
+fn read_minimum(options: Options) -> Amount {
+  text = options.min?.text() else return 0
+  minimum = figures.read_amount(input.tidy(text))
+    else fail Failure.bad_option("--min: can't read \"{text}\" as an amount of money")
+  if not options.worksheet { fail Failure.bad_option("--min needs --worksheet") }
+  minimum
+}
+
 fn run(options: Options) {
   claim before io.save_or_print(_, _) { check_output(options) returned _ }
   claim never uses files except [files.read, io.save_or_print]
 
+  minimum = read_minimum(options)
   check_output(options)
   items = load(options.belongings, "row", belongings.read)
   var lines = load(options.valuation, "line", valuation.read)
@@ -95,7 +113,11 @@ fn run(options: Options) {
   }
 
   dispute = Dispute.new(items, lines, settled)
-  text = if options.worksheet { worksheet.text(dispute, settled) } else { dispute.sheet() }
+  (text, summary) = if options.worksheet {
+    worksheet.write(dispute, settled, minimum)
+  } else {
+    (dispute.sheet(), dispute.summary())
+  }
 
   // Without a byte-order mark, Excel garbles accented letters.
   mark = if options.out is none { "" } else { "\u{feff}" }
@@ -103,7 +125,7 @@ fn run(options: Options) {
     fail Failure.output_lost(e.unquoted())
   }
 
-  io.print_error(dispute.summary())
+  io.print_error(summary)
 }
 
 fn report_error(exit_code: u8, message: Str) -> u8 {
@@ -115,7 +137,7 @@ fn main() -> u8 {
   run(options) catch failure {
     return match failure {
       :bad_contents(message) => report_error(1, message)
-      :unreadable(message) => report_error(2, message)
+      :bad_option(message) | :unreadable(message) => report_error(2, message)
       :output_is_input => report_error(2, "--out is one of the input files")
       :output_lost(message) => report_error(3, "the sheet couldn't be written: {message}")
     }

@@ -1071,3 +1071,131 @@ test "answers from a file with no Answer column come last too" with scenarios {
     1,102,,no,answered,Spatulas,UTENSILS,Kitchen,KITCHEN,8.00,60.00
     """)
 }
+
+const pantry = Household {
+  claimed: """
+    Item #,Room,Description,Qty,Price
+    1,Kitchen,Keurig,1,100.00
+    2,Kitchen,Crock pot,1,99.99
+    3,Kitchen,Spices,40,6.00
+    4,Kitchen,Ladle,1,12.00
+    5,Kitchen,Steel kettle,1,30.00
+    """,
+  valued: """
+    LINE  ROOM      DESCRIPTION               QTY       RCV
+     101  KITCHEN   COFFEE MAKER             1 EA     80.00
+     102  KITCHEN   SLOW COOKER              1 EA    120.00
+     103  KITCHEN   KETTLE STEEL             1 EA     30.00
+     104  KITCHEN   PANTRY GOODS             1 LS     50.00
+    """,
+}
+
+// The summary has to be the household's usual one, and then this line.
+fn expect_left_off(printed: CommandResult, household: Household, items: Str) {
+  expect printed.stderr == "{run_for(household, "").stderr}Left off the worksheet: {items}.\n"
+}
+
+test "--min goes by an item's whole total, and one at just that amount stays" with scenarios {
+  printed = run_for(pantry, "--worksheet --min {each("100", "100.00", "' $100'", "£100")}")
+  expect_worksheet(printed, """
+    3,104,40,,lot,Spices,PANTRY GOODS,Kitchen,KITCHEN,6.00,50.00
+    3,none,,,missing,Spices,,Kitchen,,6.00,
+    1,101,1,,candidate,Keurig,COFFEE MAKER,Kitchen,KITCHEN,100.00,80.00
+    1,102,1,,candidate,Keurig,SLOW COOKER,Kitchen,KITCHEN,100.00,120.00
+    1,none,,,missing,Keurig,,Kitchen,,100.00,
+    """)
+
+  // The kettle is small too, but it had no row to lose.
+  expect_left_off(printed, pantry, "2 items, claimed at $111.99")
+}
+
+test "if every row is left off, a worksheet is just its headings" with scenarios {
+  printed = run_for(pantry, "--worksheet --min '$1,000'")
+  expect printed.exit_code == 0 and printed.stdout == worksheet_header
+  expect_left_off(printed, pantry, "4 items, claimed at $451.99")
+}
+
+const playroom = Household {
+  claimed: """
+    Item #,Room,Description,Qty,Price
+    1,Den,Oak chairs,4,30.00
+    2,Den,Samsung 43 inch TV,1,90.00
+    3,Den,PS5,1,500.00
+    """,
+  valued: """
+    LINE  ROOM      DESCRIPTION               QTY       RCV
+     101  DEN       CHAIR OAK                3 EA     75.00
+     102  DEN       SAMSUNG 40 INCH TV       1 EA    110.00
+     103  DEN       FOOTSTOOL                1 EA     20.00
+    """,
+}
+
+test "a small item still holds its line, and a large one stays however little it lacks"
+    with scenarios {
+  printed = run_for(playroom, "--worksheet --min 100")
+  expect_worksheet(printed, """
+    3,103,1,,candidate,PS5,FOOTSTOOL,Den,DEN,500.00,20.00
+    3,none,,,missing,PS5,,Den,,500.00,
+    1,103,1,,candidate,Oak chairs,FOOTSTOOL,Den,DEN,30.00,20.00
+    """)
+  expect_left_off(printed, playroom, "1 item, claimed at $90.00")
+}
+
+test "where --min leaves nothing off, it changes nothing" with scenarios {
+  printed = run_for(playroom, "--worksheet --min {each("0", "90")}")
+  expect_worksheet(printed, """
+    3,103,1,,candidate,PS5,FOOTSTOOL,Den,DEN,500.00,20.00
+    3,none,,,missing,PS5,,Den,,500.00,
+    1,103,1,,candidate,Oak chairs,FOOTSTOOL,Den,DEN,30.00,20.00
+    2,102,1,,check,Samsung 43 inch TV,SAMSUNG 40 INCH TV,Den,DEN,90.00,110.00
+    """)
+  expect printed == run_for(playroom, "--worksheet")
+}
+
+test "a large item keeps its rows of a question that it shares with a small one" with scenarios {
+  lamps = Household {
+    claimed: """
+      Item #,Room,Description,Qty,Price
+      1,Den,Brass lamp,1,60.00
+      2,Den,Glass lamp,3,60.00
+      """,
+    valued: """
+      LINE  ROOM      DESCRIPTION               QTY       RCV
+       101  DEN       LAMP                     2 EA    120.00
+      """,
+  }
+
+  printed = run_for(lamps, "--worksheet --min 60.01")
+  expect_worksheet(printed, "2,101,2,,question,Glass lamp,LAMP,Den,DEN,60.00,60.00")
+  expect_left_off(printed, lamps, "1 item, claimed at $60.00")
+}
+
+test "our answers about small items stay on the worksheet, so that none is lost" with scenarios {
+  sure = "Item,Line,Quantity\n2,102,1\n4,104,0\n"
+  printed = run_for(pantry, "-c sure --worksheet --min 500", sure)
+  expect_worksheet(printed, """
+    2,102,1,yes,answered,Crock pot,SLOW COOKER,Kitchen,KITCHEN,99.99,120.00
+    4,104,,no,answered,Ladle,PANTRY GOODS,Kitchen,KITCHEN,12.00,50.00
+    """)
+
+  // The ladle lost its open row, and the crock pot had none.
+  expect printed.stderr.ends_with("\nLeft off the worksheet: 3 items, claimed at $352.00.\n")
+  expect run_for(pantry, "-c sure", printed.stdout) == run_for(pantry, "-c sure", sure)
+}
+
+test "a --min that's no amount is quoted, and nothing is written" with scenarios {
+  amount = each("ten", "1.005", "", "12,50", "-5", "-$5", "1e3", "1000000000.01")
+  with_tool(() => {
+    expect run_command("claim valuation --worksheet --min '{amount}' -o out") == CommandResult {
+      exit_code: 2,
+      stderr: "claimmatch: --min: can't read \"{amount}\" as an amount of money\n",
+    }
+
+    expect read_file("out") is none
+  })
+}
+
+test "--min needs --worksheet" with scenarios {
+  expect run_for(playroom, "--min {each("100", "0")}")
+    == CommandResult { exit_code: 2, stderr: "claimmatch: --min needs --worksheet\n" }
+}

@@ -2,6 +2,7 @@
 import csv
 import ./belongings { Item }
 import ./confirmed { Answer, Confirmed }
+import ./figures { Amount, dollars }
 import ./offers { Offers }
 import ./sheet { Dispute }
 import ./valuation { Line }
@@ -60,13 +61,34 @@ fn answered_row(given: Answer) -> Row {
   }
 }
 
-pub fn text(dispute: Dispute, settled: Confirmed) -> Text {
+// The items that get their open rows, dearest first, and those that lose some for being small.
+data Selection { shown: List<Size>, left_off: List<Size> }
+
+fn select(items: [Item], open: Offers, minimum: Amount) -> Selection {
+  order = List.filled_by(items.size, at => Size(at)).sorted_by(at => -items[at].total)
+  Selection {
+    shown: order.filter(at => items[at].total >= minimum),
+    left_off: order.filter(at => items[at].total < minimum and not open.for_item(at).is_empty()),
+  }
+}
+
+fn summary(dispute: Dispute, left_off: [Size]) -> Text {
+  if left_off.is_empty() { return dispute.summary() }
+  count = left_off.size.with_noun("item", "items")
+  total = dollars(left_off.sum(at => dispute.items[at].total))
+  "{dispute.summary()}\nLeft off the worksheet: {count}, claimed at {total}."
+}
+
+// Returns the worksheet and its summary. Nothing is asked of an item that's claimed below
+// `minimum`.
+pub fn write(dispute: Dispute, settled: Confirmed, minimum: Amount) -> (Text, Text) {
   (items, lines) = (dispute.items, dispute.lines)
   var writer = csv.Writer.for_people(',', formats, :lf)
   writer.write_row(headings)
 
   open = Offers.new(dispute, settled)
-  for item in List.filled_by(items.size, at => Size(at)).sorted_by(at => -items[at].total) {
+  selection = select(items, open, minimum)
+  for item in selection.shown {
     for offer in open.for_item(item) {
       quantity = offer.units.map(units => "{units}") else ""
       row = Row { item, line: offer.line, quantity, why: offer.why.name }
@@ -74,7 +96,8 @@ pub fn text(dispute: Dispute, settled: Confirmed) -> Text {
     }
   }
 
+  // Even a small item's answers stay, since this may be the only file that has them.
   for given in settled.answers { writer.write_row(answered_row(given).cells(items, lines)) }
 
-  writer.take_text()
+  (writer.take_text(), summary(dispute, selection.left_off))
 }

@@ -12,7 +12,7 @@ fn papers(items: [Item], valued: [Line], sure: Str) -> Papers {
   var lines = copy valued, warnings = List<Problem>()
   settled = confirmed.read(sure, items, edit lines, edit warnings)
   dispute = Dispute.new(items, lines, settled)
-  Papers { sheet: dispute.sheet(), worksheet: text(dispute, settled) }
+  Papers { sheet: dispute.sheet(), worksheet: write(dispute, settled, 0).0 }
 }
 
 // Returns each row as far as its Why.
