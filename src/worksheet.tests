@@ -6,13 +6,14 @@ import ./findings { Finding }
 import ./input { Problem }
 import ./samples { item, line }
 
-data Papers { sheet: Text, worksheet: Text }
+data Papers { sheet: Text, worksheet: Text, summary: Text }
 
-fn papers(items: [Item], valued: [Line], sure: Str) -> Papers {
+fn papers(items: [Item], valued: [Line], sure: Str, minimum: Amount = 0) -> Papers {
   var lines = copy valued, warnings = List<Problem>()
   settled = confirmed.read(sure, items, edit lines, edit warnings)
   dispute = Dispute.new(items, lines, settled)
-  Papers { sheet: dispute.sheet(), worksheet: write(dispute, settled, 0).0 }
+  (worksheet, summary) = write(dispute, settled, minimum)
+  Papers { sheet: dispute.sheet(), worksheet, summary }
 }
 
 // Returns each row as far as its Why.
@@ -213,6 +214,36 @@ test "a worksheet has just the rows that a model works out from the dispute shee
   }
 }
 
+test "a minimum takes away just the open rows of small items, and the summary counts those items" (
+  seed: u64,
+) {
+  var rng = random.new(seed)
+  drawn = draw(edit rng)
+  whole = papers(drawn.items, drawn.lines, drawn.sure())
+  rows = csv.rows(whole.worksheet, ',')
+  for minimum in Set.of(amounts + [0.01, 60.01]) {
+    cut = papers(drawn.items, drawn.lines, drawn.sure(), minimum)
+    kept = csv.rows(cut.worksheet, ',')
+    small = drawn.items.filter(each => each.total < minimum).map(each => each.number)
+    expect kept == rows.filter(cells => cells[4] == "answered" or not small.has(cells[0]))
+
+    lost =
+      drawn.items.filter(each => rows.any(cells => cells[0] == each.number and not kept.has(cells)))
+    total = lost.sum(each => each.total)
+    expect cut.summary
+      == whole.summary + match lost.size {
+        0 => ""
+        1 => "\nLeft off the worksheet: 1 item, claimed at ${total}."
+        else => "\nLeft off the worksheet: {lost.size} items, claimed at ${total}."
+      }
+  }
+}
+
+test "an item that's claimed at nothing is counted if it's left off" {
+  expect papers([item("A", "Vase", 1, 0)], [], "", 0.01).summary
+    .ends_with("\nLeft off the worksheet: 1 item, claimed at $0.00.")
+}
+
 // Answers each open row by itself, as the family would in a spreadsheet.
 fn expect_each_yes_stands(items: [Item], lines: [Line], worksheet: Str) {
   rows = csv.rows(worksheet, ',')
@@ -250,6 +281,12 @@ test "a worksheet that's handed back untouched changes nothing" (seed: u64) {
     drawn = draw(edit rng)
     before = papers(drawn.items, drawn.lines, drawn.sure())
     expect papers(drawn.items, drawn.lines, before.worksheet) == before
+
+    // A minimum loses no answer, and what it left off comes back without it.
+    minimum = amounts[rng.below(amounts.size)]
+    cut = papers(drawn.items, drawn.lines, drawn.sure(), minimum)
+    expect papers(drawn.items, drawn.lines, cut.worksheet, minimum) == cut
+    expect papers(drawn.items, drawn.lines, cut.worksheet) == before
   }
 }
 

@@ -46,6 +46,12 @@ rows = run("first.csv", "--worksheet")
 assert run("again.csv", "--worksheet", "--confirmed", "first.csv") == rows
 assert run("sheet.csv", "--confirmed", "first.csv") == run("plain.csv")
 
+with open("claim.csv") as file:
+    claimed = csv.DictReader(file)
+    large = {row["Item #"] for row in claimed if int(row["Qty"]) * int(row["Price"]) >= 100}
+kept = [row for row in rows if row["Item"] in large]
+assert run("large.csv", "--worksheet", "--min", "$100") == kept
+
 # No line can beat an item's own, so that's always offered. The file is saved as Excel saves it.
 with open("answered.csv", "w", encoding="cp1252", newline="") as file:
     writer = csv.DictWriter(file, rows[0])
