@@ -65,6 +65,19 @@ fn answered_row(given: Answer) -> Row {
 data Selection { shown: List<Size>, left_off: List<Size> }
 
 fn select(items: [Item], open: Offers, minimum: Amount) -> Selection {
+  claim every at in 0..items.size { result.shown.has(at) == (items[at].total >= minimum) }
+
+  // The minimum has no say in their order.
+  claim every i in 0..result.shown.size, j in 0..i {
+    (-items[result.shown[j]].total, result.shown[j])
+      < (-items[result.shown[i]].total, result.shown[i])
+  }
+
+  // No item loses a row without being counted, and no other is counted.
+  claim every at in 0..items.size {
+    result.left_off.has(at) == (not result.shown.has(at) and open.for_item(at).size > 0)
+  }
+
   order = List.filled_by(items.size, at => Size(at)).sorted_by(at => -items[at].total)
   Selection {
     shown: order.filter(at => items[at].total >= minimum),
