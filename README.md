@@ -79,6 +79,17 @@ A candidate needs no shared word. It earns a point each for a room that agrees, 
 
 With 6,000 items that are all missing, a worksheet takes about a second. Ties are never cut, so 3,000 identical items against as many identical lines make 9 million rows.
 
+### Leaving off the small things
+`--min AMOUNT` leaves off the worksheet each item whose whole claimed total is less than AMOUNT. So forty $6 jars of spice stay at `--min 100`, and so does one thing at exactly $100.
+
+    tmp/claimmatch example/claim.csv example/valuation.txt --worksheet --min 100 --out tmp/round1.csv
+
+It needs `--worksheet`. Write AMOUNT as in the claim: `100`, `99.50` or `'$1,000'`. A `$` needs those single quotes, or the shell will turn `$250` into `50`.
+
+Small items are still matched, and are on the dispute sheet with all of their questions. Any answers that you've already given about them stay at the end of the worksheet, so that none is lost. If any item lost a row, the summary ends by counting those items:
+
+    Left off the worksheet: 11 items, claimed at $487.00.
+
 ## The two files
 Columns are found by their headings, in any order. Common variants are known. If yours isn't, change it to one of these.
 
@@ -100,6 +111,7 @@ Read any warnings, since they say what was left out, had to be guessed or didn't
 - All of each item's money is listed under that item, and all of each line's under that line.
 - Unless the confirmed file is refused, each pairing in it becomes a confirmed match, with its count if it states one. A pair with a count of 0 doesn't, and nor does any other. What a blank count comes to, and when a file is refused, are only tested.
 - A worksheet's candidates and lots include no pair that you've settled. Of the candidates that were scored, at least three are kept if there are that many, and one is left out only if all that are kept are better. Finding and scoring them is only tested, and so is stopping at the third and its ties.
+- The items that are chosen for a worksheet are just those claimed at `--min` or more, dearest first, with ties in the claim's order. Those noted as left off are just the others that had an open row. Reading the amount, and writing their rows and the summary's line, are only tested.
 - The sheet or worksheet is written only after each input was found to be a different file from `--out`, and no other file is written.
 
 **Checked on every run.** The search for matches isn't proved. Its answers are checked, the program stops if one is wrong, and it's proved that no match gets past those checks:
@@ -116,7 +128,8 @@ Read any warnings, since they say what was left out, had to be guessed or didn't
 - That a row which says "total" isn't counted as a thing without a warning, unless its quantity is 1. So compare the summary's two totals with those in your files.
 - That every kind of answer stands, from drawn files to the sheet, against a model of the table under "Answering questions".
 - What an Answer means, and which rows a worksheet has and in what order. The rows are checked on drawn claims, against a model that works from the dispute sheet.
-- That a worksheet which is handed back untouched changes nothing, and that any one open row stands if it's answered `yes`, on drawn claims and answers.
+- That `--min` takes away the open rows of small items and no other row, and that the summary counts and adds up the items that lost one, on drawn claims and answers.
+- That a worksheet which is handed back untouched changes nothing, with or without `--min`, and that any one open row stands if it's answered `yes`, on drawn claims and answers.
 - That a line which says MISC or the like is counted just where its words were claimed once, on drawn files.
 - That a match whose numbers disagree is never called `likely`, on every pair of eleven ways to write a size.
 - That ties become questions on the sheet, against trying every assignment on small cases, and that twin items or lines fare the same.
