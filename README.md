@@ -106,26 +106,29 @@ In the claim and in your answers, a count is read as its number alone, so "2 doz
 Read any warnings, since they say what was left out, had to be guessed or didn't add up. The exit code is 0 if the sheet was written, 1 for a mistake in a file, 2 for a wrong command line or a file that can't be opened, and 3 if the sheet couldn't be written.
 
 ## How far to trust it
-**Proved,** for any items, lines and pairings that were read:
-- The listed differences add up to the gap between the two totals, to the cent. So do the claimed and allowed amounts, each to its own total.
-- All of each item's money is listed under that item, and all of each line's under that line.
-- Unless the confirmed file is refused, each pairing in it becomes a confirmed match, with its count if it states one. A pair with a count of 0 doesn't, and nor does any other. What a blank count comes to, and when a file is refused, are only tested.
-- A worksheet's candidates and lots include no pair that you've settled. Of the candidates that were scored, at least three are kept if there are that many, and one is left out only if all that are kept are better. Finding and scoring them is only tested, and so is stopping at the third and its ties.
-- The items that are chosen for a worksheet are just those claimed at `--min` or more, dearest first, with ties in the claim's order. Those noted as left off are just the others that had an open row. Reading the amount, and writing their rows and the summary's line, are only tested.
-- The sheet or worksheet is written only after each input was found to be a different file from `--out`, and no other file is written.
+The proofs start from the items, lines and answers as they were read, and stop before anything is printed. Reading and printing are only tested, and a misread file gives a sheet that adds up and is wrong. So compare the summary's Claimed and Allowed with the totals in your files.
 
-**Checked on every run.** The search for matches isn't proved. Its answers are checked, the program stops if one is wrong, and it's proved that no match gets past those checks:
-- No line is matched to more units than it valued, and no item to more than were claimed. A lot has no count to exceed.
-- Each confirmed pairing stands, with its count, and nothing that was ruled out is matched.
+**Proved:**
+- The listed differences add up to the gap between the two totals, to the cent. The claimed and allowed amounts each add up to their own total.
+- All of each item's money is listed under that item, and all of each line's under that line.
+- Unless your answers are refused, each pairing that you confirm becomes a confirmed match, with the count that you gave, and no other pair does. What a blank count comes to, and when a file is refused, are only tested.
+- A worksheet never offers a pair that you've settled as a `candidate` or a `lot`.
+- Cutting down an item's candidates keeps at least three, if it has that many, and drops one only if all that are kept are better. Finding and scoring them is only tested, and so is stopping at the third and its ties.
+- `--min` keeps just the items that are claimed at its amount or more, dearest first, with ties in the claim's order. It counts another item as left off just when that had something to answer.
+- No file is written but `--out`, and only after checking that it isn't one of that run's inputs. Anything else that's already at `--out` is replaced without warning, even a worksheet that you've answered.
+
+**Checked on every run.** The search for matches isn't proved, and a match can be wrong. Its results are checked against these two rules, and it's proved that the program stops if either would be broken:
+- No item is matched to more units than you claimed, and no line to more than it valued. A lot has no count, so it may hold any number. Telling which lines are lots is only tested.
+- Each pairing that you confirmed stands, with its count, and nothing that you ruled out is matched.
 
 **Only tested:**
-- Reading the three files, and writing the differences out as CSV. That includes showing each match's item, line and count on its row.
+- Reading the three files and `--min`'s amount, and writing the sheet, the worksheet and the summary. That includes each row's item, line and count, and which matches are marked `confirmed`.
 - That a valuation which is printed from known figures reads back the same, or with a message, in several sets of columns, headings and pages.
 - That a word such as "dozen" after a count gets its warning, on drawn claims and answers.
 - That a letter before, between or after the pages isn't taken for a header, and changes no line unsaid, on letters drawn from ten English sentences. Between pages, its last few words can be read as a room.
 - That the money in each row of drawn files reaches the sheet, or a message names that row, and that an item or a line with no money is listed too. An unnumbered "Total Gym" with no count, in a room called Gym, is read as that room's total.
 - That each word under Item or Description is in an item's description or number, or the file is refused, on drawn columns in any order.
-- That a row which says "total" isn't counted as a thing without a warning, unless its quantity is 1. So compare the summary's two totals with those in your files.
+- That a row which says "total" isn't counted as a thing without a warning, unless its quantity is 1.
 - That every kind of answer stands, from drawn files to the sheet, against a model of the table under "Answering questions".
 - What an Answer means, and which rows a worksheet has and in what order. The rows are checked on drawn claims, against a model that works from the dispute sheet.
 - That `--min` takes away the open rows of small items and no other row, and that the summary counts and adds up the items that lost one, on drawn claims and answers.
