@@ -1,8 +1,5 @@
 # Notes
 
-## Open question
-- Should `--min` leave off the answers that we gave about a small item? Its ticket leaves off "each item" below the amount, but a worksheet is the only record of our answers, so that would lose them and break rule 12. For now they stay, and only a small item's open rows are left off.
-
 ## Rules that must always hold
 1. No unit that the insurer valued is matched to two units that we claimed, nor one of ours to two of theirs.
 2. The differences on the sheet add up to the gap between the two totals, to the cent.
