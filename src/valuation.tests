@@ -540,3 +540,19 @@ test "a letter before, between or after the pages changes no line unsaid, and it
       )
   }
 }
+
+test "a price that's headed RATE isn't taken off as a percentage" {
+  var warnings = List<Problem>()
+  line = read("NO DESC QTY   RATE   TOTAL\n1  CHAIR  4  80.00  320.00", edit warnings)[0]
+  expect line.cost == 320 and line.value == 320 and line.printed_rate is none
+  expect warnings.map(warning => warning.message)
+    == ["RATE is taken for the price of one. Head it PRICE if it is, or DEP% if it's a percentage"]
+}
+
+test "a tax that follows the extended price is added to it" {
+  line = lines_in("""
+    NO DESC QTY  UNIT PRICE  EXT PRICE    TAX
+    1  CHAIR  4      100.00     400.00  32.00
+    """)[0]
+  expect line.cost == 432 and line.value == 432 and line.tax == 32
+}
