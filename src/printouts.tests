@@ -11,6 +11,8 @@ pub fn Valued.deduction(self) -> Usd { Usd.units(@cost().units * @rate / 100) }
 
 pub fn Valued.value(self) -> Usd { @cost() - @deduction() }
 
+pub fn Valued.tax(self) -> Usd { Usd.units(@cost().units * 8 / 100) }
+
 pub fn Valued.value_of_one(self) -> Usd { Valued { ..self, count: 1 }.value() }
 
 const descriptions: List<Text> = [

@@ -556,3 +556,120 @@ test "a tax that follows the extended price is added to it" {
     """)[0]
   expect line.cost == 432 and line.value == 432 and line.tax == 32
 }
+
+// Returns none if the valuation is refused.
+fn read_printout(
+  known: [printouts.Valued],
+  money: [printouts.Column],
+) -> (List<Line>, List<Text>)? {
+  var warnings = List<Problem>(), columns = printouts.first_columns(known)
+  columns.extend(money)
+  lines = read(printouts.print(columns).join("\n"), edit warnings) catch Problem(_) { return none }
+  (lines, warnings.map(warning => warning.message))
+}
+
+test "a TOTAL after the deduction is read as what the other figures show, or as ACV with a warning" (
+  seed: u64,
+) {
+  var rng = random.new(seed)
+  known = printouts.draw(edit rng)
+  (is_net, has_price) = (each(false, true), each(false, true))
+  (has_rate, has_deduction) = each((true, false), (false, true), (true, true))
+  var money = List<printouts.Column>()
+  if has_price { money.push(column("PRICE", known, line => "{line.price}")) }
+  if has_rate { money.push(column("DEP%", known, line => "{line.rate}%")) }
+  if has_deduction {
+    money.push(column("DEPREC", known, line => "{line.deduction()}"))
+  }
+
+  rng.shuffle(edit money)
+  total = column("TOTAL", known, line => "{if is_net { line.value() } else { line.cost() }}")
+
+  // A cost can't be less than its deduction, and nothing is left after a rate of 100%.
+  is_shown = has_price or (has_rate and has_deduction) or known.any(line => {
+    if is_net {
+      has_deduction and line.deduction() > line.value()
+    } else {
+      has_rate and line.rate == 100
+    }
+  })
+
+  is_settled = is_shown or known.all(line => line.rate == 0)
+  heading = if is_net or not is_settled { "ACV" } else { "RCV" }
+  (lines, warnings) = read_printout(known, money + [total]) else panic("it can be read")
+  expect lines == read_printout(known, money + [printouts.Column { ..total, heading }])?.0
+  expect warnings.map(warning => warning.contains("TOTAL"))
+    == List.filled(Int(not is_settled), true)
+}
+
+test "under any heading and in any order, no deduction comes off twice unsaid" (seed: u64) {
+  var rng = random.new(seed)
+  known = printouts.draw(edit rng)
+  heading = each("TOTAL", "TOTAL PAID", "TOTAL PRICE", "EXT PRICE", "RCV")
+  var money: List<printouts.Column> = [
+    column(each("PRICE", "RATE"), known, line => "{line.price}"),
+    if rng.chance(0.5) {
+      column("DEPREC", known, line => "{line.deduction()}")
+    } else {
+      column("DEPR", known, line => "{line.rate}%")
+    },
+    printouts.Column { heading, cells: known.map(line => "{line.value()}"), align: :left },
+  ]
+
+  // With no price, only a total's place after the deduction hints that it's what's left.
+  if heading.starts_with("TOTAL") and rng.chance(0.3) {
+    money.remove(0)
+  } else {
+    rng.shuffle(edit money)
+  }
+
+  (lines, warnings) = read_printout(known, money) else return
+  expect lines.map(line => Usd(line.value)) == known.map(line => line.value())
+    or warnings.any(warning => warning.contains("deduction"))
+}
+
+test "a price under RATE gives the lines that it does under PRICE, and a rate those under DEP%" (
+  seed: u64,
+) {
+  var rng = random.new(seed)
+  known = printouts.draw(edit rng)
+  (cost, taken) = (
+    column(each("TOTAL", "RCV"), known, line => "{line.cost()}"),
+    column("DEPREC", known, line => "{line.deduction()}"),
+  )
+  left = column(each("TOTAL", "ACV"), known, line => "{line.value()}")
+  rest: List<printouts.Column> = each([cost], [cost, taken], [taken, cost], [taken, left])
+  plain = each(
+    column("PRICE", known, line => "{line.price}"),
+    column("DEP%", known, line => "{line.rate}%"),
+  )
+
+  renamed: List<printouts.Column> = [printouts.Column { ..plain, heading: "RATE" }]
+  expected: List<printouts.Column> = [plain]
+  expect read_printout(known, renamed + rest)?.0 == read_printout(known, expected + rest)?.0
+}
+
+test "a line's tax is allowed once, whether or not its cost has it, or there's a warning" (
+  seed: u64,
+) {
+  var rng = random.new(seed)
+  known = printouts.draw(edit rng)
+  (has_tax, has_price) = (each(false, true), each(false, true))
+  var money: List<printouts.Column> = [
+    column(each("EXT PRICE", "TOTAL", "RCV"), known, line => {
+      "{if has_tax { line.cost() + line.tax() } else { line.cost() }}"
+    }),
+    column("TAX", known, line => "{line.tax()}"),
+  ]
+
+  // With no price, only a tax's place after the cost hints that it's still to be added.
+  if has_price {
+    money.push(column("UNIT PRICE", known, line => "{line.price}"))
+    rng.shuffle(edit money)
+  }
+
+  (lines, warnings) = read_printout(known, money) else panic("it can be read")
+  is_right = lines.map(line => Usd(line.value)) == known.map(line => line.cost() + line.tax())
+  expect is_right or warnings.map(warning => warning.contains("tax")) == [true]
+  expect not (has_price and has_tax) or (is_right and warnings == [])
+}
