@@ -16,12 +16,15 @@
 13. Any one open row of a worksheet, answered `yes` by itself, is accepted and stands as confirmed.
 14. An item that's claimed at `--min`'s amount or more has just the rows that it has without `--min`, in the same order.
 15. Whenever `--min` leaves a row off, the summary says so.
+16. No deduction is taken off twice without our being told. The one limit is a column that's headed or placed as a cost, where no other figure shows that it isn't.
 
 ## Other rules
 Reading
 - Columns are found by their headings. The spreadsheet has to be saved as CSV, and amounts have a decimal point.
 - Two columns headed Item are taken from the left, each by README.md's rule. If both hold names, the file is refused.
 - In the valuation, a heading for money is read together with a word such as EA, UNIT, TOTAL, EXT or % that's a space from it, unless each has figures of its own. If both could be headings, there's a warning. An ACV, a deduction or a tax for one unit isn't used.
+- The figures settle what TOTAL is if some lines show one meaning, none shows the other, and fewer fit neither. They may show it by a price or an RCV, by a rate beside its deduction, by a deduction that's above TOTAL, or by something left at 100%. All pages count together. If nothing is taken off any line, there's no warning. A TOTAL that's shown to be the cost is refused beside an RCV.
+- With no ACV, any other heading for the cost is believed. It gets one warning if a line's figures show that the deduction is already off it, or if it's one such as TOTAL PAID, to the right of the deduction, that the figures don't settle.
 - Where an item has both a price and a total, the total is what was claimed. A blank quantity is 1. A blank room is the one above, in either file. A dash, "?", "N/A" or "unknown" is no room, and no category.
 - Words after counts are told apart without case or a final period, so "roll" and "rolls" get a warning each. A unit after the insurer's count, as in 2 DZ, gets none.
 - A printed total that isn't the sum of the rows just above it gets a warning, and the rows are believed. In the valuation, that's the figure under ACV, or else under RCV, or else the last.

@@ -96,11 +96,13 @@ Columns are found by their headings, in any order. Common variants are known. If
 - **The claim** is the spreadsheet, saved as CSV. It needs Description, and either Price (for one) or Total. It may have Item #, Quantity, Room, Category and Age. Without Item #, an item goes by its row number.
   - A column headed just Item will do for Description. Beside Description, it holds names if another column numbers the items, or if more than half of its filled cells have no digit. "Sofa" and "Brown leather" are then read as "Sofa, Brown leather". Otherwise it holds the items' numbers, which may be codes such as LR-1.
 - **The valuation** is fixed-width text, with its headings on one line. It needs LINE, DESCRIPTION, QTY, and at least one of PRICE (for one), RCV (the cost to replace all) and ACV (what's left after the deduction for age). It may have ROOM, CAT, UNIT, TAX, AGE, DEP% and DEPREC. Page headers, room headings, wrapped descriptions, totals and a cover letter can stay in. Money in a letter isn't counted, and gets a warning.
+  - With no ACV, a column headed just TOTAL to the right of DEPREC or DEP% is the ACV, unless the other figures show that it's the cost before the deduction. **Where they don't settle it, it's read as ACV, with one warning.** If that's wrong, the deductions aren't taken off, and Allowed is too high. Change the heading to RCV.
 
 In the claim and in your answers, a count is read as its number alone, so "2 dozen" is 2. Each different word after a count gets one warning, which names its rows. These get none, singular or plural: each, ea, item, unit, piece, pc, pair, pr, set, box and pack.
 
 **The readers' limits.** These get no warning:
 - A total that doesn't say "total" (or just "Sum") is counted as a thing. Delete such a row.
+- A column that's headed RCV or EXT PRICE, or a TOTAL to the left of the deduction, is the cost before that. If it's really what's left, and no other figure shows so, the deduction comes off twice. Change its heading to ACV.
 - A short footer in the valuation, such as "Confidential" or a signature, can be read as a room for the lines after it.
 
 Read any warnings, since they say what was left out, had to be guessed or didn't add up. The exit code is 0 if the sheet was written, 1 for a mistake in a file, 2 for a wrong command line or a file that can't be opened, and 3 if the sheet couldn't be written.

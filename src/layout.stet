@@ -199,10 +199,11 @@ fn meaning(noun: Heading, other: Heading) -> Field? {
   qualified(noun.field, try qualifier_named(other.text))
 }
 
-data Column { field: Field, start: Int }
+pub type Column { pub readonly field: Field, pub readonly heading: Text, start: Int, span: Span }
 
 pub type Layout {
-  columns: List<Column>,
+  pub readonly header: Header,
+  pub readonly columns: List<Column>,
 
   // Headings such as TOTAL TAX, which might also be two, with one of their columns left blank.
   pub readonly doubtful: List<Text>,
@@ -221,7 +222,11 @@ pub fn Header.layout(self, rows: [List<Char>]) -> Layout {
     }
   }
 
-  Layout { columns: columns_under(headings, rows), doubtful }
+  Layout { header: self, columns: columns_under(headings, rows), doubtful }
+}
+
+fn Heading.column_from(self, start: Int) -> Column {
+  Column { field: @field, heading: @text, start, span: @span }
 }
 
 fn columns_under(headings: [Heading], rows: [List<Char>]) -> List<Column> {
@@ -232,14 +237,17 @@ fn columns_under(headings: [Heading], rows: [List<Char>]) -> List<Column> {
     }
   }
 
-  var columns: List<Column> = [Column { field: headings[0].field, start: 0 }]
+  var columns: List<Column> = [headings[0].column_from(0)]
   for at in 1..headings.size {
     heading = headings[at]
     gutter = gutter_end(headings[at - 1].span, heading.span, is_inked)
 
     // An unknown word with no gutter before it is more of the same heading, as in "ACV PAYABLE".
-    if gutter is none and heading.field == :ignored { continue }
-    columns.push(Column { field: heading.field, start: gutter else heading.span.start })
+    if gutter is none and heading.field == :ignored {
+      columns[columns.size - 1].heading += " {heading.text}"
+    } else {
+      columns.push(heading.column_from(gutter else heading.span.start))
+    }
   }
 
   columns
@@ -256,9 +264,25 @@ pub fn Layout.repeated_field(self) -> Field? {
 
 pub fn Layout.has(self, field: Field) -> Bool { @columns.any(column => column.field == field) }
 
+pub fn Layout.find(self, field: Field) -> Size? {
+  @columns.find_where(column => column.field == field)
+}
+
+// Returns this layout with the column at `at` read as another field than its heading names.
+pub fn Layout.read_as(take self, at: Size, field: Field) -> Layout {
+  span = @columns[at].span
+  var changed = self
+  changed.columns[at].field = field
+  for edit heading in changed.header.headings {
+    if heading.span == span { heading.field = field }
+  }
+
+  changed
+}
+
 // A field that the valuation lacks is blank.
 pub fn Layout.cell(self, chars: [Char], field: Field) -> Text {
-  at = @columns.find_where(column => column.field == field) else return ""
+  at = @find(field) else return ""
   @cell_at(chars, at)
 }
 

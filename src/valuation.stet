@@ -1,4 +1,6 @@
 // The insurer's fixed-width valuation.
+part meanings
+
 import unicode
 import ./figures { Age, Amount, Percent, Quantity, Usd, dollars, has_digit, has_money }
 import ./input { Problem, RunningTotal, UnusedColumns }
@@ -82,6 +84,26 @@ fn Printed.extended_price(self, tax: Amount) -> Usd? {
   (Amount.of(product) else fail @problem("this line's cost is too large")) + tax
 }
 
+// What a line says was taken off for age. It may give an amount, a rate, both or neither.
+data Taken { amount: Amount?, rate: Percent? }
+
+// A column that's headed DEPR may hold either money or a percentage.
+fn Printed.taken(self) -> Taken {
+  is_money = not @cell(:deduction).ends_with("%")
+  Taken {
+    amount: if is_money { @figure(:deduction, figures.read_deduction) } else { none },
+    rate: @figure(if is_money { :rate } else { :deduction }, figures.read_percent),
+  }
+}
+
+fn share(cost: Usd, rate: Percent) -> Usd {
+  cost.mul_div(rate.units, 100_00, :half_up) else panic("a rate is at most 100%")
+}
+
+fn Taken.left_of(self, cost: Usd) -> Usd {
+  if @amount is some(amount) { cost - amount } else { cost - share(cost, @rate else 0) }
+}
+
 // Returns the cost that leaves `value` once `rate` is taken off. A rate of 100% doesn't show it.
 fn cost_before(value: Amount, rate: Percent) -> Usd {
   if rate == 100 { return value }
@@ -100,39 +122,26 @@ fn Printed.line(self, room: Str, edit warnings: List<Problem>) -> Line {
   is_lot_by_word = quantity == 1 and names_a_lot(@cell(:description))
   tax: Amount = @figure(:tax, figures.read_amount) else 0
   printed_value = @figure(:value, figures.read_amount)
-
-  // A column that's headed DEPR may hold either money or a percentage.
-  has_deduction = not @cell(:deduction).ends_with("%")
-  deduction = if has_deduction { @figure(:deduction, figures.read_deduction) } else { none }
-  printed_rate = @figure(if has_deduction { :rate } else { :deduction }, figures.read_percent)
+  taken = @taken()
 
   cost: Usd = if @figure(:cost, figures.read_amount) is some(printed) {
     printed
-  } else if printed_value is some(left) and deduction is some(taken) {
-    left + taken
+  } else if printed_value is some(left) and taken.amount is some(deduction) {
+    left + deduction
   } else if @extended_price(tax) is some(extended) {
     extended
   } else {
-    cost_before(printed_value else fail @problem("this line has no amount"), printed_rate else 0)
+    cost_before(printed_value else fail @problem("this line has no amount"), taken.rate else 0)
   }
 
-  value: Usd = if printed_value is some(left) {
-    left
-  } else if deduction is some(taken) {
-    cost - taken
-  } else if printed_rate is some(rate) {
-    cost - (cost.mul_div(rate.units, 100_00, :half_up) else panic("a rate is at most 100%"))
-  } else {
-    cost
-  }
-
+  value: Usd = printed_value else taken.left_of(cost)
   if not 0 <= value <= cost or tax > cost {
     fail @problem("this line's amounts don't fit together")
   }
 
-  if deduction is some(taken) and taken != cost - value {
+  if taken.amount is some(deduction) and deduction != cost - value {
     warnings.push(
-      @problem("the deduction says {dollars(taken)}, but {dollars(cost - value)} was taken off")
+      @problem("the deduction says {dollars(deduction)}, but {dollars(cost - value)} was taken off")
     )
   }
 
@@ -152,7 +161,7 @@ fn Printed.line(self, room: Str, edit warnings: List<Problem>) -> Line {
     room,
     category: input.stated_or_blank(@cell(:category)),
     age: input.age_or_warning(@age(), @at, edit warnings),
-    printed_rate,
+    printed_rate: taken.rate,
     is_lot_by_word,
   }
 }
@@ -396,17 +405,20 @@ fn Reader.is_valued(self, header: Header, chars: [Char], text: Str) -> Bool {
 
 // One page may have too few rows to show where the columns part, so those with the same header are
 // measured together.
-fn Reader.layouts(self, pages: [Page]) -> Map<Header, Layout> {
-  var valued_rows = Map<Header, List<List<Char>>>()
-  for page in pages {
-    edit rows = valued_rows.get_or_insert(page.header, [])
-    for line in page.texts {
+fn Reader.layouts(edit self, pages: [Page]) -> Map<Header, Layout> {
+  var headers = List<Header>(), tables = List<Table>()
+  for header, alike in pages.group_by(page => page.header) {
+    rows = alike.flat_map(page => page.texts.filter_map(line => {
       chars = layout.printed_chars(line)
-      if @is_valued(page.header, chars, input.tidy(line)) { rows.push(chars) }
-    }
+      if @is_valued(header, chars, input.tidy(line)) { some(chars) } else { none }
+    }))
+
+    headers.push(header)
+    tables.push(Table { at: alike[0].at, layout: header.layout(rows), rows })
   }
 
-  Map.of_pairs(valued_rows.map((header, rows) => (header, header.layout(rows))))
+  settle_meanings(edit tables, edit @warnings)
+  Map.of_pairs(List.filled_by(tables.size, at => (headers[at], tables[at].layout)))
 }
 
 // `at` is the line number of the header that they were found from.
@@ -422,7 +434,7 @@ fn Reader.check_columns(edit self, columns: Layout, at: Int) {
 }
 
 fn Reader.add_page(edit self, page: Page, columns: Layout) {
-  header = page.header
+  header = columns.header
   var may_continue = false
   for at, line in page.texts {
     (chars, text) = (layout.printed_chars(line), input.tidy(line))

@@ -541,6 +541,60 @@ test "a letter before, between or after the pages changes no line unsaid, and it
   }
 }
 
+test "TOTAL is the ACV beside another column for the cost" {
+  line = lines_in(
+    "NO DESC QTY  {each("  RCV", "TOTAL")}  DEPR  TOTAL\n1  MUG    3  10.00  2.50   7.50"
+  )[0]
+  expect line.cost == 10 and line.value == 7.50
+}
+
+test "TOTAL is the cost beside an ACV, or to the left of the deduction" {
+  line = lines_in(
+    each(
+      "NO DESC QTY  DEPR  TOTAL   ACV\n1  MUG    3  2.50  10.00  7.50",
+      "NO DESC QTY  TOTAL  DEPR\n1  MUG    3  10.00  2.50",
+      "NO DESC QTY  DEPR  TOTAL RCV\n1  MUG    3  2.50      10.00",
+    )
+  )[0]
+  expect line.cost == 10 and line.value == 7.50
+}
+
+test "tax and a rounded price don't hide which TOTAL is" {
+  line = lines_in(
+    "NO DESC QTY  PRICE   TAX  DEPR  TOTAL\n1  MUG    3   3.33  0.80  2.50  {each("10.80", " 8.30")}"
+  )[0]
+  expect line.cost == 10.80 and line.value == 8.30
+}
+
+test "a tax as large as the deduction doesn't pass TOTAL off as the cost" {
+  text = "NO DESC QTY  PRICE   TAX  DEPR  TOTAL\n1  MUG    1  10.00  0.80  0.80  10.00"
+  var warnings = List<Problem>()
+  expect read(text, edit warnings)[0].value == 10 and warnings.size == 1
+}
+
+test "lines that disagree about TOTAL don't settle it, and get one warning for all their pages" {
+  total = each("40.00", "37.00")
+  text = """
+    NO DESC QTY  PRICE   DEPR  TOTAL
+    1  MUG    1  10.00   2.00  10.00
+    NO DESC   QTY  PRICE   DEPR  TOTAL
+    2  RUG      1  50.00  10.00  {total}
+    """
+  var warnings = List<Problem>()
+  expect read(text, edit warnings).map(line => "{line.value}") == ["10.00", total]
+  expect warnings.map(warning => warning.message.starts_with("TOTAL is taken")) == [true]
+}
+
+test "one page settles TOTAL for the others" {
+  lines = lines_in("""
+    NO DESC QTY  PRICE   DEPR  TOTAL
+    1  TOYS LOT          2.00  10.00
+    NO DESC   QTY  PRICE   DEPR  TOTAL
+    2  RUG      1  50.00  10.00  50.00
+    """)
+  expect lines.map(line => line.value) == [8, 40]
+}
+
 test "a price that's headed RATE isn't taken off as a percentage" {
   var warnings = List<Problem>()
   line = read("NO DESC QTY   RATE   TOTAL\n1  CHAIR  4  80.00  320.00", edit warnings)[0]

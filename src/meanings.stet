@@ -1,0 +1,126 @@
+// Works out from a valuation's figures what a heading means, where insurers use it in two ways.
+part of valuation
+
+// The valued rows of all the pages that have one header. `at` is where that's first printed.
+data Table { at: Int, layout: Layout, rows: List<List<Char>> }
+
+// What a line's other figures show of the amount that it has in some column.
+type Sign =
+  | before   // It's the cost before the deduction.
+  | after    // It's what's left after that.
+  | either   // It could be both.
+  | neither  // The figures don't add up.
+  | moot     // Nothing was taken off.
+
+table sign_of(fits_before: Bool, fits_after: Bool) -> Sign {
+  true  | false => :before
+  false | true  => :after
+  true  | true  => :either
+  false | false => :neither
+}
+
+// Allows for a price that was rounded to the cent before it was printed.
+fn Printed.is_near(self, a: Usd, b: Usd) -> Bool {
+  (a - b).abs() <= Usd.units(1 + (@quantity() else 1) / 2)
+}
+
+// Returns the sign for the amount that this line's layout takes for its ACV. The tax may or may not
+// be a part of that amount, and of what the rate is applied to.
+fn Printed.sign(self) -> Sign? {
+  total: Usd = try @figure(:value, figures.read_amount)
+  tax: Usd = @figure(:tax, figures.read_amount) else 0
+  taken = @taken()
+  (deduction, rate) = (Usd(taken.amount else 0), taken.rate else 0)
+  is_whole = deduction == 0 and rate == 0
+
+  printed_cost: Usd? = @figure(:cost, figures.read_amount)
+  if (printed_cost else @extended_price(0)) is some(cost) {
+    fits_before = [cost, cost + tax].any(each => @is_near(each, total))
+    fits_after = [taken.left_of(cost), taken.left_of(cost) + tax, taken.left_of(cost + tax)].any(
+      each => @is_near(each, total)
+    )
+    if is_whole and fits_before { :moot } else { sign_of(fits_before, fits_after) }
+  } else if is_whole {
+    :moot
+  } else if deduction > 0 and rate > 0 {
+    fits = [total, total + deduction].map(cost => {
+      [cost, cost - tax].any(each => (share(each, rate) - deduction).abs() <= 0.01)
+    })
+
+    sign_of(fits[0], fits[1])
+  } else {
+    sign_of(deduction <= total, rate < 100 or total == 0)
+  }
+}
+
+// A line that can't be read shows nothing here, and is refused later.
+fn Table.signs(self, columns: Layout) -> List<Sign> {
+  @rows.filter_map(chars => {
+    Printed { at: 0, chars, layout: columns }.sign() catch Problem(_) { none }
+  })
+}
+
+// Whether some lines show `sign` and none the opposite. One line may fit by chance, so they also
+// have to outnumber those whose figures don't add up.
+fn settles(signs: [Sign], sign: Sign) -> Bool {
+  signs.all(each => each == sign or each is not :before | :after)
+    and signs.count(each => each == sign) > signs.count(each => each == :neither)
+}
+
+fn is_moot(signs: [Sign]) -> Bool { signs.all(sign => sign == :moot) }
+
+// Returns the last column of costs that stands to the right of the deduction or its rate, with no
+// ACV beside it, and whose heading `is_named`.
+fn Table.cost_after_deduction(self, is_named: fn(Str) -> Bool) -> Size? {
+  if @layout.has(:value) { return none }
+  first = try @layout.columns.find_where(column => column.field is :deduction | :rate)
+  at = try @layout.columns.find_last_where(column => {
+    column.field == :cost and is_named(input.heading_key(column.heading))
+  })
+
+  if at > first { at } else { none }
+}
+
+fn Table.closing_total(self) -> Size? { @cost_after_deduction(key => key == "total") }
+
+// A TOTAL after the deduction is the ACV, unless the figures show that it's the cost.
+fn settle_total(edit tables: [Table]) -> Problem? {
+  first_at = (try tables.first_where(each => each.closing_total() is not none)).at
+  signs = tables.flat_map(each => {
+    at = each.closing_total() else return List<Sign>()
+    each.signs(each.layout.read_as(at, :value))
+  })
+
+  if settles(signs, :before) { return none }
+  for edit each in tables {
+    if each.closing_total() is some(at) { each.layout = each.layout.read_as(at, :value) }
+  }
+
+  if settles(signs, :after) or is_moot(signs) { return none }
+  Problem {
+    at: first_at,
+    message: "TOTAL is taken for what's left after the deduction. Head it ACV if it is, or RCV if it's the cost before",
+  }
+}
+
+// Any other heading for the cost is believed, but not in silence if the deduction may be off
+// already.
+fn Table.doubt_of_cost(self) -> Problem? {
+  if @layout.has(:value) or @closing_total() is not none { return none }
+  at = try @layout.find(:cost)
+  signs = @signs(@layout.read_as(at, :value))
+  is_total =
+    @cost_after_deduction(key => input.mentions_total(key) and not key.contains("rcv")) is not none
+  is_open = is_total and not settles(signs, :before) and not is_moot(signs)
+  if not is_open and not signs.has(Sign.after) { return none }
+  Problem {
+    at: @at,
+    message: "{@layout.columns[at].heading} is taken for the cost before the deduction. Head it ACV if it's what's left after",
+  }
+}
+
+// A doubt gets one warning, however many pages it's on.
+fn settle_meanings(edit tables: [Table], edit warnings: List<Problem>) {
+  doubts = [settle_total(edit tables), tables.filter_map(each => each.doubt_of_cost()).first()]
+  warnings += doubts.filter_map(doubt => doubt)
+}
