@@ -286,7 +286,7 @@ pub fn Layout.cell(self, chars: [Char], field: Field) -> Text {
   @cell_at(chars, at)
 }
 
-fn Layout.cell_at(self, chars: [Char], at: Size) -> Text {
+pub fn Layout.cell_at(self, chars: [Char], at: Size) -> Text {
   text_between(chars, @columns[at].start, @columns.get(at + 1)?.start else chars.size)
 }
 

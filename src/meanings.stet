@@ -24,41 +24,58 @@ fn Printed.is_near(self, a: Usd, b: Usd) -> Bool {
   (a - b).abs() <= Usd.units(1 + (@quantity() else 1) / 2)
 }
 
-// Returns the sign for the amount that this line's layout takes for its ACV. The tax may or may not
-// be a part of that amount, and of what the rate is applied to.
+// Returns the sign for `total`, on a line that's known to cost `cost`. The tax may or may not be a
+// part of that total, and of what the rate is applied to.
+fn Printed.sign_beside(self, cost: Usd, total: Usd) -> Sign {
+  (tax, taken) = (@tax(), @taken())
+  costs = [cost, cost + tax]
+  left = [taken.left_of(cost), taken.left_of(cost) + tax, taken.left_of(cost + tax)]
+  fits_before = costs.any(each => @is_near(each, total))
+  if taken.is_nothing() and fits_before { return :moot }
+  sign_of(fits_before, left.any(each => @is_near(each, total)))
+}
+
+// Returns the sign for the amount that this line's layout takes for its ACV.
 fn Printed.sign(self) -> Sign? {
   total: Usd = try @figure(:value, figures.read_amount)
-  tax: Usd = @figure(:tax, figures.read_amount) else 0
-  taken = @taken()
-  (deduction, rate) = (Usd(taken.amount else 0), taken.rate else 0)
-  is_whole = deduction == 0 and rate == 0
-
   printed_cost: Usd? = @figure(:cost, figures.read_amount)
-  if (printed_cost else @extended_price(0)) is some(cost) {
-    fits_before = [cost, cost + tax].any(each => @is_near(each, total))
-    fits_after = [taken.left_of(cost), taken.left_of(cost) + tax, taken.left_of(cost + tax)].any(
-      each => @is_near(each, total)
-    )
-    if is_whole and fits_before { :moot } else { sign_of(fits_before, fits_after) }
-  } else if is_whole {
-    :moot
-  } else if deduction > 0 and rate > 0 {
-    fits = [total, total + deduction].map(cost => {
-      [cost, cost - tax].any(each => (share(each, rate) - deduction).abs() <= 0.01)
-    })
+  if (printed_cost else @extended_price(0)) is some(cost) { return @sign_beside(cost, total) }
 
-    sign_of(fits[0], fits[1])
-  } else {
-    sign_of(deduction <= total, rate < 100 or total == 0)
-  }
+  taken = @taken()
+  if taken.is_nothing() { return :moot }
+  (deduction, rate) = (Usd(taken.amount else 0), taken.rate else 0)
+  if deduction == 0 or rate == 0 { return sign_of(deduction <= total, rate < 100 or total == 0) }
+
+  tax = @tax()
+  fits = [total, total + deduction].map(cost => {
+    [cost, cost - tax].any(each => (share(each, rate) - deduction).abs() <= 0.01)
+  })
+
+  sign_of(fits[0], fits[1])
 }
 
-// A line that can't be read shows nothing here, and is refused later.
-fn Table.signs(self, columns: Layout) -> List<Sign> {
+// Whether the line's RCV, or else its ACV, comes from what its layout takes for its price.
+fn Printed.bears_out_price(self) -> Bool? {
+  extended = try @extended_price(0)
+  total = try (@figure(:cost, figures.read_amount) else @figure(:value, figures.read_amount))
+  if extended == 0 { none } else { @sign_beside(extended, total) != :neither }
+}
+
+// Returns what each line shows if the column at `at` is read as `field`. A line that can't be read
+// so shows nothing.
+fn Table.trying<T: Owned>(
+  self,
+  at: Size,
+  field: Field,
+  shows: fn(Printed) -> T? fails Problem,
+) -> List<T> {
+  columns = @layout.read_as(at, field)
   @rows.filter_map(chars => {
-    Printed { at: 0, chars, layout: columns }.sign() catch Problem(_) { none }
+    shows(Printed { at: 0, chars, layout: columns }) catch Problem(_) { none }
   })
 }
+
+fn Table.signs(self, at: Size) -> List<Sign> { @trying(at, :value, line => line.sign()) }
 
 // Whether some lines show `sign` and none the opposite. One line may fit by chance, so they also
 // have to outnumber those whose figures don't add up.
@@ -88,7 +105,7 @@ fn settle_total(edit tables: [Table]) -> Problem? {
   first_at = (try tables.first_where(each => each.closing_total() is not none)).at
   signs = tables.flat_map(each => {
     at = each.closing_total() else return List<Sign>()
-    each.signs(each.layout.read_as(at, :value))
+    each.signs(at)
   })
 
   if settles(signs, :before) { return none }
@@ -108,7 +125,7 @@ fn settle_total(edit tables: [Table]) -> Problem? {
 fn Table.doubt_of_cost(self) -> Problem? {
   if @layout.has(:value) or @closing_total() is not none { return none }
   at = try @layout.find(:cost)
-  signs = @signs(@layout.read_as(at, :value))
+  signs = @signs(at)
   is_total =
     @cost_after_deduction(key => input.mentions_total(key) and not key.contains("rcv")) is not none
   is_open = is_total and not settles(signs, :before) and not is_moot(signs)
@@ -119,8 +136,53 @@ fn Table.doubt_of_cost(self) -> Problem? {
   }
 }
 
+// Returns the column that's headed RATE, if nothing else gives the price and it has no % in it.
+fn Table.bare_rate(self) -> Size? {
+  at = try @layout.columns.find_where(column => {
+    column.field == :rate and input.heading_key(column.heading).starts_with("rate")
+  })
+
+  has_percent = @rows.any(chars => @layout.cell_at(chars, at).ends_with("%"))
+  if has_percent or @layout.has(:price) { none } else { at }
+}
+
+// RATE is the price of one if most lines bear that out, and otherwise a percentage.
+fn settle_rate(edit tables: [Table]) -> Problem? {
+  var first_at: Int? = none, fits = List<Bool>(), looks_like_money = false
+  for each in tables {
+    at = each.bare_rate() else continue
+    first_at = first_at else each.at
+    fits += each.trying(at, :price, line => line.bears_out_price())
+    if each.rows.any(chars => has_money(each.layout.cell_at(chars, at))) { looks_like_money = true }
+  }
+
+  is_price = 2 * fits.count(fit => fit) > fits.size
+  if is_price {
+    for edit each in tables {
+      if each.bare_rate() is some(at) { each.layout = each.layout.read_as(at, :price) }
+    }
+
+    return Problem {
+      at: first_at,
+      message: "RATE is taken for the price of one. Head it PRICE if it is, or DEP% if it's a percentage",
+    }
+  }
+
+  if not looks_like_money and not fits.has(true) { return none }
+  Problem {
+    at: first_at,
+    message: "RATE is taken for the deduction's percentage. Head it DEP% if it is, or PRICE if it's the price of one",
+  }
+}
+
 // A doubt gets one warning, however many pages it's on.
 fn settle_meanings(edit tables: [Table], edit warnings: List<Problem>) {
-  doubts = [settle_total(edit tables), tables.filter_map(each => each.doubt_of_cost()).first()]
+  // RATE comes first, since TOTAL's meaning depends on what it stands after.
+  doubts = [
+    settle_rate(edit tables),
+    settle_total(edit tables),
+    tables.filter_map(each => each.doubt_of_cost()).first(),
+  ]
+
   warnings += doubts.filter_map(doubt => doubt)
 }

@@ -84,6 +84,8 @@ fn Printed.extended_price(self, tax: Amount) -> Usd? {
   (Amount.of(product) else fail @problem("this line's cost is too large")) + tax
 }
 
+fn Printed.tax(self) -> Amount { @figure(:tax, figures.read_amount) else 0 }
+
 // What a line says was taken off for age. It may give an amount, a rate, both or neither.
 data Taken { amount: Amount?, rate: Percent? }
 
@@ -99,6 +101,8 @@ fn Printed.taken(self) -> Taken {
 fn share(cost: Usd, rate: Percent) -> Usd {
   cost.mul_div(rate.units, 100_00, :half_up) else panic("a rate is at most 100%")
 }
+
+fn Taken.is_nothing(self) -> Bool { (@amount else 0) == 0 and (@rate else 0) == 0 }
 
 fn Taken.left_of(self, cost: Usd) -> Usd {
   if @amount is some(amount) { cost - amount } else { cost - share(cost, @rate else 0) }
@@ -120,7 +124,7 @@ fn Printed.line(self, room: Str, edit warnings: List<Problem>) -> Line {
   if @layout.splits_a_number(@chars) { fail @problem("a number here runs across two columns") }
   quantity = @quantity()
   is_lot_by_word = quantity == 1 and names_a_lot(@cell(:description))
-  tax: Amount = @figure(:tax, figures.read_amount) else 0
+  tax = @tax()
   printed_value = @figure(:value, figures.read_amount)
   taken = @taken()
 

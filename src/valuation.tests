@@ -603,6 +603,20 @@ test "a price that's headed RATE isn't taken off as a percentage" {
     == ["RATE is taken for the price of one. Head it PRICE if it is, or DEP% if it's a percentage"]
 }
 
+test "a RATE that the figures don't bear out as a price is still a percentage" {
+  (rate, warning_count) = each(("30", 0), ("30%", 0), ("30.00", 1))
+  var warnings = List<Problem>()
+  line = read("NO DESC QTY     RCV  RATE\n1  SOFA   1  900.00  {rate}", edit warnings)[0]
+  expect line.value == 630 and warnings.size == warning_count
+}
+
+test "one line that fits by chance doesn't make RATE a price, but gets it a warning" {
+  text = "NO DESC QTY  RCV  RATE\n1  SOFA   1  900    30\n2  MUG    4  100    25"
+  var warnings = List<Problem>()
+  expect read(text, edit warnings).map(line => line.value) == [630, 75]
+  expect warnings.map(warning => warning.message.contains("deduction's percentage")) == [true]
+}
+
 test "a tax that follows the extended price is added to it" {
   line = lines_in("""
     NO DESC QTY  UNIT PRICE  EXT PRICE    TAX
