@@ -26,6 +26,7 @@ Reading
 - The figures settle what TOTAL is if some lines show one meaning, none shows the other, and fewer fit neither. They may show it by a price or an RCV, by a rate beside its deduction, by a deduction that's above TOTAL, or by something left at 100%. All pages count together. If nothing is taken off any line, there's no warning. A TOTAL that's shown to be the cost is refused beside an RCV.
 - With no ACV, any other heading for the cost is believed. It gets one warning if a line's figures show that the deduction is already off it, or if it's one such as TOTAL PAID, to the right of the deduction, that the figures don't settle.
 - A column headed RATE, with no % in it and no PRICE beside it, is the price of one if most lines' amounts bear that out, with one warning. Otherwise it's DEP%, with one warning if any line bears out a price or it's written like money.
+- A line's RCV includes its tax. But if it's just the price times the quantity, and TAX is to its right, the tax is added, unless an ACV shows that it wasn't allowed. With no ACV, a tax that isn't added gets one warning if the price shows that the RCV lacks it, or if TAX is to the right and the price doesn't show that the RCV has it.
 - Where an item has both a price and a total, the total is what was claimed. A blank quantity is 1. A blank room is the one above, in either file. A dash, "?", "N/A" or "unknown" is no room, and no category.
 - Words after counts are told apart without case or a final period, so "roll" and "rolls" get a warning each. A unit after the insurer's count, as in 2 DZ, gets none.
 - A printed total that isn't the sum of the rows just above it gets a warning, and the rows are believed. In the valuation, that's the figure under ACV, or else under RCV, or else the last.

@@ -126,6 +126,7 @@ The proofs start from the items, lines and answers as they were read, and stop b
 **Only tested:**
 - Reading the three files and `--min`'s amount, and writing the sheet, the worksheet and the summary. That includes each row's item, line and count, and which matches are marked `confirmed`.
 - That a valuation which is printed from known figures reads back the same, or with a message, in several sets of columns, headings and pages.
+- That no deduction comes off twice without a warning, apart from the limit above, and what's made of TOTAL, RATE and a tax beside the cost, on drawn valuations.
 - That a word such as "dozen" after a count gets its warning, on drawn claims and answers.
 - That a letter before, between or after the pages isn't taken for a header, and changes no line unsaid, on letters drawn from ten English sentences. Between pages, its last few words can be read as a room.
 - That the money in each row of drawn files reaches the sheet, or a message names that row, and that an item or a line with no money is listed too. An unnumbered "Total Gym" with no count, in a room called Gym, is read as that room's total.

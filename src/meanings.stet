@@ -61,6 +61,33 @@ fn Printed.bears_out_price(self) -> Bool? {
   if extended == 0 { none } else { @sign_beside(extended, total) != :neither }
 }
 
+// Whether the line's tax is a part of `cost`, if its price shows that.
+fn Printed.has_tax_in(self, cost: Usd) -> Bool? {
+  extended = try (@extended_price(0) catch Problem(_) { none })
+  with_tax = extended + @tax()
+  nearer = if (cost - extended).abs() < (cost - with_tax).abs() { extended } else { with_tax }
+  if @is_near(nearer, cost) { nearer == with_tax } else { none }
+}
+
+fn Printed.has_tax_after_cost(self) -> Bool {
+  @layout.find(:cost) is some(cost_at) and @layout.find(:tax) is some(tax_at) and tax_at > cost_at
+}
+
+// A tax that follows a cost without it is added, unless the ACV shows that it wasn't allowed.
+fn Printed.adds_tax_to(self, cost: Usd) -> Bool {
+  if not @has_tax_after_cost() or @has_tax_in(cost) != false { return false }
+  value = @figure(:value, figures.read_amount) else return true
+  left = @taken().left_of(cost + @tax())
+  (value - left).abs() <= 0.01
+}
+
+// Whether the line's tax isn't added to what was allowed, and may not be a part of that either.
+fn Printed.may_lose_tax(self) -> Bool {
+  cost = @figure(:cost, figures.read_amount) else return false
+  if @layout.has(:value) or @tax() == 0 or @adds_tax_to(cost) { return false }
+  if @has_tax_in(cost) is some(has_tax) { not has_tax } else { @has_tax_after_cost() }
+}
+
 // Returns what each line shows if the column at `at` is read as `field`. A line that can't be read
 // so shows nothing.
 fn Table.trying<T: Owned>(
@@ -175,6 +202,15 @@ fn settle_rate(edit tables: [Table]) -> Problem? {
   }
 }
 
+fn Table.doubt_of_tax(self) -> Problem? {
+  at = try @layout.find(:cost)
+  if not @trying(at, :cost, line => some(line.may_lose_tax())).has(true) { return none }
+  Problem {
+    at: @at,
+    message: "{@layout.columns[at].heading} is taken to include the tax. If it doesn't, more was allowed than the sheet says",
+  }
+}
+
 // A doubt gets one warning, however many pages it's on.
 fn settle_meanings(edit tables: [Table], edit warnings: List<Problem>) {
   // RATE comes first, since TOTAL's meaning depends on what it stands after.
@@ -182,6 +218,7 @@ fn settle_meanings(edit tables: [Table], edit warnings: List<Problem>) {
     settle_rate(edit tables),
     settle_total(edit tables),
     tables.filter_map(each => each.doubt_of_cost()).first(),
+    tables.filter_map(each => each.doubt_of_tax()).first(),
   ]
 
   warnings += doubts.filter_map(doubt => doubt)

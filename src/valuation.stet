@@ -129,7 +129,7 @@ fn Printed.line(self, room: Str, edit warnings: List<Problem>) -> Line {
   taken = @taken()
 
   cost: Usd = if @figure(:cost, figures.read_amount) is some(printed) {
-    printed
+    if @adds_tax_to(printed) { printed + tax } else { printed }
   } else if printed_value is some(left) and taken.amount is some(deduction) {
     left + deduction
   } else if @extended_price(tax) is some(extended) {
@@ -335,9 +335,9 @@ fn Reader.leave_out(edit self, at: Int, because: Str, text: Str) {
 }
 
 // The figure under ACV is checked, or else the one under RCV, or else the last one.
-fn Reader.check_total(edit self, header: Header, printed: Printed, text: Str) {
-  value = amount_under(header, :value, printed.chars)
-  cost = amount_under(header, :cost, printed.chars)
+fn Reader.check_total(edit self, printed: Printed, text: Str) {
+  value = amount_under(printed.layout.header, :value, printed.chars)
+  cost = amount_under(printed.layout.header, :cost, printed.chars)
   total = value
     else cost
     else text.words().filter_map(word => figures.read_amount(word)).last()
@@ -366,7 +366,7 @@ fn Reader.add_other(edit self, header: Header, printed: Printed, text: Str) {
   } else if is_numbered(header, printed.chars) {
     @leave_out(printed.at, "this is taken for a sentence", text)
   } else if is_plain_total(text, @room) {
-    if is_money or has_amount(header, printed.chars) { @check_total(header, printed, text) }
+    if is_money or has_amount(header, printed.chars) { @check_total(printed, text) }
   } else if is_money {
     @leave_out(printed.at, "this has no line number", text)
   } else if not header.has(:room)
@@ -438,7 +438,7 @@ fn Reader.check_columns(edit self, columns: Layout, at: Int) {
 }
 
 fn Reader.add_page(edit self, page: Page, columns: Layout) {
-  header = columns.header
+  header = page.header
   var may_continue = false
   for at, line in page.texts {
     (chars, text) = (layout.printed_chars(line), input.tidy(line))

@@ -617,6 +617,15 @@ test "one line that fits by chance doesn't make RATE a price, but gets it a warn
   expect warnings.map(warning => warning.message.contains("deduction's percentage")) == [true]
 }
 
+test "a line whose figures had no say in what the headings mean isn't counted by them unsaid" {
+  expect warnings_in("""
+    NO DESC QTY    RATE  EXT PRICE  DEPR
+    1  RUG    3    2.00  5.10        15%
+    2  LAMP   2  900.00  1800.00      0%
+    """)
+    .has("this has no amount, so it's left out: 1 RUG 3 2.00 5.10 15%")
+}
+
 test "a tax that follows the extended price is added to it" {
   line = lines_in("""
     NO DESC QTY  UNIT PRICE  EXT PRICE    TAX
@@ -692,7 +701,13 @@ test "under any heading and in any order, no deduction comes off twice unsaid" (
   }
 
   (lines, warnings) = read_printout(known, money) else return
-  expect lines.map(line => Usd(line.value)) == known.map(line => line.value())
+  var allowed = List<Usd>()
+  for at, line in known {
+    is_left_out = warnings.any(warning => warning.contains("left out: {at + 1} "))
+    if not is_left_out { allowed.push(line.value()) }
+  }
+
+  expect lines.map(line => Usd(line.value)) == allowed
     or warnings.any(warning => warning.contains("deduction"))
 }
 
@@ -740,4 +755,14 @@ test "a line's tax is allowed once, whether or not its cost has it, or there's a
   is_right = lines.map(line => Usd(line.value)) == known.map(line => line.cost() + line.tax())
   expect is_right or warnings.map(warning => warning.contains("tax")) == [true]
   expect not (has_price and has_tax) or (is_right and warnings == [])
+}
+
+test "an ACV shows whether such a tax was allowed" {
+  (heading, value, cost) =
+    each(("  ACV", 352, 432), ("TOTAL", 352, 432), ("  ACV", 320, 400), ("TOTAL", 320, 400))
+  line = lines_in("""
+    NO DESC QTY  PRICE  EXT PRICE  TAX  DEPREC  {heading}
+    1  CHAIR  4    100        400   32      80    {value}
+    """)[0]
+  expect line.cost == Usd(cost) and line.value == Usd(value)
 }
