@@ -1260,3 +1260,15 @@ test "a TOTAL that's the price times the quantity is the cost before the deducti
       """,
   }
 }
+
+test "a second file of answers is refused, and the first isn't overwritten" with scenarios {
+  with_tool(() => {
+    write_file("mom", "Item,Line,Quantity\n3,103,0\n")
+    write_file("dad", "Item,Line,Quantity\n4,103,0\n")
+    printed = run_command("claim valuation --confirmed mom --confirmed dad --worksheet --out mom")
+    expect printed.exit_code == 2
+      and printed.stdout == ""
+      and printed.stderr.contains("--confirmed")
+    expect read_file("mom") == "Item,Line,Quantity\n3,103,0\n"
+  })
+}
