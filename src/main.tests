@@ -1272,3 +1272,39 @@ test "a second file of answers is refused, and the first isn't overwritten" with
     expect read_file("mom") == "Item,Line,Quantity\n3,103,0\n"
   })
 }
+
+test "however files of answers are named, each one counts and is kept, or the command is refused" (
+  seed: u64,
+) with scenarios {
+  var rng = random.new(seed)
+  files: List<(Text, Text)> = [("a", "3,103,0"), ("b", "4,103,0"), ("c", "1,none,")]
+  with_tool(() => {
+    for (name, row) in files { write_file(name, "Item,Line,Quantity\n{row}\n") }
+    given = List.filled_by(1 + rng.below(3), _ => files[rng.below(files.size)])
+    var options = given.map(((name, _)) => {
+      "{["-c ", "-c", "--confirmed ", "--confirmed="][rng.below(4)]}{name}"
+    })
+
+    out = if rng.chance(0.5) { "out" } else { given[rng.below(given.size)].0 }
+    options += ["--worksheet", "-o {out}"]
+    rng.shuffle(edit options)
+    printed = run_command("claim valuation {options.join(" ")}")
+
+    for (name, row) in files { expect read_file(name) == "Item,Line,Quantity\n{row}\n" }
+    expect printed.exit_code == if given.size == 1 and out == "out" { 0 } else { 2 }
+    expect given.size == 1 or printed.stderr.contains("--confirmed")
+    if printed.exit_code == 0 {
+      expect read_file("out") is some(saved) and saved.contains("\n{given[0].1.trim_suffix("0")}")
+    } else {
+      expect printed.stdout == "" and read_file("out") is none
+    }
+  })
+}
+
+test "any other option that's given twice has its last value" with scenarios {
+  with_tool(() => {
+    expect run_command("claim valuation --worksheet --min 5 -o first --min 100 -o last").stderr
+      == run_command("claim valuation --worksheet --min 100").stderr
+    expect read_file("first") is none and read_file("last") is not none
+  })
+}
