@@ -17,6 +17,7 @@
 14. An item that's claimed at `--min`'s amount or more has just the rows that it has without `--min`, in the same order.
 15. Whenever `--min` leaves a row off, the summary says so.
 16. No deduction is taken off twice without our being told. The one limit is a column that's headed or placed as a cost, where no other figure shows that it isn't.
+17. No file of answers that we hand in is ignored or overwritten.
 
 ## Other rules
 Reading

@@ -38,6 +38,8 @@ Where matches are equally good, the sheet asks. Put your answers, and any correc
 
     tmp/claimmatch example/claim.csv example/valuation.txt --confirmed example/confirmed.csv
 
+All of your answers go in one file. A command that gives `--confirmed` or `-c` more than once is refused.
+
 | Row | Meaning |
 |-|-|
 | `3,103,` | Item 3 is on line 103, for as many units as both have. |

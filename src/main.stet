@@ -13,15 +13,19 @@ import ./sheet { Dispute }
 import ./valuation
 import ./worksheet
 
+// This is a list because an option that isn't one keeps just the last file that it's given.
+type AnswerFiles = List<cli.File>
+  where it.size <= 1, "give it only once, with all of your answers in one file"
+
 // Lines up a family's list of lost belongings with the insurer's valuation, and writes a dispute
 // sheet as CSV.
 data Options {
-  belongings: cli.File,  // the family's spreadsheet, saved as CSV
-  valuation: cli.File,   // the insurer's valuation, as fixed-width text
-  confirmed: cli.File?,  // an answered worksheet, or CSV with the columns Item,Line,Quantity
-  out: cli.File?,        // save the sheet here, instead of printing it
-  worksheet: Bool,       // write a worksheet to answer, in place of the dispute sheet
-  min: cli.AnyText?,     // leave items whose claimed total is less than this off the worksheet
+  belongings: cli.File,    // the family's spreadsheet, saved as CSV
+  valuation: cli.File,     // the insurer's valuation, as fixed-width text
+  confirmed: AnswerFiles,  // an answered worksheet, or CSV with the columns Item,Line,Quantity
+  out: cli.File?,          // save the sheet here, instead of printing it
+  worksheet: Bool,         // write a worksheet to answer, in place of the dispute sheet
+  min: cli.AnyText?,       // leave items whose claimed total is less than this off the worksheet
 }
 
 Options is cli.Cli {
@@ -67,13 +71,13 @@ fn check_output(options: Options) {
   claim if succeeds and options.out is some(out) {
     io.is_same_file(options.belongings.path(), out.path()) returned false
       and io.is_same_file(options.valuation.path(), out.path()) returned false
-      and if options.confirmed is some(file) {
+      and if options.confirmed.first() is some(file) {
         io.is_same_file(file.path(), out.path()) returned false
       }
   }
 
   out = options.out else return
-  for each in [some(options.belongings), some(options.valuation), options.confirmed] {
+  for each in [some(options.belongings), some(options.valuation), options.confirmed.first()] {
     file = each else continue
     is_same = io.is_same_file(file.path(), out.path()) catch e {
       fail Failure.unreadable(e.unquoted())
@@ -103,7 +107,7 @@ fn run(options: Options) {
 
   // This comes before the family's answers, which may make any line a lot.
   lots.count_those_claimed_once(items, edit lines)
-  settled = match options.confirmed {
+  settled = match options.confirmed.first() {
     some(file) => load(
       file,
       "row",
@@ -133,7 +137,14 @@ fn report_error(exit_code: u8, message: Str) -> u8 {
 }
 
 fn main() -> u8 {
-  options = cli.read<Options>("claimmatch") catch e { return cli.report(e) }
+  options = cli.read<Options>("claimmatch", prints_help: false) catch e {
+    if e.reason != :help { return cli.report(e) }
+
+    // std/cli says that of every list, even one that can hold only one file.
+    for line in e.help { Console.print("{line}".trim_suffix(" (can be repeated)")) }
+    return 0
+  }
+
   run(options) catch failure {
     return match failure {
       :bad_contents(message) => report_error(1, message)

@@ -1308,3 +1308,11 @@ test "any other option that's given twice has its last value" with scenarios {
     expect read_file("first") is none and read_file("last") is not none
   })
 }
+
+test "the help doesn't offer to take more files of answers" with scenarios {
+  with_tool(() => {
+    printed = run_command("--help")
+    expect printed.exit_code == 0 and printed.stdout.contains("-c, --confirmed FILE")
+    expect not printed.stdout.contains("repeated")
+  })
+}
