@@ -1316,3 +1316,16 @@ test "the help doesn't offer to take more files of answers" with scenarios {
     expect not printed.stdout.contains("repeated")
   })
 }
+
+test "a no under another heading than Answer doesn't confirm its pair" with scenarios {
+  valued = """
+    LINE  DESCRIPTION    QTY       RCV  AGE   DEPREC       ACV
+       1  LEATHER SOFA     1  1,000.00    4   200.00    800.00
+       2  OAK CHAIR        4    400.00    4    80.00    320.00
+    """
+  sure = "Item,Line,Quantity,Answers\n1,2,1,no\n"
+  expect run_for(Household { claimed: sofa_and_chairs, valued }, "-c sure", sure) == CommandResult {
+    exit_code: 1,
+    stderr: "claimmatch: sure, row 2: \"no\" looks like an answer, but no column is headed Answer\n",
+  }
+}
