@@ -1,3 +1,4 @@
+import random
 import ./samples
 
 const items = [samples.item("A", "Shirts", 5, 100), samples.item("B", "Blouses", 7, 140)]
@@ -160,4 +161,55 @@ test "only a count that's answered yes gets a warning for a word after it" {
   _ = read(text, items, edit lines, edit warnings)
   expect warnings.map(warning => warning.message)
     == ["\"2 doz\" is taken as 2. The word after the count is ignored in row 3"]
+}
+
+const replies: List<Text> = ["yes", "Y", "no", "NO", "n", " No "]
+const notes: List<Text> = ["", "", "ask dad", "not the blue one", "no receipt", "yesterday"]
+
+test "with no Answer column, a file is refused if it has a Why, a yes or a no, and else is as without its notes" (
+  seed: u64,
+) {
+  var rng = random.new(seed)
+  var columns: List<List<Text>> = [
+    ["Item", "A", "B"],
+    ["Line", "10", "20"],
+    [each("Quantity", "qty"), "2", ""],
+  ]
+  var seems_answered = false
+  for _ in 0..1 + rng.below(2) {
+    heading = ["Answers", "Notes", "OK?", "", "Why", "WHY?", "No"][rng.below(7)]
+    var column: List<Text> = [heading]
+    if heading is "Why" | "WHY?" | "No" { seems_answered = true }
+    for _ in 0..2 {
+      is_reply = rng.chance(0.2)
+      if is_reply { seems_answered = true }
+      column.push(rng.choice(if is_reply { replies } else { notes }) else panic("there are some"))
+    }
+
+    columns.push(column)
+  }
+
+  rng.shuffle(edit columns)
+  text = List.filled_by(3, at => columns.map(column => column[at]).join(",")).join("\n")
+  var lines = valued()
+  if seems_answered {
+    expect read_quietly(text, items, edit lines) fails Problem { message, .. }
+      and message.contains("Answer")
+  } else {
+    expect read_quietly(text, items, edit lines) == confirmed_in("A,10,2\nB,20,")
+  }
+}
+
+test "the refusal names Answer even if there's no Quantity, or the no is past the last heading" {
+  var lines = valued()
+  text = each("Item,Line,Reply\nA,10,no", "Item,Line,Why\nA,10,", "Item,Line,Quantity\nA,10,1,no")
+  expect read_quietly(text, items, edit lines) fails Problem { message, .. }
+    and message.contains("Answer")
+}
+
+test "an item that's numbered N or Y isn't taken for an answer" {
+  var lines = valued()
+  number = each("N", "y")
+  claimed = [samples.item(number, "Shirts", 5, 100)]
+  expect read_quietly("Item,Line,Qty,Notes\n{number},10,1,ok", claimed, edit lines).links.size == 1
 }
