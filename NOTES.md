@@ -17,7 +17,7 @@
 14. An item that's claimed at `--min`'s amount or more has just the rows that it has without `--min`, in the same order.
 15. Whenever `--min` leaves a row off, the summary says so.
 16. No deduction is taken off twice without our being told. The one limit is a column that's headed or placed as a cost, where no other figure shows that it isn't.
-17. No file of answers that we hand in is ignored or overwritten.
+17. No file of answers that we hand in is ignored or overwritten, and our `no` never confirms a pair.
 
 ## Other rules
 Reading
@@ -69,6 +69,7 @@ The worksheet
 - A row with a blank Answer, or with `no` and `none`, isn't looked up, and isn't carried to the next worksheet. Only a `yes` has its Quantity read. A row with more cells than the header is refused whatever its Answer, since that may have slipped a column.
 - An item that's numbered None is written as #None, so that its rows can be answered.
 - Two answers for one pair are refused, even if both are `no`.
+- With no Answer column, a heading that's just yes or no refuses the file, as any other cell does. With one, the other columns are notes, even if they say no.
 - A file with just the columns Item, Line and Answer has blank quantities.
 - A small item whose only rows are our answers loses none to `--min`, so the summary doesn't count it. One that loses a row is counted once, at its whole claimed total, even if that's 0.
 - `--min` takes just the amounts that the claim does, so £ and € are accepted, and a negative amount or one above a billion is refused. It's checked before any file is read.

@@ -49,6 +49,8 @@ All of your answers go in one file. A command that gives `--confirmed` or `-c` m
 | `3,none,` | Item 3 is on no line, beyond any that you confirmed. |
 | `none,103,` | Line 103 is for no item, beyond any that you confirmed. |
 
+Every row counts, and other columns are notes. So a file with no column headed Answer is refused if it has one headed Why, or if a cell outside Item, Line and Quantity is just `yes`, `y`, `no` or `n`. A longer note, such as "no, not this one", isn't noticed.
+
 ## The worksheet
 Much that's called missing was only valued in other words, as a Keurig may be a COFFEE MAKER. `--worksheet` writes a list of things to answer, in place of the dispute sheet:
 
@@ -136,6 +138,7 @@ The proofs start from the items, lines and answers as they were read, and stop b
 - That a row which says "total" isn't counted as a thing without a warning, unless its quantity is 1.
 - That every kind of answer stands, from drawn files to the sheet, against a model of the table under "Answering questions".
 - What an Answer means, and which rows a worksheet has and in what order. The rows are checked on drawn claims, against a model that works from the dispute sheet.
+- That a second `--confirmed` is refused, and so is a file that has a `yes` or a `no` but no Answer column, on drawn commands and files.
 - That `--min` takes away the open rows of small items and no other row, and that the summary counts and adds up the items that lost one, on drawn claims and answers.
 - That a worksheet which is handed back untouched changes nothing, with or without `--min`, and that any one open row stands if it's answered `yes`, on drawn claims and answers.
 - That a line which says MISC or the like is counted just where its words were claimed once, on drawn files.

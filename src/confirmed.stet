@@ -59,14 +59,35 @@ fn without_marks(row: Row) -> Row {
 
 type Reply = yes | no | unanswered
 
-// In a file with no Answer column, every row counts.
-fn reply_in(row: Row, answer_column: Int?) -> Reply {
-  cell = row.cell(answer_column else return :yes)
+fn reply_named(cell: Str) -> Reply? {
   match cell.lower_ascii() {
     "yes" | "y" => :yes
     "no" | "n" => :no
     "" => :unanswered
-    else => fail row.problem("can't read \"{cell}\" as an answer. Write yes or no, or nothing")
+    else => none
+  }
+}
+
+// In a file with no Answer column, every row counts.
+fn reply_in(row: Row, answer_column: Int?) -> Reply {
+  cell = row.cell(answer_column else return :yes)
+  reply_named(cell)
+    else fail row.problem("can't read \"{cell}\" as an answer. Write yes or no, or nothing")
+}
+
+// A file with no Answer column mustn't be a worksheet, nor have a reply in a column that isn't
+// `used`. The header is checked too, since a column headed No may hold ticks.
+fn check_has_no_replies(rows: [Row], used: [Int]) {
+  if rows[0].cells.any(cell => input.heading_key(cell) == "why") {
+    fail rows[0].problem("this looks like a worksheet, but no column is headed Answer")
+  }
+
+  for row in rows {
+    for at, cell in row.cells {
+      if not used.has(at) and reply_named(cell) is some(:yes | :no) {
+        fail row.problem("\"{cell}\" looks like an answer, but no column is headed Answer")
+      }
+    }
   }
 }
 
@@ -169,6 +190,13 @@ pub fn read(
     else fail header.problem("the first row has to be the headings Item, Line and Quantity")
   count_column = names.find_where(name => name is "quantity" | "qty")
   answer_column = names.find("answer")
+  if answer_column is none {
+    check_has_no_replies(
+      rows,
+      [some(item_column), some(line_column), count_column].filter_map(at => at),
+    )
+  }
+
   if count_column is none and names.size > (if answer_column is none { 2 } else { 3 }) {
     fail header.problem("there's no Quantity column")
   }
