@@ -1329,3 +1329,22 @@ test "a no under another heading than Answer doesn't confirm its pair" with scen
     stderr: "claimmatch: sure, row 2: \"no\" looks like an answer, but no column is headed Answer\n",
   }
 }
+
+const lone_lamp = "LINE  DESCRIPTION  QTY     RCV\n   1  LAMP           1   60.00\n"
+
+fn two_lamps(price: Int) -> Text {
+  "Item #,Room,Description,Qty,Price\n1,Den,Brass lamp,1,60\n2,?,Glass lamp,1,{price}\n"
+}
+
+test "an item with no room doesn't win a tie for a line with none" with scenarios {
+  expect outcome_of(two_lamps(60), lone_lamp).rows == """
+    Question,1,,Den,Brass lamp,,1,60.00,0.00,60.00,,Question 1: is this line 1?
+    Question,2,,,Glass lamp,,1,60.00,0.00,60.00,,Question 1: is this line 1?
+    "Question","","1","","","LAMP","1","0.00","60.00","-60.00","","Question 1: is this item 1 or 2?"
+    Total,,,,,,,120.00,60.00,60.00,,
+    """
+}
+
+test "nor does it beat a better price" with scenarios {
+  expect outcome_of(two_lamps(55), lone_lamp).rows.contains("Same price,1,1,Den,Brass lamp,LAMP")
+}
