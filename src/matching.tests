@@ -355,3 +355,35 @@ test "one word is no repeat" {
   items = [item("a", "Hardcovers", 1, 90), item("b", "Paperbacks", 1, 9)]
   expect outcome(items, [line("1", "HARDCOVER", 1, 9)]) == ["b=1x1"]
 }
+
+// Returns the matches, the questions, and which matches need no check.
+fn outcome_and_trust(items: [Item], lines: [Line]) -> (List<Text>, Set<Pair>) {
+  (outcome(items, lines), match_up(items, lines, Confirmed {}).strong)
+}
+
+// Puts each item and each line that has no room in these.
+fn housed(items: [Item], lines: [Line], ours: Str, theirs: Str) -> (List<Text>, Set<Pair>) {
+  outcome_and_trust(
+    items.map(each => if each.room == "" { Item { ..each, room: ours } } else { each }),
+    lines.map(each => if each.room == "" { Line { ..each, room: theirs } } else { each }),
+  )
+}
+
+test "lacking a room is no better than being in another, unless neither file names any" (
+  seed: u64,
+) {
+  var rng = random.new(seed)
+  var items = samples.random_items(edit rng), lines = samples.random_lines(edit rng)
+  (our_share, their_share) = (each(0.5, 1.0), each(0.5, 1.0))
+  for edit each in items {
+    if rng.chance(our_share) { each.room = "" }
+  }
+
+  for edit each in lines {
+    if rng.chance(their_share) { each.room = "" }
+  }
+
+  names_a_room = items.any(each => each.room != "") or lines.any(each => each.room != "")
+  expect outcome_and_trust(items, lines)
+    == housed(items, lines, "Attic", if names_a_room { "CELLAR" } else { "ATTIC" })
+}
