@@ -18,6 +18,7 @@
 15. Whenever `--min` leaves a row off, the summary says so.
 16. No deduction is taken off twice without our being told. The one limit is a column that's headed or placed as a cost, where no other figure shows that it isn't.
 17. No file of answers that we hand in is ignored or overwritten, and our `no` never confirms a pair.
+18. Lacking a room never wins a match.
 
 ## Other rules
 Reading
@@ -48,6 +49,7 @@ Reading
 Matching
 - A match needs a shared word, allowing for chopping, abbreviation, a typo and some English synonyms. A line that only shares a missing item's count and price gets a hint.
 - Words, price, quantity, room and age are scored in coarse steps, and the best total over the whole claim is chosen. A pair on which two best totals disagree is a question.
+- An item and a line that both lack a room score as if their rooms differed. Where no item or line has one, all score as if they were in the same room. A name with no word but "room" counts as none here.
 - A repeated item is at risk if a best total gives a unit of its line to an item that lacks a word, and one leaves it missing, reduced or on a line that lacks a word. Where none is, the scores alone decide. Where one is, the best total is taken over every way of keeping rule 7, and two ways with that total are a question. That may put another item at risk.
 - The line of an item at risk isn't left unused while the item is on a vaguer line, for the sake of a better total. It's a question if leaving such lines unused would gain nothing for the items that compete there, or if a unit could go to an unused line that scores the same. Otherwise such a match isn't "equally good", even if its total is the same. Beside another tie, that question may have a choice that's less good.
 - The ways can double with each item at risk. Where some seconds' work doesn't try them all, every item at risk among those that compete there is put in a question with its lines, though no tie was found. Answering some leaves fewer ways.

@@ -144,6 +144,7 @@ The proofs start from the items, lines and answers as they were read, and stop b
 - That a line which says MISC or the like is counted just where its words were claimed once, on drawn files.
 - That a match whose numbers disagree is never called `likely`, on every pair of eleven ways to write a size.
 - That ties become questions on the sheet, against trying every assignment on small cases, and that twin items or lines fare the same.
+- That lacking a room is no better than being in a different one, on drawn claims.
 - That the order of the rows decides no match, finding or cent.
 - That a line never passes over an item that it repeats, on generated claims, and that the rule changes nothing where no repeated item is at risk. Where one is, the best total and its ties are checked against trying every assignment on small cases.
 - Which finding each difference is put under, and which deductions are inconsistent.

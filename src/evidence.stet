@@ -116,10 +116,15 @@ fn LineIndex.lines_like(edit self, claimed: [Text]) -> List<Int> {
 // Returns each pair that could be a match, once.
 pub fn fits(items: [Item], lines: [Line]) -> List<Fit> {
   valued = lines.map(line => words.split(line.description))
+  item_rooms = items.map(item => words.split_room(item.room))
   line_rooms = lines.map(line => words.split_room(line.room))
+
+  // Lacking a room isn't sharing one. But where nothing has one, every pair gets those points,
+  // which favor none of them, so that files without rooms need no more words to match.
+  has_no_rooms = item_rooms.all(room => room.is_empty()) and line_rooms.all(room => room.is_empty())
   var index = LineIndex.new(valued), found = List<Fit>()
   for item_at, item in items {
-    room = words.split_room(item.room)
+    room = item_rooms[item_at]
     wording = Wording {
       description: words.split(item.description),
       noun: words.head_noun(item.description),
@@ -134,8 +139,11 @@ pub fn fits(items: [Item], lines: [Line]) -> List<Fit> {
         none => lot_points(item, wording, line, valued[at])
       }
 
-      var points =
-        (own_points else continue) + points_if(words.is_same_room(room, line_rooms[at]), 8)
+      var points = own_points else continue
+      if has_no_rooms or (not room.is_empty() and words.is_same_room(room, line_rooms[at])) {
+        points += 8
+      }
+
       if points < least_points and is_counted_for(line, item) { points = least_points }
       if line.is_lot() or points >= least_points {
         is_strong = points >= strong_points
