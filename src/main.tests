@@ -1317,14 +1317,16 @@ test "the help doesn't offer to take more files of answers" with scenarios {
   })
 }
 
+const valued_as_four_years_old = """
+  LINE  DESCRIPTION    QTY       RCV  AGE   DEPREC       ACV
+     1  LEATHER SOFA     1  1,000.00    4   200.00    800.00
+     2  OAK CHAIR        4    400.00    4    80.00    320.00
+  """
+
 test "a no under another heading than Answer doesn't confirm its pair" with scenarios {
-  valued = """
-    LINE  DESCRIPTION    QTY       RCV  AGE   DEPREC       ACV
-       1  LEATHER SOFA     1  1,000.00    4   200.00    800.00
-       2  OAK CHAIR        4    400.00    4    80.00    320.00
-    """
+  household = Household { claimed: sofa_and_chairs, valued: valued_as_four_years_old }
   sure = "Item,Line,Quantity,Answers\n1,2,1,no\n"
-  expect run_for(Household { claimed: sofa_and_chairs, valued }, "-c sure", sure) == CommandResult {
+  expect run_for(household, "-c sure", sure) == CommandResult {
     exit_code: 1,
     stderr: "claimmatch: sure, row 2: \"no\" looks like an answer, but no column is headed Answer\n",
   }
@@ -1347,4 +1349,45 @@ test "an item with no room doesn't win a tie for a line with none" with scenario
 
 test "nor does it beat a better price" with scenarios {
   expect outcome_of(two_lamps(55), lone_lamp).rows.contains("Same price,1,1,Den,Brass lamp,LAMP")
+}
+
+test "our months are added to our years" with scenarios {
+  claimed = """
+    Item #,Description,Qty,Unit price,Age (Years),Age (Months)
+    1,Leather sofa,1,1000,3,11
+    2,Oak chair,4,100.00,0,9
+    """
+  expect outcome_of(claimed, valued_as_four_years_old) == Outcome {
+    rows: """
+      "Inconsistent age deduction","","2","","","OAK CHAIR","","0.00","-65.00","65.00","","20% ($80.00) was taken off, but that's for an age of 4 and the age claimed is 0.75, which would make it $15.00."
+      "Other age deduction","","1","","","LEATHER SOFA","","0.00","-200.00","200.00","",""
+      "Other age deduction","","2","","","OAK CHAIR","","0.00","-15.00","15.00","",""
+      Same price,1,1,,Leather sofa,LEATHER SOFA,1,1000.00,1000.00,0.00,likely,
+      Same price,2,2,,Oak chair,OAK CHAIR,4,400.00,400.00,0.00,likely,
+      Total,,,,,,,1400.00,1120.00,280.00,,
+      """,
+  }
+}
+
+test "a blank beside our years or months is 0, and two blanks are no age" with scenarios {
+  claimed = """
+    Item #,Room,Item Description,Quantity Lost,Item Age (Years),Item Age (Months),Unit price
+    1,Den,Leather sofa,1,,18,1000
+    2,Den,Oak chair,4,2,,100
+    3,Den,Wool rug,1,,,300
+    """
+  rug = "   3  WOOL RUG         1    300.00    4    60.00    240.00"
+  expect outcome_of(claimed, "{valued_as_four_years_old}\n{rug}") == Outcome {
+    rows: """
+      "Inconsistent age deduction","","1","","","LEATHER SOFA","","0.00","-125.00","125.00","","20% ($200.00) was taken off, but that's for an age of 4 and the age claimed is 1.5, which would make it $75.00."
+      "Inconsistent age deduction","","2","","","OAK CHAIR","","0.00","-40.00","40.00","","20% ($80.00) was taken off, but that's for an age of 4 and the age claimed is 2, which would make it $40.00."
+      "Other age deduction","","1","","","LEATHER SOFA","","0.00","-75.00","75.00","",""
+      "Other age deduction","","2","","","OAK CHAIR","","0.00","-40.00","40.00","",""
+      "Other age deduction","","3","","","WOOL RUG","","0.00","-60.00","60.00","",""
+      Same price,1,1,Den,Leather sofa,LEATHER SOFA,1,1000.00,1000.00,0.00,likely,
+      Same price,2,2,Den,Oak chair,OAK CHAIR,4,400.00,400.00,0.00,likely,
+      Same price,3,3,Den,Wool rug,WOOL RUG,1,300.00,300.00,0.00,likely,
+      Total,,,,,,,1700.00,1360.00,340.00,,
+      """,
+  }
 }
