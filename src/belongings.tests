@@ -227,3 +227,48 @@ test "no word under Item or Description is lost, unless the file is refused" (se
     expect worded.all(column => "{item.number} {item.description}".contains(column[at + 1]))
   }
 }
+
+// Returns the age of an item that has these cells under these headings.
+fn age_under(headings: Str, cells: Str) -> Age? {
+  items_in("Item,Qty,Price,{headings}\nSofa,1,900,{cells}")[0].age
+}
+
+test "an age is the same, however it's split between years and months" (years: u8, months: u8) {
+  in_years = each("Age", "Age (Years)", "Item Age (Years)")
+  in_months = each("Age (Months)", "Item Age (Months)", "Age in months")
+  all = 12 * Int(years) + Int(months)
+  (headings, cells) = each(
+    ("{in_years},{in_months}", "{years},{months}"),
+    ("{in_months},{in_years}", "{months},{years}"),
+    ("{in_years},{in_months}", ",{all}"),
+    ("{in_years},{in_months}", "{all} months,"),
+    ("{in_years},{in_months}", "{months} mo,{years} yrs"),
+    ("{in_years},{in_months}", "{all / 2} mo,{all - all / 2}"),
+    (in_months, "{all}"),
+  )
+
+  expect age_under(headings, cells) == Age.of(figures.Years.units((all * 100 + 6) / 12))
+}
+
+test "a column of ages that isn't used gets one warning, if there's anything in it" (seed: u64) {
+  var rng = random.new(seed)
+  size = 1 + rng.below(3)
+  var columns: List<List<Text>> = [
+    other_column("Item", size, _ => "Sofa"),
+    other_column("Qty", size, _ => "1"),
+    other_column("Price", size, _ => "5"),
+    other_column("Age", size, _ => "2"),
+    other_column(each("Damage", "Storage"), size, _ => "3"),
+  ]
+
+  var filled = List<Text>()
+  for heading in ["Approx. age", "AGE (WEEKS)", "Age/condition"] {
+    column = other_column(heading, size, _ => ["", "", "-", "3", "2.5", "old"][rng.below(6)])
+    if column[1..].any(cell => cell is not "" | "-") { filled.push(heading) }
+    columns.push(column)
+  }
+
+  warnings = warnings_in(in_any_order(edit rng, columns))
+  expect warnings.size == filled.size
+  expect filled.all(heading => warnings.any(warning => warning.contains(heading)))
+}

@@ -492,6 +492,7 @@ test "an age is the same, wherever its unit is written" (years: u8) {
     ("AGE/LIFE", "{age} {unit}/10 yrs"),
     ("AGE {unit}", "{age}"),
     ("AGE ({unit})", "{age}"),
+    ("AGE IN {unit}", "{age}"),
     ("AGE/LIFE ({unit})", "{age}/{life}"),
   )
 
