@@ -42,7 +42,8 @@ Reading
 - A sentence is told from a header or a line by its commas and English words such as "the", against the spaces that part columns. In doubt, a line of text is a header only if a valued line stands under it.
 - A row that begins with a number and looks like a sentence is left out if it can't be read as a line, and counted if it can, with a warning either way. Wrapped text with a word such as "you" or "claim" gets a warning too.
 - Text that stands under a line's description is more of it, unless it's a page number, a rule, a total, the letterhead, a "ROOM:" heading or one that's drawn like the last, as with stars. Anywhere else, up to three words by themselves are a room, if there's no ROOM column.
-- An age is in years unless it, its expected life or the valuation's heading says months. In the valuation, "1/2" is one year of a life of two.
+- An age is in years unless it, its expected life or its heading says months. In the valuation, "1/2" is one year of a life of two.
+- In the claim's ages, a dash, "?", "N/A" or "unknown" is a blank. If either the years or the months can't be read, the item has no age, with a warning. Two columns for years, or two for months, are refused.
 - A repeated item or line number is refused. So is a negative amount, a fraction of a cent, an ACV above its RCV, and an amount or a count above a billion.
 - A file that isn't UTF-8 is read as Western Windows text. £ and € are accepted, but notes always say $.
 

@@ -99,6 +99,7 @@ Columns are found by their headings, in any order. Common variants are known. If
 
 - **The claim** is the spreadsheet, saved as CSV. It needs Description, and either Price (for one) or Total. It may have Item #, Quantity, Room, Category and Age. Without Item #, an item goes by its row number.
   - A column headed just Item will do for Description. Beside Description, it holds names if another column numbers the items, or if more than half of its filled cells have no digit. "Sofa" and "Brown leather" are then read as "Sofa, Brown leather". Otherwise it holds the items' numbers, which may be codes such as LR-1.
+  - Ages may be under Age (Years), Age (Months) or both, and add up, so 3 and 11 are "47 months". A blank beside a figure is 0, and two blanks are no age. A cell that names its own unit is believed. Any other filled column with the word "age" in its heading isn't used, and gets one warning.
 - **The valuation** is fixed-width text, with its headings on one line. It needs LINE, DESCRIPTION, QTY, and at least one of PRICE (for one), RCV (the cost to replace all) and ACV (what's left after the deduction for age). It may have ROOM, CAT, UNIT, TAX, AGE, DEP% and DEPREC. Page headers, room headings, wrapped descriptions, totals and a cover letter can stay in. Money in a letter isn't counted, and gets a warning.
   - With no ACV, a column headed just TOTAL to the right of DEPREC or DEP% is the ACV, unless the other figures show that it's the cost before the deduction. **Where they don't settle it, it's read as ACV, with one warning.** If that's wrong, the deductions aren't taken off, and Allowed is too high. Change the heading to RCV.
 
@@ -131,6 +132,7 @@ The proofs start from the items, lines and answers as they were read, and stop b
 - Reading the three files and `--min`'s amount, and writing the sheet, the worksheet and the summary. That includes each row's item, line and count, and which matches are marked `confirmed`.
 - That a valuation which is printed from known figures reads back the same, or with a message, in several sets of columns, headings and pages.
 - That no deduction comes off twice without a warning, apart from the limit above, and what's made of TOTAL, RATE and a tax beside the cost, on drawn valuations.
+- That an age is the same however it's split between years and months, and that a column of ages which isn't used gets its warning, on drawn claims.
 - That a word such as "dozen" after a count gets its warning, on drawn claims and answers.
 - That a letter before, between or after the pages isn't taken for a header, and changes no line unsaid, on letters drawn from ten English sentences. Between pages, its last few words can be read as a room.
 - That the money in each row of drawn files reaches the sheet, or a message names that row, and that an item or a line with no money is listed too. An unnumbered "Total Gym" with no count, in a room called Gym, is read as that room's total.

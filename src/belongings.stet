@@ -15,7 +15,7 @@ pub data Item {
 // The price of one unit, as it's shown.
 pub fn Item.price(self) -> Usd { @total.div(@quantity, :half_up) }
 
-type Field = number | room | name | description | category | quantity | price | total | age
+type Field = number | room | name | description | category | quantity | price | total | age | months
 
 fn field_named(heading: Str) -> Field? {
   match input.heading_key(heading) {
@@ -30,6 +30,8 @@ fn field_named(heading: Str) -> Field? {
     "total replacement cost" | "replacement total" => :total
     "total" | "total cost" | "total price" | "total value" | "amount" | "amount claimed" => :total
     "age" | "age years" | "age yrs" | "age in years" | "years old" | "item age" => :age
+    "item age years" => :age
+    "age months" | "age in months" | "item age months" => :months
     else => none
   }
 }
@@ -122,7 +124,12 @@ fn read_item(row: Row, columns: Map<Field, Int>, room: Str, edit warnings: List<
     total,
     room,
     category: input.stated_or_blank(row.cell(columns.get(:category))),
-    age: input.age_or_warning(row.cell(columns.get(:age)), row.number, edit warnings),
+    age: input.age_or_warning(
+      row.cell(columns.get(:age)),
+      row.cell(columns.get(:months)),
+      row.number,
+      edit warnings,
+    ),
   }
 }
 
@@ -252,7 +259,12 @@ fn read_items(
     }
 
     for at, cell in row.cells {
-      if not columns.any((_, used) => used == at) and is_money_under(header.cell(at), cell) {
+      if columns.any((_, used) => used == at) { continue }
+      heading = header.cell(at)
+      if input.heading_key(heading).words().has("age") and not input.is_unstated(cell) {
+        advice = ". For ages, change \"{heading}\" to Age (Years) or Age (Months)"
+        unused.warn(at, cell, row.number, edit warnings, advice)
+      } else if is_money_under(heading, cell) {
         unused.warn(at, cell, row.number, edit warnings)
       }
     }

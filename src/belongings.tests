@@ -250,6 +250,17 @@ test "an age is the same, however it's split between years and months" (years: u
   expect age_under(headings, cells) == Age.of(figures.Years.units((all * 100 + 6) / 12))
 }
 
+test "a dash beside a figure is blank, and an age isn't made of the half that can be read" {
+  expect age_under("Age,Age (Months)", each("-,6", "new,6", "0.5,n/a")) == Age.of(0.5)
+  expect age_under("Age,Age (Months)", each(",", "-,?")) is none
+  (years, months) = each(("old", "6"), ("0", "few"), ("1000000", "12"), ("90000000000000000", "1"))
+  var warnings = List<Problem>()
+  text = "Item,Qty,Price,Age,Age (Months)\nSofa,1,9,{years},{months}"
+  expect read(text, edit warnings)[0].age is none
+  expect warnings.map(warning => warning.message)
+    == ["can't read the age \"{years}\" and \"{months}\", so it isn't used"]
+}
+
 test "a column of ages that isn't used gets one warning, if there's anything in it" (seed: u64) {
   var rng = random.new(seed)
   size = 1 + rng.below(3)

@@ -2,6 +2,7 @@
 
 pub type Usd = Decimal(2)
 pub type Years = Decimal(2)
+type Months = Decimal(2)
 pub type Percent = Decimal(2)
 
 // These ranges are far beyond any household's, and keep sums and products from overflowing.
@@ -76,16 +77,23 @@ pub fn doubtful_word(count: Str) -> Text? {
   if is_plain { none } else { word }
 }
 
-// Reads an age such as "3", "2.5 yrs", "18 months" or "new".
-pub fn read_age(text: Str) -> Age? {
-  if text.equals_no_case_ascii("new") { return Age.of(0) }
+// Reads an age such as "3", "2.5 yrs", "18 months" or "new". A bare number is in `usual_unit`.
+fn read_as_months(text: Str, usual_unit: Str) -> Months? {
+  if text.is_empty() or text.equals_no_case_ascii("new") { return 0 }
   (number, unit) = try number_and_unit(text)
-  count = try Years.read(number)
-  match unit {
-    "" | "y" | "yr" | "yrs" | "year" | "years" => Age.of(count)
-    "m" | "mo" | "mos" | "month" | "months" => Age.of(count.div(12, :half_up))
+  count = try Months.read(number)
+  match if unit.is_empty() { usual_unit } else { unit[..] } {
+    "y" | "yr" | "yrs" | "year" | "years" => count.mul_div(12, 1, :down)
+    "m" | "mo" | "mos" | "month" | "months" => count
     else => none
   }
+}
+
+// Adds up what's written for the years and for the months. Either may be blank, but not both.
+pub fn read_age(years: Str, months: Str = "") -> Age? {
+  if years.is_empty() and months.is_empty() { return none }
+  sum = try (try read_as_months(years, "years")).checked_add(try read_as_months(months, "months"))
+  Age.of(Years.units(sum.div(12, :half_up).units))
 }
 
 pub fn read_percent(text: Str) -> Percent? {

@@ -59,10 +59,12 @@ pub fn stated_or_blank(cell: Str) -> Text {
 }
 
 // An age changes neither total, so one that can't be read only gets a warning.
-pub fn age_or_warning(cell: Str, at: Int, edit warnings: List<Problem>) -> Age? {
-  age = figures.read_age(cell)
-  if age is none and not is_unstated(cell) {
-    warnings.push(Problem { at, message: "can't read the age \"{cell}\", so it isn't used" })
+pub fn age_or_warning(years: Str, months: Str, at: Int, edit warnings: List<Problem>) -> Age? {
+  cells = [stated_or_blank(years), stated_or_blank(months)]
+  age = figures.read_age(cells[0], cells[1])
+  written = cells.filter(cell => not cell.is_empty()).map(cell => "\"{cell}\"").join(" and ")
+  if age is none and not written.is_empty() {
+    warnings.push(Problem { at, message: "can't read the age {written}, so it isn't used" })
   }
 
   age
@@ -126,7 +128,7 @@ pub fn is_total_label(label: Str, room: Str) -> Bool {
   })
 }
 
-// Warns once of each column that holds money and isn't used.
+// Warns once of each column that holds money or ages and isn't used.
 pub data UnusedColumns { warned: Set<Int> = Set() }
 
 // `at` is the cell's row or line.
@@ -136,11 +138,12 @@ pub fn UnusedColumns.warn(
   cell: Str,
   at: Int,
   edit warnings: List<Problem>,
+  advice: Str = "",
 ) {
   if not @warned.add(column) { return }
   warnings.push(Problem {
     at,
-    message: "the column with {cell} has an unknown heading, so it isn't used",
+    message: "the column with {cell} has an unknown heading, so it isn't used{advice}",
   })
 }
 

@@ -32,6 +32,8 @@ fn field_named(heading: Str) -> Field? {
     "age" | "age yrs" | "age years" | "age life" | "age life yrs" | "age life years" => :age
     "age mo" | "age mos" | "age months" | "age life mo" | "age life mos" | "age life months" =>
       :months
+    "age in yrs" | "age in years" => :age
+    "age in mo" | "age in mos" | "age in months" => :months
     "pct" | "rate" | "dep pct" | "depr pct" | "deprec pct" => :rate
     "dep" | "depr" | "deprec" | "depreciation" | "dep amt" | "depr amt" | "deduction" => :deduction
     "acv" | "net" | "value" | "cash value" | "actual cash value" => :value

@@ -164,7 +164,7 @@ fn Printed.line(self, room: Str, edit warnings: List<Problem>) -> Line {
     tax,
     room,
     category: input.stated_or_blank(@cell(:category)),
-    age: input.age_or_warning(@age(), @at, edit warnings),
+    age: input.age_or_warning(@age(), "", @at, edit warnings),
     printed_rate: taken.rate,
     is_lot_by_word,
   }
