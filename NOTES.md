@@ -1,5 +1,8 @@
 # Notes
 
+## Open question
+- Should a `no` that's written in some other way refuse a file of answers too? The ticket has all other files read as before. So a pair is still confirmed by a row whose note says "no, not this one" in a file with no Answer column, or that has `yes` under Answer and `no` in another column. Rule 17 is kept only as far as that.
+
 ## Rules that must always hold
 1. No unit that the insurer valued is matched to two units that we claimed, nor one of ours to two of theirs.
 2. The differences on the sheet add up to the gap between the two totals, to the cent.

@@ -119,8 +119,8 @@ pub fn fits(items: [Item], lines: [Line]) -> List<Fit> {
   item_rooms = items.map(item => words.split_room(item.room))
   line_rooms = lines.map(line => words.split_room(line.room))
 
-  // Lacking a room isn't sharing one. But where nothing has one, every pair gets those points,
-  // which favor none of them, so that files without rooms need no more words to match.
+  // Lacking a room isn't sharing one. But if nothing has a room, every pair gets the points for it,
+  // so that such files don't need a closer fit to make a match.
   has_no_rooms = item_rooms.all(room => room.is_empty()) and line_rooms.all(room => room.is_empty())
   var index = LineIndex.new(valued), found = List<Fit>()
   for item_at, item in items {
