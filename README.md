@@ -49,7 +49,7 @@ All of your answers go in one file. A command that gives `--confirmed` or `-c` m
 | `3,none,` | Item 3 is on no line, beyond any that you confirmed. |
 | `none,103,` | Line 103 is for no item, beyond any that you confirmed. |
 
-Every row counts, and other columns are notes. So a file with no column headed Answer is refused if it has one headed Why, or if a cell outside Item, Line and Quantity is just `yes`, `y`, `no` or `n`. A longer note, such as "no, not this one", isn't noticed.
+Every row counts, and other columns are notes. So a file with no column headed Answer is refused if it has one headed Why, or if a cell outside Item, Line and Quantity is just `yes`, `y`, `no` or `n`.
 
 ## The worksheet
 Much that's called missing was only valued in other words, as a Keurig may be a COFFEE MAKER. `--worksheet` writes a list of things to answer, in place of the dispute sheet:
@@ -105,12 +105,25 @@ Columns are found by their headings, in any order. Common variants are known. If
 
 In the claim and in your answers, a count is read as its number alone, so "2 dozen" is 2. Each different word after a count gets one warning, which names its rows. These get none, singular or plural: each, ea, item, unit, piece, pc, pair, pr, set, box and pack.
 
-**The readers' limits.** These get no warning:
-- A total that doesn't say "total" (or just "Sum") is counted as a thing. Delete such a row.
-- A column that's headed RCV or EXT PRICE, or a TOTAL to the left of the deduction, is the cost before that. If it's really what's left, and no other figure shows so, the deduction comes off twice. Change its heading to ACV.
-- A short footer in the valuation, such as "Confidential" or a signature, can be read as a room for the lines after it.
-
 Read any warnings, since they say what was left out, had to be guessed or didn't add up. The exit code is 0 if the sheet was written, 1 for a mistake in a file, 2 for a wrong command line or a file that can't be opened, and 3 if the sheet couldn't be written.
+
+## Limits
+The program gives no warning of any of these, so look for them yourself. When you change a heading in the valuation, keep the columns lined up.
+
+- **A stray quote can run rows together, and an unquoted `$1,200.00` can be $1.** Save the claim from a spreadsheet, and don't type the CSV by hand. Amounts need a decimal point, so write `€1.800` as `1800`.
+- **An item's Total is believed over its Price, and a Replacement cost is for one unit.** If your column is for all of the units, head it Total, and if it's for one, head it Price.
+- **A total is counted as a thing** if "total" is under the price or the category, or if it says neither "total" nor "Sum". Delete such rows. An unnumbered Total Gym with no count, in the Gym, can vanish as that room's total, so number it.
+- **A wrapped description can be lost** where its room wraps or a page breaks. Put the description on one line.
+- **Some room headings are missed,** such as one above the first header, one of four words, or one just under a description, which it joins. A short footer or a signature can be read as a room, or join a description too. Write each heading as `ROOM: Kitchen`, and delete such footers.
+- **AGE (MTHS) and ANNUAL DEP% are misread.** Change the first to AGE (MOS). Change the second to NOTES, and see that DEPREC or ACV shows the whole deduction.
+- **A deduction can come off twice** if RCV, EXT PRICE or a TOTAL to the left of the deduction is really what's left, and no other figure shows so. Change that heading to ACV.
+- **A deduction can be wrongly disputed** on a closing "size 9", one line at 0%, or an open question. Put a comma before the size, answer the questions first, and check that the line which a note compares with is really alike.
+- **A denied item at 0.00 looks like wear, and tax can hide a lower price.** Look in the valuation for lines that allow nothing, and on the sheet for notes that mention tax, and dispute those yourself.
+- **A count can mislead.** The insurer's `2 DZ` is 2 and `1 SET` is 1, and one stray match can keep the rest of an item off its lot. Put those right with the answers `lot` and `0`. A lot can hide a reduced count, and a question holds all of its items' unmatched units, even those that must be missing. So check the lots, and answer the questions.
+- **A near word can hide a missing item,** as when a Tablet is a `likely` match for a TABLE at the same price. Read the matches of your dearest things, and rule out any that's wrong.
+- **A `no` in the wrong place says nothing.** Where there's an Answer column, only that says yes or no, and only the first if there are two. A longer note such as "no, not this one" is only a note, even in a file with no Answer column, where its row still confirms the pair. Write just `no`, under Answer.
+- **Without Item #, an added row moves your answers to other items.** Number the items before you answer anything.
+- **Your answers can be overwritten.** Sending the output onto the file of answers with `>` loses them, and so does `--out` if that file isn't also given to `--confirmed`. Save each worksheet under a new name.
 
 ## How far to trust it
 The proofs start from the items, lines and answers as they were read, and stop before anything is printed. Reading and printing are only tested, and a misread file gives a sheet that adds up and is wrong. So compare the summary's Claimed and Allowed with the totals in your files.
