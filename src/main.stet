@@ -136,7 +136,7 @@ fn report_error(exit_code: u8, message: Str) -> u8 {
   io.report(exit_code, "claimmatch: {system.unquoted_line(message)}")
 }
 
-fn main() -> u8 {
+pub fn main() -> u8 {
   options = cli.read<Options>("claimmatch", prints_help: false) catch e {
     if e.reason != :help { return cli.report(e) }
 

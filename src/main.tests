@@ -7,26 +7,15 @@ import ./belongings { Item }
 import ./documents
 import ./figures { Usd }
 import ./findings { Finding }
+import ./households { Household, Outcome, example, outcome }
 import ./samples
 import ./valuation { Line }
 
-const claim_file: [u8] = embed "../example/claim.csv"
-const valuation_file: [u8] = embed "../example/valuation.txt"
-const confirmed_file: [u8] = embed "../example/confirmed.csv"
 const dispute_file: [u8] = embed "../example/dispute.csv"
-
-fn with_tool(scene: fn()) {
-  scenarios.run(main, autostart: false, () => {
-    write_file("claim", claim_file)
-    write_file("valuation", valuation_file)
-    write_file("sure", confirmed_file)
-    scene()
-  })
-}
 
 test "the example's sheet is printed or saved, and its summary goes to the terminal"
     with scenarios {
-  with_tool(() => {
+  example.on_disk(() => {
     printed = run_command("claim valuation")
     expect printed.exit_code == 0 and "\u{feff}{printed.stdout}".bytes == dispute_file
     expect printed.stderr == """
@@ -50,18 +39,16 @@ test "the example's sheet is printed or saved, and its summary goes to the termi
 }
 
 test "a confirmed pairing answers the question" with scenarios {
-  with_tool(() => {
-    text = run_command("claim valuation --confirmed sure").stdout
-    expect text.contains(
-      "\nSame price,3,103,Living room,Brass lamp,LAMP,1,60.00,60.00,0.00,confirmed,"
-    )
-    expect text.contains("\nMissing,4,") and not text.contains("Question")
-  })
+  text = example.run().stdout
+  expect text.contains(
+    "\nSame price,3,103,Living room,Brass lamp,LAMP,1,60.00,60.00,0.00,confirmed,"
+  )
+  expect text.contains("\nMissing,4,") and not text.contains("Question")
 }
 
 test "no input is overwritten" with scenarios {
   name = each("claim", "valuation", "sure")
-  with_tool(() => {
+  example.on_disk(() => {
     before = read_file(name)
     expect run_command("claim valuation -c sure -o ./{name}")
       == CommandResult { exit_code: 2, stderr: "claimmatch: --out is one of the input files\n" }
@@ -70,7 +57,7 @@ test "no input is overwritten" with scenarios {
 }
 
 test "a mistake names its file and row, and leaves the old sheet alone" with scenarios {
-  with_tool(() => {
+  example.on_disk(() => {
     write_file("out", "old")
     write_file("sure", "Item,Line\n3,103\n4,103\n")
     expect run_command("claim valuation -c sure -o out") == CommandResult {
@@ -83,17 +70,14 @@ test "a mistake names its file and row, and leaves the old sheet alone" with sce
 }
 
 test "a line that was lost from the valuation is noticed by its total" with scenarios {
-  with_tool(() => {
-    lines = valuation_file.utf8_lossy().lines().filter(line => not line.contains("LAMP")).join("\n")
-    write_file("valuation", lines)
-    expect run_command("claim valuation").stderr.starts_with(
-      "claimmatch: warning: valuation, line 13: the total $2,485.59 isn't the sum of the lines above it\n"
-    )
-  })
+  valued = example.valued.lines().filter(line => not line.contains("LAMP")).join("\n")
+  expect Household { claimed: example.claimed, valued }.run().stderr.starts_with(
+    "claimmatch: warning: valuation, line 13: the total $2,485.59 isn't the sum of the lines above it\n"
+  )
 }
 
 test "files that can't be read or written" with scenarios {
-  with_tool(() => {
+  example.on_disk(() => {
     expect run_command("claim valuation -c absent")
       == CommandResult { exit_code: 2, stderr: "claimmatch: absent: no such file or folder\n" }
     expect run_command("claim valuation -o absent/out").exit_code == 3
@@ -102,7 +86,7 @@ test "files that can't be read or written" with scenarios {
 }
 
 test "whatever fails, the saved sheet is the old one or the new one" with scenarios {
-  with_tool(() => {
+  example.on_disk(() => {
     write_file("out", "old")
     check_all_or_nothing("claim valuation -o out")
   })
@@ -112,7 +96,7 @@ test "a damaged file is refused or read, and never crashes the program" (
   position: u16,
   new_byte: u8?,
 ) {
-  var files = [copy claim_file, copy valuation_file, copy confirmed_file]
+  var files = [example.claimed, example.valued, example.sure else ""].map(text => copy text.bytes)
   edit damaged = files[each(0..3)]
   at = Int(position) % damaged.size
   if new_byte is some(byte) { damaged[at] = byte } else { damaged.truncate(at) }
@@ -161,75 +145,60 @@ fn expect_listed_or_named(
 test "the money in each row of either file is on the sheet, or a message names that row" (seed: u64)
     with scenarios {
   var rng = random.new(seed)
-  with_tool(() => {
-    for strays in [0, 1, 1, 2] {
-      claimed = documents.claim_rows(edit rng, strays)
-      valued = documents.valuation_rows(edit rng, strays)
-      write_file("claim", documents.text_of(claimed))
-      write_file("valuation", documents.text_of(valued))
-      printed = run_command("claim valuation")
-      if printed.exit_code == 0 {
-        rows = findings.read(printed.stdout)
-        ours = rows.map(row => (row.item, row.claimed))
-        theirs = rows.map(row => (row.line, row.allowed))
-        expect_listed_or_named(claimed, printed, "claim, row", ours)
-        expect_listed_or_named(valued, printed, "valuation, line", theirs)
-      } else {
-        // Only a stray row is a reason to refuse the files.
-        refusal = CommandResult { stderr: printed.stderr.lines().last() else "" }
-        expect printed.exit_code == 1 and printed.stdout == ""
-        expect (any at in 0..claimed.size {
-          claimed[at].role == :stray and is_named(refusal, "claim, row", at)
+  for strays in [0, 1, 1, 2] {
+    claimed = documents.claim_rows(edit rng, strays)
+    valued = documents.valuation_rows(edit rng, strays)
+    printed =
+      Household { claimed: documents.text_of(claimed), valued: documents.text_of(valued) }.run()
+    if printed.exit_code == 0 {
+      rows = findings.read(printed.stdout)
+      ours = rows.map(row => (row.item, row.claimed))
+      theirs = rows.map(row => (row.line, row.allowed))
+      expect_listed_or_named(claimed, printed, "claim, row", ours)
+      expect_listed_or_named(valued, printed, "valuation, line", theirs)
+    } else {
+      // Only a stray row is a reason to refuse the files.
+      refusal = CommandResult { stderr: printed.stderr.lines().last() else "" }
+      expect printed.exit_code == 1 and printed.stdout == ""
+      expect (any at in 0..claimed.size {
+        claimed[at].role == :stray and is_named(refusal, "claim, row", at)
+      })
+        or (any at in 0..valued.size {
+          valued[at].role == :stray and is_named(refusal, "valuation, line", at)
         })
-          or (any at in 0..valued.size {
-            valued[at].role == :stray and is_named(refusal, "valuation, line", at)
-          })
-      }
     }
-  })
+  }
 }
 
 test "a total is never counted on top of its rows, unless a message names it" (seed: u64)
     with scenarios {
   var rng = random.new(seed)
-  with_tool(() => {
-    for _ in 0..4 {
-      var claimed = "No,Description,Qty,Total\n", valued = "LINE DESCRIPTION", sum: Usd = 0
-      valued = valued.pad_end(42) + "QTY       RCV\n"
-      size = 2 + rng.below(3)
-      for at in 1..=size {
-        claimed += "{at},Lamp,1,{at}0.00\n"
-        valued += "{at}    LAMP".pad_end(42) + "  1     {at}0.00\n"
-        sum += Usd(at * 10)
-      }
-
-      // It may have a number, and a count of the units. It may also be out of date.
-      (label, number) = (documents.total_label(edit rng), if rng.chance(0.5) { "9" } else { "" })
-      money = if rng.chance(0.7) { sum } else { sum + 5 }
-      count = if rng.chance(0.5) { "{size}" } else { "" }
-      write_file("claim", "{claimed}{number},{label},{count},{money}\n")
-      write_file(
-        "valuation",
-        valued + (number.pad_end(5) + label).pad_end(44) + "{size}" + "{money}".pad_start(10),
-      )
-
-      printed = run_command("claim valuation")
-      rows = findings.read(printed.stdout)
-      expect rows.sum(row => row.claimed) == sum or is_named(printed, "claim, row", size + 1)
-      expect rows.sum(row => row.allowed) == sum or is_named(printed, "valuation, line", size + 1)
+  for _ in 0..4 {
+    var claimed = "No,Description,Qty,Total\n", valued = "LINE DESCRIPTION", sum: Usd = 0
+    valued = valued.pad_end(42) + "QTY       RCV\n"
+    size = 2 + rng.below(3)
+    for at in 1..=size {
+      claimed += "{at},Lamp,1,{at}0.00\n"
+      valued += "{at}    LAMP".pad_end(42) + "  1     {at}0.00\n"
+      sum += Usd(at * 10)
     }
-  })
-}
 
-fn run_on(items: [Item], lines: [Line], given: [answers.Answer] = []) -> CommandResult {
-  write_file("claim", documents.claim_file(items))
-  write_file("valuation", documents.valuation_file(lines))
-  write_file("sure", answers.file(given, items, lines))
-  run_command("claim valuation -c sure")
+    // It may have a number, and a count of the units. It may also be out of date.
+    (label, number) = (documents.total_label(edit rng), if rng.chance(0.5) { "9" } else { "" })
+    money = if rng.chance(0.7) { sum } else { sum + 5 }
+    count = if rng.chance(0.5) { "{size}" } else { "" }
+    claimed += "{number},{label},{count},{money}\n"
+    valued += (number.pad_end(5) + label).pad_end(44) + "{size}" + "{money}".pad_start(10)
+
+    printed = Household { claimed, valued }.run()
+    rows = findings.read(printed.stdout)
+    expect rows.sum(row => row.claimed) == sum or is_named(printed, "claim, row", size + 1)
+    expect rows.sum(row => row.allowed) == sum or is_named(printed, "valuation, line", size + 1)
+  }
 }
 
 fn expect_answers_stand(items: [Item], lines: [Line], given: [answers.Answer]) {
-  printed = run_on(items, lines, given)
+  printed = Household.of(items, lines, given).run()
   counts = answers.counts(given, items, lines) else {
     expect printed.exit_code == 1 and printed.stdout == ""
     expect printed.stderr.starts_with("claimmatch: sure, row ")
@@ -268,12 +237,10 @@ test "every kind of answer stands on the sheet, or the file is refused, and no u
   seed: u64,
 ) with scenarios {
   var rng = random.new(seed)
-  with_tool(() => {
-    for _ in 0..4 {
-      (items, lines) = (samples.random_items(edit rng), samples.random_lines(edit rng))
-      expect_answers_stand(items, lines, answers.draw(edit rng, items, lines))
-    }
-  })
+  for _ in 0..4 {
+    (items, lines) = (samples.random_items(edit rng), samples.random_lines(edit rng))
+    expect_answers_stand(items, lines, answers.draw(edit rng, items, lines))
+  }
 }
 
 // Returns all that the sheet says, in a fixed order, and without the order in which notes list
@@ -303,43 +270,37 @@ fn shuffled(edit rng: random.Rng, file: Str) -> Text {
 test "the order of the rows in the three files decides no finding, and no cent" (seed: u64)
     with scenarios {
   var rng = random.new(seed)
-  with_tool(() => {
-    for _ in 0..4 {
-      (items, lines) = (samples.random_items(edit rng), samples.random_lines(edit rng))
-      before = run_on(
-        items,
-        lines,
-        if rng.chance(0.5) { answers.draw(edit rng, items, lines) } else { [] },
-      )
-      for name in ["claim", "valuation", "sure"] {
-        write_file(name, shuffled(edit rng, read_file(name) else panic("it was just written")))
-      }
+  for _ in 0..4 {
+    (items, lines) = (samples.random_items(edit rng), samples.random_lines(edit rng))
+    given = if rng.chance(0.5) { answers.draw(edit rng, items, lines) } else { [] }
+    household = Household.of(items, lines, given)
+    before = household.run()
+    after = Household {
+      claimed: shuffled(edit rng, household.claimed),
+      valued: shuffled(edit rng, household.valued),
+      sure: shuffled(edit rng, answers.file(given, items, lines)),
+    }.run()
 
-      after = run_command("claim valuation -c sure")
-      expect after.exit_code == before.exit_code
-      if before.exit_code == 0 {
-        expect in_any_order(after) == in_any_order(before) and after.stderr == before.stderr
-      }
+    expect after.exit_code == before.exit_code
+    if before.exit_code == 0 {
+      expect in_any_order(after) == in_any_order(before) and after.stderr == before.stderr
     }
-  })
+  }
 }
 
 test "nor does it where items go by their rows" (seed: u64) with scenarios {
   var rng = random.new(seed)
-  with_tool(() => {
-    for _ in 0..4 {
-      claimed = documents.claim_file(samples.random_items(edit rng), is_numbered: false)
-      write_file("valuation", documents.valuation_file(samples.random_lines(edit rng)))
-      sheets = [claimed, shuffled(edit rng, claimed)].map(file => {
-        write_file("claim", file)
-        findings.read(run_command("claim valuation").stdout)
-          .map(row => "{Finding { ..row, item: "", note: "" }}")
-          .sorted()
-      })
+  for _ in 0..4 {
+    claimed = documents.claim_file(samples.random_items(edit rng), is_numbered: false)
+    valued = documents.valuation_file(samples.random_lines(edit rng))
+    sheets = [claimed, shuffled(edit rng, claimed)].map(file => {
+      findings.read(Household { claimed: file, valued }.run().stdout)
+        .map(row => "{Finding { ..row, item: "", note: "" }}")
+        .sorted()
+    })
 
-      expect sheets[0] == sheets[1]
-    }
-  })
+    expect sheets[0] == sheets[1]
+  }
 }
 
 // Says where the units of an item or a line went, or what's asked about them.
@@ -358,16 +319,14 @@ fn fate(rows: [Finding], number: Str) -> List<Text> {
 test "twins fare the same on the sheet, so only the family chooses between them" (seed: u64)
     with scenarios {
   var rng = random.new(seed)
-  with_tool(() => {
-    for _ in 0..4 {
-      var items = samples.random_items(edit rng), lines = samples.random_lines(edit rng)
-      items.push(Item { ..items[0], number: "twin" })
-      lines.push(Line { ..lines[0], number: "99" })
-      rows = findings.read(run_on(items, lines).stdout)
-      expect fate(rows, "twin") == fate(rows, items[0].number)
-      expect fate(rows, "99") == fate(rows, lines[0].number)
-    }
-  })
+  for _ in 0..4 {
+    var items = samples.random_items(edit rng), lines = samples.random_lines(edit rng)
+    items.push(Item { ..items[0], number: "twin" })
+    lines.push(Line { ..lines[0], number: "99" })
+    rows = findings.read(Household.of(items, lines).run().stdout)
+    expect fate(rows, "twin") == fate(rows, items[0].number)
+    expect fate(rows, "99") == fate(rows, lines[0].number)
+  }
 }
 
 // Returns the numbers of the lines that the sheet shows as lots.
@@ -384,77 +343,64 @@ fn lots_on(printed: CommandResult) -> Set<Text> {
 test "a line of one that says MISC is counted just where its words were claimed once" (seed: u64)
     with scenarios {
   var rng = random.new(seed)
-  with_tool(() => {
-    for _ in 0..4 {
-      var items = samples.random_items(edit rng), lines = samples.random_lines(edit rng)
-      word = ["MISC", "ASST", "ASSORTED", "VARIOUS", "LOT OF"][rng.below(5)]
-      var outright = List<Line>()
-      for edit line in lines {
-        if rng.chance(0.5) { line.quantity = 1 }
-        units =
-          items.filter(item => item.description == line.description).sum(item => item.quantity)
-        outright.push(Line {
-          ..line,
-          description: "OTHER {line.description}",
-          quantity: if line.quantity == 1 and units != 1 { none } else { line.quantity },
-        })
+  for _ in 0..4 {
+    var items = samples.random_items(edit rng), lines = samples.random_lines(edit rng)
+    word = ["MISC", "ASST", "ASSORTED", "VARIOUS", "LOT OF"][rng.below(5)]
+    var outright = List<Line>()
+    for edit line in lines {
+      if rng.chance(0.5) { line.quantity = 1 }
+      units = items.filter(item => item.description == line.description).sum(item => item.quantity)
+      outright.push(Line {
+        ..line,
+        description: "OTHER {line.description}",
+        quantity: if line.quantity == 1 and units != 1 { none } else { line.quantity },
+      })
 
-        line.description = "{word} {line.description}"
-      }
-
-      for edit item in items {
-        if rng.chance(0.5) { item.description = "Assorted {item.description}" }
-      }
-
-      given = if rng.chance(0.5) { answers.draw(edit rng, items, lines) } else { [] }
-      printed = run_on(items, lines, given)
-      expected = run_on(items, outright, given)
-      expect printed.exit_code == expected.exit_code
-      if printed.exit_code == 0 { expect lots_on(printed) == lots_on(expected) }
-
-      // VARIOUS is scored as a word, so other matches may be better beside it.
-      if word != "VARIOUS" {
-        expect CommandResult { ..printed, stdout: printed.stdout.replace(word, "OTHER") }
-          == expected
-      }
+      line.description = "{word} {line.description}"
     }
-  })
+
+    for edit item in items {
+      if rng.chance(0.5) { item.description = "Assorted {item.description}" }
+    }
+
+    given = if rng.chance(0.5) { answers.draw(edit rng, items, lines) } else { [] }
+    printed = Household.of(items, lines, given).run()
+    expected = Household.of(items, outright, given).run()
+    expect printed.exit_code == expected.exit_code
+    if printed.exit_code == 0 { expect lots_on(printed) == lots_on(expected) }
+
+    // VARIOUS is scored as a word, so other matches may be better beside it.
+    if word != "VARIOUS" {
+      expect CommandResult { ..printed, stdout: printed.stdout.replace(word, "OTHER") } == expected
+    }
+  }
 }
 
 test "N/A isn't a kind of thing, nor a dash a room" with scenarios {
-  with_tool(() => {
-    write_file("claim", "Room,Item,Qty,Price\nDen,Sofa,1,900\nDen,Laptop,1,1000\n")
-    write_file(
-      "valuation",
-      """
-        LINE  ROOM  DESCRIPTION  CAT  QTY      RCV  AGE     ACV
-        101   -     SOFA         N/A    1   900.00    3  810.00
-        102   -     LAPTOP       N/A    1  1000.00    3  400.00
-        """,
-    )
-    text = run_command("claim valuation").stdout
-    expect text.contains("LAPTOP")
-      and not text.contains("Inconsistent")
-      and not text.contains("Moved")
-  })
+  claimed = "Room,Item,Qty,Price\nDen,Sofa,1,900\nDen,Laptop,1,1000\n"
+  valued = """
+    LINE  ROOM  DESCRIPTION  CAT  QTY      RCV  AGE     ACV
+    101   -     SOFA         N/A    1   900.00    3  810.00
+    102   -     LAPTOP       N/A    1  1000.00    3  400.00
+    """
+  text = Household { claimed, valued }.run().stdout
+  expect text.contains("LAPTOP")
+    and not text.contains("Inconsistent")
+    and not text.contains("Moved")
 }
 
 test "a column that states nothing gives the same sheet as a blank one" (seed: u64) with scenarios {
   var rng = random.new(seed)
   (items, lines) = (samples.random_items(edit rng), samples.random_lines(edit rng))
   nothing = ["-", "--", "?", "N/A", "na", "Unknown"][rng.below(6)]
-  with_tool(() => {
-    results = ["", nothing].map(cell => {
-      claimed = documents.claim_file(items.map(item => Item { ..item, room: cell, category: cell }))
-      valued =
-        documents.valuation_file(lines.map(line => Line { ..line, room: cell, category: cell }))
-      write_file("claim", claimed)
-      write_file("valuation", valued)
-      run_command("claim valuation")
-    })
-
-    expect results[0].exit_code == 0 and results[1] == results[0]
+  results = ["", nothing].map(cell => {
+    claimed = documents.claim_file(items.map(item => Item { ..item, room: cell, category: cell }))
+    valued =
+      documents.valuation_file(lines.map(line => Line { ..line, room: cell, category: cell }))
+    Household { claimed, valued }.run()
   })
+
+  expect results[0].exit_code == 0 and results[1] == results[0]
 }
 
 test "each column of money that isn't used gets one warning, in either file" (seed: u64)
@@ -479,38 +425,10 @@ test "each column of money that isn't used gets one warning, in either file" (se
     }
   }
 
-  with_tool(() => {
-    write_file("claim", claimed.join("\n"))
-    write_file("valuation", valued.join("\n"))
-    printed = run_command("claim valuation")
-    for cell in ours + theirs {
-      expect printed.stderr.count("the column with {cell} has") == 1
-    }
-  })
-}
-
-const claim_header = "Item #,Description,Qty,Price\n"
-const valuation_header = "LINE  DESCRIPTION             QTY        RCV\n"
-
-// `rows` are the sheet's, without its headings.
-data Outcome { rows: Text = "", warnings: List<Text> = [] }
-
-// Runs the tool on a whole claim and valuation, and on the rows of a confirmed file.
-fn outcome_of(claimed: Str, valued: Str, sure: Str = "") -> Outcome {
-  var outcome = Outcome {}
-  with_tool(() => {
-    write_file("claim", claimed)
-    write_file("valuation", valued)
-    write_file("sure", "Item,Line,Quantity\n{sure}\n")
-    printed = run_command("claim valuation -c sure")
-    expect printed.exit_code == 0
-    outcome.rows = printed.stdout.lines()[1..].join("\n")
-    for line in printed.stderr.lines() {
-      if line.strip_prefix("claimmatch: warning: ") is some(rest) { outcome.warnings.push(rest) }
-    }
-  })
-
-  outcome
+  printed = Household { claimed: claimed.join("\n"), valued: valued.join("\n") }.run()
+  for cell in ours + theirs {
+    expect printed.stderr.count("the column with {cell} has") == 1
+  }
 }
 
 // Each size comes with its numbers, written out by hand so that the code has no say in them.
@@ -536,12 +454,12 @@ test "a match is to be checked just where each side has a number that the other 
   items = [samples.item("1", "Samsung smart TV, {ours.0}", 1, 500)]
   lines = [samples.line("101", "SAMSUNG SMRT TV {theirs.0}", 1, 500)]
   disagree = ours.1.any(n => not theirs.1.has(n)) and theirs.1.any(n => not ours.1.has(n))
-  with_tool(() => {
-    pairing = answers.Answer.pairing(Pair { item: 0, line: 0 }, :blank)
-    rows = findings.read(run_on(items, lines, if is_confirmed { [pairing] } else { [] }).stdout)
-    expect rows.map(row => row.basis).join(",")
-      == if is_confirmed { "confirmed" } else if disagree { "check" } else { "likely" }
-  })
+  pairing = answers.Answer.pairing(Pair { item: 0, line: 0 }, :blank)
+  rows = findings.read(
+    Household.of(items, lines, if is_confirmed { [pairing] } else { [] }).run().stdout
+  )
+  expect rows.map(row => row.basis).join(",")
+    == if is_confirmed { "confirmed" } else if disagree { "check" } else { "likely" }
 }
 
 const harmless_words: List<Text> = [
@@ -574,8 +492,8 @@ test "each other word after our counts gets one warning, with all of its rows" (
     }
   }
 
-  valued = valuation_header + "101   MUGS                    999     999.00\n"
-  warnings = outcome_of(claim_header + claimed, valued, answered).warnings
+  valued = "101   MUGS                    999     999.00"
+  warnings = outcome(Household.of_rows(claimed, valued, answered).run()).warnings
   expect warnings.size == expected.size
   for _, (quote, rows) in expected {
     named = rows.map(row => "{row}").join(", ")
@@ -585,18 +503,13 @@ test "each other word after our counts gets one warning, with all of its rows" (
   }
 }
 
-// Returns the rows of the sheet, given the rows of each file. None of them has its headings.
-fn sheet_for(claimed: Str, valued: Str, sure: Str = "") -> Text {
-  outcome_of("{claim_header}{claimed}\n", "{valuation_header}{valued}\n", sure).rows
-}
-
 test "halved prices don't swap two items whose lines repeat their words" with scenarios {
   claimed = "1,Hardcover books,40,24\n2,Paperback books,40,12"
   valued = """
     101   HARDCOVER BOOKS          40     480.00
     102   PAPERBACK BOOKS          40     240.00
     """
-  expect sheet_for(claimed, valued) == """
+  expect outcome(Household.of_rows(claimed, valued).run()).rows == """
     Lower price,1,101,,Hardcover books,HARDCOVER BOOKS,40,960.00,480.00,480.00,likely,"Claimed at $24.00 each, valued at $12.00."
     Lower price,2,102,,Paperback books,PAPERBACK BOOKS,40,480.00,240.00,240.00,likely,"Claimed at $12.00 each, valued at $6.00."
     Total,,,,,,,1440.00,720.00,720.00,,
@@ -608,7 +521,7 @@ test "a marked-down item isn't called missing when a line repeats its words" wit
   valued = """
     101   SAMSUNG 65 INCH TV        1     500.00
     """
-  expect sheet_for(claimed, valued) == """
+  expect outcome(Household.of_rows(claimed, valued).run()).rows == """
     Missing,2,,,Samsung 43 inch TV,,1,500.00,0.00,500.00,,
     Lower price,1,101,,Samsung 65 inch TV,SAMSUNG 65 INCH TV,1,1200.00,500.00,700.00,likely,"Claimed at $1,200.00 each, valued at $500.00."
     Total,,,,,,,1700.00,500.00,1200.00,,
@@ -621,7 +534,7 @@ test "a line repeats an item in any order, and in the singular" with scenarios {
     101   BOOK HARDCOVER          120    1440.00
     102   BOOK PAPERBACK          150     900.00
     """
-  expect sheet_for(claimed, valued) == """
+  expect outcome(Household.of_rows(claimed, valued).run()).rows == """
     Reduced count,2,,,Paperbacks,,50,600.00,0.00,600.00,,"Claimed 200, valued 150 on line 102."
     Lower price,1,101,,Hardcover books,BOOK HARDCOVER,120,3000.00,1440.00,1560.00,likely,"Claimed at $25.00 each, valued at $12.00."
     Lower price,2,102,,Paperbacks,BOOK PAPERBACK,150,1800.00,900.00,900.00,likely,"Claimed at $12.00 each, valued at $6.00."
@@ -634,7 +547,7 @@ test "two items that a line repeats are a question" with scenarios {
   valued = """
     101   SAMSUNG 65 INCH TV        1     500.00
     """
-  expect sheet_for(claimed, valued) == """
+  expect outcome(Household.of_rows(claimed, valued).run()).rows == """
     Missing,3,,,Samsung 43 inch TV,,1,500.00,0.00,500.00,,
     Question,1,,,Samsung 65 inch TV,,1,1200.00,0.00,1200.00,,Question 1: is this line 101?
     Question,2,,,Samsung 65 inch TV,,1,1200.00,0.00,1200.00,,Question 1: is this line 101?
@@ -648,7 +561,7 @@ test "a pairing that was ruled out comes before repeated words" with scenarios {
   valued = """
     101   SAMSUNG 65 INCH TV        1     500.00
     """
-  expect sheet_for(claimed, valued, "1,101,0") == """
+  expect outcome(Household.of_rows(claimed, valued, "1,101,0").run()).rows == """
     Missing,1,,,Samsung 65 inch TV,,1,1200.00,0.00,1200.00,,
     Same price,2,101,,Samsung 43 inch TV,SAMSUNG 65 INCH TV,1,500.00,500.00,0.00,check,
     Total,,,,,,,1700.00,500.00,1200.00,,
@@ -660,7 +573,7 @@ test "an item with more words still competes for a line on price" with scenarios
   valued = """
     101   DESK LAMP                 1     300.00
     """
-  expect sheet_for(claimed, valued) == """
+  expect outcome(Household.of_rows(claimed, valued).run()).rows == """
     Missing,1,,,Desk lamp,,1,20.00,0.00,20.00,,
     Same price,2,101,,Brass desk lamp,DESK LAMP,1,300.00,300.00,0.00,likely,
     Total,,,,,,,320.00,300.00,20.00,,
@@ -673,7 +586,7 @@ test "a line with more words still competes for an item on price" with scenarios
     101   CHAIR DINING OAK          6     600.00
     102   CHAIR DINING              4     160.00
     """
-  expect sheet_for(claimed, valued) == """
+  expect outcome(Household.of_rows(claimed, valued).run()).rows == """
     Same price,1,101,,Dining chairs,CHAIR DINING OAK,6,600.00,600.00,0.00,likely,
     Same price,2,102,,Kitchen chairs,CHAIR DINING,4,160.00,160.00,0.00,likely,
     Total,,,,,,,760.00,760.00,0.00,,
@@ -687,12 +600,13 @@ test "a line on which we confirmed another item doesn't draw the item that it re
     101   SAMSUNG 65 INCH TV        2    1000.00
     102   SAMSUNG TV                1    1200.00
     """
-  text = sheet_for(claimed, valued, "2,101,1")
+  text = outcome(Household.of_rows(claimed, valued, "2,101,1").run()).rows
   expect text.contains("\nSame price,1,102,")
     and text.contains("\"Valued but not claimed\",\"\",\"101\"")
 }
 
-const sofa_and_lamp = valuation_header + """
+const sofa_and_lamp = """
+  LINE  DESCRIPTION             QTY        RCV
   101   SOFA LEATHER              1     800.00
   102   LAMP BRASS                1      60.00
   """
@@ -705,7 +619,7 @@ test "names under Item are part of the descriptions, and may repeat" with scenar
     Lamp,Glass,1,40
     Toaster,,1,30
     """
-  expect outcome_of(claimed, sofa_and_lamp).rows == """
+  expect outcome(Household { claimed, valued: sofa_and_lamp }.run()).rows == """
     Missing,4,,,"Lamp, Glass",,1,40.00,0.00,40.00,,
     Missing,5,,,Toaster,,1,30.00,0.00,30.00,,
     Lower price,2,101,,"Sofa, Brown leather",SOFA LEATHER,1,900.00,800.00,100.00,likely,"Claimed at $900.00 each, valued at $800.00."
@@ -716,7 +630,7 @@ test "names under Item are part of the descriptions, and may repeat" with scenar
 
 test "names under Item are kept beside a column of numbers" with scenarios {
   claimed = "Item #,Item,Description,Qty,Price\n11,Sofa,Brown leather,1,900\n12,,Brass lamp,1,60\n"
-  expect outcome_of(claimed, sofa_and_lamp).rows == """
+  expect outcome(Household { claimed, valued: sofa_and_lamp }.run()).rows == """
     Lower price,11,101,,"Sofa, Brown leather",SOFA LEATHER,1,900.00,800.00,100.00,likely,"Claimed at $900.00 each, valued at $800.00."
     Same price,12,102,,Brass lamp,LAMP BRASS,1,60.00,60.00,0.00,likely,
     Total,,,,,,,960.00,860.00,100.00,,
@@ -726,7 +640,7 @@ test "names under Item are kept beside a column of numbers" with scenarios {
 test "codes under Item are still numbers" with scenarios {
   claimed =
     "Item,Description,Qty,Price\nLR-1,Leather sofa,1,900\nLR-2,Brass lamp,1,60\nTotal,,,960\n"
-  expect outcome_of(claimed, sofa_and_lamp).rows == """
+  expect outcome(Household { claimed, valued: sofa_and_lamp }.run()).rows == """
     Lower price,LR-1,101,,Leather sofa,SOFA LEATHER,1,900.00,800.00,100.00,likely,"Claimed at $900.00 each, valued at $800.00."
     Same price,LR-2,102,,Brass lamp,LAMP BRASS,1,60.00,60.00,0.00,likely,
     Total,,,,,,,960.00,860.00,100.00,,
@@ -745,12 +659,13 @@ test "a cover letter isn't a header, and its money gets a warning" with scenario
 
     If you disagree with the description or the value on any line, please write to us.
     """
-  outcome = outcome_of(claim_header + "1,Oak table,1,300\n", valued)
-  expect outcome.rows == """
+  claimed = "Item #,Description,Qty,Price\n1,Oak table,1,300\n"
+  found = outcome(Household { claimed, valued }.run())
+  expect found.rows == """
     Lower price,1,101,,Oak table,OAK TABLE,1,300.00,250.00,50.00,likely,"Claimed at $300.00 each, valued at $250.00."
     Total,,,,,,,300.00,250.00,50.00,,
     """
-  expect outcome.warnings.size == 1 and outcome.warnings[0].contains("$2,000.00")
+  expect found.warnings.size == 1 and found.warnings[0].contains("$2,000.00")
 }
 
 test "a line isn't a lot for repeating our own word Assorted" with scenarios {
@@ -759,7 +674,7 @@ test "a line isn't a lot for repeating our own word Assorted" with scenarios {
     101   ASSORTED WRENCHES         1      80.00
     102   ASSORTED SCREWDRIVERS     1      48.00
     """
-  expect sheet_for(claimed, valued) == """
+  expect outcome(Household.of_rows(claimed, valued).run()).rows == """
     Missing,2,,,Torque wrench,,1,60.00,0.00,60.00,,
     Lumped together,3,102,,Assorted screwdrivers,ASSORTED SCREWDRIVERS,12,60.00,48.00,12.00,check,Its share of a lot that's valued at $48.00.
     Same price,1,101,,Assorted wrenches,ASSORTED WRENCHES,1,80.00,80.00,0.00,likely,
@@ -772,7 +687,7 @@ test "our assorted things go to their own line, and not to another counted one" 
     101   ASSORTED WRENCHES         1      80.00
     102   PIPE WRENCH               1      20.00
     """
-  expect sheet_for("1,Assorted wrenches,1,80", valued) == """
+  expect outcome(Household.of_rows("1,Assorted wrenches,1,80", valued).run()).rows == """
     "Valued but not claimed","","102","","","PIPE WRENCH","1","0.00","20.00","-20.00","",""
     Same price,1,101,,Assorted wrenches,ASSORTED WRENCHES,1,80.00,80.00,0.00,likely,
     "Total","","","","","","","80.00","100.00","-20.00","",""
@@ -781,7 +696,9 @@ test "our assorted things go to their own line, and not to another counted one" 
 
 test "such a line doesn't pass over the item that it repeats" with scenarios {
   claimed = "1,Assorted metric wrenches,1,200\n2,Torque wrench,1,60"
-  expect sheet_for(claimed, "101   MISC METRIC WRENCHES      1      60.00") == """
+  expect outcome(
+    Household.of_rows(claimed, "101   MISC METRIC WRENCHES      1      60.00").run()
+  ).rows == """
     Missing,2,,,Torque wrench,,1,60.00,0.00,60.00,,
     Lower price,1,101,,Assorted metric wrenches,MISC METRIC WRENCHES,1,200.00,60.00,140.00,likely,"Claimed at $200.00 each, valued at $60.00."
     Total,,,,,,,260.00,60.00,200.00,,
@@ -790,7 +707,9 @@ test "such a line doesn't pass over the item that it repeats" with scenarios {
 
 test "the answer lot still makes such a line a lot" with scenarios {
   claimed = "1,Assorted wrenches,1,80\n2,Torque wrench,1,60"
-  expect sheet_for(claimed, "101   ASSORTED WRENCHES         1      70.00", "1,101,lot") == """
+  expect outcome(
+    Household.of_rows(claimed, "101   ASSORTED WRENCHES         1      70.00", "1,101,lot").run()
+  ).rows == """
     Lumped together,1,101,,Assorted wrenches,ASSORTED WRENCHES,1,80.00,40.00,40.00,confirmed,Its share of a lot that's valued at $70.00.
     Lumped together,2,101,,Torque wrench,ASSORTED WRENCHES,1,60.00,30.00,30.00,check,Its share of a lot that's valued at $70.00.
     Total,,,,,,,140.00,70.00,70.00,,
@@ -801,30 +720,27 @@ test "such a line is a match for its item at any price, as it was when it was a 
     with scenarios {
   word = each("ASSORTED", "MISC", "VARIOUS", "MISCELLANEOUS")
   valued = "101   {"{word} WRENCHES".pad_end(26)}1      20.00"
-  expect sheet_for("1,Assorted wrenches,1,200", valued).starts_with("Lower price,1,101,")
+  expect outcome(Household.of_rows("1,Assorted wrenches,1,200", valued).run()).rows
+    .starts_with("Lower price,1,101,")
 }
 
 test "a word after a count gets a warning, unless it's one such as pairs" with scenarios {
-  outcome = outcome_of(
-    claim_header + "1,Wine glasses,2 dozen,5\n2,Wool socks,6 pairs,4\n",
-    valuation_header + "101   WOOL SOCKS                6      24.00\n",
-  )
-  expect outcome.rows == """
+  claimed = "1,Wine glasses,2 dozen,5\n2,Wool socks,6 pairs,4"
+  found = outcome(Household.of_rows(claimed, "101   WOOL SOCKS                6      24.00").run())
+  expect found.rows == """
     Missing,1,,,Wine glasses,,2,10.00,0.00,10.00,,
     Same price,2,101,,Wool socks,WOOL SOCKS,6,24.00,24.00,0.00,likely,
     Total,,,,,,,34.00,24.00,10.00,,
     """
-  expect outcome.warnings
+  expect found.warnings
     == ["claim, row 2: \"2 dozen\" is taken as 2. The word after the count is ignored in row 2"]
 }
 
 test "so does a letter O for a zero, in the claim or in an answer" with scenarios {
-  outcome = outcome_of(
-    claim_header + "1,Mugs,1O,5\n2,Wool socks,10,4\n3,Cups,2o,1\n",
-    valuation_header + "101   WOOL SOCKS               10      40.00\n",
-    "2,101,1O",
-  )
-  expect outcome.warnings == [
+  claimed = "1,Mugs,1O,5\n2,Wool socks,10,4\n3,Cups,2o,1"
+  valued = "101   WOOL SOCKS               10      40.00"
+  found = outcome(Household.of_rows(claimed, valued, "2,101,1O").run())
+  expect found.warnings == [
     "claim, row 2: \"1O\" is taken as 1. The word after the count is ignored in rows 2, 4",
     "sure, row 2: \"1O\" is taken as 1. The word after the count is ignored in row 2",
   ]
@@ -837,27 +753,12 @@ test "a match of different sizes is to be checked, and one that only lacks a siz
     101   SAMSUNG 65 IN TV          1     500.00
     102   LADDER                    1      90.00
     """
-  expect sheet_for(claimed, valued) == """
+  expect outcome(Household.of_rows(claimed, valued).run()).rows == """
     Missing,1,,,Samsung 65 inch TV,,1,1200.00,0.00,1200.00,,
     Same price,2,101,,Samsung 43 inch TV,SAMSUNG 65 IN TV,1,500.00,500.00,0.00,check,
     Same price,3,102,,Ladder 6 ft,LADDER,1,90.00,90.00,0.00,likely,
     Total,,,,,,,1790.00,590.00,1200.00,,
     """
-}
-
-data Household { claimed: Text, valued: Text }
-
-// Runs the tool on a household and a confirmed file, with these options.
-fn run_for(household: Household, options: Str, sure: Str = "") -> CommandResult {
-  var printed = CommandResult {}
-  with_tool(() => {
-    write_file("claim", household.claimed)
-    write_file("valuation", household.valued)
-    write_file("sure", sure)
-    printed = run_command("claim valuation {options}")
-  })
-
-  printed
 }
 
 const reworded = Household {
@@ -890,7 +791,7 @@ test "an answered worksheet is read as the confirmed file" with scenarios {
     4,101,1,,candidate,Crock pot,SLOW COOKER,Kitchen,KITCHEN,50.00,40.00
     4,none,,,missing,Crock pot,,Kitchen,,50.00,
     """
-  printed = run_for(reworded, "--confirmed sure", sure)
+  printed = Household { ..reworded, sure }.run()
   expect printed.exit_code == 0
   expect printed.stdout == """
     Finding,Item,Line,Room,Claimed as,Valued as,Quantity,Claimed,Allowed,Difference,Match,Note
@@ -909,7 +810,7 @@ test "an answered worksheet is read as the confirmed file" with scenarios {
 
 test "an answer that's neither yes nor no is refused" with scenarios {
   sure = "Item,Line,Quantity,Answer\n2,103,1,yes\n1,102,1,maybe\n"
-  expect run_for(reworded, "--confirmed sure", sure) == CommandResult {
+  expect Household { ..reworded, sure }.run() == CommandResult {
     exit_code: 1,
     stderr: "claimmatch: sure, row 3: can't read \"maybe\" as an answer. Write yes or no, or nothing\n",
   }
@@ -941,7 +842,7 @@ const den = Household {
 
 test "a worksheet has the matches to check, the questions and what's missing, dearest first"
     with scenarios {
-  expect_worksheet(run_for(den, "--worksheet"), """
+  expect_worksheet(den.run("--worksheet"), """
     4,none,,,missing,Samsung 65 inch TV,,Den,,1200.00,
     3,102,1,,check,Samsung 43 inch TV,SAMSUNG 65 IN TV,Den,DEN,500.00,500.00
     1,101,1,,question,Brass lamp,LAMP,Den,DEN,60.00,60.00
@@ -951,7 +852,7 @@ test "a worksheet has the matches to check, the questions and what's missing, de
 
 test "a worksheet is saved as the sheet is, with the same summary, and never over an input"
     with scenarios {
-  with_tool(() => {
+  example.on_disk(() => {
     printed = run_command("claim valuation -c sure --worksheet")
     expect printed.stdout.starts_with(worksheet_header)
     expect printed.stderr == run_command("claim valuation -c sure").stderr
@@ -963,7 +864,7 @@ test "a worksheet is saved as the sheet is, with the same summary, and never ove
 }
 
 test "a missing item is offered unclaimed lines that share no word with it" with scenarios {
-  expect_worksheet(run_for(reworded, "--worksheet"), """
+  expect_worksheet(reworded.run("--worksheet"), """
     2,103,1,,candidate,MacBook Pro,COMPUTER APPLE,Office,OFFICE,2000.00,1800.00
     2,102,1,,candidate,MacBook Pro,COFFEE MAKER,Office,KITCHEN,2000.00,110.00
     2,101,1,,candidate,MacBook Pro,SLOW COOKER,Office,KITCHEN,2000.00,40.00
@@ -994,7 +895,7 @@ const garage = Household {
 }
 
 test "it's offered the best three, and any that tie with the third" with scenarios {
-  expect_worksheet(run_for(garage, "--worksheet"), """
+  expect_worksheet(garage.run("--worksheet"), """
     1,106,1,,candidate,Weed whacker,STRING TRIMMER,Garage,GARAGE,100.00,50.00
     1,104,1,,candidate,Weed whacker,SAWHORSE,Garage,GARAGE,100.00,80.00
     1,105,1,,candidate,Weed whacker,HOSE REEL,Garage,GARAGE,100.00,120.00
@@ -1021,7 +922,7 @@ const kitchen = Household {
 }
 
 test "an item that lacks units is offered each lot in its room that could hold one" with scenarios {
-  expect_worksheet(run_for(kitchen, "--worksheet"), """
+  expect_worksheet(kitchen.run("--worksheet"), """
     2,105,2,,candidate,Oak chairs,STOOL,Kitchen,KITCHEN,85.00,66.67
     2,104,2,,lot,Oak chairs,FURNISHINGS,Kitchen,KITCHEN,85.00,85.00
     1,102,4,,lot,Spatulas,UTENSILS,Kitchen,KITCHEN,8.00,60.00
@@ -1047,7 +948,7 @@ test "our answers come last in a worksheet, and what they settled isn't offered 
     3,101,1,YES
     1,none,,no
     """
-  expect_worksheet(run_for(household, "--confirmed sure --worksheet", sure), """
+  expect_worksheet(Household { ..household, sure }.run("--worksheet"), """
     1,104,1,,candidate,Weed whacker,SAWHORSE,Garage,GARAGE,100.00,80.00
     1,107,1,,candidate,Weed whacker,SPREADER,Garage,SHED,100.00,80.00
     1,103,1,,candidate,Weed whacker,VISE,Garage,GARAGE,100.00,151.00
@@ -1061,7 +962,7 @@ test "our answers come last in a worksheet, and what they settled isn't offered 
 
 test "answers from a file with no Answer column come last too" with scenarios {
   sure = "Item,Line,Quantity\n2,101,4\n2,105,lot\n1,102,0\n"
-  expect_worksheet(run_for(kitchen, "--confirmed sure --worksheet", sure), """
+  expect_worksheet(Household { ..kitchen, sure }.run("--worksheet"), """
     1,104,4,,lot,Spatulas,FURNISHINGS,Kitchen,KITCHEN,8.00,85.00
     1,105,4,,lot,Spatulas,STOOL,Kitchen,KITCHEN,8.00,200.00
     1,none,,,missing,Spatulas,,Kitchen,,8.00,
@@ -1092,11 +993,11 @@ const pantry = Household {
 
 // The summary has to be the household's usual one, and then this line.
 fn expect_left_off(printed: CommandResult, household: Household, items: Str) {
-  expect printed.stderr == "{run_for(household, "").stderr}Left off the worksheet: {items}.\n"
+  expect printed.stderr == "{household.run().stderr}Left off the worksheet: {items}.\n"
 }
 
 test "--min goes by an item's whole total, and one at just that amount stays" with scenarios {
-  printed = run_for(pantry, "--worksheet --min {each("100", "100.00", "' $100'", "£100")}")
+  printed = pantry.run("--worksheet --min {each("100", "100.00", "' $100'", "£100")}")
   expect_worksheet(printed, """
     3,104,40,,lot,Spices,PANTRY GOODS,Kitchen,KITCHEN,6.00,50.00
     3,none,,,missing,Spices,,Kitchen,,6.00,
@@ -1110,7 +1011,7 @@ test "--min goes by an item's whole total, and one at just that amount stays" wi
 }
 
 test "if every row is left off, a worksheet is just its headings" with scenarios {
-  printed = run_for(pantry, "--worksheet --min '$1,000'")
+  printed = pantry.run("--worksheet --min '$1,000'")
   expect printed.exit_code == 0 and printed.stdout == worksheet_header
   expect_left_off(printed, pantry, "4 items, claimed at $451.99")
 }
@@ -1132,7 +1033,7 @@ const playroom = Household {
 
 test "a small item still holds its line, and a large one stays however little it lacks"
     with scenarios {
-  printed = run_for(playroom, "--worksheet --min 100")
+  printed = playroom.run("--worksheet --min 100")
   expect_worksheet(printed, """
     3,103,1,,candidate,PS5,FOOTSTOOL,Den,DEN,500.00,20.00
     3,none,,,missing,PS5,,Den,,500.00,
@@ -1142,14 +1043,14 @@ test "a small item still holds its line, and a large one stays however little it
 }
 
 test "where --min leaves nothing off, it changes nothing" with scenarios {
-  printed = run_for(playroom, "--worksheet --min {each("0", "90")}")
+  printed = playroom.run("--worksheet --min {each("0", "90")}")
   expect_worksheet(printed, """
     3,103,1,,candidate,PS5,FOOTSTOOL,Den,DEN,500.00,20.00
     3,none,,,missing,PS5,,Den,,500.00,
     1,103,1,,candidate,Oak chairs,FOOTSTOOL,Den,DEN,30.00,20.00
     2,102,1,,check,Samsung 43 inch TV,SAMSUNG 40 INCH TV,Den,DEN,90.00,110.00
     """)
-  expect printed == run_for(playroom, "--worksheet")
+  expect printed == playroom.run("--worksheet")
 }
 
 test "a large item keeps its rows of a question that it shares with a small one" with scenarios {
@@ -1165,14 +1066,14 @@ test "a large item keeps its rows of a question that it shares with a small one"
       """,
   }
 
-  printed = run_for(lamps, "--worksheet --min 60.01")
+  printed = lamps.run("--worksheet --min 60.01")
   expect_worksheet(printed, "2,101,2,,question,Glass lamp,LAMP,Den,DEN,60.00,60.00")
   expect_left_off(printed, lamps, "1 item, claimed at $60.00")
 }
 
 test "our answers about small items stay on the worksheet, so that none is lost" with scenarios {
   sure = "Item,Line,Quantity\n2,102,1\n4,104,0\n"
-  printed = run_for(pantry, "-c sure --worksheet --min 500", sure)
+  printed = Household { ..pantry, sure }.run("--worksheet --min 500")
   expect_worksheet(printed, """
     2,102,1,yes,answered,Crock pot,SLOW COOKER,Kitchen,KITCHEN,99.99,120.00
     4,104,,no,answered,Ladle,PANTRY GOODS,Kitchen,KITCHEN,12.00,50.00
@@ -1180,12 +1081,12 @@ test "our answers about small items stay on the worksheet, so that none is lost"
 
   // The ladle lost its open row, and the crock pot had none.
   expect printed.stderr.ends_with("\nLeft off the worksheet: 3 items, claimed at $352.00.\n")
-  expect run_for(pantry, "-c sure", printed.stdout) == run_for(pantry, "-c sure", sure)
+  expect Household { ..pantry, sure: printed.stdout }.run() == Household { ..pantry, sure }.run()
 }
 
 test "a --min that's no amount is quoted, and nothing is written" with scenarios {
   amount = each("ten", "1.005", "", "12,50", "-5", "-$5", "1e3", "1000000000.01")
-  with_tool(() => {
+  example.on_disk(() => {
     expect run_command("claim valuation --worksheet --min '{amount}' -o out") == CommandResult {
       exit_code: 2,
       stderr: "claimmatch: --min: can't read \"{amount}\" as an amount of money\n",
@@ -1196,7 +1097,7 @@ test "a --min that's no amount is quoted, and nothing is written" with scenarios
 }
 
 test "--min needs --worksheet" with scenarios {
-  expect run_for(playroom, "--min {each("100", "0")}")
+  expect playroom.run("--min {each("100", "0")}")
     == CommandResult { exit_code: 2, stderr: "claimmatch: --min needs --worksheet\n" }
 }
 
@@ -1214,7 +1115,7 @@ test "a TOTAL that's what the deduction leaves doesn't lose it again" with scena
 
           TOTAL                          280.00  1,120.00
     """
-  expect outcome_of(sofa_and_chairs, valued) == Outcome {
+  expect outcome(Household { claimed: sofa_and_chairs, valued }.run()) == Outcome {
     rows: """
       "Other age deduction","","1","","","LEATHER SOFA","","0.00","-200.00","200.00","",""
       "Other age deduction","","2","","","OAK CHAIR","","0.00","-80.00","80.00","",""
@@ -1231,7 +1132,7 @@ test "a TOTAL that no other figure settles is the ACV, with a warning" with scen
        1  LEATHER SOFA     1   300.00    700.00
        2  OAK CHAIR        4     0.00    360.00
     """
-  expect outcome_of(sofa_and_chairs, valued) == Outcome {
+  expect outcome(Household { claimed: sofa_and_chairs, valued }.run()) == Outcome {
     rows: """
       Lower price,2,2,Den,Oak chair,OAK CHAIR,4,400.00,360.00,40.00,likely,"Claimed at $100.00 each, valued at $90.00."
       "Other age deduction","","1","","","LEATHER SOFA","","0.00","-300.00","300.00","",""
@@ -1250,7 +1151,7 @@ test "a TOTAL that's the price times the quantity is the cost before the deducti
        1  LEATHER SOFA     1  1,000.00    25%  1,000.00
        2  OAK CHAIR        4    100.00    10%    400.00
     """
-  expect outcome_of(sofa_and_chairs, valued) == Outcome {
+  expect outcome(Household { claimed: sofa_and_chairs, valued }.run()) == Outcome {
     rows: """
       "Other age deduction","","1","","","LEATHER SOFA","","0.00","-250.00","250.00","",""
       "Other age deduction","","2","","","OAK CHAIR","","0.00","-40.00","40.00","",""
@@ -1262,7 +1163,7 @@ test "a TOTAL that's the price times the quantity is the cost before the deducti
 }
 
 test "a second file of answers is refused, and the first isn't overwritten" with scenarios {
-  with_tool(() => {
+  example.on_disk(() => {
     write_file("mom", "Item,Line,Quantity\n3,103,0\n")
     write_file("dad", "Item,Line,Quantity\n4,103,0\n")
     printed = run_command("claim valuation --confirmed mom --confirmed dad --worksheet --out mom")
@@ -1278,7 +1179,7 @@ test "however files of answers are named, each one counts and is kept, or the co
 ) with scenarios {
   var rng = random.new(seed)
   files: List<(Text, Text)> = [("a", "3,103,0"), ("b", "4,103,0"), ("c", "1,none,")]
-  with_tool(() => {
+  example.on_disk(() => {
     for (name, row) in files { write_file(name, "Item,Line,Quantity\n{row}\n") }
     given = List.filled_by(1 + rng.below(3), _ => files[rng.below(files.size)])
     var options = given.map(((name, _)) => {
@@ -1302,7 +1203,7 @@ test "however files of answers are named, each one counts and is kept, or the co
 }
 
 test "any other option that's given twice has its last value" with scenarios {
-  with_tool(() => {
+  example.on_disk(() => {
     expect run_command("claim valuation --worksheet --min 5 -o first --min 100 -o last").stderr
       == run_command("claim valuation --worksheet --min 100").stderr
     expect read_file("first") is none and read_file("last") is not none
@@ -1310,7 +1211,7 @@ test "any other option that's given twice has its last value" with scenarios {
 }
 
 test "the help doesn't offer to take more files of answers" with scenarios {
-  with_tool(() => {
+  example.on_disk(() => {
     printed = run_command("--help")
     expect printed.exit_code == 0 and printed.stdout.contains("-c, --confirmed FILE")
     expect not printed.stdout.contains("repeated")
@@ -1326,7 +1227,7 @@ const valued_as_four_years_old = """
 test "a no under another heading than Answer doesn't confirm its pair" with scenarios {
   household = Household { claimed: sofa_and_chairs, valued: valued_as_four_years_old }
   sure = "Item,Line,Quantity,Answers\n1,2,1,no\n"
-  expect run_for(household, "-c sure", sure) == CommandResult {
+  expect Household { ..household, sure }.run() == CommandResult {
     exit_code: 1,
     stderr: "claimmatch: sure, row 2: \"no\" looks like an answer, but no column is headed Answer\n",
   }
@@ -1339,7 +1240,7 @@ fn two_lamps(price: Int) -> Text {
 }
 
 test "an item with no room doesn't win a tie for a line with none" with scenarios {
-  expect outcome_of(two_lamps(60), lone_lamp).rows == """
+  expect outcome(Household { claimed: two_lamps(60), valued: lone_lamp }.run()).rows == """
     Question,1,,Den,Brass lamp,,1,60.00,0.00,60.00,,Question 1: is this line 1?
     Question,2,,,Glass lamp,,1,60.00,0.00,60.00,,Question 1: is this line 1?
     "Question","","1","","","LAMP","1","0.00","60.00","-60.00","","Question 1: is this item 1 or 2?"
@@ -1348,7 +1249,8 @@ test "an item with no room doesn't win a tie for a line with none" with scenario
 }
 
 test "nor does it beat a better price" with scenarios {
-  expect outcome_of(two_lamps(55), lone_lamp).rows.contains("Same price,1,1,Den,Brass lamp,LAMP")
+  expect outcome(Household { claimed: two_lamps(55), valued: lone_lamp }.run()).rows
+    .contains("Same price,1,1,Den,Brass lamp,LAMP")
 }
 
 test "our months are added to our years" with scenarios {
@@ -1357,7 +1259,7 @@ test "our months are added to our years" with scenarios {
     1,Leather sofa,1,1000,3,11
     2,Oak chair,4,100.00,0,9
     """
-  expect outcome_of(claimed, valued_as_four_years_old) == Outcome {
+  expect outcome(Household { claimed, valued: valued_as_four_years_old }.run()) == Outcome {
     rows: """
       "Inconsistent age deduction","","2","","","OAK CHAIR","","0.00","-65.00","65.00","","20% ($80.00) was taken off, but that's for an age of 4 and the age claimed is 0.75, which would make it $15.00."
       "Other age deduction","","1","","","LEATHER SOFA","","0.00","-200.00","200.00","",""
@@ -1377,7 +1279,8 @@ test "a blank beside our years or months is 0, and two blanks are no age" with s
     3,Den,Wool rug,1,,,300
     """
   rug = "   3  WOOL RUG         1    300.00    4    60.00    240.00"
-  expect outcome_of(claimed, "{valued_as_four_years_old}\n{rug}") == Outcome {
+  valued = "{valued_as_four_years_old}\n{rug}"
+  expect outcome(Household { claimed, valued }.run()) == Outcome {
     rows: """
       "Inconsistent age deduction","","1","","","LEATHER SOFA","","0.00","-125.00","125.00","","20% ($200.00) was taken off, but that's for an age of 4 and the age claimed is 1.5, which would make it $75.00."
       "Inconsistent age deduction","","2","","","OAK CHAIR","","0.00","-40.00","40.00","","20% ($80.00) was taken off, but that's for an age of 4 and the age claimed is 2, which would make it $40.00."

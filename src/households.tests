@@ -1,0 +1,72 @@
+// Runs the real main on a simulated machine, with a household's files on its disk.
+import server/scenarios { CommandResult, run_command, write_file }
+import ./answers
+import ./belongings { Item }
+import ./documents
+import ./main
+import ./valuation { Line }
+
+// The files are named claim, valuation and, if there are answers, sure.
+pub data Household { claimed: Text, valued: Text, sure: Text? = none }
+
+const claim_file: [u8] = embed "../example/claim.csv"
+const valuation_file: [u8] = embed "../example/valuation.txt"
+const confirmed_file: [u8] = embed "../example/confirmed.csv"
+
+pub const example = Household {
+  claimed: claim_file.utf8_lossy(),
+  valued: valuation_file.utf8_lossy(),
+  sure: confirmed_file.utf8_lossy(),
+}
+
+pub fn Household.of(items: [Item], lines: [Line], given: [answers.Answer] = []) -> Household {
+  Household {
+    claimed: documents.claim_file(items),
+    valued: documents.valuation_file(lines),
+    sure: answers.file(given, items, lines),
+  }
+}
+
+// Puts the usual headings above the rows of each file.
+pub fn Household.of_rows(claimed: Str, valued: Str, sure: Str = "") -> Household {
+  Household {
+    claimed: "Item #,Description,Qty,Price\n{claimed}\n",
+    valued: "LINE  DESCRIPTION             QTY        RCV\n{valued}\n",
+    sure: "Item,Line,Quantity\n{sure}\n",
+  }
+}
+
+// This is for a test that writes its own command line, or looks at the disk afterwards.
+pub fn Household.on_disk(self, scene: fn()) {
+  scenarios.run(main.main, autostart: false, () => {
+    write_file("claim", @claimed)
+    write_file("valuation", @valued)
+    if @sure is some(text) { write_file("sure", text) }
+    scene()
+  })
+}
+
+// Runs the command on all of the household's files.
+pub fn Household.run(self, options: Str = "") -> CommandResult {
+  confirmed = if @sure is none { "" } else { "--confirmed sure" }
+  var printed = CommandResult {}
+  @on_disk(() => {
+    printed = run_command("claim valuation {confirmed} {options}")
+  })
+
+  printed
+}
+
+// `rows` are the sheet's or the worksheet's, without its headings.
+pub data Outcome { rows: Text = "", warnings: List<Text> = [] }
+
+// The command has to have succeeded.
+pub fn outcome(printed: CommandResult) -> Outcome {
+  expect printed.exit_code == 0
+  var warnings = List<Text>()
+  for line in printed.stderr.lines() {
+    if line.strip_prefix("claimmatch: warning: ") is some(rest) { warnings.push(rest) }
+  }
+
+  Outcome { rows: printed.stdout.lines()[1..].join("\n"), warnings }
+}
