@@ -16,7 +16,7 @@ fn random_problem(edit rng: random.Rng) -> (List<Int>, List<Int>, List<Candidate
   (wanted, offered, candidates)
 }
 
-test "it agrees with trying every assignment" (seed: u64) {
+test "the solver agrees with trying every assignment" (seed: u64) {
   var rng = random.new(seed)
   for _ in 0..5 {
     (wanted, offered, candidates) = random_problem(edit rng)
@@ -76,7 +76,9 @@ test "two items tie for a line that can't hold both" {
   }
 }
 
-test "there's no tie if it can" { expect solve([2, 2], [4], two_for_one).tied == [] }
+test "two items don't tie for a line that can hold both" {
+  expect solve([2, 2], [4], two_for_one).tied == []
+}
 
 test "the largest counts take no longer" {
   expect solve([999_999_999, 1], [1_000_000_000], two_for_one).certain.map(link => link.units)

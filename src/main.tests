@@ -38,7 +38,7 @@ test "the example's sheet is printed or saved, and its summary goes to the termi
   })
 }
 
-test "a confirmed pairing answers the question" with scenarios {
+test "a confirmed pairing answers the example's question" with scenarios {
   text = example.run().stdout
   expect text.contains(
     "\nSame price,3,103,Living room,Brass lamp,LAMP,1,60.00,60.00,0.00,confirmed,"
@@ -76,7 +76,7 @@ test "a line that was lost from the valuation is noticed by its total" with scen
   )
 }
 
-test "files that can't be read or written" with scenarios {
+test "a file that can't be read or written, or isn't named, has its own exit code" with scenarios {
   example.on_disk(() => {
     expect run_command("claim valuation -c absent")
       == CommandResult { exit_code: 2, stderr: "claimmatch: absent: no such file or folder\n" }
@@ -288,7 +288,8 @@ test "the order of the rows in the three files decides no finding, and no cent" 
   }
 }
 
-test "nor does it where items go by their rows" (seed: u64) with scenarios {
+test "the order of the claim's rows decides nothing where items go by their row numbers" (seed: u64)
+    with scenarios {
   var rng = random.new(seed)
   for _ in 0..4 {
     claimed = documents.claim_file(samples.random_items(edit rng), is_numbered: false)
@@ -469,7 +470,7 @@ const harmless_words: List<Text> = [
 
 const other_words: List<Text> = ["dozen", "doz", "o", "k", "cases", "s", "packages", "setting"]
 
-test "each other word after our counts gets one warning, with all of its rows" (seed: u64)
+test "each doubtful word after our counts gets one warning, with all of its rows" (seed: u64)
     with scenarios {
   var rng = random.new(seed)
   var claimed = "", answered = "", expected = Map<Text, (Text, List<Int>)>()
@@ -637,7 +638,7 @@ test "names under Item are kept beside a column of numbers" with scenarios {
     """
 }
 
-test "codes under Item are still numbers" with scenarios {
+test "codes under Item are the items' numbers" with scenarios {
   claimed =
     "Item,Description,Qty,Price\nLR-1,Leather sofa,1,900\nLR-2,Brass lamp,1,60\nTotal,,,960\n"
   expect outcome(Household { claimed, valued: sofa_and_lamp }.run()).rows == """
@@ -694,7 +695,7 @@ test "our assorted things go to their own line, and not to another counted one" 
     """
 }
 
-test "such a line doesn't pass over the item that it repeats" with scenarios {
+test "a MISC line that's counted doesn't pass over the item that it repeats" with scenarios {
   claimed = "1,Assorted metric wrenches,1,200\n2,Torque wrench,1,60"
   expect outcome(
     Household.of_rows(claimed, "101   MISC METRIC WRENCHES      1      60.00").run()
@@ -705,7 +706,7 @@ test "such a line doesn't pass over the item that it repeats" with scenarios {
     """
 }
 
-test "the answer lot still makes such a line a lot" with scenarios {
+test "the answer lot makes a lot of an ASSORTED line that would be counted" with scenarios {
   claimed = "1,Assorted wrenches,1,80\n2,Torque wrench,1,60"
   expect outcome(
     Household.of_rows(claimed, "101   ASSORTED WRENCHES         1      70.00", "1,101,lot").run()
@@ -716,8 +717,7 @@ test "the answer lot still makes such a line a lot" with scenarios {
     """
 }
 
-test "such a line is a match for its item at any price, as it was when it was a lot"
-    with scenarios {
+test "a MISC line that's counted is a match for its item at any price" with scenarios {
   word = each("ASSORTED", "MISC", "VARIOUS", "MISCELLANEOUS")
   valued = "101   {"{word} WRENCHES".pad_end(26)}1      20.00"
   expect outcome(Household.of_rows("1,Assorted wrenches,1,200", valued).run()).rows
@@ -736,7 +736,8 @@ test "a word after a count gets a warning, unless it's one such as pairs" with s
     == ["claim, row 2: \"2 dozen\" is taken as 2. The word after the count is ignored in row 2"]
 }
 
-test "so does a letter O for a zero, in the claim or in an answer" with scenarios {
+test "a letter O for a zero in a count gets a warning, in the claim or in an answer"
+    with scenarios {
   claimed = "1,Mugs,1O,5\n2,Wool socks,10,4\n3,Cups,2o,1"
   valued = "101   WOOL SOCKS               10      40.00"
   found = outcome(Household.of_rows(claimed, valued, "2,101,1O").run())
@@ -894,7 +895,8 @@ const garage = Household {
     """,
 }
 
-test "it's offered the best three, and any that tie with the third" with scenarios {
+test "a missing item is offered the best three lines, and any that tie with the third"
+    with scenarios {
   expect_worksheet(garage.run("--worksheet"), """
     1,106,1,,candidate,Weed whacker,STRING TRIMMER,Garage,GARAGE,100.00,50.00
     1,104,1,,candidate,Weed whacker,SAWHORSE,Garage,GARAGE,100.00,80.00
@@ -960,7 +962,7 @@ test "our answers come last in a worksheet, and what they settled isn't offered 
     """)
 }
 
-test "answers from a file with no Answer column come last too" with scenarios {
+test "answers from a file with no Answer column come last in a worksheet" with scenarios {
   sure = "Item,Line,Quantity\n2,101,4\n2,105,lot\n1,102,0\n"
   expect_worksheet(Household { ..kitchen, sure }.run("--worksheet"), """
     1,104,4,,lot,Spatulas,FURNISHINGS,Kitchen,KITCHEN,8.00,85.00
@@ -1010,7 +1012,7 @@ test "--min goes by an item's whole total, and one at just that amount stays" wi
   expect_left_off(printed, pantry, "2 items, claimed at $111.99")
 }
 
-test "if every row is left off, a worksheet is just its headings" with scenarios {
+test "if --min leaves every row off, a worksheet is just its headings" with scenarios {
   printed = pantry.run("--worksheet --min '$1,000'")
   expect printed.exit_code == 0 and printed.stdout == worksheet_header
   expect_left_off(printed, pantry, "4 items, claimed at $451.99")
@@ -1031,7 +1033,7 @@ const playroom = Household {
     """,
 }
 
-test "a small item still holds its line, and a large one stays however little it lacks"
+test "with --min, a small item holds its line, and a large one stays however little it lacks"
     with scenarios {
   printed = playroom.run("--worksheet --min 100")
   expect_worksheet(printed, """
@@ -1053,7 +1055,8 @@ test "where --min leaves nothing off, it changes nothing" with scenarios {
   expect printed == playroom.run("--worksheet")
 }
 
-test "a large item keeps its rows of a question that it shares with a small one" with scenarios {
+test "with --min, a large item keeps its rows of a question that it shares with a small one"
+    with scenarios {
   lamps = Household {
     claimed: """
       Item #,Room,Description,Qty,Price
@@ -1202,7 +1205,7 @@ test "however files of answers are named, each one counts and is kept, or the co
   })
 }
 
-test "any other option that's given twice has its last value" with scenarios {
+test "--min or --out that's given twice has its last value" with scenarios {
   example.on_disk(() => {
     expect run_command("claim valuation --worksheet --min 5 -o first --min 100 -o last").stderr
       == run_command("claim valuation --worksheet --min 100").stderr
@@ -1248,7 +1251,7 @@ test "an item with no room doesn't win a tie for a line with none" with scenario
     """
 }
 
-test "nor does it beat a better price" with scenarios {
+test "an item with no room doesn't beat a better price for a line with none" with scenarios {
   expect outcome(Household { claimed: two_lamps(55), valued: lone_lamp }.run()).rows
     .contains("Same price,1,1,Den,Brass lamp,LAMP")
 }

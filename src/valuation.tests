@@ -39,7 +39,7 @@ test "every column is read" {
     ]
 }
 
-test "pages, room headings, wrapped descriptions and totals" {
+test "a valuation is read through its pages, room headings, wrapped descriptions and totals" {
   lines = lines_in("""
     ACME MUTUAL
     100 Main Street               Claim 4471
@@ -134,7 +134,7 @@ test "a word between two headings goes with the one whose figures are under it, 
   expect line.cost == 40 and line.value == 40
 }
 
-test "two such words with figures under each are two headings" {
+test "EACH and TOTAL are two headings if there are figures under both" {
   line = lines_in("NO DESC QTY  EACH TOTAL  TAX\n1  LAMP   2 20.00 43.00 3.00")[0]
   expect line.cost == 43 and line.tax == 3
 }
@@ -234,7 +234,7 @@ test "money under an unknown heading gets one warning" {
     == ["the column with 2.50 has an unknown heading, so it isn't used"]
 }
 
-test "so does a figure that may be the deduction" {
+test "a figure under an unknown heading gets a warning if it may be the deduction" {
   figure = each("300", "30%")
   expect warnings_in("NO DESC QTY  RCV  WEAR\n1  SOFA   1  900   {figure}")
     == ["the column with {figure} has an unknown heading, so it isn't used"]
@@ -286,7 +286,7 @@ test "a wordy description doesn't make a line a sentence" {
   expect lines_in(header + row)[0].description == "SET OF A, B AND C"
 }
 
-test "nor does one that ends in a word such as IN, before a wide space" {
+test "a description that ends in IN, before a wide space, doesn't make a line a sentence" {
   text = "LINE DESCRIPTION            QTY    RCV\n1.   SET OF PANS, 9 IN     1 EA 900.00"
   expect lines_in(text)[0].description == "SET OF PANS, 9 IN"
 }
@@ -758,7 +758,7 @@ test "a line's tax is allowed once, whether or not its cost has it, or there's a
   expect not (has_price and has_tax) or (is_right and warnings == [])
 }
 
-test "an ACV shows whether such a tax was allowed" {
+test "an ACV shows whether a tax that follows the extended price was allowed" {
   (heading, value, cost) =
     each(("  ACV", 352, 432), ("TOTAL", 352, 432), ("  ACV", 320, 400), ("TOTAL", 320, 400))
   line = lines_in("""
