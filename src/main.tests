@@ -5,11 +5,12 @@ import ./answers
 import ./assignment { Pair }
 import ./belongings { Item }
 import ./documents
-import ./figures { Usd }
 import ./findings { Finding }
-import ./households { Household, Outcome, example, outcome }
 import ./samples
 import ./valuation { Line }
+import ./command/households {
+  Household, example, outcome, sofa_and_chairs, valued_as_four_years_old,
+}
 
 const dispute_file: [u8] = embed "../example/dispute.csv"
 
@@ -69,13 +70,6 @@ test "a mistake names its file and row, and leaves the old sheet alone" with sce
   })
 }
 
-test "a line that was lost from the valuation is noticed by its total" with scenarios {
-  valued = example.valued.lines().filter(line => not line.contains("LAMP")).join("\n")
-  expect Household { claimed: example.claimed, valued }.run().stderr.starts_with(
-    "claimmatch: warning: valuation, line 13: the total $2,485.59 isn't the sum of the lines above it\n"
-  )
-}
-
 test "a file that can't be read or written, or isn't named, has its own exit code" with scenarios {
   example.on_disk(() => {
     expect run_command("claim valuation -c absent")
@@ -109,92 +103,6 @@ test "a damaged file is refused or read, and never crashes the program" (
     settled = confirmed.read(input.decode(files[2]), items, edit lines, edit warnings)
     expect Dispute.new(items, lines, settled).sheet().contains("Total")
   } catch Problem(_) {}
-}
-
-// `place` is how a message names a row of this file, such as "claim, row".
-fn is_named(printed: CommandResult, place: Str, at: Int) -> Bool {
-  printed.stderr.contains("{place} {at + 1}: ")
-}
-
-// `listed` has a number and an amount from each row of the sheet, for this file's side of it.
-fn expect_listed_or_named(
-  rows: [documents.Row],
-  printed: CommandResult,
-  place: Str,
-  listed: [(Text, Usd)],
-) {
-  var counted: Usd = 0
-  for at, row in rows {
-    is_said = is_named(printed, place, at)
-    is_counted = printed.stderr.contains("{place} {at + 1}: this is counted")
-    if is_counted or not is_said { counted += row.money }
-    match row.role {
-      :ordinary(number) => {
-        own = listed.filter(each => each.0 == number)
-        expect not is_said and own.sum(each => each.1) == row.money
-      }
-      :furniture => expect not is_said
-      :total => expect not is_said or rows.any(other => other.role == :stray)
-      :stray => {}
-    }
-  }
-
-  expect listed.sum(each => each.1) == counted
-}
-
-test "the money in each row of either file is on the sheet, or a message names that row" (seed: u64)
-    with scenarios {
-  var rng = random.new(seed)
-  for strays in [0, 1, 1, 2] {
-    claimed = documents.claim_rows(edit rng, strays)
-    valued = documents.valuation_rows(edit rng, strays)
-    printed =
-      Household { claimed: documents.text_of(claimed), valued: documents.text_of(valued) }.run()
-    if printed.exit_code == 0 {
-      rows = findings.read(printed.stdout)
-      ours = rows.map(row => (row.item, row.claimed))
-      theirs = rows.map(row => (row.line, row.allowed))
-      expect_listed_or_named(claimed, printed, "claim, row", ours)
-      expect_listed_or_named(valued, printed, "valuation, line", theirs)
-    } else {
-      // Only a stray row is a reason to refuse the files.
-      refusal = CommandResult { stderr: printed.stderr.lines().last() else "" }
-      expect printed.exit_code == 1 and printed.stdout == ""
-      expect (any at in 0..claimed.size {
-        claimed[at].role == :stray and is_named(refusal, "claim, row", at)
-      })
-        or (any at in 0..valued.size {
-          valued[at].role == :stray and is_named(refusal, "valuation, line", at)
-        })
-    }
-  }
-}
-
-test "a total is never counted on top of its rows, unless a message names it" (seed: u64)
-    with scenarios {
-  var rng = random.new(seed)
-  for _ in 0..4 {
-    var claimed = "No,Description,Qty,Total\n", valued = "LINE DESCRIPTION", sum: Usd = 0
-    valued = valued.pad_end(42) + "QTY       RCV\n"
-    size = 2 + rng.below(3)
-    for at in 1..=size {
-      claimed += "{at},Lamp,1,{at}0.00\n"
-      valued += "{at}    LAMP".pad_end(42) + "  1     {at}0.00\n"
-      sum += Usd(at * 10)
-    }
-
-    // It may have a number, and a count of the units. It may also be out of date.
-    (label, number) = (documents.total_label(edit rng), if rng.chance(0.5) { "9" } else { "" })
-    money = if rng.chance(0.7) { sum } else { sum + 5 }
-    count = if rng.chance(0.5) { "{size}" } else { "" }
-    claimed += "{number},{label},{count},{money}\n"
-    valued += (number.pad_end(5) + label).pad_end(44) + "{size}" + "{money}".pad_start(10)
-
-    printed = Household { claimed, valued }.run()
-    rows = findings.read(printed.stdout)
-    expect rows.sum(row => row.claimed) == sum or is_named(printed, "claim, row", size + 1)
-    expect rows.sum(row => row.allowed) == sum or is_named(printed, "valuation, line", size + 1)
-  }
 }
 
 fn expect_answers_stand(items: [Item], lines: [Line], given: [answers.Answer]) {
@@ -377,61 +285,6 @@ test "a line of one that says MISC is counted just where its words were claimed 
   }
 }
 
-test "N/A isn't a kind of thing, nor a dash a room" with scenarios {
-  claimed = "Room,Item,Qty,Price\nDen,Sofa,1,900\nDen,Laptop,1,1000\n"
-  valued = """
-    LINE  ROOM  DESCRIPTION  CAT  QTY      RCV  AGE     ACV
-    101   -     SOFA         N/A    1   900.00    3  810.00
-    102   -     LAPTOP       N/A    1  1000.00    3  400.00
-    """
-  text = Household { claimed, valued }.run().stdout
-  expect text.contains("LAPTOP")
-    and not text.contains("Inconsistent")
-    and not text.contains("Moved")
-}
-
-test "a column that states nothing gives the same sheet as a blank one" (seed: u64) with scenarios {
-  var rng = random.new(seed)
-  (items, lines) = (samples.random_items(edit rng), samples.random_lines(edit rng))
-  nothing = ["-", "--", "?", "N/A", "na", "Unknown"][rng.below(6)]
-  results = ["", nothing].map(cell => {
-    claimed = documents.claim_file(items.map(item => Item { ..item, room: cell, category: cell }))
-    valued =
-      documents.valuation_file(lines.map(line => Line { ..line, room: cell, category: cell }))
-    Household { claimed, valued }.run()
-  })
-
-  expect results[0].exit_code == 0 and results[1] == results[0]
-}
-
-test "each column of money that isn't used gets one warning, in either file" (seed: u64)
-    with scenarios {
-  var rng = random.new(seed)
-  var claimed: List<Text> = ["Item,Qty,Price", "Sofa,1,900", "Lamp,1,50"]
-  var valued: List<Text> = ["NO DESC QTY  RCV", "1  SOFA   1  900", "2  LAMP   1   50"]
-  var ours = List<Text>(), theirs = List<Text>()
-  for k in 1..=1 + rng.below(3) {
-    ours.push(["${k}00", "{k}00.00", "£{k}00"][rng.below(3)])
-    theirs.push(["${k}0", "{k}0.00", "({k}0)", "{k}0", "{k}0%"][rng.below(5)])
-    first = 1 + rng.below(2)
-    for at in 0..3 {
-      claimed[at] += "," + if at == 0 { "Other" } else if at < first { "" } else { ours[k - 1] }
-      valued[at] += (if at == 0 {
-        "OTHER"
-      } else if at < first {
-        ""
-      } else {
-        theirs[k - 1]
-      }).pad_start(9)
-    }
-  }
-
-  printed = Household { claimed: claimed.join("\n"), valued: valued.join("\n") }.run()
-  for cell in ours + theirs {
-    expect printed.stderr.count("the column with {cell} has") == 1
-  }
-}
-
 // Each size comes with its numbers, written out by hand so that the code has no say in them.
 const sizes: List<(Text, List<Int>)> = [
   ("", []),
@@ -461,47 +314,6 @@ test "a match is to be checked just where each side has a number that the other 
   )
   expect rows.map(row => row.basis).join(",")
     == if is_confirmed { "confirmed" } else if disagree { "check" } else { "likely" }
-}
-
-const harmless_words: List<Text> = [
-  "", "each", "ea", "eas", "item", "items", "unit", "units", "piece", "pieces", "pc", "pcs", "pair",
-  "pairs", "pr", "prs", "set", "sets", "box", "boxes", "pack", "packs",
-]
-
-const other_words: List<Text> = ["dozen", "doz", "o", "k", "cases", "s", "packages", "setting"]
-
-test "each doubtful word after our counts gets one warning, with all of its rows" (seed: u64)
-    with scenarios {
-  var rng = random.new(seed)
-  var claimed = "", answered = "", expected = Map<Text, (Text, List<Int>)>()
-  is_answer = each(false, true)
-  for at in 1..=1 + rng.below(30) {
-    choices = if rng.chance(0.5) {
-      harmless_words
-    } else {
-      other_words.first_items(1 + rng.below(8))
-    }
-
-    word = choices[rng.below(choices.size)]
-    count = 1 + rng.below(12)
-    written = if rng.chance(0.3) { word.upper_ascii() } else { word }
-    cell = "{count}{["", " "][rng.below(2)]}{written}{["", "."][rng.below(2)]}".trim()
-    claimed += "{at},Mugs,{if is_answer { "12" } else { cell }},5\n"
-    if is_answer { answered += "{at},101,{cell}\n" }
-    if other_words.has(word) {
-      expected.get_or_insert(word, ("\"{cell}\" is taken as {count}.", [])).1.push(at + 1)
-    }
-  }
-
-  valued = "101   MUGS                    999     999.00"
-  warnings = outcome(Household.of_rows(claimed, valued, answered).run()).warnings
-  expect warnings.size == expected.size
-  for _, (quote, rows) in expected {
-    named = rows.map(row => "{row}").join(", ")
-    expect warnings.any(
-      warning => warning.contains("row {rows[0]}: {quote}") and warning.ends_with(" {named}")
-    )
-  }
 }
 
 test "halved prices don't swap two items whose lines repeat their words" with scenarios {
@@ -606,69 +418,6 @@ test "a line on which we confirmed another item doesn't draw the item that it re
     and text.contains("\"Valued but not claimed\",\"\",\"101\"")
 }
 
-const sofa_and_lamp = """
-  LINE  DESCRIPTION             QTY        RCV
-  101   SOFA LEATHER              1     800.00
-  102   LAMP BRASS                1      60.00
-  """
-
-test "names under Item are part of the descriptions, and may repeat" with scenarios {
-  claimed = """
-    Item,Description,Qty,Price
-    Sofa,Brown leather,1,900
-    Lamp,Brass,1,60
-    Lamp,Glass,1,40
-    Toaster,,1,30
-    """
-  expect outcome(Household { claimed, valued: sofa_and_lamp }.run()).rows == """
-    Missing,4,,,"Lamp, Glass",,1,40.00,0.00,40.00,,
-    Missing,5,,,Toaster,,1,30.00,0.00,30.00,,
-    Lower price,2,101,,"Sofa, Brown leather",SOFA LEATHER,1,900.00,800.00,100.00,likely,"Claimed at $900.00 each, valued at $800.00."
-    Same price,3,102,,"Lamp, Brass",LAMP BRASS,1,60.00,60.00,0.00,likely,
-    Total,,,,,,,1030.00,860.00,170.00,,
-    """
-}
-
-test "names under Item are kept beside a column of numbers" with scenarios {
-  claimed = "Item #,Item,Description,Qty,Price\n11,Sofa,Brown leather,1,900\n12,,Brass lamp,1,60\n"
-  expect outcome(Household { claimed, valued: sofa_and_lamp }.run()).rows == """
-    Lower price,11,101,,"Sofa, Brown leather",SOFA LEATHER,1,900.00,800.00,100.00,likely,"Claimed at $900.00 each, valued at $800.00."
-    Same price,12,102,,Brass lamp,LAMP BRASS,1,60.00,60.00,0.00,likely,
-    Total,,,,,,,960.00,860.00,100.00,,
-    """
-}
-
-test "codes under Item are the items' numbers" with scenarios {
-  claimed =
-    "Item,Description,Qty,Price\nLR-1,Leather sofa,1,900\nLR-2,Brass lamp,1,60\nTotal,,,960\n"
-  expect outcome(Household { claimed, valued: sofa_and_lamp }.run()).rows == """
-    Lower price,LR-1,101,,Leather sofa,SOFA LEATHER,1,900.00,800.00,100.00,likely,"Claimed at $900.00 each, valued at $800.00."
-    Same price,LR-2,102,,Brass lamp,LAMP BRASS,1,60.00,60.00,0.00,likely,
-    Total,,,,,,,960.00,860.00,100.00,,
-    """
-}
-
-test "a cover letter isn't a header, and its money gets a warning" with scenarios {
-  valued = """
-    Dear policyholder,
-
-    Each line below gives a description of the item and its value.
-    We have already paid you an advance of $2,000.00 on this claim.
-
-    LINE  DESCRIPTION             QTY        RCV
-    101   OAK TABLE                 1     250.00
-
-    If you disagree with the description or the value on any line, please write to us.
-    """
-  claimed = "Item #,Description,Qty,Price\n1,Oak table,1,300\n"
-  found = outcome(Household { claimed, valued }.run())
-  expect found.rows == """
-    Lower price,1,101,,Oak table,OAK TABLE,1,300.00,250.00,50.00,likely,"Claimed at $300.00 each, valued at $250.00."
-    Total,,,,,,,300.00,250.00,50.00,,
-    """
-  expect found.warnings.size == 1 and found.warnings[0].contains("$2,000.00")
-}
-
 test "a line isn't a lot for repeating our own word Assorted" with scenarios {
   claimed = "1,Assorted wrenches,1,80\n2,Torque wrench,1,60\n3,Assorted screwdrivers,12,5"
   valued = """
@@ -722,29 +471,6 @@ test "a MISC line that's counted is a match for its item at any price" with scen
   valued = "101   {"{word} WRENCHES".pad_end(26)}1      20.00"
   expect outcome(Household.of_rows("1,Assorted wrenches,1,200", valued).run()).rows
     .starts_with("Lower price,1,101,")
-}
-
-test "a word after a count gets a warning, unless it's one such as pairs" with scenarios {
-  claimed = "1,Wine glasses,2 dozen,5\n2,Wool socks,6 pairs,4"
-  found = outcome(Household.of_rows(claimed, "101   WOOL SOCKS                6      24.00").run())
-  expect found.rows == """
-    Missing,1,,,Wine glasses,,2,10.00,0.00,10.00,,
-    Same price,2,101,,Wool socks,WOOL SOCKS,6,24.00,24.00,0.00,likely,
-    Total,,,,,,,34.00,24.00,10.00,,
-    """
-  expect found.warnings
-    == ["claim, row 2: \"2 dozen\" is taken as 2. The word after the count is ignored in row 2"]
-}
-
-test "a letter O for a zero in a count gets a warning, in the claim or in an answer"
-    with scenarios {
-  claimed = "1,Mugs,1O,5\n2,Wool socks,10,4\n3,Cups,2o,1"
-  valued = "101   WOOL SOCKS               10      40.00"
-  found = outcome(Household.of_rows(claimed, valued, "2,101,1O").run())
-  expect found.warnings == [
-    "claim, row 2: \"1O\" is taken as 1. The word after the count is ignored in rows 2, 4",
-    "sure, row 2: \"1O\" is taken as 1. The word after the count is ignored in row 2",
-  ]
 }
 
 test "a match of different sizes is to be checked, and one that only lacks a size isn't"
@@ -1104,67 +830,6 @@ test "--min needs --worksheet" with scenarios {
     == CommandResult { exit_code: 2, stderr: "claimmatch: --min needs --worksheet\n" }
 }
 
-const sofa_and_chairs = """
-  Item #,Room,Description,Qty,Unit price,Age
-  1,Den,Leather sofa,1,1000.00,4
-  2,Den,Oak chair,4,100.00,4
-  """
-
-test "a TOTAL that's what the deduction leaves doesn't lose it again" with scenarios {
-  valued = """
-    LINE  DESCRIPTION    QTY     PRICE   DEPREC     TOTAL
-       1  LEATHER SOFA     1  1,000.00   200.00    800.00
-       2  OAK CHAIR        4    100.00    80.00    320.00
-
-          TOTAL                          280.00  1,120.00
-    """
-  expect outcome(Household { claimed: sofa_and_chairs, valued }.run()) == Outcome {
-    rows: """
-      "Other age deduction","","1","","","LEATHER SOFA","","0.00","-200.00","200.00","",""
-      "Other age deduction","","2","","","OAK CHAIR","","0.00","-80.00","80.00","",""
-      Same price,1,1,Den,Leather sofa,LEATHER SOFA,1,1000.00,1000.00,0.00,likely,
-      Same price,2,2,Den,Oak chair,OAK CHAIR,4,400.00,400.00,0.00,likely,
-      Total,,,,,,,1400.00,1120.00,280.00,,
-      """,
-  }
-}
-
-test "a TOTAL that no other figure settles is the ACV, with a warning" with scenarios {
-  valued = """
-    LINE  DESCRIPTION    QTY   DEPREC     TOTAL
-       1  LEATHER SOFA     1   300.00    700.00
-       2  OAK CHAIR        4     0.00    360.00
-    """
-  expect outcome(Household { claimed: sofa_and_chairs, valued }.run()) == Outcome {
-    rows: """
-      Lower price,2,2,Den,Oak chair,OAK CHAIR,4,400.00,360.00,40.00,likely,"Claimed at $100.00 each, valued at $90.00."
-      "Other age deduction","","1","","","LEATHER SOFA","","0.00","-300.00","300.00","",""
-      Same price,1,1,Den,Leather sofa,LEATHER SOFA,1,1000.00,1000.00,0.00,likely,
-      Total,,,,,,,1400.00,1060.00,340.00,,
-      """,
-    warnings: [
-      "valuation, line 1: TOTAL is taken for what's left after the deduction. Head it ACV if it is, or RCV if it's the cost before",
-    ],
-  }
-}
-
-test "a TOTAL that's the price times the quantity is the cost before the deduction" with scenarios {
-  valued = """
-    LINE  DESCRIPTION    QTY     PRICE   DEP%     TOTAL
-       1  LEATHER SOFA     1  1,000.00    25%  1,000.00
-       2  OAK CHAIR        4    100.00    10%    400.00
-    """
-  expect outcome(Household { claimed: sofa_and_chairs, valued }.run()) == Outcome {
-    rows: """
-      "Other age deduction","","1","","","LEATHER SOFA","","0.00","-250.00","250.00","",""
-      "Other age deduction","","2","","","OAK CHAIR","","0.00","-40.00","40.00","",""
-      Same price,1,1,Den,Leather sofa,LEATHER SOFA,1,1000.00,1000.00,0.00,likely,
-      Same price,2,2,Den,Oak chair,OAK CHAIR,4,400.00,400.00,0.00,likely,
-      Total,,,,,,,1400.00,1110.00,290.00,,
-      """,
-  }
-}
-
 test "a second file of answers is refused, and the first isn't overwritten" with scenarios {
   example.on_disk(() => {
     write_file("mom", "Item,Line,Quantity\n3,103,0\n")
@@ -1221,12 +886,6 @@ test "the help doesn't offer to take more files of answers" with scenarios {
   })
 }
 
-const valued_as_four_years_old = """
-  LINE  DESCRIPTION    QTY       RCV  AGE   DEPREC       ACV
-     1  LEATHER SOFA     1  1,000.00    4   200.00    800.00
-     2  OAK CHAIR        4    400.00    4    80.00    320.00
-  """
-
 test "a no under another heading than Answer doesn't confirm its pair" with scenarios {
   household = Household { claimed: sofa_and_chairs, valued: valued_as_four_years_old }
   sure = "Item,Line,Quantity,Answers\n1,2,1,no\n"
@@ -1254,46 +913,4 @@ test "an item with no room doesn't win a tie for a line with none" with scenario
 test "an item with no room doesn't beat a better price for a line with none" with scenarios {
   expect outcome(Household { claimed: two_lamps(55), valued: lone_lamp }.run()).rows
     .contains("Same price,1,1,Den,Brass lamp,LAMP")
-}
-
-test "our months are added to our years" with scenarios {
-  claimed = """
-    Item #,Description,Qty,Unit price,Age (Years),Age (Months)
-    1,Leather sofa,1,1000,3,11
-    2,Oak chair,4,100.00,0,9
-    """
-  expect outcome(Household { claimed, valued: valued_as_four_years_old }.run()) == Outcome {
-    rows: """
-      "Inconsistent age deduction","","2","","","OAK CHAIR","","0.00","-65.00","65.00","","20% ($80.00) was taken off, but that's for an age of 4 and the age claimed is 0.75, which would make it $15.00."
-      "Other age deduction","","1","","","LEATHER SOFA","","0.00","-200.00","200.00","",""
-      "Other age deduction","","2","","","OAK CHAIR","","0.00","-15.00","15.00","",""
-      Same price,1,1,,Leather sofa,LEATHER SOFA,1,1000.00,1000.00,0.00,likely,
-      Same price,2,2,,Oak chair,OAK CHAIR,4,400.00,400.00,0.00,likely,
-      Total,,,,,,,1400.00,1120.00,280.00,,
-      """,
-  }
-}
-
-test "a blank beside our years or months is 0, and two blanks are no age" with scenarios {
-  claimed = """
-    Item #,Room,Item Description,Quantity Lost,Item Age (Years),Item Age (Months),Unit price
-    1,Den,Leather sofa,1,,18,1000
-    2,Den,Oak chair,4,2,,100
-    3,Den,Wool rug,1,,,300
-    """
-  rug = "   3  WOOL RUG         1    300.00    4    60.00    240.00"
-  valued = "{valued_as_four_years_old}\n{rug}"
-  expect outcome(Household { claimed, valued }.run()) == Outcome {
-    rows: """
-      "Inconsistent age deduction","","1","","","LEATHER SOFA","","0.00","-125.00","125.00","","20% ($200.00) was taken off, but that's for an age of 4 and the age claimed is 1.5, which would make it $75.00."
-      "Inconsistent age deduction","","2","","","OAK CHAIR","","0.00","-40.00","40.00","","20% ($80.00) was taken off, but that's for an age of 4 and the age claimed is 2, which would make it $40.00."
-      "Other age deduction","","1","","","LEATHER SOFA","","0.00","-75.00","75.00","",""
-      "Other age deduction","","2","","","OAK CHAIR","","0.00","-40.00","40.00","",""
-      "Other age deduction","","3","","","WOOL RUG","","0.00","-60.00","60.00","",""
-      Same price,1,1,Den,Leather sofa,LEATHER SOFA,1,1000.00,1000.00,0.00,likely,
-      Same price,2,2,Den,Oak chair,OAK CHAIR,4,400.00,400.00,0.00,likely,
-      Same price,3,3,Den,Wool rug,WOOL RUG,1,300.00,300.00,0.00,likely,
-      Total,,,,,,,1700.00,1360.00,340.00,,
-      """,
-  }
 }

@@ -1,17 +1,17 @@
 // Runs the real main on a simulated machine, with a household's files on its disk.
 import server/scenarios { CommandResult, run_command, write_file }
-import ./answers
-import ./belongings { Item }
-import ./documents
-import ./main
-import ./valuation { Line }
+import ../answers
+import ../belongings { Item }
+import ../documents
+import ../main
+import ../valuation { Line }
 
 // The files are named claim, valuation and, if there are answers, sure.
 pub data Household { claimed: Text, valued: Text, sure: Text? = none }
 
-const claim_file: [u8] = embed "../example/claim.csv"
-const valuation_file: [u8] = embed "../example/valuation.txt"
-const confirmed_file: [u8] = embed "../example/confirmed.csv"
+const claim_file: [u8] = embed "../../example/claim.csv"
+const valuation_file: [u8] = embed "../../example/valuation.txt"
+const confirmed_file: [u8] = embed "../../example/confirmed.csv"
 
 pub const example = Household {
   claimed: claim_file.utf8_lossy(),
@@ -70,3 +70,15 @@ pub fn outcome(printed: CommandResult) -> Outcome {
 
   Outcome { rows: printed.stdout.lines()[1..].join("\n"), warnings }
 }
+
+pub const sofa_and_chairs = """
+  Item #,Room,Description,Qty,Unit price,Age
+  1,Den,Leather sofa,1,1000.00,4
+  2,Den,Oak chair,4,100.00,4
+  """
+
+pub const valued_as_four_years_old = """
+  LINE  DESCRIPTION    QTY       RCV  AGE   DEPREC       ACV
+     1  LEATHER SOFA     1  1,000.00    4   200.00    800.00
+     2  OAK CHAIR        4    400.00    4    80.00    320.00
+  """
