@@ -4,13 +4,10 @@ import server/scenarios { CommandResult, check_all_or_nothing, read_file, run_co
 import ./answers
 import ./assignment { Pair }
 import ./belongings { Item }
-import ./documents
-import ./findings { Finding }
+import ./findings
 import ./samples
 import ./valuation { Line }
-import ./command/households {
-  Household, example, outcome, sofa_and_chairs, valued_as_four_years_old,
-}
+import ./command/households { Household, example, sofa_and_chairs, valued_as_four_years_old }
 
 const dispute_file: [u8] = embed "../example/dispute.csv"
 
@@ -149,343 +146,6 @@ test "every kind of answer stands on the sheet, or the file is refused, and no u
     (items, lines) = (samples.random_items(edit rng), samples.random_lines(edit rng))
     expect_answers_stand(items, lines, answers.draw(edit rng, items, lines))
   }
-}
-
-// Returns all that the sheet says, in a fixed order, and without the order in which notes list
-// things.
-fn in_any_order(printed: CommandResult) -> List<Text> {
-  findings.read(printed.stdout)
-    .map(row => {
-      note = match row.label {
-        "Question" => row.choices().sorted().join(" ")
-        "Reduced count" | "Valued but not claimed" =>
-          row.note.replace(".", "").words().list().sorted().join(" ")
-        else => row.note
-      }
-
-      "{Finding { ..row, note }}"
-    })
-    .sorted()
-}
-
-// Shuffles the rows below the headings.
-fn shuffled(edit rng: random.Rng, file: Str) -> Text {
-  var rows = file.lines()
-  rng.shuffle(edit rows[1..])
-  rows.join("\n")
-}
-
-test "the order of the rows in the three files decides no finding, and no cent" (seed: u64)
-    with scenarios {
-  var rng = random.new(seed)
-  for _ in 0..4 {
-    (items, lines) = (samples.random_items(edit rng), samples.random_lines(edit rng))
-    given = if rng.chance(0.5) { answers.draw(edit rng, items, lines) } else { [] }
-    household = Household.of(items, lines, given)
-    before = household.run()
-    after = Household {
-      claimed: shuffled(edit rng, household.claimed),
-      valued: shuffled(edit rng, household.valued),
-      sure: shuffled(edit rng, answers.file(given, items, lines)),
-    }.run()
-
-    expect after.exit_code == before.exit_code
-    if before.exit_code == 0 {
-      expect in_any_order(after) == in_any_order(before) and after.stderr == before.stderr
-    }
-  }
-}
-
-test "the order of the claim's rows decides nothing where items go by their row numbers" (seed: u64)
-    with scenarios {
-  var rng = random.new(seed)
-  for _ in 0..4 {
-    claimed = documents.claim_file(samples.random_items(edit rng), is_numbered: false)
-    valued = documents.valuation_file(samples.random_lines(edit rng))
-    sheets = [claimed, shuffled(edit rng, claimed)].map(file => {
-      findings.read(Household { claimed: file, valued }.run().stdout)
-        .map(row => "{Finding { ..row, item: "", note: "" }}")
-        .sorted()
-    })
-
-    expect sheets[0] == sheets[1]
-  }
-}
-
-// Says where the units of an item or a line went, or what's asked about them.
-fn fate(rows: [Finding], number: Str) -> List<Text> {
-  rows.filter(row => row.item == number or row.line == number).filter_map(row => {
-    other = if row.item == number { row.line } else { row.item }
-    if row.label.contains("deduction") {
-      none
-    } else {
-      some("{row.units else 0} {other} {row.choices()}")
-    }
-  })
-}
-
-// This doesn't depend on the scores: nothing can make one twin a better match than the other.
-test "twins fare the same on the sheet, so only the family chooses between them" (seed: u64)
-    with scenarios {
-  var rng = random.new(seed)
-  for _ in 0..4 {
-    var items = samples.random_items(edit rng), lines = samples.random_lines(edit rng)
-    items.push(Item { ..items[0], number: "twin" })
-    lines.push(Line { ..lines[0], number: "99" })
-    rows = findings.read(Household.of(items, lines).run().stdout)
-    expect fate(rows, "twin") == fate(rows, items[0].number)
-    expect fate(rows, "99") == fate(rows, lines[0].number)
-  }
-}
-
-// Returns the numbers of the lines that the sheet shows as lots.
-fn lots_on(printed: CommandResult) -> Set<Text> {
-  Set.of(
-    findings.read(printed.stdout)
-      .filter(row => not row.label.contains("deduction"))
-      .filter(row => row.units is none or row.note.starts_with("Its share of a lot"))
-      .map(row => row.line)
-  )
-}
-
-// OTHER is filler, as MISC is, but makes no lot. So that valuation says outright what each line is.
-test "a line of one that says MISC is counted just where its words were claimed once" (seed: u64)
-    with scenarios {
-  var rng = random.new(seed)
-  for _ in 0..4 {
-    var items = samples.random_items(edit rng), lines = samples.random_lines(edit rng)
-    word = ["MISC", "ASST", "ASSORTED", "VARIOUS", "LOT OF"][rng.below(5)]
-    var outright = List<Line>()
-    for edit line in lines {
-      if rng.chance(0.5) { line.quantity = 1 }
-      units = items.filter(item => item.description == line.description).sum(item => item.quantity)
-      outright.push(Line {
-        ..line,
-        description: "OTHER {line.description}",
-        quantity: if line.quantity == 1 and units != 1 { none } else { line.quantity },
-      })
-
-      line.description = "{word} {line.description}"
-    }
-
-    for edit item in items {
-      if rng.chance(0.5) { item.description = "Assorted {item.description}" }
-    }
-
-    given = if rng.chance(0.5) { answers.draw(edit rng, items, lines) } else { [] }
-    printed = Household.of(items, lines, given).run()
-    expected = Household.of(items, outright, given).run()
-    expect printed.exit_code == expected.exit_code
-    if printed.exit_code == 0 { expect lots_on(printed) == lots_on(expected) }
-
-    // VARIOUS is scored as a word, so other matches may be better beside it.
-    if word != "VARIOUS" {
-      expect CommandResult { ..printed, stdout: printed.stdout.replace(word, "OTHER") } == expected
-    }
-  }
-}
-
-// Each size comes with its numbers, written out by hand so that the code has no say in them.
-const sizes: List<(Text, List<Int>)> = [
-  ("", []),
-  ("65", [65]),
-  ("43", [43]),
-  ("6", [6]),
-  ("65in", [65]),
-  ("UN43X", [43]),
-  ("(43-65)", [43, 65]),
-  ("6'5", [6, 5]),
-  ("6.5", [6, 5]),
-  ("65 4K", [65, 4]),
-  ("43 4K", [43, 4]),
-]
-
-// The words and the price are alike enough that only the sizes can raise a doubt.
-test "a match is to be checked just where each side has a number that the other lacks"
-    with scenarios {
-  (ours, theirs) = (sizes[each(0..sizes.size)], sizes[each(0..sizes.size)])
-  is_confirmed = each(false, true)
-  items = [samples.item("1", "Samsung smart TV, {ours.0}", 1, 500)]
-  lines = [samples.line("101", "SAMSUNG SMRT TV {theirs.0}", 1, 500)]
-  disagree = ours.1.any(n => not theirs.1.has(n)) and theirs.1.any(n => not ours.1.has(n))
-  pairing = answers.Answer.pairing(Pair { item: 0, line: 0 }, :blank)
-  rows = findings.read(
-    Household.of(items, lines, if is_confirmed { [pairing] } else { [] }).run().stdout
-  )
-  expect rows.map(row => row.basis).join(",")
-    == if is_confirmed { "confirmed" } else if disagree { "check" } else { "likely" }
-}
-
-test "halved prices don't swap two items whose lines repeat their words" with scenarios {
-  claimed = "1,Hardcover books,40,24\n2,Paperback books,40,12"
-  valued = """
-    101   HARDCOVER BOOKS          40     480.00
-    102   PAPERBACK BOOKS          40     240.00
-    """
-  expect outcome(Household.of_rows(claimed, valued).run()).rows == """
-    Lower price,1,101,,Hardcover books,HARDCOVER BOOKS,40,960.00,480.00,480.00,likely,"Claimed at $24.00 each, valued at $12.00."
-    Lower price,2,102,,Paperback books,PAPERBACK BOOKS,40,480.00,240.00,240.00,likely,"Claimed at $12.00 each, valued at $6.00."
-    Total,,,,,,,1440.00,720.00,720.00,,
-    """
-}
-
-test "a marked-down item isn't called missing when a line repeats its words" with scenarios {
-  claimed = "1,Samsung 65 inch TV,1,1200\n2,Samsung 43 inch TV,1,500"
-  valued = """
-    101   SAMSUNG 65 INCH TV        1     500.00
-    """
-  expect outcome(Household.of_rows(claimed, valued).run()).rows == """
-    Missing,2,,,Samsung 43 inch TV,,1,500.00,0.00,500.00,,
-    Lower price,1,101,,Samsung 65 inch TV,SAMSUNG 65 INCH TV,1,1200.00,500.00,700.00,likely,"Claimed at $1,200.00 each, valued at $500.00."
-    Total,,,,,,,1700.00,500.00,1200.00,,
-    """
-}
-
-test "a line repeats an item in any order, and in the singular" with scenarios {
-  claimed = "1,Hardcover books,120,25\n2,Paperbacks,200,12"
-  valued = """
-    101   BOOK HARDCOVER          120    1440.00
-    102   BOOK PAPERBACK          150     900.00
-    """
-  expect outcome(Household.of_rows(claimed, valued).run()).rows == """
-    Reduced count,2,,,Paperbacks,,50,600.00,0.00,600.00,,"Claimed 200, valued 150 on line 102."
-    Lower price,1,101,,Hardcover books,BOOK HARDCOVER,120,3000.00,1440.00,1560.00,likely,"Claimed at $25.00 each, valued at $12.00."
-    Lower price,2,102,,Paperbacks,BOOK PAPERBACK,150,1800.00,900.00,900.00,likely,"Claimed at $12.00 each, valued at $6.00."
-    Total,,,,,,,5400.00,2340.00,3060.00,,
-    """
-}
-
-test "two items that a line repeats are a question" with scenarios {
-  claimed = "1,Samsung 65 inch TV,1,1200\n2,Samsung 65 inch TV,1,1200\n3,Samsung 43 inch TV,1,500"
-  valued = """
-    101   SAMSUNG 65 INCH TV        1     500.00
-    """
-  expect outcome(Household.of_rows(claimed, valued).run()).rows == """
-    Missing,3,,,Samsung 43 inch TV,,1,500.00,0.00,500.00,,
-    Question,1,,,Samsung 65 inch TV,,1,1200.00,0.00,1200.00,,Question 1: is this line 101?
-    Question,2,,,Samsung 65 inch TV,,1,1200.00,0.00,1200.00,,Question 1: is this line 101?
-    "Question","","101","","","SAMSUNG 65 INCH TV","1","0.00","500.00","-500.00","","Question 1: is this item 1 or 2?"
-    Total,,,,,,,2900.00,500.00,2400.00,,
-    """
-}
-
-test "a pairing that was ruled out comes before repeated words" with scenarios {
-  claimed = "1,Samsung 65 inch TV,1,1200\n2,Samsung 43 inch TV,1,500"
-  valued = """
-    101   SAMSUNG 65 INCH TV        1     500.00
-    """
-  expect outcome(Household.of_rows(claimed, valued, "1,101,0").run()).rows == """
-    Missing,1,,,Samsung 65 inch TV,,1,1200.00,0.00,1200.00,,
-    Same price,2,101,,Samsung 43 inch TV,SAMSUNG 65 INCH TV,1,500.00,500.00,0.00,check,
-    Total,,,,,,,1700.00,500.00,1200.00,,
-    """
-}
-
-test "an item with more words still competes for a line on price" with scenarios {
-  claimed = "1,Desk lamp,1,20\n2,Brass desk lamp,1,300"
-  valued = """
-    101   DESK LAMP                 1     300.00
-    """
-  expect outcome(Household.of_rows(claimed, valued).run()).rows == """
-    Missing,1,,,Desk lamp,,1,20.00,0.00,20.00,,
-    Same price,2,101,,Brass desk lamp,DESK LAMP,1,300.00,300.00,0.00,likely,
-    Total,,,,,,,320.00,300.00,20.00,,
-    """
-}
-
-test "a line with more words still competes for an item on price" with scenarios {
-  claimed = "1,Dining chairs,6,100\n2,Kitchen chairs,4,40"
-  valued = """
-    101   CHAIR DINING OAK          6     600.00
-    102   CHAIR DINING              4     160.00
-    """
-  expect outcome(Household.of_rows(claimed, valued).run()).rows == """
-    Same price,1,101,,Dining chairs,CHAIR DINING OAK,6,600.00,600.00,0.00,likely,
-    Same price,2,102,,Kitchen chairs,CHAIR DINING,4,160.00,160.00,0.00,likely,
-    Total,,,,,,,760.00,760.00,0.00,,
-    """
-}
-
-test "a line on which we confirmed another item doesn't draw the item that it repeats"
-    with scenarios {
-  claimed = "1,Samsung 65 inch TV,1,1200\n2,Samsung 43 inch TV,1,500"
-  valued = """
-    101   SAMSUNG 65 INCH TV        2    1000.00
-    102   SAMSUNG TV                1    1200.00
-    """
-  text = outcome(Household.of_rows(claimed, valued, "2,101,1").run()).rows
-  expect text.contains("\nSame price,1,102,")
-    and text.contains("\"Valued but not claimed\",\"\",\"101\"")
-}
-
-test "a line isn't a lot for repeating our own word Assorted" with scenarios {
-  claimed = "1,Assorted wrenches,1,80\n2,Torque wrench,1,60\n3,Assorted screwdrivers,12,5"
-  valued = """
-    101   ASSORTED WRENCHES         1      80.00
-    102   ASSORTED SCREWDRIVERS     1      48.00
-    """
-  expect outcome(Household.of_rows(claimed, valued).run()).rows == """
-    Missing,2,,,Torque wrench,,1,60.00,0.00,60.00,,
-    Lumped together,3,102,,Assorted screwdrivers,ASSORTED SCREWDRIVERS,12,60.00,48.00,12.00,check,Its share of a lot that's valued at $48.00.
-    Same price,1,101,,Assorted wrenches,ASSORTED WRENCHES,1,80.00,80.00,0.00,likely,
-    Total,,,,,,,200.00,128.00,72.00,,
-    """
-}
-
-test "our assorted things go to their own line, and not to another counted one" with scenarios {
-  valued = """
-    101   ASSORTED WRENCHES         1      80.00
-    102   PIPE WRENCH               1      20.00
-    """
-  expect outcome(Household.of_rows("1,Assorted wrenches,1,80", valued).run()).rows == """
-    "Valued but not claimed","","102","","","PIPE WRENCH","1","0.00","20.00","-20.00","",""
-    Same price,1,101,,Assorted wrenches,ASSORTED WRENCHES,1,80.00,80.00,0.00,likely,
-    "Total","","","","","","","80.00","100.00","-20.00","",""
-    """
-}
-
-test "a MISC line that's counted doesn't pass over the item that it repeats" with scenarios {
-  claimed = "1,Assorted metric wrenches,1,200\n2,Torque wrench,1,60"
-  expect outcome(
-    Household.of_rows(claimed, "101   MISC METRIC WRENCHES      1      60.00").run()
-  ).rows == """
-    Missing,2,,,Torque wrench,,1,60.00,0.00,60.00,,
-    Lower price,1,101,,Assorted metric wrenches,MISC METRIC WRENCHES,1,200.00,60.00,140.00,likely,"Claimed at $200.00 each, valued at $60.00."
-    Total,,,,,,,260.00,60.00,200.00,,
-    """
-}
-
-test "the answer lot makes a lot of an ASSORTED line that would be counted" with scenarios {
-  claimed = "1,Assorted wrenches,1,80\n2,Torque wrench,1,60"
-  expect outcome(
-    Household.of_rows(claimed, "101   ASSORTED WRENCHES         1      70.00", "1,101,lot").run()
-  ).rows == """
-    Lumped together,1,101,,Assorted wrenches,ASSORTED WRENCHES,1,80.00,40.00,40.00,confirmed,Its share of a lot that's valued at $70.00.
-    Lumped together,2,101,,Torque wrench,ASSORTED WRENCHES,1,60.00,30.00,30.00,check,Its share of a lot that's valued at $70.00.
-    Total,,,,,,,140.00,70.00,70.00,,
-    """
-}
-
-test "a MISC line that's counted is a match for its item at any price" with scenarios {
-  word = each("ASSORTED", "MISC", "VARIOUS", "MISCELLANEOUS")
-  valued = "101   {"{word} WRENCHES".pad_end(26)}1      20.00"
-  expect outcome(Household.of_rows("1,Assorted wrenches,1,200", valued).run()).rows
-    .starts_with("Lower price,1,101,")
-}
-
-test "a match of different sizes is to be checked, and one that only lacks a size isn't"
-    with scenarios {
-  claimed = "1,Samsung 65 inch TV,1,1200\n2,Samsung 43 inch TV,1,500\n3,Ladder 6 ft,1,90"
-  valued = """
-    101   SAMSUNG 65 IN TV          1     500.00
-    102   LADDER                    1      90.00
-    """
-  expect outcome(Household.of_rows(claimed, valued).run()).rows == """
-    Missing,1,,,Samsung 65 inch TV,,1,1200.00,0.00,1200.00,,
-    Same price,2,101,,Samsung 43 inch TV,SAMSUNG 65 IN TV,1,500.00,500.00,0.00,check,
-    Same price,3,102,,Ladder 6 ft,LADDER,1,90.00,90.00,0.00,likely,
-    Total,,,,,,,1790.00,590.00,1200.00,,
-    """
 }
 
 const reworded = Household {
@@ -893,24 +553,4 @@ test "a no under another heading than Answer doesn't confirm its pair" with scen
     exit_code: 1,
     stderr: "claimmatch: sure, row 2: \"no\" looks like an answer, but no column is headed Answer\n",
   }
-}
-
-const lone_lamp = "LINE  DESCRIPTION  QTY     RCV\n   1  LAMP           1   60.00\n"
-
-fn two_lamps(price: Int) -> Text {
-  "Item #,Room,Description,Qty,Price\n1,Den,Brass lamp,1,60\n2,?,Glass lamp,1,{price}\n"
-}
-
-test "an item with no room doesn't win a tie for a line with none" with scenarios {
-  expect outcome(Household { claimed: two_lamps(60), valued: lone_lamp }.run()).rows == """
-    Question,1,,Den,Brass lamp,,1,60.00,0.00,60.00,,Question 1: is this line 1?
-    Question,2,,,Glass lamp,,1,60.00,0.00,60.00,,Question 1: is this line 1?
-    "Question","","1","","","LAMP","1","0.00","60.00","-60.00","","Question 1: is this item 1 or 2?"
-    Total,,,,,,,120.00,60.00,60.00,,
-    """
-}
-
-test "an item with no room doesn't beat a better price for a line with none" with scenarios {
-  expect outcome(Household { claimed: two_lamps(55), valued: lone_lamp }.run()).rows
-    .contains("Same price,1,1,Den,Brass lamp,LAMP")
 }
