@@ -82,3 +82,20 @@ pub const valued_as_four_years_old = """
      1  LEATHER SOFA     1  1,000.00    4   200.00    800.00
      2  OAK CHAIR        4    400.00    4    80.00    320.00
   """
+
+pub const reworded = Household {
+  claimed: """
+    Item #,Room,Description,Qty,Price,Age
+    1,Kitchen,Keurig,1,140.00,2
+    2,Office,MacBook Pro,1,2000.00,1
+    3,Office,Oak desk,1,300.00,0
+    4,Kitchen,Crock pot,1,50.00,3
+    """,
+  valued: """
+    LINE  ROOM      DESCRIPTION              QTY       RCV  AGE       ACV
+     101  KITCHEN   SLOW COOKER             1 EA     40.00    3     28.00
+     102  KITCHEN   COFFEE MAKER            1 EA    110.00    2     88.00
+     103  OFFICE    COMPUTER APPLE          1 EA   1800.00    1   1620.00
+     104  OFFICE    DESK OAK                1 EA    300.00    0    300.00
+    """,
+}
