@@ -2,8 +2,6 @@
 // on each other subject are in command/.
 import random
 import server/scenarios { CommandResult, check_all_or_nothing, read_file, run_command, write_file }
-import ./belongings { Item }
-import ./valuation { Line }
 import ./command/households { example }
 
 const dispute_file: [u8] = embed "../example/dispute.csv"
@@ -65,6 +63,14 @@ test "no input is overwritten" with scenarios {
     expect run_command("claim valuation -c sure -o ./{name}")
       == CommandResult { exit_code: 2, stderr: "claimmatch: --out is one of the input files\n" }
     expect read_file(name) == before
+  })
+}
+
+test "the claim isn't overwritten where there's no file of answers" with scenarios {
+  example.on_disk(() => {
+    expect run_command("claim valuation --out ./claim")
+      == CommandResult { exit_code: 2, stderr: "claimmatch: --out is one of the input files\n" }
+    expect read_file("claim") == example.claimed
   })
 }
 

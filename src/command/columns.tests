@@ -146,3 +146,31 @@ test "a blank beside our years or months is 0, and two blanks are no age" {
       """,
   }
 }
+
+test "a line's age is in the unit of its expected life, and its deduction is judged by that" {
+  claimed = """
+    Item #,Description,Qty,Price,Age
+    1,Oak desk,1,400,1.5
+    2,Pine dresser,1,500,5
+    3,Wool rug,1,200,3
+    """
+  valued = """
+    LINE  DESCRIPTION   CAT  QTY     RCV    AGE/LIFE  DEP%  DEPREC     ACV
+       1  OAK DESK      FRN    1  400.00  18/240 mos   40%  160.00  240.00
+       2  PINE DRESSER  FRN    1  500.00  60/240 mos   25%  125.00  375.00
+       3  WOOL RUG      FLR    1  200.00    3/10 yrs   30%   90.00  110.00
+    """
+  expect outcome(Household { claimed, valued }.run()) == Outcome {
+    rows: """
+      "Inconsistent age deduction","","1","","","OAK DESK","","0.00","-60.00","60.00","","40% ($160.00) was taken off, but line 2 (PINE DRESSER) is the same kind and older, at 25%, which would make it $100.00."
+      "Inconsistent age deduction","","3","","","WOOL RUG","","0.00","-30.00","30.00","","45% ($90.00) was taken off, but the line itself says 30%, which would make it $60.00."
+      "Other age deduction","","1","","","OAK DESK","","0.00","-100.00","100.00","",""
+      "Other age deduction","","2","","","PINE DRESSER","","0.00","-125.00","125.00","",""
+      "Other age deduction","","3","","","WOOL RUG","","0.00","-60.00","60.00","",""
+      Same price,1,1,,Oak desk,OAK DESK,1,400.00,400.00,0.00,likely,
+      Same price,2,2,,Pine dresser,PINE DRESSER,1,500.00,500.00,0.00,likely,
+      Same price,3,3,,Wool rug,WOOL RUG,1,200.00,200.00,0.00,likely,
+      Total,,,,,,,1100.00,725.00,375.00,,
+      """,
+  }
+}

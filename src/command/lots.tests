@@ -1,11 +1,11 @@
-// Which lines are lots.
+// Which lines are lots, and how the items on one line share it.
 import random
 import server/scenarios { CommandResult }
 import ../answers
 import ../findings
 import ../samples
 import ../valuation { Line }
-import ./households { Household, outcome }
+import ./households { Household, Outcome, outcome }
 
 with scenarios
 
@@ -107,5 +107,63 @@ test "a line of one that says MISC is counted just where its words were claimed 
     if word != "VARIOUS" {
       expect CommandResult { ..printed, stdout: printed.stdout.replace(word, "OTHER") } == expected
     }
+  }
+}
+
+test "a counted line that's shared by two items is split by units, to the cent" {
+  claimed = """
+    Item #,Description,Qty,Price
+    1,Work shirt,1,20
+    2,Silk shirt,1,20
+    3,Armoire,1,750
+    """
+  valued = """
+    LINE  DESCRIPTION  QTY     RCV
+       1  SHIRTS         2   36.01
+       2  WARDROBE       1  750.00
+    """
+  expect outcome(Household { claimed, valued }.run()) == Outcome {
+    rows: """
+      Missing,3,,,Armoire,,1,750.00,0.00,750.00,,
+      Lumped together,1,1,,Work shirt,SHIRTS,1,20.00,18.00,2.00,likely,"Part of a line of 2. Claimed at $20.00 each, valued at $18.01."
+      Lumped together,2,1,,Silk shirt,SHIRTS,1,20.00,18.01,1.99,likely,"Part of a line of 2. Claimed at $20.00 each, valued at $18.01."
+      "Valued but not claimed","","2","","","WARDROBE","1","0.00","750.00","-750.00","","It has the count and price of item 3."
+      Total,,,,,,,790.00,786.01,3.99,,
+      """,
+  }
+}
+
+const dining_set = Household {
+  claimed: """
+    Item #,Description,Qty,Price
+    1,Oak table,1,600
+    2,Oak chairs,6,100
+    3,Brass lamp,1,60
+    """,
+  valued: """
+    LINE  DESCRIPTION  QTY     RCV
+     101  DINING SET     1  900.00
+     102  BRASS LAMP     1   55.00
+    """,
+}
+
+test "the answer lot makes a line a lot for the answers above it too" {
+  sure = "Item,Line,Quantity\n1,101,\n2,101,lot\nnone,102,\n"
+  expect outcome(Household { ..dining_set, sure }.run()) == Outcome {
+    rows: """
+      Missing,3,,,Brass lamp,,1,60.00,0.00,60.00,,
+      Lumped together,1,101,,Oak table,DINING SET,1,600.00,450.00,150.00,confirmed,Its share of a lot that's valued at $900.00.
+      Lumped together,2,101,,Oak chairs,DINING SET,6,600.00,450.00,150.00,confirmed,Its share of a lot that's valued at $900.00.
+      "Valued but not claimed","","102","","","BRASS LAMP","1","0.00","55.00","-55.00","",""
+      Total,,,,,,,1260.00,955.00,305.00,,
+      """,
+  }
+}
+
+test "without the answer lot, two items on a line of one are refused" {
+  sure = "Item,Line,Quantity\n1,101,\n2,101,\n"
+  expect Household { ..dining_set, sure }.run() == CommandResult {
+    exit_code: 1,
+    stderr: "claimmatch: sure, row 3: line 101 has 0 units left, which is too few. Give each of its pairings a quantity\n",
   }
 }

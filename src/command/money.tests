@@ -6,7 +6,7 @@ import ../belongings { Item }
 import ../documents
 import ../figures { Usd }
 import ../findings
-import ./households { Household, example, outcome }
+import ./households { Household, Outcome, example, outcome }
 
 with scenarios
 
@@ -121,5 +121,31 @@ test "a total is never counted on top of its rows, unless a message names it" (s
     rows = findings.read(printed.stdout)
     expect rows.sum(row => row.claimed) == sum or is_named(printed, "claim, row", size + 1)
     expect rows.sum(row => row.allowed) == sum or is_named(printed, "valuation, line", size + 1)
+  }
+}
+
+test "a room's total and the grand total aren't items, but a Total Gym is" {
+  claimed = """
+    Room,Description,Qty,Total
+    Garage,,,
+    ,Total Gym,1,300
+    ,Yoga mats,2,50
+    ,Garage total,,350
+    Hall,Wool coat,1,80
+    ,Grand total,,450
+    """
+  valued = """
+    LINE  ROOM    DESCRIPTION  QTY     RCV
+       1  GARAGE  TOTAL GYM      1  300.00
+       2  HALL    WOOL COAT      1   80.00
+    """
+  expect outcome(Household { claimed, valued }.run()) == Outcome {
+    rows: """
+      Missing,4,,Garage,Yoga mats,,2,50.00,0.00,50.00,,
+      Same price,3,1,Garage,Total Gym,TOTAL GYM,1,300.00,300.00,0.00,likely,
+      Same price,6,2,Hall,Wool coat,WOOL COAT,1,80.00,80.00,0.00,likely,
+      Total,,,,,,,430.00,380.00,50.00,,
+      """,
+    warnings: ["claim, row 7: the total $450.00 isn't the sum of the items above it"],
   }
 }
