@@ -1,5 +1,5 @@
 // The insurer's fixed-width valuation.
-part meanings
+part valuation/printed, valuation/meanings
 
 import unicode
 import ./figures { Age, Amount, Percent, Quantity, Usd, dollars, has_digit, has_money }
@@ -35,158 +35,6 @@ pub fn Line.price(self) -> Usd? {
 
 // Puts lines in the order of their numbers, which differ, wherever they are in the file.
 pub fn Line.rank(self) -> (Int, Text) { (@number.size, @number) }
-
-// One line of the file, with the layout of its page.
-data Printed { at: Int, chars: [Char], layout: read Layout }
-
-fn Printed.cell(self, field: Field) -> Text { @layout.cell(@chars, field) }
-
-fn Printed.problem(self, message: Str) -> Problem { Problem { at: @at, message } }
-
-fn Printed.figure<T: Owned>(self, field: Field, parse: fn(Str) -> T?) -> T? {
-  cell = @cell(field)
-  if input.is_unstated(cell) { return none }
-  figure = parse(cell) else fail @problem("can't read \"{cell}\" as the {field.name}")
-  figure
-}
-
-fn names_a_lot(text: Str) -> Bool {
-  input.heading_key(text)
-    .words()
-    .any(
-      word => word is "lot" | "misc" | "miscellaneous" | "asst" | "asstd" | "assorted" | "various"
-    )
-}
-
-// Returns none for a lot, and for a measure such as 12.5 SF, since neither counts belongings.
-fn Printed.quantity(self) -> Quantity? {
-  cell = @cell(:quantity)
-  count = cell.trim_chars(letters_and_space)
-  unit = "{cell.trim_prefix(count)} {@cell(:unit)}".trim().lower_ascii()
-  if unit is "lot" | "lots" | "ls" | "grp" { return none }
-
-  quantity = figures.read_quantity(cell) else {
-    if figures.read_amount(count) is not none and count.has('.') { return none }
-    fail @problem("can't read \"{cell}\" as the quantity")
-  }
-
-  quantity
-}
-
-const letters_and_space = ascii_set_where(c => c is 'a'..='z' | 'A'..='Z' | ' ')
-
-// Returns the price times the quantity, plus tax, for a valuation that doesn't print that.
-fn Printed.extended_price(self, tax: Amount) -> Usd? {
-  price = try @figure(:price, figures.read_amount)
-  count = @cell(:quantity).trim_chars(letters_and_space)
-  times: Usd = if count.is_empty() { 1 } else { try figures.read_amount(count) }
-  product = price.mul(times, :half_up) else fail @problem("this line's cost is too large")
-  (Amount.of(product) else fail @problem("this line's cost is too large")) + tax
-}
-
-fn Printed.tax(self) -> Amount { @figure(:tax, figures.read_amount) else 0 }
-
-// What a line says was taken off for age. It may give an amount, a rate, both or neither.
-data Taken { amount: Amount?, rate: Percent? }
-
-// A column that's headed DEPR may hold either money or a percentage.
-fn Printed.taken(self) -> Taken {
-  is_money = not @cell(:deduction).ends_with("%")
-  Taken {
-    amount: if is_money { @figure(:deduction, figures.read_deduction) } else { none },
-    rate: @figure(if is_money { :rate } else { :deduction }, figures.read_percent),
-  }
-}
-
-fn share(cost: Usd, rate: Percent) -> Usd {
-  cost.mul_div(rate.units, 100_00, :half_up) else panic("a rate is at most 100%")
-}
-
-fn Taken.is_nothing(self) -> Bool { (@amount else 0) == 0 and (@rate else 0) == 0 }
-
-fn Taken.left_of(self, cost: Usd) -> Usd {
-  if @amount is some(amount) { cost - amount } else { cost - share(cost, @rate else 0) }
-}
-
-// Returns the cost that leaves `value` once `rate` is taken off. A rate of 100% doesn't show it.
-fn cost_before(value: Amount, rate: Percent) -> Usd {
-  if rate == 100 { return value }
-  value.mul_div(100_00, 100_00 - rate.units, :half_up) else panic("an amount is at most a billion")
-}
-
-// A dash or a blank there may mean that nothing was taken off, or that nothing was allowed.
-fn Printed.omits_what_was_allowed(self) -> Bool {
-  field: Field = if @layout.has(:value) { :value } else { :cost }
-  @layout.has(field) and input.is_unstated(@cell(field))
-}
-
-fn Printed.line(self, room: Str, edit warnings: List<Problem>) -> Line {
-  if @layout.splits_a_number(@chars) { fail @problem("a number here runs across two columns") }
-  quantity = @quantity()
-  is_lot_by_word = quantity == 1 and names_a_lot(@cell(:description))
-  tax = @tax()
-  printed_value = @figure(:value, figures.read_amount)
-  taken = @taken()
-
-  cost: Usd = if @figure(:cost, figures.read_amount) is some(printed) {
-    if @adds_tax_to(printed) { printed + tax } else { printed }
-  } else if printed_value is some(left) and taken.amount is some(deduction) {
-    left + deduction
-  } else if @extended_price(tax) is some(extended) {
-    extended
-  } else {
-    cost_before(printed_value else fail @problem("this line has no amount"), taken.rate else 0)
-  }
-
-  value: Usd = printed_value else taken.left_of(cost)
-  if not 0 <= value <= cost or tax > cost {
-    fail @problem("this line's amounts don't fit together")
-  }
-
-  if taken.amount is some(deduction) and deduction != cost - value {
-    warnings.push(
-      @problem("the deduction says {dollars(deduction)}, but {dollars(cost - value)} was taken off")
-    )
-  }
-
-  if value > 0 and @omits_what_was_allowed() {
-    warnings.push(
-      @problem("there's no figure for what was allowed here, so it's taken to be {dollars(value)}")
-    )
-  }
-
-  Line {
-    number: @cell(:number).trim_suffix("."),
-    description: @cell(:description),
-    quantity: if is_lot_by_word { none } else { quantity },
-    cost: Amount.of(cost) else fail @problem("this line's cost is too large"),
-    value,
-    tax,
-    room,
-    category: input.stated_or_blank(@cell(:category)),
-    age: input.age_or_warning(@age(), "", @at, edit warnings),
-    printed_rate: taken.rate,
-    is_lot_by_word,
-  }
-}
-
-// Returns the age with its unit, which may be in the heading or after the expected life.
-// "3/10 yrs" is 3 years into a life of 10.
-fn Printed.age(self) -> Text {
-  is_in_months = @layout.has(:months)
-  cell = @cell(if is_in_months { :months } else { :age })
-  if input.is_unstated(cell) { return cell }
-
-  (age, life) = cell.cut('/')
-  units = [(life else "").trim_start_chars(digits_and_point), if is_in_months { "mo" } else { "" }]
-  for unit in units {
-    if not unit.is_empty() and figures.read_age("{age}{unit}") is not none { return "{age}{unit}" }
-  }
-
-  age.trim()
-}
-
-const digits_and_point = ascii_set_where(c => c is '0'..='9' | '.' | ' ')
 
 // Accepts 12, 0012., A-12 and 3.12b, but not a date.
 fn is_line_number(word: Str) -> Bool {

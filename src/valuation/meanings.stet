@@ -19,11 +19,6 @@ table sign_of(fits_before: Bool, fits_after: Bool) -> Sign {
   false | false => :neither
 }
 
-// Allows for a price that was rounded to the cent before it was printed.
-fn Printed.is_near(self, a: Usd, b: Usd) -> Bool {
-  (a - b).abs() <= Usd.units(1 + (@quantity() else 1) / 2)
-}
-
 // Returns the sign for `total`, on a line that's known to cost `cost`. The tax may or may not be a
 // part of that total, and of what the rate is applied to.
 fn Printed.sign_beside(self, cost: Usd, total: Usd) -> Sign {
@@ -59,33 +54,6 @@ fn Printed.bears_out_price(self) -> Bool? {
   extended = try @extended_price(0)
   total = try (@figure(:cost, figures.read_amount) else @figure(:value, figures.read_amount))
   if extended == 0 { none } else { @sign_beside(extended, total) != :neither }
-}
-
-// Whether the line's tax is a part of `cost`, if its price shows that.
-fn Printed.has_tax_in(self, cost: Usd) -> Bool? {
-  extended = try (@extended_price(0) catch Problem(_) { none })
-  with_tax = extended + @tax()
-  nearer = if (cost - extended).abs() < (cost - with_tax).abs() { extended } else { with_tax }
-  if @is_near(nearer, cost) { nearer == with_tax } else { none }
-}
-
-fn Printed.has_tax_after_cost(self) -> Bool {
-  @layout.find(:cost) is some(cost_at) and @layout.find(:tax) is some(tax_at) and tax_at > cost_at
-}
-
-// A tax that follows a cost without it is added, unless the ACV shows that it wasn't allowed.
-fn Printed.adds_tax_to(self, cost: Usd) -> Bool {
-  if not @has_tax_after_cost() or @has_tax_in(cost) != false { return false }
-  value = @figure(:value, figures.read_amount) else return true
-  left = @taken().left_of(cost + @tax())
-  (value - left).abs() <= 0.01
-}
-
-// Whether the line's tax isn't added to what was allowed, and may not be a part of that either.
-fn Printed.may_lose_tax(self) -> Bool {
-  cost = @figure(:cost, figures.read_amount) else return false
-  if @layout.has(:value) or @tax() == 0 or @adds_tax_to(cost) { return false }
-  if @has_tax_in(cost) is some(has_tax) { not has_tax } else { @has_tax_after_cost() }
 }
 
 // Returns what each line shows if the column at `at` is read as `field`. A line that can't be read
