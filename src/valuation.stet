@@ -1,5 +1,5 @@
 // The insurer's fixed-width valuation.
-part valuation/printed, valuation/meanings
+part valuation/pages, valuation/rooms, valuation/printed, valuation/meanings
 
 import unicode
 import ./figures { Age, Amount, Percent, Quantity, Usd, dollars, has_digit, has_money }
@@ -100,55 +100,20 @@ fn is_plain_total(text: Str, room: Str) -> Bool {
   input.is_total_label(without_figures, "") or input.is_total_label(without_money, room)
 }
 
-// Returns the room in "ROOM: Kitchen", whatever is drawn around that.
-fn labeled_room(text: Str) -> Str? {
-  (label, some(name)) = undecorated(text).cut(':') else return none
-  if input.heading_key(label) is "room" | "area" { name.cut('(').0.trim() } else { none }
-}
-
-const drawing = ascii_set("-=*_~ ")
-
-// Whether this is a page's number, a "continued", or a rule that's drawn across the page.
-fn is_page_mark(text: Str) -> Bool {
-  key = input.heading_key(text)
-  ends_in_page = " {key}".cut_text(" page ").1 is some(rest)
-    and rest.words().all(word => word == "of" or has_digit(word))
-  ends_in_page
-    or key.starts_with("continued")
-    or (drawn_before(text) != "" and text.trim_chars(drawing).bytes.all(byte => byte.is_digit()))
-}
-
-// Returns the "*** " of "*** KITCHEN ***".
-fn drawn_before(text: Str) -> Str { text[..text.size - text.trim_start_chars(drawing).size] }
-
-// Returns the room in a heading such as "*** KITCHEN ***".
-fn bare_room(text: Str) -> Str? {
-  name = undecorated(text.cut('(').0)
-  key = input.heading_key(name)
-  is_footer = is_page_mark(text) or key.words().any(word => word is "page" | "continued" | "end")
-  if 1 <= key.words().count() <= 3 and not name.has(':') and not is_footer { name } else { none }
-}
-
-fn undecorated(text: Str) -> Str {
-  unicode.trim_where(text, c => not (unicode.is_letter(c) or c.is_digit()))
-}
-
 type Reader {
   lines: List<Line> = [],
   warnings: List<Problem> = [],
   numbers: Set<Text> = Set(),
   costs: RunningTotal = RunningTotal.new(),
   values: RunningTotal = RunningTotal.new(),
-  room: Text = "",
-  before_room: Text = "",  // What was drawn before the last room heading that had no label.
+  rooms: Rooms = Rooms {},
   unused: UnusedColumns = UnusedColumns {},
   letterhead: Set<Text> = Set(),  // What's above the first header may come back on every page.
 }
 
 fn Reader.add_line(edit self, printed: Printed) {
-  room = printed.cell(:room)
-  if not room.is_empty() { @room = input.stated_or_blank(room) }
-  line = printed.line(@room, edit @warnings)
+  @rooms.follow_cell(printed.cell(:room))
+  line = printed.line(@rooms.current, edit @warnings)
   if not @numbers.add(input.number_key(line.number)) {
     fail printed.problem("another line is numbered {line.number} too")
   }
@@ -202,8 +167,8 @@ fn Reader.check_total(edit self, printed: Printed, text: Str) {
 // Reads what's between the valued lines: totals, room headings, and the tops and feet of pages.
 fn Reader.add_other(edit self, header: Header, printed: Printed, text: Str) {
   is_money = shows_money(header, printed.chars, text)
-  if labeled_room(text) is some(room) {
-    @room = room
+  if labeled_room(text) is some(heading) {
+    @rooms.follow_heading(heading)
     if is_money { @leave_out(printed.at, "this is taken for a room", text) }
   } else if @letterhead.has(text) {
     if is_money {
@@ -213,24 +178,21 @@ fn Reader.add_other(edit self, header: Header, printed: Printed, text: Str) {
     @leave_out(printed.at, "this has no amount", text)
   } else if is_numbered(header, printed.chars) {
     @leave_out(printed.at, "this is taken for a sentence", text)
-  } else if is_plain_total(text, @room) {
+  } else if is_plain_total(text, @rooms.current) {
     if is_money or has_amount(header, printed.chars) { @check_total(printed, text) }
   } else if is_money {
     @leave_out(printed.at, "this has no line number", text)
   } else if not header.has(:room)
       and not input.mentions_total(text)
-      and bare_room(text) is some(room) {
-    @room = room
-    @before_room = drawn_before(text)
+      and bare_room(text) is some(heading) {
+    @rooms.follow_heading(heading)
   }
 }
 
-// Whether text that stands under a description is more of it. A room's heading is told from a
-// remark such as "** DENIED **" by being drawn like the one before.
+// Whether text that stands under a description is more of it.
 fn Reader.is_wrapped(self, printed: Printed, text: Str) -> Bool {
-  is_room = labeled_room(text) is not none
-    or (not @before_room.is_empty() and drawn_before(text) == @before_room)
-  is_total = has_money(text) and is_plain_total(text, @room)
+  is_room = @rooms.is_surely_heading(text)
+  is_total = has_money(text) and is_plain_total(text, @rooms.current)
   not text.is_empty()
     and printed.cell(:description) == text
     and not (is_room or is_total or is_page_mark(text) or @letterhead.has(text))
@@ -239,7 +201,7 @@ fn Reader.is_wrapped(self, printed: Printed, text: Str) -> Bool {
 // Reads a line of text that's above the first header.
 fn Reader.add_letterhead(edit self, header: Header, at: Int, line: Str) {
   (chars, text) = (layout.printed_chars(line), input.tidy(line))
-  if labeled_room(text) is some(room) { @room = room }
+  if labeled_room(text) is some(heading) { @rooms.follow_heading(heading) }
   if has_money(text) and is_valued_line(header, chars) {
     fail Problem { at, message: "this looks like a valued line, but is above the header" }
   }
@@ -247,9 +209,6 @@ fn Reader.add_letterhead(edit self, header: Header, at: Int, line: Str) {
   if shows_money(header, chars, text) { @leave_out(at, "this is above the header", text) }
   @letterhead.add(text)
 }
-
-// The lines of text from one header to the next. `at` is the header's line number.
-data Page { header: Header, at: Int, texts: [Str] }
 
 fn Reader.is_valued(self, header: Header, chars: [Char], text: Str) -> Bool {
   is_valued_line(header, chars) and not @letterhead.has(text)
@@ -320,49 +279,15 @@ fn Reader.add_page(edit self, page: Page, columns: Layout) {
   }
 }
 
-// Some figure stands under almost any word of a sentence, so the number has to be the row's first.
-fn is_heading_of(header: Header, row: [Char]) -> Bool {
-  header.has_first_figure_under(:number, row) and is_valued_line(header, row)
-}
-
-// A sentence may have all the words of a header. In doubt, the rows below decide.
-fn header_in(line: Str, below: [Str]) -> Header? {
-  chars = layout.printed_chars(line)
-  header = try Header.read(chars)
-  look = prose.look_of(chars)
-  if has_money(line) or look.is_sentence() { return none }
-  is_header =
-    look.is_columns() or below.any(row => is_heading_of(header, layout.printed_chars(row)))
-  if is_header { header } else { none }
-}
-
-// Returns each header with its position. This goes from the end, to know where each page ends.
-fn headers_in(texts: [Str]) -> List<(Int, Header)> {
-  var headers = List<(Int, Header)>(), end = texts.size
-  for at, line in reverse texts {
-    header = header_in(line, texts[at + 1..end]) else continue
-    headers.push((at, header))
-    end = at
-  }
-
-  headers.reversed()
-}
-
 pub fn read(text: Str, edit warnings: List<Problem>) -> List<Line> {
   texts = text.lines()
-  headers = headers_in(texts)
-  (first_at, first_header) = headers.first() else fail Problem {
+  pages = pages_in(texts)
+  first = pages.first() else fail Problem {
     message: "no line has the headings LINE, DESCRIPTION, and ACV, RCV or PRICE",
   }
 
   var reader = Reader {}
-  for at, each in texts[..first_at] { reader.add_letterhead(first_header, at + 1, each) }
-
-  var pages = List<Page>()
-  for page, (at, header) in headers {
-    end = headers.get(page + 1)?.0 else texts.size
-    pages.push(Page { header, at: at + 1, texts: texts[at + 1..end] })
-  }
+  for at, each in texts[..first.at - 1] { reader.add_letterhead(first.header, at + 1, each) }
 
   layouts = reader.layouts(pages)
   var checked = Set<Header>()
