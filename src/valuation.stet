@@ -1,5 +1,6 @@
-// The insurer's fixed-width valuation.
-part valuation/pages, valuation/rooms, valuation/printed, valuation/meanings
+// Reads the insurer's fixed-width valuation. The text is split into pages, the columns are measured
+// and their meanings settled, and then each row is read as a line, a room, a total or the like.
+part valuation/pages, valuation/rows, valuation/rooms, valuation/printed, valuation/meanings
 
 import unicode
 import ./figures { Age, Amount, Percent, Quantity, Usd, dollars, has_digit, has_money }
@@ -36,70 +37,6 @@ pub fn Line.price(self) -> Usd? {
 // Puts lines in the order of their numbers, which differ, wherever they are in the file.
 pub fn Line.rank(self) -> (Int, Text) { (@number.size, @number) }
 
-// Accepts 12, 0012., A-12 and 3.12b, but not a date.
-fn is_line_number(word: Str) -> Bool {
-  bytes = word.trim_suffix(".").bytes
-  bytes.any(byte => byte.is_digit())
-    and bytes.count(byte => not (byte.is_digit() or byte.is_letter())) <= 1
-}
-
-fn is_numbered(header: Header, chars: [Char]) -> Bool {
-  header.words_under(:number, chars).first() is some(word) and is_line_number(word)
-}
-
-fn has_figure(header: Header, field: Field, chars: [Char]) -> Bool {
-  header.words_under(field, chars).any(word => has_digit(word))
-}
-
-fn has_amount(header: Header, chars: [Char]) -> Bool {
-  [Field.price, Field.cost, Field.value].any(field => has_figure(header, field, chars))
-}
-
-fn has_count_and_amount(header: Header, chars: [Char]) -> Bool {
-  has_figure(header, :quantity, chars) and has_amount(header, chars)
-}
-
-// A sentence may have figures just where a line does. A crowded line may look like a sentence too,
-// but each of its cells can be read.
-fn is_sentence(header: Header, chars: [Char]) -> Bool {
-  if not prose.look_of(chars).may_be_sentence() { return false }
-  var unheeded = List<Problem>()
-  columns = header.layout([chars])
-  _ = Printed { at: 0, chars, layout: columns }.line("", edit unheeded) catch Problem(_) {
-    return true
-  }
-
-  false
-}
-
-fn is_valued_line(header: Header, chars: [Char]) -> Bool {
-  is_numbered(header, chars) and has_amount(header, chars) and not is_sentence(header, chars)
-}
-
-// A total may be wider than its column, so it's read as a whole word.
-fn amount_under(header: Header, field: Field, chars: [Char]) -> Amount? {
-  words = header.words_under(field, chars)
-  figures.read_amount(try words.last())
-}
-
-// A whole number is taken for money if it's in a column of money, and not just after a word, as it
-// is in "Page 1".
-fn shows_money(header: Header, chars: [Char], text: Str) -> Bool {
-  has_money(text)
-    or has_count_and_amount(header, chars)
-    or [Field.price, Field.cost, Field.deduction, Field.value].any(field => {
-      header.lone_words_under(field, chars).any(word => has_digit(word))
-    })
-}
-
-// Tells "TOTAL" and "TOTAL DEN" from a line that has lost its number, such as TOTAL GYM.
-// So a total may have a count or name its room, but not both.
-fn is_plain_total(text: Str, room: Str) -> Bool {
-  without_figures = text.words().filter(word => figures.read_deduction(word) is none).join(" ")
-  without_money = text.words().filter(word => not has_money(word)).join(" ")
-  input.is_total_label(without_figures, "") or input.is_total_label(without_money, room)
-}
-
 type Reader {
   lines: List<Line> = [],
   warnings: List<Problem> = [],
@@ -111,7 +48,11 @@ type Reader {
   letterhead: Set<Text> = Set(),  // What's above the first header may come back on every page.
 }
 
-fn Reader.add_line(edit self, printed: Printed) {
+fn Reader.add_line(edit self, printed: Printed, text: Str) {
+  if prose.look_of(printed.chars).is_sentence() {
+    @warnings.push(printed.problem("this is counted, though it may be a sentence: {text}"))
+  }
+
   @rooms.follow_cell(printed.cell(:room))
   line = printed.line(@rooms.current, edit @warnings)
   if not @numbers.add(input.number_key(line.number)) {
@@ -127,8 +68,15 @@ fn Reader.add_line(edit self, printed: Printed) {
     @warnings.push(printed.problem(input.counted_total(line.description)))
   }
 
-  // Such a column may hold the deductions, without which the gap would look smaller than it is.
-  // If no other column shows them, so may one of whole numbers or percentages.
+  @warn_of_unused_money(printed)
+  @costs.add(line.cost)
+  @values.add(line.value)
+  @lines.push(line)
+}
+
+// A column with an unknown heading may hold the deductions, without which the gap would look
+// smaller than it is. If no other column shows them, so may one of whole numbers or percentages.
+fn Reader.warn_of_unused_money(edit self, printed: Printed) {
   shows_deductions =
     [Field.rate, Field.deduction, Field.value].any(field => printed.layout.has(field))
   for column, cell in printed.layout.ignored_cells(printed.chars) {
@@ -137,14 +85,26 @@ fn Reader.add_line(edit self, printed: Printed) {
       @unused.warn(column, cell, printed.at, edit @warnings)
     }
   }
+}
 
-  @costs.add(line.cost)
-  @values.add(line.value)
-  @lines.push(line)
+fn Reader.add_wrapped(edit self, printed: Printed, text: Str) {
+  @lines[@lines.size - 1].description += " {text}"
+  taken_for = "this is taken for more of the description above"
+  if has_money(text) {
+    @warnings.push(printed.problem("{taken_for}, so its money isn't counted: {text}"))
+  } else if prose.has_letter_word(text) {
+    @warnings.push(printed.problem("{taken_for}: {text}"))
+  }
 }
 
 fn Reader.leave_out(edit self, at: Int, because: Str, text: Str) {
   @warnings.push(Problem { at, message: "{because}, so it's left out: {text}" })
+}
+
+// A total may be wider than its column, so it's read as a whole word.
+fn amount_under(header: Header, field: Field, chars: [Char]) -> Amount? {
+  words = header.words_under(field, chars)
+  figures.read_amount(try words.last())
 }
 
 // The figure under ACV is checked, or else the one under RCV, or else the last one.
@@ -164,40 +124,6 @@ fn Reader.check_total(edit self, printed: Printed, text: Str) {
   }
 }
 
-// Reads what's between the valued lines: totals, room headings, and the tops and feet of pages.
-fn Reader.add_other(edit self, header: Header, printed: Printed, text: Str) {
-  is_money = shows_money(header, printed.chars, text)
-  if labeled_room(text) is some(heading) {
-    @rooms.follow_heading(heading)
-    if is_money { @leave_out(printed.at, "this is taken for a room", text) }
-  } else if @letterhead.has(text) {
-    if is_money {
-      @leave_out(printed.at, "this is also above the first header", text)
-    }
-  } else if is_numbered(header, printed.chars) and not has_amount(header, printed.chars) {
-    @leave_out(printed.at, "this has no amount", text)
-  } else if is_numbered(header, printed.chars) {
-    @leave_out(printed.at, "this is taken for a sentence", text)
-  } else if is_plain_total(text, @rooms.current) {
-    if is_money or has_amount(header, printed.chars) { @check_total(printed, text) }
-  } else if is_money {
-    @leave_out(printed.at, "this has no line number", text)
-  } else if not header.has(:room)
-      and not input.mentions_total(text)
-      and bare_room(text) is some(heading) {
-    @rooms.follow_heading(heading)
-  }
-}
-
-// Whether text that stands under a description is more of it.
-fn Reader.is_wrapped(self, printed: Printed, text: Str) -> Bool {
-  is_room = @rooms.is_surely_heading(text)
-  is_total = has_money(text) and is_plain_total(text, @rooms.current)
-  not text.is_empty()
-    and printed.cell(:description) == text
-    and not (is_room or is_total or is_page_mark(text) or @letterhead.has(text))
-}
-
 // Reads a line of text that's above the first header.
 fn Reader.add_letterhead(edit self, header: Header, at: Int, line: Str) {
   (chars, text) = (layout.printed_chars(line), input.tidy(line))
@@ -208,10 +134,6 @@ fn Reader.add_letterhead(edit self, header: Header, at: Int, line: Str) {
 
   if shows_money(header, chars, text) { @leave_out(at, "this is above the header", text) }
   @letterhead.add(text)
-}
-
-fn Reader.is_valued(self, header: Header, chars: [Char], text: Str) -> Bool {
-  is_valued_line(header, chars) and not @letterhead.has(text)
 }
 
 // One page may have too few rows to show where the columns part, so those with the same header are
@@ -245,37 +167,26 @@ fn Reader.check_columns(edit self, columns: Layout, at: Int) {
 }
 
 fn Reader.add_page(edit self, page: Page, columns: Layout) {
-  header = page.header
-  var may_continue = false
+  var may_be_wrapped = false
   for at, line in page.texts {
     (chars, text) = (layout.printed_chars(line), input.tidy(line))
     printed = Printed { at: page.at + 1 + at, chars, layout: columns }
-    is_valued = @is_valued(header, chars, text)
-    if is_valued and input.is_total_label(printed.cell(:description), "") {
-      @leave_out(printed.at, "this is taken for a total", text)
-      may_continue = false
-    } else if is_valued {
-      if prose.look_of(chars).is_sentence() {
-        @warnings.push(printed.problem("this is counted, though it may be a sentence: {text}"))
+    kind = @kind_of(page.header, printed, text, may_be_wrapped)
+    match kind {
+      :line => @add_line(printed, text)
+      :wrapped => @add_wrapped(printed, text)
+      :room(heading) => {
+        @rooms.follow_heading(heading)
+        if shows_money(page.header, chars, text) {
+          @leave_out(printed.at, "this is taken for a room", text)
+        }
       }
-
-      @add_line(printed)
-      may_continue = true
-    } else if may_continue and @is_wrapped(printed, text) {
-      @lines[@lines.size - 1].description += " {text}"
-      if has_money(text) {
-        @warnings.push(
-          printed.problem(
-            "this is taken for more of the description above, so its money isn't counted: {text}"
-          )
-        )
-      } else if prose.has_letter_word(text) {
-        @warnings.push(printed.problem("this is taken for more of the description above: {text}"))
-      }
-    } else {
-      @add_other(header, printed, text)
-      may_continue = false
+      :total => @check_total(printed, text)
+      :left_out(because) => @leave_out(printed.at, because, text)
+      :other => {}
     }
+
+    may_be_wrapped = kind is :line | :wrapped
   }
 }
 
