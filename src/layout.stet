@@ -109,6 +109,9 @@ pub fn printed_chars(line: Str) -> List<Char> {
 }
 
 data Heading { field: Field, span: Span, text: Text }
+
+// The headings as they're printed. These tell a page's rows apart, since its columns are only found
+// from the rows that are lines. What a figure means is for the page's Layout to say.
 pub type Header { headings: List<Heading> }
 
 // Returns the longest known heading that these words begin with, and how many words it has.
@@ -143,9 +146,13 @@ pub fn Header.read(chars: [Char]) -> Header? {
 
 pub fn Header.has(self, field: Field) -> Bool { @headings.any(heading => heading.field == field) }
 
+fn Heading.spans_under(self, chars: [Char]) -> List<Span> {
+  word_spans(chars).filter(word => word.overlaps(@span))
+}
+
 fn Header.spans_under(self, field: Field, chars: [Char]) -> List<Span> {
   heading = @headings.first_where(each => each.field == field) else return []
-  word_spans(chars).filter(word => word.overlaps(heading.span))
+  heading.spans_under(chars)
 }
 
 // Returns the words that stand under a field's heading, even in part. This needs no column edges,
@@ -204,7 +211,7 @@ fn meaning(noun: Heading, other: Heading) -> Field? {
 pub type Column { pub readonly field: Field, pub readonly heading: Text, start: Int, span: Span }
 
 pub type Layout {
-  pub readonly header: Header,
+  header: Header,
   pub readonly columns: List<Column>,
 
   // Headings such as TOTAL TAX, which might also be two, with one of their columns left blank.
@@ -272,14 +279,18 @@ pub fn Layout.find(self, field: Field) -> Size? {
 
 // Returns this layout with the column at `at` read as another field than its heading names.
 pub fn Layout.read_as(take self, at: Size, field: Field) -> Layout {
-  span = @columns[at].span
   var changed = self
   changed.columns[at].field = field
-  for edit heading in changed.header.headings {
-    if heading.span == span { heading.field = field }
-  }
-
   changed
+}
+
+// Like `Header.words_under`, but a heading that has a column to itself means what that's read as.
+pub fn Layout.words_under(self, field: Field, chars: [Char]) -> List<Text> {
+  heading = @header.headings.first_where(each => {
+    (@columns.first_where(column => column.span == each.span)?.field else each.field) == field
+  }) else return []
+
+  heading.spans_under(chars).map(word => text_between(chars, word.start, word.end))
 }
 
 // A field that the valuation lacks is blank.

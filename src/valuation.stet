@@ -102,15 +102,15 @@ fn Reader.leave_out(edit self, at: Int, because: Str, text: Str) {
 }
 
 // A total may be wider than its column, so it's read as a whole word.
-fn amount_under(header: Header, field: Field, chars: [Char]) -> Amount? {
-  words = header.words_under(field, chars)
+fn Printed.total_under(self, field: Field) -> Amount? {
+  words = @layout.words_under(field, @chars)
   figures.read_amount(try words.last())
 }
 
 // The figure under ACV is checked, or else the one under RCV, or else the last one.
 fn Reader.check_total(edit self, printed: Printed, text: Str) {
-  value = amount_under(printed.layout.header, :value, printed.chars)
-  cost = amount_under(printed.layout.header, :cost, printed.chars)
+  value = printed.total_under(:value)
+  cost = printed.total_under(:cost)
   total = value
     else cost
     else text.words().filter_map(word => figures.read_amount(word)).last()
