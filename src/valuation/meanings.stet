@@ -96,23 +96,23 @@ fn Table.cost_after_deduction(self, is_named: fn(Str) -> Bool) -> Size? {
 fn Table.closing_total(self) -> Size? { @cost_after_deduction(key => key == "total") }
 
 // A TOTAL after the deduction is the ACV, unless the figures show that it's the cost.
-fn settle_total(edit tables: [Table]) -> Problem? {
-  first_at = (try tables.first_where(each => each.closing_total() is not none)).at
+fn settle_total(edit tables: [Table], edit warnings: List<Problem>) {
+  first_at = tables.first_where(each => each.closing_total() is not none)?.at else return
   signs = tables.flat_map(each => {
     at = each.closing_total() else return List<Sign>()
     each.signs(at)
   })
 
-  if settles(signs, :before) { return none }
+  if settles(signs, :before) { return }
   for edit each in tables {
     if each.closing_total() is some(at) { each.layout = each.layout.read_as(at, :value) }
   }
 
-  if settles(signs, :after) or is_moot(signs) { return none }
-  Problem {
+  if settles(signs, :after) or is_moot(signs) { return }
+  warnings.push(Problem {
     at: first_at,
     message: "TOTAL is taken for what's left after the deduction. Head it ACV if it is, or RCV if it's the cost before",
-  }
+  })
 }
 
 // Any other heading for the cost is believed, but not in silence if the deduction may be off
@@ -142,7 +142,7 @@ fn Table.bare_rate(self) -> Size? {
 }
 
 // RATE is the price of one if most lines bear that out, and otherwise a percentage.
-fn settle_rate(edit tables: [Table]) -> Problem? {
+fn settle_rate(edit tables: [Table], edit warnings: List<Problem>) {
   var first_at: Int? = none, fits = List<Bool>(), looks_like_money = false
   for each in tables {
     at = each.bare_rate() else continue
@@ -157,16 +157,15 @@ fn settle_rate(edit tables: [Table]) -> Problem? {
       if each.bare_rate() is some(at) { each.layout = each.layout.read_as(at, :price) }
     }
 
-    return Problem {
+    warnings.push(Problem {
       at: first_at,
       message: "RATE is taken for the price of one. Head it PRICE if it is, or DEP% if it's a percentage",
-    }
-  }
-
-  if not looks_like_money and not fits.has(true) { return none }
-  Problem {
-    at: first_at,
-    message: "RATE is taken for the deduction's percentage. Head it DEP% if it is, or PRICE if it's the price of one",
+    })
+  } else if looks_like_money or fits.has(true) {
+    warnings.push(Problem {
+      at: first_at,
+      message: "RATE is taken for the deduction's percentage. Head it DEP% if it is, or PRICE if it's the price of one",
+    })
   }
 }
 
@@ -179,15 +178,13 @@ fn Table.doubt_of_tax(self) -> Problem? {
   }
 }
 
+// Changes the tables' layouts to what their figures show, and then warns of what's still in doubt.
 // A doubt gets one warning, however many pages it's on.
 fn settle_meanings(edit tables: [Table], edit warnings: List<Problem>) {
   // RATE comes first, since TOTAL's meaning depends on what it stands after.
-  doubts = [
-    settle_rate(edit tables),
-    settle_total(edit tables),
-    tables.filter_map(each => each.doubt_of_cost()).first(),
-    tables.filter_map(each => each.doubt_of_tax()).first(),
-  ]
+  settle_rate(edit tables, edit warnings)
+  settle_total(edit tables, edit warnings)
 
-  warnings += doubts.filter_map(doubt => doubt)
+  warnings.extend(tables.filter_map(each => each.doubt_of_cost()).first_items(1))
+  warnings.extend(tables.filter_map(each => each.doubt_of_tax()).first_items(1))
 }
