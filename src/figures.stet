@@ -11,10 +11,14 @@ pub type Quantity = Int where 0 <= it <= max_quantity
 pub type Amount = Usd where 0 <= it <= 1_000_000_000
 pub type Age = Years where 0 <= it <= 1_000_000
 
+pub fn is_bare_number(text: Str) -> Bool {
+  text.bytes.all(byte => byte.is_digit() or byte is ',' | '.')
+}
+
 // Returns a number without its thousands separators. A comma anywhere else may be a decimal comma,
 // and dropping that would turn 12,50 into 1250, so it's refused.
 fn plain_number(text: Str) -> Text? {
-  if not text.bytes.all(byte => byte.is_digit() or byte is ',' | '.') { return none }
+  if not is_bare_number(text) { return none }
   (whole, fraction) = text.cut('.')
   if fraction is some(digits) and digits.has(',') { return none }
 

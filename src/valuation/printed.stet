@@ -161,26 +161,27 @@ fn Printed.line(self, room: Str, edit warnings: List<Problem>) -> Line {
     tax,
     room,
     category: input.stated_or_blank(@cell(:category)),
-    age: input.age_or_warning(@age(), "", @at, edit warnings),
+    age: @age(edit warnings),
     printed_rate: taken.rate,
     is_lot_by_word,
   }
 }
 
-// Returns the age with its unit, which may be in the heading or after the expected life.
+// An age that has no unit takes that of the expected life after it, or else that of its heading.
 // "3/10 yrs" is 3 years into a life of 10.
-fn Printed.age(self) -> Text {
-  is_in_months = @layout.has(:months)
-  cell = @cell(if is_in_months { :months } else { :age })
-  if input.is_unstated(cell) { return cell }
-
-  (age, life) = cell.cut('/')
-  units = [(life else "").trim_start_chars(digits_and_point), if is_in_months { "mo" } else { "" }]
-  for unit in units {
-    if not unit.is_empty() and figures.read_age("{age}{unit}") is not none { return "{age}{unit}" }
+fn Printed.age(self, edit warnings: List<Problem>) -> Age? {
+  has_months = @layout.has(:months)
+  cell = input.stated_or_blank(@cell(if has_months { :months } else { :age }))
+  (before, life) = cell.cut('/')
+  life_unit = (life else "").trim_start_chars(digits_and_point)
+  if not life_unit.is_empty() and figures.read_age("{before}{life_unit}") is some(age) {
+    return age
   }
 
-  age.trim()
+  written = before.trim()
+  is_months = has_months and figures.is_bare_number(written)
+  (years, months) = if is_months { ("", written) } else { (written, "") }
+  input.age_or_warning(years, months, @at, edit warnings)
 }
 
 const digits_and_point = ascii_set_where(c => c is '0'..='9' | '.' | ' ')
