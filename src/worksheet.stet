@@ -52,12 +52,19 @@ fn Row.cells(self, items: [Item], lines: [Line]) -> List<Text> {
 }
 
 fn answered_row(given: Answer) -> Row {
-  row = Row { item: given.item, line: given.line, quantity: "", answer: "yes", why: "answered" }
-  match given.count {
-    :exactly(0) => Row { ..row, answer: "no" }
-    :exactly(units) => Row { ..row, quantity: "{units}" }
-    :lot => Row { ..row, quantity: "lot" }
-    :blank => row
+  row = Row { item: none, line: none, quantity: "", answer: "yes", why: "answered" }
+  match given {
+    :no_line(item) => Row { ..row, item }
+    :no_item(line) => Row { ..row, line }
+    :pairing(pair, count) => {
+      paired = Row { ..row, item: pair.item, line: pair.line }
+      match count {
+        :exactly(0) => Row { ..paired, answer: "no" }
+        :exactly(units) => Row { ..paired, quantity: "{units}" }
+        :lot => Row { ..paired, quantity: "lot" }
+        :blank => paired
+      }
+    }
   }
 }
 
