@@ -1,6 +1,5 @@
 // What the family has settled by hand, and the links that come of it.
 import ./allocation { Allocation }
-import ./answer_file
 import ./assignment { Link, Pair }
 import ./belongings { Item }
 import ./input { Problem }
@@ -137,19 +136,4 @@ pub fn Confirmed.new(given: [Given], items: [Item], lines: [Line]) -> Confirmed 
 
   confirmed.links = links_for(pairings, items, lines)
   confirmed
-}
-
-// A line that the family calls a lot loses its count, which is why `lines` is edited.
-pub fn read(
-  text: Str,
-  items: [Item],
-  edit lines: List<Line>,
-  edit warnings: List<Problem>,
-) -> Confirmed {
-  given = answer_file.read(text, items, lines, edit warnings)
-  for each in given {
-    if each.answer is :pairing(pair, :lot) { lines[pair.line].quantity = none }
-  }
-
-  Confirmed.new(given, items, lines)
 }

@@ -1,4 +1,5 @@
 import random
+import ./case { Case }
 import ./samples
 
 const items = [samples.item("A", "Shirts", 5, 100), samples.item("B", "Blouses", 7, 140)]
@@ -7,17 +8,14 @@ fn valued() -> List<Line> {
   [samples.line("010", "TOPS", 10, 150), samples.line("020", "OUTFIT", 1, 30)]
 }
 
-fn read_quietly(text: Str, claimed: [Item], edit lines: List<Line>) -> Confirmed {
+fn read_quietly(text: Str, claimed: [Item] = items) -> Case {
   var warnings = List<Problem>()
-  confirmed = read(text, claimed, edit lines, edit warnings)
+  case = Case.answered(claimed, valued(), text, edit warnings)
   expect warnings == []
-  confirmed
+  case
 }
 
-fn confirmed_in(rows: Str) -> Confirmed {
-  var lines = valued()
-  read_quietly("Item,Line,Quantity\n{rows}", items, edit lines)
-}
+fn confirmed_in(rows: Str) -> Confirmed { read_quietly("Item,Line,Quantity\n{rows}").settled }
 
 test "a blank count takes what the stated ones leave" {
   expect confirmed_in("a,10\nB,10,7").links
@@ -36,9 +34,8 @@ test "0 rules out a pair, and none closes an item or a line" {
 }
 
 test "the family can say that a line is a lot" {
-  var lines = valued()
-  confirmed = read_quietly("item,line,qty\nA,20,\nB,20,lot", items, edit lines)
-  expect confirmed.links.map(link => link.units) == [5, 7] and lines[1].is_lot()
+  case = read_quietly("item,line,qty\nA,20,\nB,20,lot")
+  expect case.settled.links.map(link => link.units) == [5, 7] and case.lines[1].is_lot()
 }
 
 test "pairings that need a unit twice are refused, and never trimmed" {
@@ -73,26 +70,18 @@ test "a row that's unclear is refused" {
 }
 
 test "a pairing isn't read as a refusal because its item is numbered None" {
-  var lines = valued()
-  expect read_quietly(
-    "Item,Line\nNone,10",
-    [samples.item("None", "Shirts", 5, 100)],
-    edit lines,
-  ) fails Problem { at: some(2), .. }
+  expect read_quietly("Item,Line\nNone,10", [
+    samples.item("None", "Shirts", 5, 100),
+  ]) fails Problem { at: some(2), .. }
 }
 
 test "the file may be empty, but otherwise needs its headings" {
-  var lines = valued()
-  expect read_quietly("", items, edit lines) == Confirmed {}
-  expect read_quietly(each("A,10,1", "Item,Line,Units\nA,10,0"), items, edit lines) fails Problem {
-    at: some(1),
-    ..,
-  }
+  expect read_quietly("").settled == Confirmed {}
+  expect read_quietly(each("A,10,1", "Item,Line,Units\nA,10,0")) fails Problem { at: some(1), .. }
 }
 
 fn answered(rows: Str) -> Confirmed {
-  var lines = valued()
-  read_quietly("Item,Line,Quantity,Answer,Why\n{rows}", items, edit lines)
+  read_quietly("Item,Line,Quantity,Answer,Why\n{rows}").settled
 }
 
 test "a row that's answered yes counts as it does with no Answer column" {
@@ -101,15 +90,13 @@ test "a row that's answered yes counts as it does with no Answer column" {
 }
 
 test "no rules a pair out, whatever its quantity" {
-  var lines = valued()
   row = "A,20,{each("", "1", "99", "lot", "2 dozen", "some")},{each("no", "n", "No", "N")}"
-  expect read_quietly("Item,Line,Quantity,Answer\n{row}", items, edit lines)
-    == confirmed_in("A,20,0")
-  expect lines == valued()
+  case = read_quietly("Item,Line,Quantity,Answer\n{row}")
+  expect case.settled == confirmed_in("A,20,0")
+  expect case.lines == valued()
 }
 
 test "a blank answer says nothing, and nor does no on a row with none" {
-  var lines = valued()
   row = each(
     "A,10,2,",
     "A,20,lot",
@@ -119,9 +106,9 @@ test "a blank answer says nothing, and nor does no on a row with none" {
     "C,none,,no",
     "none,none,,no",
   )
-  expect read_quietly("Item,Line,Quantity,Answer\n{row}\nA,10,1,yes", items, edit lines)
-    == confirmed_in("A,10,1")
-  expect lines == valued()
+  case = read_quietly("Item,Line,Quantity,Answer\n{row}\nA,10,1,yes")
+  expect case.settled == confirmed_in("A,10,1")
+  expect case.lines == valued()
 }
 
 test "any other answer is quoted and refused" {
@@ -138,27 +125,20 @@ test "answers that can't all stand are refused, as is one that may have slipped 
 }
 
 test "a no isn't dropped because its item is numbered None" {
-  var lines = valued()
-  expect read_quietly(
-    "Item,Line,Answer\nNone,10,no",
-    [samples.item("None", "Shirts", 5, 100)],
-    edit lines,
-  ) fails Problem { at: some(2), .. }
+  expect read_quietly("Item,Line,Answer\nNone,10,no", [
+    samples.item("None", "Shirts", 5, 100),
+  ]) fails Problem { at: some(2), .. }
 }
 
 test "a worksheet only does without Quantity if no other column might be that" {
-  var lines = valued()
-  expect read_quietly("ANSWER,Line,Item\ny,10,A", items, edit lines) == confirmed_in("A,10")
-  expect read_quietly("Item,Line,Units,Answer\nA,10,2,y", items, edit lines) fails Problem {
-    at: some(1),
-    ..,
-  }
+  expect read_quietly("ANSWER,Line,Item\ny,10,A").settled == confirmed_in("A,10")
+  expect read_quietly("Item,Line,Units,Answer\nA,10,2,y") fails Problem { at: some(1), .. }
 }
 
 test "only a count that's answered yes gets a warning for a word after it" {
-  var lines = valued(), warnings = List<Problem>()
+  var warnings = List<Problem>()
   text = "Item,Line,Quantity,Answer\nA,20,1 doz,no\nA,10,2 doz,yes\nB,10,3 doz,"
-  _ = read(text, items, edit lines, edit warnings)
+  _ = Case.answered(items, valued(), text, edit warnings)
   expect warnings.map(warning => warning.message)
     == ["\"2 doz\" is taken as 2. The word after the count is ignored in row 3"]
 }
@@ -191,25 +171,20 @@ test "with no Answer column, a file is refused if it has a Why, a yes or a no, a
 
   rng.shuffle(edit columns)
   text = List.filled_by(3, at => columns.map(column => column[at]).join(",")).join("\n")
-  var lines = valued()
   if seems_answered {
-    expect read_quietly(text, items, edit lines) fails Problem { message, .. }
-      and message.contains("Answer")
+    expect read_quietly(text) fails Problem { message, .. } and message.contains("Answer")
   } else {
-    expect read_quietly(text, items, edit lines) == confirmed_in("A,10,2\nB,20,")
+    expect read_quietly(text).settled == confirmed_in("A,10,2\nB,20,")
   }
 }
 
 test "the refusal names Answer even if there's no Quantity, or the no is past the last heading" {
-  var lines = valued()
   text = each("Item,Line,Reply\nA,10,no", "Item,Line,Why\nA,10,", "Item,Line,Quantity\nA,10,1,no")
-  expect read_quietly(text, items, edit lines) fails Problem { message, .. }
-    and message.contains("Answer")
+  expect read_quietly(text) fails Problem { message, .. } and message.contains("Answer")
 }
 
 test "an item that's numbered N or Y isn't taken for an answer" {
-  var lines = valued()
   number = each("N", "y")
   claimed = [samples.item(number, "Shirts", 5, 100)]
-  expect read_quietly("Item,Line,Qty,Notes\n{number},10,1,ok", claimed, edit lines).links.size == 1
+  expect read_quietly("Item,Line,Qty,Notes\n{number},10,1,ok", claimed).settled.links.size == 1
 }

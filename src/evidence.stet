@@ -3,6 +3,7 @@
 // Points come in coarse steps on purpose. A few cents shouldn't settle which of two items a line
 // is for, since the family is only asked when the scores are equal.
 import ./belongings { Item }
+import ./lots
 import ./valuation { Line }
 import ./words { Overlap }
 
@@ -73,14 +74,6 @@ fn lot_points(item: Item, wording: Wording, line: Line, valued: [Text]) -> Int? 
   }
 }
 
-// Whether the line would be a lot but for this item. It's then a match at any price, though a word
-// such as VARIOUS costs it points.
-fn is_counted_for(line: Line, item: Item) -> Bool {
-  line.is_lot_by_word
-    and not line.is_lot()
-    and words.exact(line.description) == words.exact(item.description)
-}
-
 // Finds the lines that have a word like a given one, so that most pairs are never scored.
 type LineIndex { by_word: Map<Text, List<Int>>, found: Map<Text, List<Int>> = Map() }
 
@@ -144,7 +137,8 @@ pub fn fits(items: [Item], lines: [Line]) -> List<Fit> {
         points += 8
       }
 
-      if points < least_points and is_counted_for(line, item) { points = least_points }
+      // A line that's counted for this item matches it, though a word such as VARIOUS costs points.
+      if points < least_points and lots.is_counted_for(line, item) { points = least_points }
       if line.is_lot() or points >= least_points {
         is_strong = points >= strong_points
           and not line.is_lot()

@@ -63,6 +63,11 @@ pub fn has_money(text: Str) -> Bool {
     or text.words().any(word => word.trim_suffix(".").has('.') and read_deduction(word) is not none)
 }
 
+const letters_and_space = ascii_set_where(c => c is 'a'..='z' | 'A'..='Z' | ' ')
+
+// Returns the "12.5" of "12.5 SF".
+pub fn without_unit(quantity: Str) -> Str { quantity.trim_chars(letters_and_space) }
+
 // Reads a whole count, such as "12", "12.00 EA" or "3 pairs".
 pub fn read_quantity(text: Str) -> Quantity? {
   (number, _) = try number_and_unit(text)

@@ -5,11 +5,9 @@ import cli
 import io
 import system
 import ./belongings
-import ./confirmed { Confirmed }
+import ./case { Case }
 import ./figures { Amount }
 import ./input { Problem }
-import ./lots
-import ./sheet { Dispute }
 import ./valuation
 import ./worksheet
 
@@ -103,22 +101,16 @@ fn run(options: Options) {
   minimum = read_minimum(options)
   check_output(options)
   items = load(options.belongings, "row", belongings.read)
-  var lines = load(options.valuation, "line", valuation.read)
-
-  // This comes before the family's answers, which may make any line a lot.
-  lots.count_those_claimed_once(items, edit lines)
-  settled = match options.confirmed.first() {
-    some(file) => load(
-      file,
-      "row",
-      (text, edit warnings) => confirmed.read(text, items, edit lines, edit warnings),
-    )
-    none => Confirmed {}
+  valued = load(options.valuation, "line", valuation.read)
+  case = match options.confirmed.first() {
+    some(file) =>
+      load(file, "row", (text, edit warnings) => Case.answered(items, valued, text, edit warnings))
+    none => Case.unanswered(items, valued)
   }
 
-  dispute = Dispute.new(items, lines, settled)
+  dispute = case.dispute()
   (text, summary) = if options.worksheet {
-    worksheet.write(dispute, settled, minimum)
+    worksheet.write(dispute, case.settled, minimum)
   } else {
     (dispute.sheet(), dispute.summary())
   }

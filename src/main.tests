@@ -146,9 +146,8 @@ test "a damaged file is refused or read, and never crashes the program" (
   var warnings = List<Problem>()
   {
     items = belongings.read(input.decode(files[0]), edit warnings)
-    var lines = valuation.read(input.decode(files[1]), edit warnings)
-    lots.count_those_claimed_once(items, edit lines)
-    settled = confirmed.read(input.decode(files[2]), items, edit lines, edit warnings)
-    expect Dispute.new(items, lines, settled).sheet().contains("Total")
+    valued = valuation.read(input.decode(files[1]), edit warnings)
+    case = Case.answered(items, valued, input.decode(files[2]), edit warnings)
+    expect case.dispute().sheet().contains("Total")
   } catch Problem(_) {}
 }

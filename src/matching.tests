@@ -1,5 +1,6 @@
 import random
 import ./belongings
+import ./case { Case }
 import ./documents
 import ./findings { Finding }
 import ./input { Problem }
@@ -9,10 +10,11 @@ import ./trials
 import ./valuation
 
 // Writes links as "a=1x2" and questions as "a=1 or b=1", by their numbers and in a fixed order.
-fn outcome(items: [Item], take lines: List<Line>, confirmed_rows: Str = "") -> List<Text> {
+fn outcome(items: [Item], valued: [Line], confirmed_rows: Str = "") -> List<Text> {
   var warnings = List<Problem>()
-  settled = confirmed.read("Item,Line,Quantity\n{confirmed_rows}", items, edit lines, edit warnings)
-  matching = match_up(items, lines, settled)
+  case = Case.answered(items, valued, "Item,Line,Quantity\n{confirmed_rows}", edit warnings)
+  lines = case.lines
+  matching = match_up(items, lines, case.settled)
   links =
     matching.links.map(link => "{items[link.item].number}={lines[link.line].number}x{link.units}")
   questions = matching.questions.map(question => {
@@ -70,6 +72,12 @@ test "a lot takes whole items, and doesn't hide a reduced count" {
   ]
   expect outcome(items, [line("1", "TOWEL BATH", 4, 40), line("2", "MISC TOWELS", none, 30)])
     == ["a=1x4", "b=2x2", "c=2x9"]
+}
+
+test "a line of one that says MISC takes many items, unless its words were claimed once" {
+  misc = [Line { ..line("1", "MISC LAMPS", 1, 40), has_lot_word: true }]
+  expect outcome(lamps, misc) == ["a=1x1", "b=1x1"]
+  expect outcome([lamps[0], item("c", "Lamp", 1, 40)], misc) == ["c=1x1"]
 }
 
 test "two lots can tie" {
@@ -182,7 +190,8 @@ fn sheet_rows(items: [Item], lines: [Line], settled: Confirmed) -> List<Finding>
   var warnings = List<Problem>()
   claimed = belongings.read(documents.claim_file(items), edit warnings)
   valued = valuation.read(documents.valuation_file(lines), edit warnings)
-  findings.read(Dispute.new(claimed, valued, settled).sheet())
+  case = Case.unanswered(claimed, valued)
+  findings.read(Dispute.new(case.items, case.lines, settled).sheet())
 }
 
 // The sheet has to show just these links, and ask about just these pairs, on both of their rows.

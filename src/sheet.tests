@@ -1,4 +1,5 @@
 import random
+import ./case { Case }
 import ./input { Problem }
 import ./samples { item, line }
 
@@ -50,7 +51,8 @@ test "a description can't run as a formula" {
 test "whatever the family confirms is on the sheet just so, or the file is refused" (seed: u64) {
   var rng = random.new(seed)
   items = samples.random_items(edit rng)
-  var lines = samples.random_lines(edit rng), counts = Map<(Int, Int), Int>()
+  lines = samples.random_lines(edit rng)
+  var counts = Map<(Int, Int), Int>()
   for _ in 0..3 {
     counts[(rng.below(items.size), rng.below(lines.size))] = rng.below(3)
   }
@@ -67,12 +69,11 @@ test "whatever the family confirms is on the sheet just so, or the file is refus
 
   var warnings = List<Problem>()
   if not is_possible {
-    expect confirmed.read(file, items, edit lines, edit warnings) fails _
+    expect Case.answered(items, lines, file, edit warnings) fails _
     return
   }
 
-  settled = confirmed.read(file, items, edit lines, edit warnings)
-  rows = csv.rows(Dispute.new(items, lines, settled).sheet(), ',')
+  rows = csv.rows(Case.answered(items, lines, file, edit warnings).dispute().sheet(), ',')
   for (item_at, line_at), units in counts {
     listed = rows.filter(row => row[1] == items[item_at].number and row[2] == lines[line_at].number)
     expect listed.map(row => "{row[6]} {row[10]}").join(",")

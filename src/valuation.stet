@@ -6,12 +6,13 @@ import unicode
 import ./figures { Age, Amount, Percent, Quantity, Usd, dollars, has_digit, has_money }
 import ./input { Problem, RunningTotal, UnusedColumns }
 import ./layout { Field, Header, Layout }
+import ./lots
 import ./prose
 
 pub data Line {
   number: Text,
   description: Text,
-  quantity: Quantity?,  // A lot has none.
+  quantity: Quantity?,  // A lot has none. Some are only found to be lots by `lots.decide`.
   cost: Amount,         // What all of its units cost to replace, with tax.
   value: Amount,        // What's left of that after the deduction for age.
   tax: Amount = 0,
@@ -20,8 +21,8 @@ pub data Line {
   age: Age? = none,
   printed_rate: Percent? = none,
 
-  // It was printed with a count of 1, and was only read as a lot for a word such as MISC.
-  is_lot_by_word: Bool = false,
+  // The first row of its description has a word such as MISC, whether or not it's a lot.
+  has_lot_word: Bool = false,
 } where value <= cost and tax <= cost
 
 pub fn Line.deduction(self) -> Usd { @cost - @value }
@@ -64,7 +65,8 @@ fn Reader.add_line(edit self, printed: Printed, text: Str) {
     @warnings.push(printed.problem("this is counted as line {line.number}, with no description"))
   }
 
-  if line.quantity != 1 and input.may_label_total(line.description) {
+  is_one_thing = line.quantity == 1 and not line.has_lot_word
+  if not is_one_thing and input.may_label_total(line.description) {
     @warnings.push(printed.problem(input.counted_total(line.description)))
   }
 

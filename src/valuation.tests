@@ -1,4 +1,5 @@
 import random
+import ./case { Case }
 import ./letters
 import ./printouts { column }
 
@@ -174,7 +175,8 @@ test "a lot or a measure has no count" {
     5  SHIRTS ASST      12 EA   9.00
     6  PIANO                0   0.00
     """)
-  expect lines.map(line => line.quantity) == [none, none, none, none, 12, 0]
+  expect Case.unanswered([], lines).lines.map(line => line.quantity)
+    == [none, none, none, none, 12, 0]
 }
 
 test "money that's left out or doesn't add up gets a warning" {

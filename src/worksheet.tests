@@ -1,6 +1,7 @@
 import random
 import ./answers
 import ./assignment { Pair }
+import ./case { Case }
 import ./figures { Amount, Usd }
 import ./findings { Finding }
 import ./input { Problem }
@@ -9,10 +10,10 @@ import ./samples { item, line }
 data Papers { sheet: Text, worksheet: Text, summary: Text }
 
 fn papers(items: [Item], valued: [Line], sure: Str, minimum: Amount = 0) -> Papers {
-  var lines = copy valued, warnings = List<Problem>()
-  settled = confirmed.read(sure, items, edit lines, edit warnings)
-  dispute = Dispute.new(items, lines, settled)
-  (worksheet, summary) = write(dispute, settled, minimum)
+  var warnings = List<Problem>()
+  case = Case.answered(items, valued, sure, edit warnings)
+  dispute = case.dispute()
+  (worksheet, summary) = write(dispute, case.settled, minimum)
   Papers { sheet: dispute.sheet(), worksheet, summary }
 }
 
@@ -76,6 +77,11 @@ test "a blank room agrees with any, and a chopped one with its own" {
   expect rows_for([kayak], lines).size == 4
   expect rows_for([Item { ..kayak, room: "Master bedroom" }], lines)
     == ["A,2,1,,lot", "A,3,1,,lot", "A,none,,,missing"]
+}
+
+test "a line of one that says MISC is offered as a lot" {
+  lines = [Line { ..line("1", "MISC SUNDRIES", 1, 50), has_lot_word: true }]
+  expect rows_for([item("A", "Kayak", 2, 60)], lines) == ["A,1,2,,lot", "A,none,,,missing"]
 }
 
 test "a blank count stays blank, and an answer that we gave twice is listed twice" {

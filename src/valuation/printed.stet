@@ -15,35 +15,17 @@ fn Printed.figure<T: Owned>(self, field: Field, parse: fn(Str) -> T?) -> T? {
   figure
 }
 
-fn names_a_lot(text: Str) -> Bool {
-  input.heading_key(text)
-    .words()
-    .any(
-      word => word is "lot" | "misc" | "miscellaneous" | "asst" | "asstd" | "assorted" | "various"
-    )
-}
-
-// Returns none for a lot, and for a measure such as 12.5 SF, since neither counts belongings.
 fn Printed.quantity(self) -> Quantity? {
   cell = @cell(:quantity)
-  count = cell.trim_chars(letters_and_space)
-  unit = "{cell.trim_prefix(count)} {@cell(:unit)}".trim().lower_ascii()
-  if unit is "lot" | "lots" | "ls" | "grp" { return none }
-
-  quantity = figures.read_quantity(cell) else {
-    if figures.read_amount(count) is not none and count.has('.') { return none }
-    fail @problem("can't read \"{cell}\" as the quantity")
-  }
-
+  if lots.is_printed_as_lot(cell, @cell(:unit)) { return none }
+  quantity = figures.read_quantity(cell) else fail @problem("can't read \"{cell}\" as the quantity")
   quantity
 }
-
-const letters_and_space = ascii_set_where(c => c is 'a'..='z' | 'A'..='Z' | ' ')
 
 // Returns the price times the quantity, plus tax, for a valuation that doesn't print that.
 fn Printed.extended_price(self, tax: Amount) -> Usd? {
   price = try @figure(:price, figures.read_amount)
-  count = @cell(:quantity).trim_chars(letters_and_space)
+  count = figures.without_unit(@cell(:quantity))
   times: Usd = if count.is_empty() { 1 } else { try figures.read_amount(count) }
   product = price.mul(times, :half_up) else fail @problem("this line's cost is too large")
   (Amount.of(product) else fail @problem("this line's cost is too large")) + tax
@@ -120,7 +102,7 @@ fn Printed.omits_what_was_allowed(self) -> Bool {
 fn Printed.line(self, room: Str, edit warnings: List<Problem>) -> Line {
   if @layout.splits_a_number(@chars) { fail @problem("a number here runs across two columns") }
   quantity = @quantity()
-  is_lot_by_word = quantity == 1 and names_a_lot(@cell(:description))
+  description = @cell(:description)
   tax = @tax()
   printed_value = @figure(:value, figures.read_amount)
   taken = @taken()
@@ -154,8 +136,9 @@ fn Printed.line(self, room: Str, edit warnings: List<Problem>) -> Line {
 
   Line {
     number: @cell(:number).trim_suffix("."),
-    description: @cell(:description),
-    quantity: if is_lot_by_word { none } else { quantity },
+    has_lot_word: lots.has_lot_word(description),
+    description,
+    quantity,
     cost: Amount.of(cost) else fail @problem("this line's cost is too large"),
     value,
     tax,
@@ -163,7 +146,6 @@ fn Printed.line(self, room: Str, edit warnings: List<Problem>) -> Line {
     category: input.stated_or_blank(@cell(:category)),
     age: @age(edit warnings),
     printed_rate: taken.rate,
-    is_lot_by_word,
   }
 }
 
