@@ -74,135 +74,85 @@ fn find_columns(row: Row, below: [Row]) -> Map<Field, Int>? {
   columns
 }
 
-fn amount_in(row: Row, cell: Str) -> Amount {
-  figures.read_amount(cell) else fail row.problem("can't read \"{cell}\" as an amount of money")
+// One row of the spreadsheet, with where each field is.
+data Written { row: read Row, columns: read Map<Field, Int> }
+
+fn Written.cell(self, field: Field) -> Str { @row.cell(@columns.get(field)) }
+
+fn Written.has_figure(self, field: Field) -> Bool { figures.has_digit(@cell(field)) }
+
+fn Written.has_only(self, field: Field) -> Bool {
+  not @cell(field).is_empty() and @row.cells.count(cell => not cell.is_empty()) == 1
 }
 
-fn description_in(row: Row, columns: Map<Field, Int>) -> Text {
+// Returns all that's under the known headings, apart from amounts.
+fn Written.words(self) -> Text {
+  cells = @columns.map((_, at) => @row.cell(at))
+  cells.filter(cell => figures.read_amount(cell) is none).join(" ")
+}
+
+fn Written.amount(self, field: Field) -> Amount {
+  cell = @cell(field)
+  figures.read_amount(cell) else fail @row.problem("can't read \"{cell}\" as an amount of money")
+}
+
+fn Written.number(self) -> Text {
+  if not @columns.has(:number) { return "{@row.number}" }
+  if @cell(:number).is_empty() { "row {@row.number}" } else { @cell(:number) }
+}
+
+fn Written.description(self) -> Text {
   [Field.name, Field.description]
-    .map(field => row.cell(columns.get(field)))
+    .map(field => @cell(field))
     .filter(cell => not cell.is_empty())
     .join(", ")
 }
 
-fn read_item(row: Row, columns: Map<Field, Int>, room: Str, edit warnings: List<Problem>) -> Item {
-  description = description_in(row, columns)
-  if description.is_empty() { fail row.problem("this item has no description") }
+fn Written.quantity(self) -> Quantity {
+  count = @cell(:quantity)
+  if count.is_empty() { return 1 }
+  quantity = figures.read_quantity(count)
+    else fail @row.problem("can't read \"{count}\" as a whole quantity")
+  if quantity == 0 { fail @row.problem("the quantity is 0") }
+  quantity
+}
 
-  count = row.cell(columns.get(:quantity))
-  quantity: Quantity = if count.is_empty() {
-    1
-  } else {
-    figures.read_quantity(count) else fail row.problem("can't read \"{count}\" as a whole quantity")
+fn Written.total(self, quantity: Quantity) -> Amount {
+  if not @cell(:total).is_empty() { return @amount(:total) }
+  if @cell(:price).is_empty() {
+    fail @row.problem("this item has no price. Write 0 if none was claimed")
   }
 
-  if quantity == 0 { fail row.problem("the quantity is 0") }
+  product = @amount(:price).mul_div(quantity, 1, :down)
+    else fail @row.problem("this item's total is too large")
+  Amount.of(product) else fail @row.problem("this item's total is too large")
+}
 
-  price = row.cell(columns.get(:price))
-  printed_total = row.cell(columns.get(:total))
-  total: Amount = if not printed_total.is_empty() {
-    amount_in(row, printed_total)
-  } else if not price.is_empty() {
-    product = amount_in(row, price).mul_div(quantity, 1, :down)
-      else fail row.problem("this item's total is too large")
-    Amount.of(product) else fail row.problem("this item's total is too large")
-  } else {
-    fail row.problem("this item has no price. Write 0 if none was claimed")
-  }
-
-  number = row.cell(columns.get(:number))
+fn Written.item(self, room: Str, edit warnings: List<Problem>) -> Item {
+  description = @description()
+  if description.is_empty() { fail @row.problem("this item has no description") }
+  quantity = @quantity()
   Item {
-    number: if not columns.has(:number) {
-      "{row.number}"
-    } else if number.is_empty() {
-      "row {row.number}"
-    } else {
-      number
-    },
+    number: @number(),
     description,
     quantity,
-    total,
+    total: @total(quantity),
     room,
-    category: input.stated_or_blank(row.cell(columns.get(:category))),
-    age: input.age_or_warning(
-      row.cell(columns.get(:age)),
-      row.cell(columns.get(:months)),
-      row.number,
-      edit warnings,
-    ),
+    category: input.stated_or_blank(@cell(:category)),
+    age: input.age_or_warning(@cell(:age), @cell(:months), @row.number, edit warnings),
   }
 }
 
-fn has_figure(row: Row, columns: Map<Field, Int>, field: Field) -> Bool {
-  figures.has_digit(row.cell(columns.get(field)))
+fn Written.may_have_money(self) -> Bool {
+  @row.cells.any(cell => figures.has_money(cell) or figures.read_deduction(cell) is not none)
+    or @has_figure(:price)
+    or @has_figure(:total)
 }
 
-// Tells "Total" and "Kitchen total" from an item such as "Total Gym", by what else is in the row.
-fn is_total_row(row: Row, columns: Map<Field, Int>, room: Str) -> Bool {
-  description = description_in(row, columns)
-  if description.is_empty() {
-    row.cells.any(cell => input.mentions_total(cell))
-  } else {
-    is_entered = has_figure(row, columns, :number) and has_figure(row, columns, :quantity)
-    input.is_total_label(description, if is_entered { "" } else { room })
-  }
-}
-
-// Whether a row that's taken for a total might be an item after all. An item may have "total loss"
-// in its notes and no description, or be a Total Gym in the gym.
-fn may_be_item(row: Row, columns: Map<Field, Int>, room: Str) -> Bool {
-  label =
-    columns.map((_, at) => row.cell(at)).filter(cell => figures.read_amount(cell) is none).join(" ")
-  is_counted = has_figure(row, columns, :quantity)
-  has_figure(row, columns, :number)
-    or not input.is_total_label(label, if is_counted { "" } else { room })
-}
-
-// A total is only passed over in silence if it can't be an item, and the items above add up to it.
-fn total_warning(row: Row, columns: Map<Field, Int>, room: Str, running: RunningTotal) -> Problem? {
-  printed = figures.read_amount(row.cell(columns.get(:total)))
-    else figures.read_amount(row.cell(columns.get(:price)))
-  if printed is some(total) and not may_be_item(row, columns, room) {
-    if running.explains(total) { return none }
-    return row.problem("the total {dollars(total)} isn't the sum of the items above it")
-  }
-
-  // A word among the numbers may name a thing, even in a row with no money.
-  number = row.cell(columns.get(:number))
-  is_named = not input.is_unstated(number) and not input.is_total_label(number, room)
-  because = "this is taken for a total"
-  if is_named { quoting(row, because) } else { left_out(row, columns, because) }
-}
-
-type Reading = item | doubtful | total
-
-// Says what to make of a row that reads as an item, but may be a total in other words.
-fn reading_of(item: Item, row: Row, columns: Map<Field, Int>, running: RunningTotal) -> Reading {
-  labels = [row.cell(columns.get(:number)), row.cell(columns.get(:room)), item.description[..]]
-  if not labels.any(label => input.may_label_total(label)) { return :item }
-
-  adds_up = item.total > 0 and running.explains(item.total)
-  is_numbered = has_figure(row, columns, :number)
-  if has_figure(row, columns, :quantity) {
-    if item.quantity == 1 and (is_numbered or not adds_up) { :item } else { :doubtful }
-  } else if adds_up and not is_numbered {
-    :total
-  } else {
-    :doubtful
-  }
-}
-
-// Returns the warning for a row that isn't an item, if it has anything that may be money.
-fn left_out(row: Row, columns: Map<Field, Int>, because: Str) -> Problem? {
-  has_money = row.cells.any(
-    cell => figures.has_money(cell) or figures.read_deduction(cell) is not none
-  ) or [Field.price, Field.total].any(field => has_figure(row, columns, field))
-  if has_money { quoting(row, because) } else { none }
-}
-
-fn quoting(row: Row, because: Str) -> Problem {
-  text = row.cells.filter(cell => not cell.is_empty()).join(", ")
-  row.problem("{because}, so it's left out: {text}")
+// Returns the warning for a row that isn't an item.
+fn Written.left_out(self, because: Str) -> Problem {
+  text = @row.cells.filter(cell => not cell.is_empty()).join(", ")
+  @row.problem("{because}, so it's left out: {text}")
 }
 
 // A whole number may be a year or a model, so it's only money if its heading suggests that.
@@ -214,75 +164,154 @@ fn is_money_under(heading: Str, cell: Str) -> Bool {
         .any(word => word is "value" | "cost" | "price" | "amount" | "total" | "tax"))
 }
 
+type Role =
+  | item
+  | item_or_total        // It's counted, with a warning.
+  | plain_total(Amount)  // It can't be an item, so it's only checked against the items above.
+  | unclear_total        // It's labeled as a total, but may be an item, so it's quoted.
+  | empty_total          // It's labeled as a total, and has no money or name to lose.
+  | total_in_other_words
+  | room
+
+// The whole rule for telling a total from an item. `room` and `running` are from the rows above.
+fn Written.role(self, room: Str, running: RunningTotal) -> Role {
+  (number, description) = (@cell(:number), @description())
+  (is_numbered, is_counted) = (@has_figure(:number), @has_figure(:quantity))
+
+  // "Total" and "Kitchen total" are labels. So is "Total Gym" in the gym, unless it has both a
+  // number and a count.
+  is_labeled = if description.is_empty() {
+    @row.cells.any(cell => input.mentions_total(cell))
+  } else {
+    input.is_total_label(description, if is_numbered and is_counted { "" } else { room })
+  }
+
+  if is_labeled {
+    // It may still be that Total Gym, or an item with no description and "total loss" in its notes.
+    is_plain =
+      not is_numbered and input.is_total_label(@words(), if is_counted { "" } else { room })
+    printed = figures.read_amount(@cell(:total)) else figures.read_amount(@cell(:price))
+    if is_plain and printed is some(total) { return :plain_total(total) }
+
+    // A word among the numbers may name a thing, even in a row with no money.
+    is_named = not input.is_unstated(number) and not input.is_total_label(number, room)
+    return if is_named or @may_have_money() { :unclear_total } else { :empty_total }
+  }
+
+  if @has_only(:room) { return :room }
+
+  // Any other row that says "total" or "Sum" goes by its figures.
+  labels = [number, @cell(:room), description[..]]
+  if description.is_empty() or not labels.any(label => input.may_label_total(label)) {
+    return :item
+  }
+
+  quantity = @quantity()
+  amount = @total(quantity)
+  looks_like_sum = not is_numbered and amount > 0 and running.explains(amount)
+  match (is_counted, looks_like_sum) {
+    (false, true) => :total_in_other_words
+    (true, false) if quantity == 1 => :item
+    else => :item_or_total
+  }
+}
+
+type Reader {
+  header: Row,
+  items: List<Item> = [],
+  item_rows: List<Row> = [],
+  warnings: List<Problem> = [],
+  numbers: Set<Text> = Set(),
+  running: RunningTotal = RunningTotal.new(),
+  room: Text = "",
+  unused: UnusedColumns = UnusedColumns {},
+}
+
+// People often name a room only once, on its first item or on a row of its own.
+fn Reader.follow_room(edit self, written: Written) {
+  cell = written.cell(:room)
+  if not cell.is_empty() { @room = input.stated_or_blank(cell) }
+}
+
+fn Reader.read_item(edit self, written: Written) -> Item {
+  @follow_room(written)
+  written.item(@room, edit @warnings)
+}
+
+fn Reader.warn_of_unused_cells(edit self, written: Written) {
+  row = written.row
+  for at, cell in row.cells {
+    if written.columns.any((_, used) => used == at) { continue }
+    heading = @header.cell(at)
+    if input.heading_key(heading).words().has("age") and not input.is_unstated(cell) {
+      advice = ". For ages, change \"{heading}\" to Age (Years) or Age (Months)"
+      @unused.warn(at, cell, row.number, edit @warnings, advice)
+    } else if is_money_under(heading, cell) {
+      @unused.warn(at, cell, row.number, edit @warnings)
+    }
+  }
+}
+
+fn Reader.add_item(edit self, take item: Item, written: Written) {
+  if not @numbers.add(input.number_key(item.number)) {
+    fail written.row.problem("another item is numbered {item.number} too")
+  }
+
+  @warn_of_unused_cells(written)
+  @running.add(item.total)
+  @items.push(item)
+  @item_rows.push(written.row)
+}
+
+fn Reader.add_row(edit self, written: Written) {
+  row = written.row
+  row.check_width(@header)
+  match written.role(@room, @running) {
+    :item => @add_item(@read_item(written), written)
+    :item_or_total => {
+      item = @read_item(written)
+      @warnings.push(row.problem(input.counted_total(item.description)))
+      @add_item(item, written)
+    }
+    :plain_total(total) => if not @running.explains(total) {
+      @warnings.push(row.problem("the total {dollars(total)} isn't the sum of the items above it"))
+    }
+    :unclear_total => @warnings.push(written.left_out("this is taken for a total"))
+    :total_in_other_words => {
+      // Like an item, it may name a room or have an age that can't be read.
+      _ = @read_item(written)
+      @warnings.push(written.left_out("this is taken for a total"))
+    }
+    :empty_total => {}
+    :room => {
+      @follow_room(written)
+      if written.may_have_money() { @warnings.push(written.left_out("this is taken for a room")) }
+    }
+  }
+}
+
 fn read_items(
   rows: [Row],
   header: Row,
   columns: Map<Field, Int>,
   edit warnings: List<Problem>,
 ) -> List<Item> {
-  var items = List<Item>(), numbers = Set<Text>(), running = RunningTotal.new(), room = ""
-  var unused = UnusedColumns {}, item_rows = List<Row>()
-  for row in rows {
-    row.check_width(header)
-    if is_total_row(row, columns, room) {
-      if total_warning(row, columns, room, running) is some(warning) { warnings.push(warning) }
-      continue
-    }
-
-    // People often name a room only once, on its first item or on a row of its own.
-    named_room = row.cell(columns.get(:room))
-    if not named_room.is_empty() {
-      room = input.stated_or_blank(named_room)
-      if row.cells.count(cell => not cell.is_empty()) == 1 {
-        if left_out(row, columns, "this is taken for a room") is some(warning) {
-          warnings.push(warning)
-        }
-
-        continue
-      }
-    }
-
-    item = read_item(row, columns, room, edit warnings)
-    match reading_of(item, row, columns, running) {
-      :item => {}
-      :doubtful => warnings.push(row.problem(input.counted_total(item.description)))
-      :total => {
-        warnings.push(
-          left_out(row, columns, "this is taken for a total") else panic("an item has money")
-        )
-        continue
-      }
-    }
-
-    if not numbers.add(input.number_key(item.number)) {
-      fail row.problem("another item is numbered {item.number} too")
-    }
-
-    for at, cell in row.cells {
-      if columns.any((_, used) => used == at) { continue }
-      heading = header.cell(at)
-      if input.heading_key(heading).words().has("age") and not input.is_unstated(cell) {
-        advice = ". For ages, change \"{heading}\" to Age (Years) or Age (Months)"
-        unused.warn(at, cell, row.number, edit warnings, advice)
-      } else if is_money_under(heading, cell) {
-        unused.warn(at, cell, row.number, edit warnings)
-      }
-    }
-
-    running.add(item.total)
-    items.push(item)
-    item_rows.push(row)
-  }
-
-  warnings += input.cut_counts(item_rows, columns.get(:quantity))
-  items
+  var reader = Reader { header }
+  for row in rows { reader.add_row(Written { row, columns }) }
+  warnings.append(take reader.warnings)
+  warnings += input.cut_counts(reader.item_rows, columns.get(:quantity))
+  reader.items
 }
 
 pub fn read(text: Str, edit warnings: List<Problem>) -> List<Item> {
   rows = input.csv_rows(text)
   for at, header in rows {
     columns = find_columns(header, rows[at + 1..]) else continue
-    warnings += rows[..at].filter_map(row => left_out(row, columns, "this is above the headings"))
+    for row in rows[..at] {
+      above = Written { row, columns }
+      if above.may_have_money() { warnings.push(above.left_out("this is above the headings")) }
+    }
+
     if not columns.has(:quantity) {
       warnings.push(header.problem("there's no Quantity column, so each item counts as one"))
     }
