@@ -31,7 +31,7 @@ pub fn Confirmed.is_open(self, item: Size, line: Size) -> Bool {
 data Pairing { row: Int, pair: Pair, count: Count }
 
 // Returns the most units that a pair could still be given.
-fn room_for(pair: Pair, taken: Allocation, items: [Item], lines: [Line]) -> Int {
+fn free_units_of_pair(pair: Pair, taken: Allocation, items: [Item], lines: [Line]) -> Int {
   item_free = taken.free_of_item(items, pair.item)
   min(item_free, taken.free_on_line(lines, pair.line) else item_free)
 }
@@ -48,7 +48,7 @@ fn add_link(edit taken: Allocation, pairing: Pairing, units: Int, items: [Item],
   Pair { item, line } = pairing.pair
   if taken.add(Link { item, line, units }, items, lines) { return }
 
-  free = room_for(pairing.pair, taken, items, lines)
+  free = free_units_of_pair(pairing.pair, taken, items, lines)
   short = if free < taken.free_of_item(items, item) {
     "line {lines[line].number}"
   } else {
@@ -110,7 +110,7 @@ fn links_for(pairings: [Pairing], items: [Item], lines: [Line]) -> List<Link> {
   // A blank count, or "lot", asks for all that the stated ones leave. Blanks don't make way for
   // each other, or the order of the rows would decide whose count was reduced.
   blanks = pairings.filter(pairing => pairing.count is :blank | :lot)
-  counts = blanks.map(pairing => room_for(pairing.pair, taken, items, lines))
+  counts = blanks.map(pairing => free_units_of_pair(pairing.pair, taken, items, lines))
   for at, pairing in blanks {
     invariant every done in blanks[..at] { has_link(taken.links, done) }
 

@@ -11,38 +11,38 @@ pub type Why = check | question | candidate | lot | missing
 pub data Offer { why: Why, line: Size? = none, units: Int? = none }
 
 // What the dispute sheet says of one item.
-data Standing {
+data ItemFindings {
   matched: List<Size> = [],  // The lines that it's on.
   checks: List<Offer> = [],
   asked: List<Size> = [],  // The lines that a question offers it.
   unmatched: Int = 0,
-  finding: Kind? = none,  // What its unmatched units are listed under.
+  unmatched_kind: Kind? = none,  // What its unmatched units are listed under.
 }
 
 pub type Offers {
   dispute: read Dispute,
   settled: read Confirmed,
-  standings: List<Standing>,
+  findings: List<ItemFindings>,
   unmatched_on_line: List<Int?>,  // A lot has no count.
   unclaimed: List<Size>,  // The counted lines that have units under "Valued but not claimed".
   agreeing: Map<Text, List<Bool>>,  // For a room of ours, whether each line's agrees with it.
 }
 
 pub fn Offers.new(dispute: Dispute, settled: Confirmed) -> Offers {
-  var standings = List.filled(dispute.items.size, Standing {})
+  var findings = List.filled(dispute.items.size, ItemFindings {})
   var unmatched_on_line = List<Int?>.filled(dispute.lines.size, none)
   var unclaimed = List<Size>(), agreeing = Map<Text, List<Bool>>()
   for entry in dispute.entries {
     match (entry.item, entry.line) {
       (some(item), some(line)) => {
-        standings[item].matched.push(line)
+        findings[item].matched.push(line)
         if dispute.is_to_check(entry) {
-          standings[item].checks.push(Offer { why: :check, line, units: entry.units })
+          findings[item].checks.push(Offer { why: :check, line, units: entry.units })
         }
       }
       (some(item), none) => {
-        standings[item].unmatched = entry.units else panic("an item always has a count")
-        standings[item].finding = entry.kind
+        findings[item].unmatched = entry.units else panic("an item always has a count")
+        findings[item].unmatched_kind = entry.kind
 
         // Comparing rooms is slow, and many items share one.
         ours = dispute.items[item]
@@ -59,22 +59,22 @@ pub fn Offers.new(dispute: Dispute, settled: Confirmed) -> Offers {
   }
 
   for question in dispute.matching.questions {
-    for pair in question.choices { standings[pair.item].asked.push(pair.line) }
+    for pair in question.choices { findings[pair.item].asked.push(pair.line) }
   }
 
   unclaimed.sort()
-  Offers { dispute, settled, standings, unmatched_on_line, unclaimed, agreeing }
+  Offers { dispute, settled, findings, unmatched_on_line, unclaimed, agreeing }
 }
 
 // Offers no more than both sides have unmatched, so that a yes can always stand.
 fn Offers.offer(self, why: Why, item: Size, line: Size) -> Offer {
-  ours = @standings[item].unmatched
+  ours = @findings[item].unmatched
   Offer { why, line, units: min(ours, @unmatched_on_line[line] else ours) }
 }
 
 // Whether the pair is neither matched nor settled by an answer.
 fn Offers.is_open(self, item: Size, line: Size) -> Bool {
-  @settled.is_open(item, line) and not @standings[item].matched.has(line)
+  @settled.is_open(item, line) and not @findings[item].matched.has(line)
 }
 
 // The family isn't asked again about a pair that they've answered, or closed with "none".
@@ -85,14 +85,15 @@ spec fn is_unsettled(settled: Confirmed, item: Size, offer: Offer) -> Bool {
     and not settled.closed_lines.has(line)
 }
 
-data Candidate { line: Size, points: Int, distance: Usd }
+// A line that may be offered as a candidate, with how far its price is from the item's.
+data ScoredLine { line: Size, points: Int, distance: Usd }
 
-fn Candidate.beats(self, other: Candidate) -> Bool {
+fn ScoredLine.beats(self, other: ScoredLine) -> Bool {
   @points > other.points or (@points == other.points and @distance < other.distance)
 }
 
 // Returns the best three and any that tie with the third, best first.
-fn shortlist(candidates: [Candidate]) -> List<Candidate> {
+fn shortlist(candidates: [ScoredLine]) -> List<ScoredLine> {
   claim result.size >= min(candidates.size, 3)
   claim every kept in result { candidates.has(kept) }
 
@@ -113,20 +114,20 @@ fn Offers.candidates(self, item: Size, agrees: [Bool]) -> List<Offer> {
   claim every offer in result { is_unsettled(@settled, item, offer) }
 
   (ours, age) = (@dispute.items[item].price(), @dispute.items[item].age)
-  var candidates = List<Candidate>()
+  var candidates = List<ScoredLine>()
   for at in @unclaimed {
     line = @dispute.lines[at]
     theirs = line.price() else panic("an unclaimed line has units")
     if theirs > ours * 2 or not @is_open(item, at) { continue }
     signs = [
       agrees[at],
-      @unmatched_on_line[at] == @standings[item].unmatched,
+      @unmatched_on_line[at] == @findings[item].unmatched,
       age is not none and age == line.age,
       theirs <= ours <= theirs * 2,
     ]
 
     points = signs.count(holds => holds)
-    candidates.push(Candidate { line: at, points, distance: (ours - theirs).abs() })
+    candidates.push(ScoredLine { line: at, points, distance: (ours - theirs).abs() })
   }
 
   shortlist(candidates).map(each => @offer(:candidate, item, each.line))
@@ -148,15 +149,15 @@ fn Offers.lots(self, item: Size, agrees: [Bool]) -> List<Offer> {
 
 // Returns an item's open rows, in order.
 pub fn Offers.for_item(self, item: Size) -> List<Offer> {
-  standing = @standings[item]
-  var offers = standing.checks.sorted_by(offer => offer.line else panic("a match has a line"))
-  offers += standing.asked.sorted().map(line => @offer(:question, item, line))
-  if standing.finding is some(:missing | :reduced_count) {
+  found = @findings[item]
+  var offers = found.checks.sorted_by(offer => offer.line else panic("a match has a line"))
+  offers += found.asked.sorted().map(line => @offer(:question, item, line))
+  if found.unmatched_kind is some(:missing | :reduced_count) {
     agrees = @agreeing.get(@dispute.items[item].room) else panic("each such room was compared")
     offers += @candidates(item, agrees) + @lots(item, agrees)
   }
 
-  if standing.finding is some(:missing) and not @settled.closed_items.has(item) {
+  if found.unmatched_kind is some(:missing) and not @settled.closed_items.has(item) {
     offers.push(Offer { why: :missing })
   }
 

@@ -1,8 +1,8 @@
-// Splits a problem into parts that share no item or line. The ways of keeping each part's repeats
+// Splits a contest into parts that share no item or line. The ways of keeping each part's repeats
 // are then tried apart, and not in every combination with those of the others.
 import graph
 import ./assignment { Link, Pair, Solution }
-import ./ways { Edge, Problem, Repeat }
+import ./ways { Edge, Contest, Repeat }
 
 // A part numbers its items and lines from 0. These lists have their positions in the whole.
 data Part {
@@ -72,7 +72,7 @@ pub fn solve(
   var whole = Solution { certain: [], tied: [], short: Set(), spare: Set(), total: 0 }
   for part in take split(wanted.size, offered.size, edges, repeats) {
     (items, lines) = (take part.items, take part.lines)
-    best = Problem.new(
+    best = Contest.new(
       items.map(at => wanted[at]),
       lines.map(at => offered[at]),
       take part.edges,

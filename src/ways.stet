@@ -18,7 +18,8 @@ pub fn Edge.pair(self) -> Pair { Pair { item: @item, line: @line } }
 // Each of these lines repeats each of these items, and the family has left all those pairs open.
 pub data Repeat { items: List<Size>, lines: List<Size> }
 
-pub type Problem {
+// Items that compete for lines. `wanted` and `offered` are the free units of each.
+pub type Contest {
   wanted: List<Int>,
   offered: List<Int>,
   edges: List<Edge>,
@@ -27,12 +28,12 @@ pub type Problem {
   on_line: List<List<Size>>,
 }
 
-pub fn Problem.new(
+pub fn Contest.new(
   wanted: [Int],
   offered: [Int],
   take edges: List<Edge>,
   repeats: [Repeat],
-) -> Problem {
+) -> Contest {
   var of_item = List.filled(wanted.size, List<Size>())
   var on_line = List.filled(offered.size, List<Size>())
   for at, edge in edges {
@@ -40,7 +41,7 @@ pub fn Problem.new(
     on_line[edge.line].push(at)
   }
 
-  Problem {
+  Contest {
     wanted: copy wanted,
     offered: copy offered,
     edges,
@@ -50,7 +51,7 @@ pub fn Problem.new(
   }
 }
 
-fn Problem.plan(self) -> Plan {
+fn Contest.plan(self) -> Plan {
   Plan.new(@wanted, @offered, @edges.map(edge => Candidate {
     item: edge.item,
     line: edge.line,
@@ -59,20 +60,20 @@ fn Problem.plan(self) -> Plan {
 }
 
 // Returns the positions of the edges of a repeat's items.
-fn Problem.from_items(self, repeat: Repeat) -> List<Size> {
+fn Contest.from_items(self, repeat: Repeat) -> List<Size> {
   repeat.items.flat_map(item => @of_item[item])
 }
 
-fn Problem.to_lines(self, repeat: Repeat) -> List<Size> {
+fn Contest.to_lines(self, repeat: Repeat) -> List<Size> {
   repeat.lines.flat_map(line => @on_line[line])
 }
 
-fn Problem.every_repeat(self) -> List<Size> { List.filled_by(@repeats.size, at => Size(at)) }
+fn Contest.every_repeat(self) -> List<Size> { List.filled_by(@repeats.size, at => Size(at)) }
 
 data Outlook { unplaced: Set<Int>, lending: Set<Int> = Set() }
 
 // Says what follows from matching `pairs`, and leaving the items in `short` with units on no line.
-fn Problem.outlook(self, pairs: Set<Pair>, short: Set<Int>) -> Outlook {
+fn Contest.outlook(self, pairs: Set<Pair>, short: Set<Int>) -> Outlook {
   var outlook = Outlook { unplaced: short }
   for edge in @edges {
     if not pairs.has(edge.pair()) { continue }
@@ -91,7 +92,7 @@ fn Outlook.is_lent(self, repeat: Repeat) -> Bool { repeat.lines.any(line => @len
 
 // Returns those of `repeats` with an item that one of `best` leaves unplaced, and a line that one
 // of them lends. With `must_use`, a line with a unit unused counts as lent.
-fn Problem.at_risk(self, best: Solution, repeats: [Size], must_use: Bool = false) -> List<Size> {
+fn Contest.at_risk(self, best: Solution, repeats: [Size], must_use: Bool = false) -> List<Size> {
   var outlook = @outlook(best.possible(), best.short)
   if must_use { outlook.lending.add_all(best.spare) }
   repeats.filter(at => outlook.is_unplaced(@repeats[at]) and outlook.is_lent(@repeats[at]))
@@ -100,7 +101,7 @@ fn Problem.at_risk(self, best: Solution, repeats: [Size], must_use: Bool = false
 // To fill lines is to close them to loans, and leave none of their units unused.
 type Way = place_items | close_lines | fill_lines
 
-fn Problem.add_limits(self, edit limits: Limits, repeat: Repeat, way: Way) {
+fn Contest.add_limits(self, edit limits: Limits, repeat: Repeat, way: Way) {
   if way == :place_items {
     limits.barred += @from_items(repeat).filter(at => @edges[at].is_vague)
     limits.whole_items += repeat.items
@@ -112,7 +113,7 @@ fn Problem.add_limits(self, edit limits: Limits, repeat: Repeat, way: Way) {
 
 // Often one way covers the other, as it does for an item of one unit, whose own line of one unit is
 // the only one with all of its words. Then only the wider one is returned.
-fn Problem.ways_for(self, repeat: Repeat, plan: Plan, must_use: Bool) -> List<Way> {
+fn Contest.ways_for(self, repeat: Repeat, plan: Plan, must_use: Bool) -> List<Way> {
   var homes = Set.of(repeat.lines), takers = Set.of(repeat.items)
   for at in @from_items(repeat) {
     if plan.is_open(at) and not @edges[at].is_vague { homes.add(@edges[at].line) }
@@ -122,11 +123,12 @@ fn Problem.ways_for(self, repeat: Repeat, plan: Plan, must_use: Bool) -> List<Wa
     if plan.is_open(at) and not @edges[at].is_loan { takers.add(@edges[at].item) }
   }
 
-  // Unless their homes have room to spare, placing the items fills the lines. And unless the takers
-  // are too many, filling the lines places the items.
-  has_room = homes.keys().sum(line => @offered[line]) > repeat.items.sum(item => @wanted[item])
+  // Unless their homes have units to spare, placing the items fills the lines. And unless the
+  // takers are too many, filling the lines places the items.
+  has_spare_units =
+    homes.keys().sum(line => @offered[line]) > repeat.items.sum(item => @wanted[item])
   is_crowded = takers.keys().sum(item => @wanted[item]) > repeat.lines.sum(line => @offered[line])
-  match (has_room, must_use) {
+  match (has_spare_units, must_use) {
     (false, false) => [:close_lines]
     (false, true) => [:fill_lines]
     (true, false) => [:close_lines, :place_items]
@@ -135,7 +137,7 @@ fn Problem.ways_for(self, repeat: Repeat, plan: Plan, must_use: Bool) -> List<Wa
 }
 
 type Search {
-  problem: read Problem,
+  contest: read Contest,
   repeats: List<Size>,  // These have to be kept.
   must_use: Bool = false,
   found: Solution? = none,  // The best that keep them, of those that were tried.
@@ -150,7 +152,7 @@ fn Search.try_plan(edit self, plan: Plan) {
 
   // A total can only fall as a plan is narrowed. An equal one has to be followed, since it may tie.
   if @found is some(found) and found.total > best.total { return }
-  at_risk = @problem.at_risk(best, @repeats, @must_use)
+  at_risk = @contest.at_risk(best, @repeats, @must_use)
   if not at_risk.is_empty() { return @try_ways(plan, at_risk) }
   @found = if @found is some(found) and found.total == best.total {
     found.joined(best)
@@ -169,27 +171,27 @@ fn Search.try_ways(edit self, plan: Plan, at_risk: [Size]) {
 // The repeats that have only one way are kept all at once. If there are none, the first of the
 // others is tried both ways.
 fn Search.branches(edit self, plan: Plan, at_risk: [Size]) -> List<Limits> {
-  ways = at_risk.map(at => @problem.ways_for(@problem.repeats[at], plan, @must_use))
+  ways = at_risk.map(at => @contest.ways_for(@contest.repeats[at], plan, @must_use))
   if ways.all(each => each.size > 1) {
     if @forks_left == 0 { fail TooManyWays {} }
     @forks_left -= 1
     return ways[0].map(way => {
       var limits = Limits {}
-      @problem.add_limits(edit limits, @problem.repeats[at_risk[0]], way)
+      @contest.add_limits(edit limits, @contest.repeats[at_risk[0]], way)
       limits
     })
   }
 
   var limits = Limits {}
   for k, at in at_risk {
-    if ways[k] is [only] { @problem.add_limits(edit limits, @problem.repeats[at], only) }
+    if ways[k] is [only] { @contest.add_limits(edit limits, @contest.repeats[at], only) }
   }
 
   [limits]
 }
 
 // A repeat may score too little to have an edge, as MOUSE does for "mice".
-fn Problem.unscored(self, repeat: Repeat) -> List<Edge> {
+fn Contest.unscored(self, repeat: Repeat) -> List<Edge> {
   scored = Set.of(@to_lines(repeat).map(at => @edges[at].pair()))
   repeat.items
     .flat_map(item => repeat.lines.map(line => Edge {
@@ -205,7 +207,7 @@ fn Problem.unscored(self, repeat: Repeat) -> List<Edge> {
 // Returns both pairs of each move that would take a unit of a contested item or line to an unused
 // line that scores the same. It leaves out a move only if that's sure to break the rule, so beside
 // another tie it may ask one choice too many.
-fn Problem.even_moves(self, best: Solution, contested: [Size]) -> Set<Pair> {
+fn Contest.even_moves(self, best: Solution, contested: [Size]) -> Set<Pair> {
   in_question = Set.of(best.tied.map(pair => Int(pair.item)))
   sure = @outlook(Set.of(best.certain.map(link => link.pair())), best.short.difference(in_question))
   placed = Set.of(@repeats.filter(each => sure.is_lent(each)).flat_map(each => each.items))
@@ -235,7 +237,7 @@ fn Problem.even_moves(self, best: Solution, contested: [Size]) -> Set<Pair> {
 }
 
 // `plan` is the best by the scores alone, and is kept so if edges are added.
-fn Problem.try_every_way(edit self, edit plan: Plan, max_forks: Int) -> Solution {
+fn Contest.try_every_way(edit self, edit plan: Plan, max_forks: Int) -> Solution {
   var contested = List<Size>(), forks_left = max_forks
   var best = plan.solution()
 
@@ -246,13 +248,13 @@ fn Problem.try_every_way(edit self, edit plan: Plan, max_forks: Int) -> Solution
     contested += at_risk
     added = at_risk.flat_map(at => @unscored(@repeats[at]))
     if not added.is_empty() {
-      self = Problem.new(@wanted, @offered, @edges + added, @repeats)
+      self = Contest.new(@wanted, @offered, @edges + added, @repeats)
       plan = @plan()
     }
 
     // It would keep the rule to leave a line unused, and its item on a vaguer one that scores
     // better. That's no help to the family, so it isn't done for a better total.
-    var using = Search { problem: self, repeats: contested, must_use: true, forks_left }
+    var using = Search { contest: self, repeats: contested, must_use: true, forks_left }
     using.try_ways(plan, contested)
     forks_left = using.forks_left
     best = using.found else panic("each line can go to the items that it repeats")
@@ -262,7 +264,7 @@ fn Problem.try_every_way(edit self, edit plan: Plan, max_forks: Int) -> Solution
 
   // But nor may that settle a tie.
   var free = Search {
-    problem: self,
+    contest: self,
     forks_left,
     repeats: @every_repeat(),
     found: best,
@@ -276,7 +278,7 @@ fn Problem.try_every_way(edit self, edit plan: Plan, max_forks: Int) -> Solution
 
 // Closes the line of every repeat that's at risk, and asks about all of its items and lines. Any
 // other way of keeping the rule would lend one of those lines, so no tie is settled unasked.
-fn Problem.ask_about_repeats(self, take by_scores: Plan) -> Solution {
+fn Contest.ask_about_repeats(self, take by_scores: Plan) -> Solution {
   var plan = by_scores, closed = List<Size>()
   loop {
     best = plan.solution()
@@ -291,7 +293,7 @@ fn Problem.ask_about_repeats(self, take by_scores: Plan) -> Solution {
 }
 
 // Returns the repeats' own pairs, and any others that `best` gives their items and lines.
-fn Problem.pairs_around(self, repeats: [Size], best: Solution) -> Set<Pair> {
+fn Contest.pairs_around(self, repeats: [Size], best: Solution) -> Set<Pair> {
   possible = best.possible()
   var pairs = Set<Pair>()
   for at in repeats {
@@ -306,10 +308,10 @@ fn Problem.pairs_around(self, repeats: [Size], best: Solution) -> Set<Pair> {
 }
 
 // The ways can double with each repeat, so the search is held to `max_work`. A fork costs about as
-// much as the problem has edges, and a little more.
-pub fn Problem.solve(take self, max_work: Int) -> Solution {
-  var problem = self, plan = problem.plan()
-  problem.try_every_way(edit plan, max_work / (problem.edges.size + 2000)) catch TooManyWays(_) {
-    problem.ask_about_repeats(plan)
+// much as the contest has edges, and a little more.
+pub fn Contest.solve(take self, max_work: Int) -> Solution {
+  var contest = self, plan = contest.plan()
+  contest.try_every_way(edit plan, max_work / (contest.edges.size + 2000)) catch TooManyWays(_) {
+    contest.ask_about_repeats(plan)
   }
 }
