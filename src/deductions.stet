@@ -22,14 +22,10 @@ fn rate_of(line: Line) -> Percent {
   )
 }
 
-fn at_rate(line: Line, rate: Percent) -> Usd {
-  line.cost.mul_div(rate.units, 100_00, :half_up) else panic("a rate is at most 100%")
-}
-
 // Returns what the line's deduction has over `fair`, if that's more than rounding explains.
 fn excess_over(line: Line, fair: Usd, because: Str) -> Excess? {
   amount = line.deduction() - fair
-  if amount <= max(at_rate(line, rate_tolerance), 0.01) { return none }
+  if amount <= max(figures.at_rate(line.cost, rate_tolerance), 0.01) { return none }
   Excess {
     amount,
     reason: "{short(rate_of(line))}% ({dollars(line.deduction())}) was taken off, but {because}, which would make it {dollars(fair)}.",
@@ -38,7 +34,7 @@ fn excess_over(line: Line, fair: Usd, because: Str) -> Excess? {
 
 fn over_printed_rate(line: Line) -> Excess? {
   rate = try line.printed_rate
-  excess_over(line, at_rate(line, rate), "the line itself says {short(rate)}%")
+  excess_over(line, figures.at_rate(line.cost, rate), "the line itself says {short(rate)}%")
 }
 
 // A line for several items is given the benefit of the oldest one's age.

@@ -110,6 +110,11 @@ pub fn read_percent(text: Str) -> Percent? {
   if percent <= 100 { percent } else { none }
 }
 
+// Returns `rate` percent of an amount, to the nearest cent.
+pub fn at_rate(amount: Usd, rate: Percent) -> Usd {
+  amount.mul_div(rate.units, 100_00, :half_up) else panic("a rate is at most 100%")
+}
+
 // Writes an amount for a sentence, as in "$1,234.50" or "-$3.00".
 pub fn dollars(amount: Usd) -> Text {
   sign = if amount < 0 { "-" } else { "" }

@@ -43,7 +43,7 @@ fn Printed.sign(self) -> Sign? {
 
   tax = @tax()
   fits = [total, total + deduction].map(cost => {
-    [cost, cost - tax].any(each => (share(each, rate) - deduction).abs() <= 0.01)
+    [cost, cost - tax].any(each => (figures.at_rate(each, rate) - deduction).abs() <= 0.01)
   })
 
   sign_of(fits[0], fits[1])

@@ -45,14 +45,10 @@ fn Printed.taken(self) -> Taken {
   }
 }
 
-fn share(cost: Usd, rate: Percent) -> Usd {
-  cost.mul_div(rate.units, 100_00, :half_up) else panic("a rate is at most 100%")
-}
-
 fn Taken.is_nothing(self) -> Bool { (@amount else 0) == 0 and (@rate else 0) == 0 }
 
 fn Taken.left_of(self, cost: Usd) -> Usd {
-  if @amount is some(amount) { cost - amount } else { cost - share(cost, @rate else 0) }
+  if @amount is some(amount) { cost - amount } else { cost - figures.at_rate(cost, @rate else 0) }
 }
 
 // Returns the cost that leaves `value` once `rate` is taken off. A rate of 100% doesn't show it.
