@@ -46,6 +46,12 @@ fn price_points(item: Item, line: Line, line_quantity: Int) -> Int {
   points_for_ratio(Int(min(ours, theirs) * 100 / max(ours, theirs)))
 }
 
+// Lacking a room isn't sharing one. But if nothing has a room, every pair gets the points for it,
+// so that such files don't need a closer fit to make a match.
+fn room_points(ours: [Text], theirs: [Text], has_no_rooms: Bool) -> Int {
+  points_if(has_no_rooms or (not ours.is_empty() and words.is_same_room(ours, theirs)), 8)
+}
+
 fn counted_points(item: Item, wording: Wording, line: Line, valued: [Text], quantity: Int) -> Int? {
   // A line with more units than the item may be a group that's named only by its category.
   shared = words.overlap(wording.description, wording.noun, valued) else {
@@ -111,13 +117,9 @@ pub fn fits(items: [Item], lines: [Line]) -> List<Fit> {
   valued = lines.map(line => words.split(line.description))
   item_rooms = items.map(item => words.split_room(item.room))
   line_rooms = lines.map(line => words.split_room(line.room))
-
-  // Lacking a room isn't sharing one. But if nothing has a room, every pair gets the points for it,
-  // so that such files don't need a closer fit to make a match.
   has_no_rooms = item_rooms.all(room => room.is_empty()) and line_rooms.all(room => room.is_empty())
   var index = LineIndex.new(valued), found = List<Fit>()
   for item_at, item in items {
-    room = item_rooms[item_at]
     wording = Wording {
       description: words.split(item.description),
       noun: words.head_noun(item.description),
@@ -133,9 +135,7 @@ pub fn fits(items: [Item], lines: [Line]) -> List<Fit> {
       }
 
       var points = own_points else continue
-      if has_no_rooms or (not room.is_empty() and words.is_same_room(room, line_rooms[at])) {
-        points += 8
-      }
+      points += room_points(item_rooms[item_at], line_rooms[at], has_no_rooms)
 
       // A line that's counted for this item matches it, though a word such as VARIOUS costs points.
       if points < least_points and lots.is_counted_for(line, item) { points = least_points }
