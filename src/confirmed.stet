@@ -122,8 +122,48 @@ fn links_for(pairings: [Pairing], items: [Item], lines: [Line]) -> List<Link> {
 
 // Fails if the answers can't all stand.
 pub fn Confirmed.new(given: [Given], items: [Item], lines: [Line]) -> Confirmed {
+  // Each pairing has its link, unless it's ruled out, and there's no other link.
+  claim if succeeds {
+    every each in given {
+      if each.answer is :pairing(pair, count)
+          and (count is :blank | :lot or (count is :exactly(units) and units > 0)) {
+        has_link(result.links, Pairing { row: each.row, pair, count })
+      }
+    }
+  }
+
+  claim if succeeds {
+    every link in result.links {
+      any each in given {
+        each.answer is :pairing(pair, count)
+          and is_for(link, Pairing { row: each.row, pair, count })
+      }
+    }
+  }
+
+  // The matcher is told of everything that was settled.
+  claim if succeeds {
+    every each in given {
+      match each.answer {
+        :pairing(pair, _) => result.decided.has(pair)
+        :no_line(item) => result.closed_items.has(item)
+        :no_item(line) => result.closed_lines.has(line)
+      }
+    }
+  }
+
   var confirmed = Confirmed { answers: given.map(each => each.answer) }, pairings = List<Pairing>()
-  for each in given {
+  for at, each in given {
+    invariant every done in given[..at] {
+      if done.answer is :pairing(pair, count) {
+        pairings.has(Pairing { row: done.row, pair, count })
+      }
+    }
+
+    invariant every pairing in pairings {
+      given.has(Given { row: pairing.row, answer: :pairing(pairing.pair, pairing.count) })
+    }
+
     match each.answer {
       :pairing(pair, count) => {
         confirmed.decided.add(pair)
