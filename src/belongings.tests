@@ -103,6 +103,13 @@ test "a total in other words isn't claimed a second time" {
   expect items.sum(item => item.total) == 1000
 }
 
+test "a total in other words may name the room of the items below it, and a plain one doesn't" {
+  (label, room) = each(("Total amount claimed", "Hall"), ("Total", "Den"))
+  var warnings = List<Problem>()
+  text = "Room,Item,Qty,Total\nDen,Sofa,1,900\nHall,{label},,900\n,Coat,1,50"
+  expect read(text, edit warnings).map(item => item.room) == ["Den", room]
+}
+
 test "a row that may be a total or an item is counted, with a warning" {
   row = each(",Total Gym,1,50", ",Total Gym,,900", "2,Total Gym,2,900")
   expect warnings_in("No,Item,Qty,Total\n1,Mat,1,50\n{row}")

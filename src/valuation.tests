@@ -179,6 +179,17 @@ test "a lot or a measure has no count" {
     == [none, none, none, none, 12, 0]
 }
 
+test "a MISC in the wrapped rest of a description makes no lot" {
+  lines = lines_in(header + sofa + "     MISC")
+  expect lines[0].description == "SOFA MISC" and Case.unanswered([], lines).lines[0].quantity == 1
+}
+
+test "a line of one that says total gets a warning only if it may be a lot" {
+  expect warnings_in(header + "1    TOTAL GYM         1 EA    50.00     0.00    50.00") == []
+  expect warnings_in(header + "1    MISC TOTAL        1 EA    50.00     0.00    50.00")
+    == ["this is counted, though it may be a total. If it is, delete it: MISC TOTAL"]
+}
+
 test "money that's left out or doesn't add up gets a warning" {
   expect warnings_in(
     header + sofa + """
