@@ -1,6 +1,16 @@
 # Fire Claim Line Matcher
 
-`claimmatch` lines up a family's list of lost belongings with the insurer's reworded and regrouped valuation. It writes a dispute sheet of what was dropped, reduced, lumped together or marked down too far for its age.
+After a house fire, a family sends its insurer a list of what it lost, and gets back a valuation in which things are renumbered, reworded and regrouped. `claimmatch` is a command that lines the two up. It writes a dispute sheet of what was dropped, reduced, lumped together or marked down too far for its age.
+
+## The two files that you need
+**The claim** is your spreadsheet, saved as CSV, like [this one](example/claim.csv). It needs a column headed Description, and either Price (for one) or Total. It may also have Item #, Quantity, Room, Category and Age. Without Item #, an item goes by its row number.
+
+**The valuation** is the insurer's, as fixed-width text with its headings on one line, like [this one](example/valuation.txt). It needs LINE, DESCRIPTION, QTY, and at least one of PRICE (for one), RCV (the cost to replace all) and ACV (what's left after the deduction for age). It may also have ROOM, CAT, UNIT, TAX, AGE, DEP% and DEPREC. Page headers, room headings, wrapped descriptions, totals and a cover letter can stay in, within the [limits](#limits) below.
+
+Columns are found by their headings, in any order, and common variants are known. If yours isn't, change it to one of these.
+
+## Making the dispute sheet
+Build the program, and run it on the two files. You can run each example on this page as it stands, in order, from the project's folder.
 
     stet build -o tmp/claimmatch
     tmp/claimmatch example/claim.csv example/valuation.txt --out tmp/dispute.csv
@@ -22,16 +32,7 @@ That saves [a sheet like this one](example/dispute.csv), to open in a spreadshee
 
 Each row of the sheet explains one part of the gap. Prices are compared before deductions for age, which have rows of their own. Matching is guesswork, so read the sheet before you send it, starting with the rows whose Match column says `check`.
 
-## A line that repeats your words
-A counted line *repeats* an item when both descriptions have the same words, two or more, apart from order, case, accents, punctuation, plurals and filler such as "of". Whatever the prices, such a line gives no unit to an item that lacks one of those words, while the repeated item has units that are missing, reduced, or on a line that lacks one of them. So SAMSUNG 65 INCH TV at $500 is your $1,200 "Samsung 65 inch TV", marked down, and not your $500 "Samsung 43 inch TV".
-
-Units to spare may go elsewhere. Items and lines that have all of those words and more still compete on price, count, room and age, and ties are still questions. What you confirmed or ruled out comes first.
-
-A line with a quantity of 1 and a word such as MISC or ASSORTED is usually a lot, which may stand for many items. But if the items that have just its words come to exactly one unit, as one "Assorted metric wrenches" does for MISC METRIC WRENCHES, it's a counted line, and this rule applies to it.
-
-**The rule's limit:** a synonym, an abbreviation or a chopped word is a different word, and a lot or a one-word line repeats nothing. So SAMSUNG 65 IN TV can still go to the 43 inch on price. But where the item's description and the line's each have a number that the other lacks, the match is marked `check`, unless you confirmed it. A number is any run of digits. Correct such a match as below.
-
-Where the rule can be kept in more than one way, the best is taken, and two that are equally good are a question. If there are too many ways to try in some seconds, as with thousands of near-alike items, the sheet asks about all of the items at stake. Such a claim is also costly: 5,000 items that each fit every line take about 45 seconds and 9 GB of memory.
+Read any warnings too, since they say what was left out, had to be guessed or didn't add up. The exit code is 0 if the sheet was written, 1 for a mistake in a file, 2 for a wrong command line or a file that can't be opened, and 3 if the sheet couldn't be written.
 
 ## Answering questions
 Where matches are equally good, the sheet asks. Put your answers, and any corrections, in a CSV file with the headings `Item,Line,Quantity`, and run it again:
@@ -45,7 +46,7 @@ All of your answers go in one file. A command that gives `--confirmed` or `-c` m
 | `3,103,` | Item 3 is on line 103, for as many units as both have. |
 | `3,103,2` | Exactly 2 of them are. The rest may match other lines. |
 | `3,103,0` | Item 3 is not line 103. |
-| `3,103,lot` | Line 103 is a lot, whatever quantity it shows, and item 3 is in it. Use this for a table and six chairs that became `DINING SET 1 EA`. |
+| `3,103,lot` | Line 103 is a lot, which may stand for many items whatever quantity it shows, and item 3 is in it. Use this for a table and six chairs that became `DINING SET 1 EA`. |
 | `3,none,` | Item 3 is on no line, beyond any that you confirmed. |
 | `none,103,` | Line 103 is for no item, beyond any that you confirmed. |
 
@@ -56,7 +57,7 @@ Much that's called missing was only valued in other words, as a Keurig may be a 
 
     tmp/claimmatch example/claim.csv example/valuation.txt --worksheet --out tmp/round1.csv
 
-Write `yes` or `no` under Answer, and hand the file back, for the dispute sheet or for the next worksheet. That ends with all the answers that you've given, so it's the only file to keep. Save it under a new name, since `--out` never overwrites an input.
+Write `yes` or `no` under Answer, and hand the file back, for the dispute sheet or for the next worksheet. The next worksheet ends with all the answers that you've given, so it's the only file to keep. Save it under a new name, since `--out` never overwrites an input.
 
     tmp/claimmatch example/claim.csv example/valuation.txt --confirmed tmp/round1.csv --out tmp/dispute.csv
     tmp/claimmatch example/claim.csv example/valuation.txt --confirmed tmp/round1.csv --worksheet --out tmp/round2.csv
@@ -79,33 +80,16 @@ The items with the largest totals come first. Each has these rows, by their Why:
 | `lot` | For those same items, each lot whose room agrees and whose price is at least yours. |
 | `missing` | If all of it is Missing, a row to say that it really is. |
 
-A candidate needs no shared word. It earns a point each for a room that agrees, as many unclaimed units as the item lacks, the same age, and a price from half of yours up to yours. With equal points, the nearer price is better. A price is for one unit or a whole lot, before deductions for age. No candidate or lot is offered for a pair that's matched, or that you've settled.
-
-With 6,000 items that are all missing, a worksheet takes about a second. Ties are never cut, so 3,000 identical items against as many identical lines make 9 million rows.
-
 ### Leaving off the small things
 `--min AMOUNT` leaves off the worksheet each item whose whole claimed total is less than AMOUNT. So forty $6 jars of spice stay at `--min 100`, and so does one thing at exactly $100.
 
-    tmp/claimmatch example/claim.csv example/valuation.txt --worksheet --min 100 --out tmp/round1.csv
+    tmp/claimmatch example/claim.csv example/valuation.txt --worksheet --min 100 --out tmp/large.csv
 
 It needs `--worksheet`. Write AMOUNT as in the claim: `100`, `99.50` or `'$1,000'`. A `$` needs those single quotes, or the shell will turn `$250` into `50`.
 
 Small items are still matched, and are on the dispute sheet with all of their questions. Any answers that you've already given about them stay at the end of the worksheet, so that none is lost. If any item lost a row, the summary ends by counting those items:
 
-    Left off the worksheet: 11 items, claimed at $487.00.
-
-## The two files
-Columns are found by their headings, in any order. Common variants are known. If yours isn't, change it to one of these.
-
-- **The claim** is the spreadsheet, saved as CSV. It needs Description, and either Price (for one) or Total. It may have Item #, Quantity, Room, Category and Age. Without Item #, an item goes by its row number.
-  - A column headed just Item will do for Description. Beside Description, it holds names if another column numbers the items, or if more than half of its filled cells have no digit. "Sofa" and "Brown leather" are then read as "Sofa, Brown leather". Otherwise it holds the items' numbers, which may be codes such as LR-1.
-  - Ages may be under Age (Years), Age (Months) or both, and add up, so 3 and 11 are "47 months". A blank beside a figure is 0, and two blanks are no age. A cell that names its own unit is believed. Any other filled column with the word "age" in its heading isn't used, and gets one warning.
-- **The valuation** is fixed-width text, with its headings on one line. It needs LINE, DESCRIPTION, QTY, and at least one of PRICE (for one), RCV (the cost to replace all) and ACV (what's left after the deduction for age). It may have ROOM, CAT, UNIT, TAX, AGE, DEP% and DEPREC. Page headers, room headings, wrapped descriptions, totals and a cover letter can stay in. Money in a letter isn't counted, and gets a warning.
-  - With no ACV, a column headed just TOTAL to the right of DEPREC or DEP% is the ACV, unless the other figures show that it's the cost before the deduction. **Where they don't settle it, it's read as ACV, with one warning.** If that's wrong, the deductions aren't taken off, and Allowed is too high. Change the heading to RCV.
-
-In the claim and in your answers, a count is read as its number alone, so "2 dozen" is 2. Each different word after a count gets one warning, which names its rows. These get none, singular or plural: each, ea, item, unit, piece, pc, pair, pr, set, box and pack.
-
-Read any warnings, since they say what was left out, had to be guessed or didn't add up. The exit code is 0 if the sheet was written, 1 for a mistake in a file, 2 for a wrong command line or a file that can't be opened, and 3 if the sheet couldn't be written.
+    Left off the worksheet: 4 items, claimed at $204.00.
 
 ## Limits
 The program gives no warning of any of these, so look for them yourself. When you change a heading in the valuation, keep the columns lined up.
@@ -126,9 +110,9 @@ The program gives no warning of any of these, so look for them yourself. When yo
 - **Your answers can be overwritten.** Sending the output onto the file of answers with `>` loses them, and so does `--out` if that file isn't also given to `--confirmed`. Save each worksheet under a new name.
 
 ## How far to trust it
-The proofs start from the items, lines and answers as they were read, and stop before anything is printed. Reading and printing are only tested, and a misread file gives a sheet that adds up and is wrong. So compare the summary's Claimed and Allowed with the totals in your files.
+Some of the rules are proved for every input, and the rest are only tested on examples and on randomly drawn files. The proofs start from the items, lines and answers as they were read, and stop before anything is printed. Reading and printing are only tested, and a misread file gives a sheet that adds up and is wrong. So compare the summary's Claimed and Allowed with the totals in your files.
 
-**Proved:**
+**These rules are proved.**
 - The listed differences add up to the gap between the two totals, to the cent. The claimed and allowed amounts each add up to their own total.
 - All of each item's money is listed under that item, and all of each line's under that line.
 - Unless your answers are refused, each pairing that you confirm becomes a confirmed match, with the count that you gave, and no other pair does. What a blank count comes to, and when a file is refused, are only tested.
@@ -137,32 +121,44 @@ The proofs start from the items, lines and answers as they were read, and stop b
 - `--min` keeps just the items that are claimed at its amount or more, dearest first, with ties in the claim's order. It counts another item as left off just when that had something to answer.
 - No file is written but `--out`, and only after checking that it isn't one of that run's inputs. Anything else that's already at `--out` is replaced without warning, even a worksheet that you've answered.
 
-**Checked on every run.** The search for matches isn't proved, and a match can be wrong. Its results are checked against these two rules, and it's proved that the program stops if either would be broken:
+**Two rules are checked on every run.** The search for matches isn't proved, and a match can be wrong. Its results are checked against these rules, and it's proved that the program stops if either would be broken:
 - No item is matched to more units than you claimed, and no line to more than it valued. A lot has no count, so it may hold any number. Telling which lines are lots is only tested.
 - Each pairing that you confirmed stands, with its count, and nothing that you ruled out is matched.
 
-**Only tested:**
-- Reading the three files and `--min`'s amount, and writing the sheet, the worksheet and the summary. That includes each row's item, line and count, and which matches are marked `confirmed`.
-- That a valuation which is printed from known figures reads back the same, or with a message, in several sets of columns, headings and pages.
-- That no deduction comes off twice without a warning, apart from the limit above, and what's made of TOTAL, RATE and a tax beside the cost, on drawn valuations.
-- That an age is the same however it's split between years and months, and that a column of ages which isn't used gets its warning, on drawn claims.
-- That a word such as "dozen" after a count gets its warning, on drawn claims and answers.
-- That a letter before, between or after the pages isn't taken for a header, and changes no line unsaid, on letters drawn from ten English sentences. Between pages, its last few words can be read as a room.
-- That the money in each row of drawn files reaches the sheet, or a message names that row, and that an item or a line with no money is listed too. An unnumbered "Total Gym" with no count, in a room called Gym, is read as that room's total.
-- That each word under Item or Description is in an item's description or number, or the file is refused, on drawn columns in any order.
-- That a row which says "total" isn't counted as a thing without a warning, unless its quantity is 1.
-- That every kind of answer stands, from drawn files to the sheet, against a model of the table under "Answering questions".
-- What an Answer means, and which rows a worksheet has and in what order. The rows are checked on drawn claims, against a model that works from the dispute sheet.
-- That a second `--confirmed` is refused, and so is a file that has a `yes` or a `no` but no Answer column, on drawn commands and files.
-- That `--min` takes away the open rows of small items and no other row, and that the summary counts and adds up the items that lost one, on drawn claims and answers.
-- That a worksheet which is handed back untouched changes nothing, with or without `--min`, and that any one open row stands if it's answered `yes`, on drawn claims and answers.
-- That a line which says MISC or the like is counted just where its words were claimed once, on drawn files.
-- That a match whose numbers disagree is never called `likely`, on every pair of eleven ways to write a size.
-- That ties become questions on the sheet, against trying every assignment on small cases, and that twin items or lines fare the same.
-- That lacking a room is no better than being in a different one, on drawn claims.
-- That the order of the rows decides no match, finding or cent.
-- That a line never passes over an item that it repeats, on generated claims, and that the rule changes nothing where no repeated item is at risk. Where one is, the best total and its ties are checked against trying every assignment on small cases.
-- Which finding each difference is put under, and which deductions are inconsistent.
-- How good the matches are. In a made-up household of 900 items, it finds 803 of the 808 true pairings, in about a tenth of a second. It hasn't been tried on a real insurer's file.
+**Everything else is only tested.**
+- Reading the files is tested, including what's made of headings, totals, letters, ages, counts and answers. Apart from the limits above, the tests find each row's money on the sheet, or a message that names the row.
+- Matching is tested against trying every assignment on small cases. The tests check that ties become questions, that the order of the rows decides nothing, that a line doesn't pass over an item that it repeats, and that a match whose numbers disagree isn't called `likely`.
+- Writing the sheet and the summary is tested, including which finding each difference is put under, which deductions are inconsistent, and which matches are marked `confirmed`.
+- The worksheet's rows are tested against a separate model, with and without `--min`. The tests also check that a worksheet which is handed back untouched changes nothing, and that any one open row can be answered `yes`.
 
-[NOTES.md](NOTES.md) has the finer rules.
+In a made-up household of 900 items, the program finds 803 of the 808 true pairings, in about a tenth of a second. It hasn't been tried on a real insurer's file.
+
+To run the proofs and the tests, use `stet prove` and `stet test --scripts`.
+
+## The fine print
+[NOTES.md](NOTES.md) has the rules that must always hold, and those that are finer than these.
+
+### Columns and counts
+A column of the claim that's headed just Item will do for Description. Beside Description, it holds names if another column numbers the items, or if more than half of its filled cells have no digit. "Sofa" and "Brown leather" are then read as "Sofa, Brown leather". Otherwise it holds the items' numbers, which may be codes such as LR-1.
+
+Your ages may be under Age (Years), Age (Months) or both, and they add up, so 3 and 11 are "47 months". A blank beside a figure is 0, and two blanks are no age. A cell that names its own unit is believed. Any other filled column with the word "age" in its heading isn't used, and gets one warning.
+
+In the claim and in your answers, a count is read as its number alone, so "2 dozen" is 2. Each different word after a count gets one warning, which names its rows. These get none, singular or plural: each, ea, item, unit, piece, pc, pair, pr, set, box and pack.
+
+In a valuation with no ACV, a column headed just TOTAL to the right of DEPREC or DEP% is the ACV, unless the other figures show that it's the cost before the deduction. **Where they don't settle it, it's read as ACV, with one warning.** If that's wrong, the deductions aren't taken off, and Allowed is too high, so change the heading to RCV. Money in a cover letter isn't counted, and gets a warning.
+
+### A line that repeats your words
+A counted line *repeats* an item when both descriptions have the same words, two or more, apart from order, case, accents, punctuation, plurals and filler such as "of". Whatever the prices, such a line gives no unit to an item that lacks one of those words, while the repeated item has units that are missing, reduced, or on a line that lacks one of them. So SAMSUNG 65 INCH TV at $500 is your $1,200 "Samsung 65 inch TV", marked down, and not your $500 "Samsung 43 inch TV".
+
+Units to spare may go elsewhere. Items and lines that have all of those words and more still compete on price, count, room and age, and ties are still questions. What you confirmed or ruled out comes first.
+
+A line with a quantity of 1 and a word such as MISC or ASSORTED is usually a lot, which may stand for many items. But if the items that have just its words come to exactly one unit, as one "Assorted metric wrenches" does for MISC METRIC WRENCHES, it's a counted line, and this rule applies to it.
+
+**The rule's limit:** a synonym, an abbreviation or a chopped word is a different word, and a lot or a one-word line repeats nothing. So SAMSUNG 65 IN TV can still go to the 43 inch on price. But where the item's description and the line's each have a number that the other lacks, the match is marked `check`, unless you confirmed it. A number is any run of digits. Correct such a match with [an answer](#answering-questions).
+
+Where the rule can be kept in more than one way, the best is taken, and two that are equally good are a question. If there are too many ways to try in some seconds, as with thousands of near-alike items, the sheet asks about all of the items at stake. Such a claim is also costly: 5,000 items that each fit every line take about 45 seconds and 9 GB of memory.
+
+### A worksheet's candidates
+A candidate needs no shared word. It earns a point each for a room that agrees, as many unclaimed units as the item lacks, the same age, and a price from half of yours up to yours. With equal points, the nearer price is better. A price is for one unit or a whole lot, before deductions for age. No candidate or lot is offered for a pair that's matched, or that you've settled.
+
+With 6,000 items that are all missing, a worksheet takes about a second. Ties are never cut, so 3,000 identical items against as many identical lines make 9 million rows.
