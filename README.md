@@ -99,7 +99,7 @@ The program gives no warning of any of these, so look for them yourself. When yo
 - **A total is counted as a thing** if "total" is under the price or the category, or if it says neither "total" nor "Sum". Delete such rows. An unnumbered Total Gym with no count, in the Gym, can vanish as that room's total, so number it.
 - **A wrapped description can be lost** where its room wraps or a page breaks. Put the description on one line.
 - **Some room headings are missed,** such as one above the first header, one of four words, or one just under a description, which it joins. A short footer or a signature can be read as a room, or join a description too. Write each heading as `ROOM: Kitchen`, and delete such footers.
-- **AGE (MTHS) and ANNUAL DEP% are misread.** Change the first to AGE (MOS). Change the second to NOTES, and see that DEPREC or ACV shows the whole deduction.
+- **AGE (MTHS) and ANNUAL DEP% are misread.** Change the first to AGE (MOS). Change the second to NOTES, and see that DEPREC or ACV shows the whole deduction. An age such as `18/1,200 mos` is misread too, so take its comma out.
 - **A deduction can come off twice** if RCV, EXT PRICE or a TOTAL to the left of the deduction is really what's left, and no other figure shows so. Change that heading to ACV.
 - **A deduction can be wrongly disputed** on a closing "size 9", one line at 0%, or an open question. Put a comma before the size, answer the questions first, and check that the line which a note compares with is really alike.
 - **A denied item at 0.00 looks like wear, and tax can hide a lower price.** Look in the valuation for lines that allow nothing, and on the sheet for notes that mention tax, and dispute those yourself.
