@@ -4,7 +4,7 @@
 1. No unit that the insurer valued is matched to two units that we claimed, nor one of ours to two of theirs.
 2. The differences on the sheet add up to the gap between the two totals, to the cent.
 3. When matches are equally good, we're asked. The order of the rows never decides, and lacking a room never wins a match.
-4. What we hand in stands. No file that we hand in is ignored or overwritten, a pairing that we confirmed is never overridden, and one that we ruled out is never made, so our `no` never confirms a pair. See README.md's [limits](README.md#limits) on answers.
+4. Our files and our answers stand. Our own files are never overwritten, and no file of answers that we hand in is ignored. A pairing that we confirmed is never overridden, and one that we ruled out is never made, so our `no` never confirms a pair. See README.md's [limits](README.md#limits) on answers.
 5. Nothing is lost without our being told. Every item and every line is on the sheet. Without a message, no row with money on it is left out, no word under Item or Description is lost apart from the label of a plain total, and no count of ours is cut short at a word that we might have meant. See README.md's [limits](README.md#limits) on quotes, totals and wrapped descriptions.
 6. Without a warning, no deduction is taken off twice, and a letter around the valuation changes no amount on the sheet. See README.md's [limits](README.md#limits) on headings for the cost, and on a footer that's read as a room.
 7. A counted line that repeats our item's words never passes it over for an item that lacks one of them, as README.md sets out. Rule 4 comes first.
